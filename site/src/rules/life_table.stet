@@ -1,0 +1,67 @@
+// The life table has a row for each age at which any test ended. Every estimate on the page starts
+// from it, so this is where surviving parts are kept apart from failures.
+import ./records { Age, Ending, Record, in_hours }
+
+// `at_risk` counts the parts that were on test up to this age, including those in this row.
+pub data Row { age: Age, at_risk: Int, failed: Int, survived: Int }
+
+pub fn Row.hours(self) -> F64 { in_hours(@age) }
+
+// How many parts were tested for at least this long, however their tests ended.
+spec fn reaching(records: [Record], age: Age) -> Int {
+  records.sum(it => if it.age >= age { it.parts } else { 0 })
+}
+
+spec fn ending_at(records: [Record], age: Age, ending: Ending) -> Int {
+  records.sum(it => if it.age == age and it.ending == ending { it.parts } else { 0 })
+}
+
+pub fn tabulate(records: [Record]) -> List<Row> {
+  claim every i in 1..result.size { result[i - 1].age < result[i].age }
+  claim every row in result {
+    row.at_risk == reaching(records, row.age)
+      and row.failed == ending_at(records, row.age, :failed)
+      and row.survived == ending_at(records, row.age, :survived)
+  }
+
+  // No part is lost, counted twice, or moved from one column to the other.
+  claim result.sum(row => row.failed) == records.sum(it => it.parts_that(:failed))
+  claim result.sum(row => row.survived) == records.sum(it => it.parts_that(:survived))
+
+  sorted = records.sorted_by(it => it.age)
+  var rows = List<Row>(), on_test: Int = sorted.sum(it => it.parts)
+  for at, record in sorted {
+    invariant on_test == sorted[at..].sum(it => it.parts)
+    invariant if at == 0 {
+      rows.is_empty()
+    } else {
+      not rows.is_empty() and rows[rows.size - 1].age == sorted[at - 1].age
+    }
+
+    invariant every j in 0..rows.size {
+      every i in 0..j { rows[i].age < rows[j].age }
+    }
+
+    invariant every row in rows { row.at_risk == reaching(sorted, row.age) }
+    invariant every row in rows { row.failed == ending_at(sorted[..at], row.age, :failed) }
+    invariant every row in rows { row.survived == ending_at(sorted[..at], row.age, :survived) }
+
+    if rows.is_empty() or rows[rows.size - 1].age != record.age {
+      prove every it in sorted[..at] { it.age < record.age }
+      prove every it in sorted[at..] { it.age >= record.age }
+      prove reaching(sorted[..at], record.age) == 0
+      prove reaching(sorted[at..], record.age) == on_test
+      prove reaching(sorted, record.age) == on_test
+      prove ending_at(sorted[..at], record.age, :failed) == 0
+      prove ending_at(sorted[..at], record.age, :survived) == 0
+      rows.push(Row { age: record.age, at_risk: on_test, failed: 0, survived: 0 })
+    }
+
+    edit row = rows[rows.size - 1]
+    row.failed += record.parts_that(:failed)
+    row.survived += record.parts_that(:survived)
+    on_test -= record.parts
+  }
+
+  rows
+}
