@@ -1,0 +1,145 @@
+// Reads pasted test records. Each line has an age in hours, and may go on with how the test ended
+// and how many parts ended that way: "120", "120 F", "5000+" or "5000, S, 40".
+//
+// A line that could mean two things is a problem and not a guess, since a wrong guess could count a
+// surviving part as a failure.
+import ./records { Age, Ending, Hours, PartCount, Record }
+
+pub table Fault   | explanation: Str {
+  not_an_age      | "Begin the line with an age in hours, such as 1200 or 0.5."
+  age_range       | "An age has to be from 0.001 to 100,000,000 hours. For a part that was dead on arrival, give the time of the first check."
+  unknown_ending  | "After the age, write F for failed or S for still working."
+  unclear_digit   | "A 1 or a 0 could mean either thing here. Write F for failed or S for still working."
+  missing_ending  | "Other lines are marked as failures, so this one needs an F or an S too."
+  failed_survivor | "A + means still working, so this part can't also have failed."
+  not_a_count     | "The number of parts has to be a whole number from 1 to 1,000,000,000."
+  extra_fields    | "A line has at most an age, F or S, and a number of parts."
+}
+
+// Lines count from 1.
+pub data Problem { key line: Size, fault: Fault }
+pub data Reading { records: List<Record> = [], problems: List<Problem> = [] }
+
+const failed_words: List<Text> = ["f", "fail", "failed", "failure", "dead"]
+
+const survived_words: List<Text> = [
+  "s", "survived", "survivor", "suspended", "suspension", "censored", "working", "running", "ok",
+  "pass", "passed",
+]
+
+// Statisticians write 1 for a failure, but under a heading such as "censored" it means the
+// opposite.
+const failure_headings: List<Text> = ["failed", "failure", "event", "status"]
+
+data Line { number: Size, fields: List<Text> }
+
+// What the text as a whole says about how to read each of its lines.
+data Style { reads_digits: Bool, marks_failures: Bool }
+
+pub fn read_records(text: Str) -> Reading {
+  var lines = filled_lines(text)
+  heading = if lines.first() is some(first) and first.is_heading() { lines.remove(0) } else { none }
+  style = Style {
+    reads_digits: heading.map(it => it.names_failures()) else true,
+    marks_failures: lines.any(line => line.marks_failure()),
+  }
+
+  var reading = Reading {}
+  for line in lines {
+    record = read_record(line.fields, style) catch fault {
+      reading.problems.push(Problem { line: line.number, fault })
+      continue
+    }
+
+    reading.records.push(record)
+  }
+
+  reading
+}
+
+fn filled_lines(text: Str) -> List<Line> {
+  var lines = List<Line>()
+  for index, line in text
+      .replace("\u{feff}", "")
+      .replace("\r\n", "\n")
+      .replace("\r", "\n")
+      .lines() {
+    (before_comment, _) = line.cut('#')
+    fields = fields_of(before_comment)
+    if not fields.is_empty() { lines.push(Line { number: index + 1, fields }) }
+  }
+
+  lines
+}
+
+// A spreadsheet puts tabs between its cells, and only there can a comma be part of a number.
+fn fields_of(line: Str) -> List<Text> {
+  plain = line.lower_ascii().replace("\"", "").replace(";", " ")
+  if not plain.has('\t') {
+    return plain.replace(",", " ").words().list().map(word => Text(word))
+  }
+
+  plain.words().list().map(without_thousands_commas)
+}
+
+fn without_thousands_commas(field: Str) -> Text {
+  groups = field.split(',').list()
+  is_grouped = groups[0].size <= 3
+    and not groups[0].starts_with("0")
+    and groups[1..].all(group => group.cut('.').0.replace("+", "").size == 3)
+  if is_grouped { groups.join("") } else { Text(field) }
+}
+
+fn Line.is_heading(self) -> Bool {
+  not @fields.any(field => field.bytes.any(byte => byte.is_digit()))
+}
+
+fn Line.names_failures(self) -> Bool {
+  @fields.last() is some(word) and failure_headings.has(word) and not @fields.has("not")
+}
+
+fn Line.marks_failure(self) -> Bool {
+  @fields.get(1) is some(word) and (word == "1" or failed_words.has(word))
+}
+
+fn read_record(fields: [Text], style: Style) -> Record {
+  if fields[0].strip_suffix("+") is some(age) { return read_survivor(read_age(age), fields[1..]) }
+
+  age = read_age(fields[0])
+  match fields[1..] {
+    [] if style.marks_failures => fail Fault.missing_ending
+    [] => Record { age, ending: :failed }
+    ["1"] if style.reads_digits => Record { age, ending: :failed }
+    ["0"] if style.reads_digits => Record { age, ending: :survived }
+    ["1" | "0", ..] => fail Fault.unclear_digit
+    [word, ..] => Record { age, ending: read_ending(word), parts: read_count(fields[2..]) }
+  }
+}
+
+// After a +, an S is allowed but isn't needed.
+fn read_survivor(age: Age, rest: [Text]) -> Record {
+  ending = rest.first().map(word => ending_named(word)) else none
+  if ending == :failed { fail Fault.failed_survivor }
+  Record { age, ending: :survived, parts: read_count(rest[if ending is none { 0 } else { 1 }..]) }
+}
+
+fn read_age(field: Str) -> Age {
+  hours = field.to_float() else fail Fault.not_an_age
+  thousandths = (hours * 1000.0).round().to_int() else fail Fault.age_range
+  Age.of(Hours.units(thousandths)) else fail Fault.age_range
+}
+
+fn ending_named(word: Str) -> Ending? {
+  if failed_words.has(word) { return :failed }
+  if word == "+" or survived_words.has(word) { return :survived }
+  none
+}
+
+fn read_ending(word: Str) -> Ending { ending_named(word) else fail Fault.unknown_ending }
+
+fn read_count(fields: [Text]) -> PartCount {
+  if fields.size > 1 { fail Fault.extra_fields }
+  field = fields.first() else return 1
+  count = (field.strip_prefix("x") else field).to_int() else fail Fault.not_a_count
+  PartCount.of(count) else fail Fault.not_a_count
+}

@@ -1,0 +1,72 @@
+fn failed(age: Age, parts: PartCount = 1) -> Record { Record { age, ending: :failed, parts } }
+
+fn survived(age: Age, parts: PartCount = 1) -> Record { Record { age, ending: :survived, parts } }
+
+fn only(take records: List<Record>) -> Reading { Reading { records } }
+
+fn faults(text: Str) -> List<(Size, Fault)> {
+  read_records(text).problems.map(problem => (problem.line, problem.fault))
+}
+
+test "a plain age is a failure, and a + marks a survivor" {
+  expect read_records("12.5\n300+\n1e3 +\n400+ x7\n500+ S 2")
+    == only([failed(12.5), survived(300), survived(1000), survived(400, 7), survived(500, 2)])
+}
+
+test "words, counts, headings, comments and blank lines" {
+  text =
+    "\u{feff}Hours,Result,Parts\r\n# Rack 2\r\n\r\n40,Failed,3\r\n\"90\";\"OK\";12 # unplugged\r7 f"
+  expect read_records(text) == only([failed(40, 3), survived(90, 12), failed(7)])
+  expect read_records("") == only([]) and read_records("hours") == only([])
+}
+
+test "a spreadsheet's thousands commas are read, but a decimal comma isn't guessed at" {
+  expect read_records("1,200.5\tF\n20,000+\t1,500")
+    == only([failed(1200.5), survived(20_000, 1500)])
+  expect faults("12,5\tF\n0,125\tF\n1,200 F")
+    == [(1, :not_an_age), (2, :not_an_age), (3, :unknown_ending)]
+}
+
+test "1 and 0 are read only where 1 surely means a failure" {
+  expect read_records("5 1\n9 0") == only([failed(5), survived(9)])
+  expect read_records("time,event\n5,1\n9,0") == only([failed(5), survived(9)])
+  expect faults("time,censored\n5,1\n9,0") == [(2, :unclear_digit), (3, :unclear_digit)]
+  expect faults("time,not failed\n5,1") == [(2, :unclear_digit)]
+  expect faults("hours,failed,survived\n1000,1,40") == [(2, :unclear_digit)]
+}
+
+test "where failures are marked, a blank isn't taken for one" {
+  expect faults("10\tF\n500\t\n") == [(2, :missing_ending)]
+  expect faults("10 1\n500") == [(2, :missing_ending)]
+  expect read_records("10\n500 S") == only([failed(10), survived(500)])
+}
+
+test "each bad line is reported by its number" {
+  expect faults("5 F\n\nsoon F\n0 F\n-3 S\n1e30 S\n7 maybe\n8+ F\n9 S 0\n9 S 2.5\n9 S 2 2") == [
+    (3, :not_an_age),
+    (4, :age_range),
+    (5, :age_range),
+    (6, :age_range),
+    (7, :unknown_ending),
+    (8, :failed_survivor),
+    (9, :not_a_count),
+    (10, :not_a_count),
+    (11, :extra_fields),
+  ]
+}
+
+test "a first line with a slip in it isn't skipped as a heading" {
+  expect faults("l20 F\n300 S") == [(1, :not_an_age)]
+}
+
+test "records that are written out read back the same" (records: List<Record>) {
+  gap = each(" ", ", ", "\t", ";")
+  lines = records.map(it => ["{it.age}", "{it.ending.name}", "{it.parts}"].join(gap))
+  expect read_records(lines.join("\n")) == only(records)
+}
+
+test "no line with a digit in it goes missing" (texts: List<Text>) {
+  lines = texts.map(text => "7" + text.replace("\n", "").replace("\r", ""))
+  reading = read_records(lines.join("\n"))
+  expect reading.records.size + reading.problems.size == lines.size
+}
