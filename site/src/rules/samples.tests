@@ -1,0 +1,25 @@
+// Curves and records that several files' tests share.
+import ./curve { Cause, Curve, EarlyFailures, RandomFailures, WearOut }
+import ./life_table { Row, tabulate }
+import ./reading { read_records }
+
+pub const bathtub = Curve {
+  early: EarlyFailures { percent: 10.0, life: 100.0, shape: 0.5 },
+  random: RandomFailures { per_million_hours: 5.0 },
+  wear_out: WearOut { life: 40_000.0, shape: 4.0 },
+}
+
+pub fn only(cause: Cause) -> Curve {
+  var curve = bathtub
+  for other in Cause.all { curve.switch(other, other == cause) }
+  curve
+}
+
+pub fn rows_of(text: Str) -> List<Row> {
+  reading = read_records(text)
+  if not reading.problems.is_empty() { panic("the test's records can't be read") }
+  tabulate(reading.records)
+}
+
+// Whether two numbers agree to about five digits.
+pub fn agree(a: F64, b: F64) -> Bool { a.is_near(b, b.abs() * 1e-5 + 1e-300) }
