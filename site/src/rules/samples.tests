@@ -1,4 +1,5 @@
-// Curves and records that several files' tests share.
+// Values that several files' tests share.
+import ./burn_in { Factory }
 import ./curve { Cause, Curve, EarlyFailures, RandomFailures, WearOut }
 import ./life_table { Row, tabulate }
 import ./reading { read_records }
@@ -7,6 +8,16 @@ pub const bathtub = Curve {
   early: EarlyFailures { percent: 10.0, life: 100.0, shape: 0.5 },
   random: RandomFailures { per_million_hours: 5.0 },
   wear_out: WearOut { life: 40_000.0, shape: 4.0 },
+}
+
+pub const factory = Factory {
+  warranty_hours: 10_000,
+  acceleration: 20.0,
+  oven_limit: 200,
+  shipped: 10_000,
+  oven_price: 0.05,
+  part_price: 30.0,
+  return_price: 400.0,
 }
 
 pub fn only(cause: Cause) -> Curve {

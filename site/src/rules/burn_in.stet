@@ -1,0 +1,124 @@
+// What each length of burn-in leads to, and which is cheapest.
+//
+// Everything is counted for a fixed number of parts shipped, so each part that's scrapped has to be
+// made up by another. Counted by parts built, burning every part to death would look like a saving.
+import ./curve { Curve }
+
+pub type WarrantyHours = Int where 1 <= it <= 1_000_000, "Enter from 1 to 1,000,000 whole hours."
+pub type Acceleration = F64 where 1.0 <= it <= 10_000.0, "Enter from 1 to 10,000."
+pub type OvenLimit = Int where 1 <= it <= 1000, "Enter from 1 to 1,000 whole hours."
+pub type Batch = Int where 1000 <= it <= 100_000_000, "Enter from 1,000 to 100,000,000 parts."
+pub type Price = F64 where 0.0 <= it <= 1e7, "Enter from 0 to 10,000,000."
+pub type HourlyPrice = F64 where 0.0 <= it <= 1e4, "Enter from 0 to 10,000."
+pub type Dollars = Int where 0 <= it <= 1_000_000_000_000_000_000
+
+// An hour in the oven ages a part as much as `acceleration` hours of normal use.
+pub data Factory {
+  warranty_hours: WarrantyHours,
+  acceleration: Acceleration,
+  oven_limit: OvenLimit,
+  shipped: Batch,
+  oven_price: HourlyPrice,
+  part_price: Price,
+  return_price: Price,
+}
+
+pub data Bill { oven: Dollars, scrap: Dollars, returns: Dollars }
+
+// The parts ship at `age`. `scrapped` and `returned` are the numbers of parts to expect.
+pub data Outcome { hours: Size, age: F64, scrapped: F64, returned: F64, bill: Bill }
+
+pub type Advice = never_falls | does_not_pay | burn_in(hours: Size)
+
+// A burn-in that leaves a smaller share of the parts than this isn't offered.
+const least_yield = 0.01
+
+pub fn Bill.total(self) -> Int { @oven + @scrap + @returns }
+
+pub fn Advice.hours(self) -> Size {
+  if self is :burn_in(hours) { hours } else { 0 }
+}
+
+pub fn Factory.age_after(self, hours: Size) -> F64 { F64(hours) * @acceleration }
+
+// There's an outcome for each whole hour, starting with no burn-in.
+pub type Plan { pub readonly outcomes: List<Outcome>, pub readonly advice: Advice }
+  claim @advice.hours() < @outcomes.size
+  claim every hours, outcome in @outcomes { outcome.hours == hours }
+
+pub fn Plan.new(curve: Curve, factory: Factory) -> Plan {
+  spec totals = result.outcomes.map(it => it.bill.total())
+  spec advised = result.advice.hours()
+
+  // A failure rate that never falls never gets a burn-in, whatever the prices.
+  claim if curve.never_falls() { advised == 0 }
+
+  // Otherwise, the advice is the cheapest length, and the shortest of any that tie.
+  claim curve.never_falls() or every total in totals { totals[advised] <= total }
+  claim every shorter in 0..advised { totals[advised] < totals[shorter] }
+
+  // Nobody is told to pay for a burn-in that doesn't cut what they pay for returns.
+  claim advised == 0 or result.outcomes[advised].bill.returns < result.outcomes[0].bill.returns
+
+  var outcomes: List<Outcome> = [without_burn_in(curve, factory)]
+  for hours in 1..=factory.oven_limit {
+    if curve.survival(factory.age_after(hours)) < least_yield { break }
+    outcomes.push(with_burn_in(curve, factory, hours))
+  }
+
+  best = cheapest(outcomes)
+
+  // The bills would say the same of a rate that never falls, but for rounding in their last digit.
+  advice: Advice = if curve.never_falls() {
+    :never_falls
+  } else if best == 0 {
+    :does_not_pay
+  } else {
+    :burn_in(best)
+  }
+
+  Plan { outcomes, advice }
+}
+
+pub fn Plan.longest(self) -> Size { @outcomes.size - 1 }
+
+// A length that isn't offered gets the longest that is.
+pub fn Plan.after(self, hours: Size) -> read Outcome { @outcomes[min(hours, @longest())] }
+
+fn cheapest(outcomes: [Outcome]) -> Size {
+  var best: Size = 0
+  for hours, outcome in outcomes {
+    if outcome.bill.total() < outcomes[best].bill.total() { best = hours }
+  }
+
+  best
+}
+
+fn without_burn_in(curve: Curve, factory: Factory) -> Outcome {
+  returned = returns_from(curve, factory, 0.0)
+  bill = Bill { oven: 0, scrap: 0, returns: dollars(returned * factory.return_price) }
+  Outcome { hours: 0, age: 0.0, scrapped: 0.0, returned, bill }
+}
+
+// A part that fails in the oven keeps its place there until the end.
+fn with_burn_in(curve: Curve, factory: Factory, hours: Size) -> Outcome {
+  age = factory.age_after(hours)
+  scrapped = F64(factory.shipped) * curve.hazard(age).expm1()
+  returned = returns_from(curve, factory, age)
+  bill = Bill {
+    oven: dollars((F64(factory.shipped) + scrapped) * F64(hours) * factory.oven_price),
+    scrap: dollars(scrapped * factory.part_price),
+    returns: dollars(returned * factory.return_price),
+  }
+
+  Outcome { hours, age, scrapped, returned, bill }
+}
+
+// The warranty starts when a part ships, however old the oven has made it.
+fn returns_from(curve: Curve, factory: Factory, age: F64) -> F64 {
+  F64(factory.shipped) * curve.failing(age, age + F64(factory.warranty_hours))
+}
+
+fn dollars(amount: F64) -> Dollars {
+  amount.round().to_int() else panic("the limits on the prices keep every bill in range")
+}
