@@ -1,0 +1,93 @@
+// Cuts the life table into spans of age. Within a span, the records give a failure rate, and a
+// curve gives a number of failures to expect.
+import ./curve { Curve }
+import ./life_table { Row }
+
+// A span ends at least this many times later than it starts, which keeps the spans few.
+const least_stretch = 1.4
+
+// A gap of this many standard deviations is a mismatch. It's more than the usual 2, since the worst
+// of many overlapping spans is what's judged.
+const mismatch_score = 3.5
+
+// A span leaves out the age `from` and includes the age `to`. Its last row is at `to`.
+pub data Span { from: F64, to: F64, rows: List<Row> }
+
+pub data Mismatch { from: F64, to: F64, failed: Int, expected: F64 }
+
+// Each span but the last has at least `least_failures`, and ends at a failure. That also suits a
+// test whose failures were only found at a few inspections.
+pub fn split(rows: [Row], least_failures: Int) -> List<Span> {
+  claim result.flat_map(span => span.rows) == rows
+
+  var spans = List<Span>(), start: Size = 0, from = 0.0, failed = 0
+  for index, row in rows {
+    invariant start <= index and (index < rows.size or start == index)
+    invariant spans.flat_map(span => span.rows) == rows[..start]
+
+    failed += row.failed
+    is_full = row.failed > 0 and failed >= least_failures and row.hours() >= from * least_stretch
+    if is_full or index == rows.size - 1 {
+      spans.push(Span { from, to: row.hours(), rows: rows[start..index + 1] })
+      (start, from, failed) = (index + 1, row.hours(), 0)
+    }
+  }
+
+  spans
+}
+
+pub fn Span.failed(self) -> Int { @rows.sum(row => row.failed) }
+
+// Adds up how far `clock` advances for each part while it's on test in this span.
+fn Span.accrued(self, clock: fn(F64) -> F64) -> F64 {
+  var total = 0.0, before = clock(@from)
+  for row in @rows {
+    now = clock(row.hours())
+    total += F64(row.at_risk) * (now - before)
+    before = now
+  }
+
+  total
+}
+
+pub fn Span.part_hours(self) -> F64 { @accrued(age => age) }
+
+pub fn Span.expected(self, curve: Curve) -> F64 { @accrued(age => curve.hazard(age)) }
+
+pub fn Span.rate(self) -> F64 { F64(@failed()) / @part_hours() }
+
+// The rate's 95% confidence limits, by Byar's approximation to those of a Poisson count.
+pub fn Span.rate_limits(self) -> (F64, F64) {
+  failed = F64(@failed())
+  low = if failed == 0.0 { 0.0 } else { poisson_limit(failed, -1.96) }
+  (low / @part_hours(), poisson_limit(failed + 1.0, 1.96) / @part_hours())
+}
+
+fn poisson_limit(count: F64, deviations: F64) -> F64 {
+  count * (1.0 - 1.0 / (9.0 * count) + deviations / (3.0 * count.sqrt())).powi(3)
+}
+
+// Finds the run of neighboring spans where the curve is furthest from the records, if that's
+// further than chance would explain.
+pub fn worst_mismatch(spans: [Span], curve: Curve) -> Mismatch? {
+  counts = spans.map(span => (span.failed(), span.expected(curve)))
+  var worst: Mismatch? = none, worst_score = mismatch_score
+  for first in 0..spans.size {
+    var run = Mismatch { from: spans[first].from, to: 0.0, failed: 0, expected: 0.0 }
+    for last in first..spans.size {
+      run.to = spans[last].to
+      run.failed += counts[last].0
+      run.expected += counts[last].1
+      if run.score() > worst_score { (worst, worst_score) = (run, run.score()) }
+    }
+  }
+
+  worst
+}
+
+// The square root of the Poisson deviance, which reads as a number of standard deviations.
+fn Mismatch.score(self) -> F64 {
+  failed = F64(@failed)
+  surprise = if @failed == 0 { 0.0 } else { failed * (failed / @expected).ln() }
+  max(2.0 * (surprise - failed + @expected), 0.0).sqrt()
+}

@@ -1,0 +1,56 @@
+import ./curve { Cause, RandomFailures }
+import ./records { Record, in_hours }
+import ./life_table { tabulate }
+import ./samples { agree, bathtub, only, rows_of }
+
+fn steady(per_million_hours: F64) -> Curve {
+  Curve { ..only(Cause.random), random: RandomFailures { per_million_hours } }
+}
+
+test "a survivor adds its hours to a span, and no failure" {
+  spans = split(rows_of("10\n15+ 2\n20\n100\n400+"), 2)
+  expect spans.map(span => (span.from, span.to, span.failed()))
+    == [(0.0, 20.0, 2), (20.0, 400.0, 1)]
+  expect spans.map(span => span.part_hours()) == [10.0 + 2.0 * 15.0 + 3.0 * 20.0, 80.0 + 380.0]
+  expect spans[0].rate() == 0.02
+}
+
+test "the limits of a rate are close to the exact ones" {
+  (low, high) = split(rows_of("100 F 10"), 1)[0].rate_limits()
+  expect low.is_near(0.004795, 0.00002) and high.is_near(0.01839, 0.00002)
+
+  (zero, at_most) = split(rows_of("100 S 10"), 1)[0].rate_limits()
+  expect zero == 0.0 and at_most.is_near(0.003689, 0.00003)
+}
+
+test "each part is exposed for its own test and no longer" (records: List<Record>) {
+  spans = split(tabulate(records), 1)
+  expect agree(
+    spans.sum(span => span.part_hours()),
+    records.sum(it => F64(it.parts) * in_hours(it.age)),
+  )
+  expect agree(
+    spans.sum(span => span.expected(bathtub)),
+    records.sum(it => F64(it.parts) * bathtub.hazard(in_hours(it.age))),
+  )
+}
+
+test "a mismatch says where it is, and which way" {
+  // That's about ten failures in each million hours, but for the batch that failed at 10 hours.
+  spans = split(rows_of("10 F 30\n1000 F 10\n2000 F 10\n2000 S 950"), 1)
+  early = worst_mismatch(spans, steady(10.0)) else panic("30 failures went unnoticed")
+  expect (early.from, early.to, early.failed) == (0.0, 10.0, 30) and agree(early.expected, 0.1)
+
+  late = worst_mismatch(spans, steady(3000.0)) else panic("the high rate went unnoticed")
+  expect (late.from, late.to, late.failed) == (10.0, 2000.0, 20) and late.expected > 5000.0
+}
+
+test "a fair curve has no mismatch, and a curve with no failures at all has one" {
+  spans = split(rows_of("1000 F 8\n2000 F 13\n2000 S 979"), 1)
+  expect worst_mismatch(spans, steady(10.0)) is none
+  expect worst_mismatch([], bathtub) is none
+
+  var nothing = steady(10.0)
+  nothing.switch(:random, false)
+  expect worst_mismatch(spans, nothing) is not none
+}
