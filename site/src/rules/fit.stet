@@ -1,0 +1,125 @@
+// Finds the curve under which the records are likeliest. A cause is only kept if it explains enough
+// to pay for its settings, so noise in the records doesn't turn into a case for burn-in.
+import ./curve { Cause, Curve, EarlyFailures, RandomFailures, WearOut, million }
+import ./life_table { Row }
+import ./setting { Setting }
+import ./simplex
+
+// Tests that ended within this ratio of each other are pooled, which bounds the work on long lists.
+const pool_width = 1.02
+
+const mixes: List<List<Cause>> = [
+  [:random],
+  [:wear_out],
+  [:early],
+  [:random, :wear_out],
+  [:early, :random],
+  [:early, :wear_out],
+  [:early, :random, :wear_out],
+]
+
+// Parts whose tests ended in the same way, at about this age.
+data Pool { age: F64, parts: F64 }
+data Evidence { failed: List<Pool>, survived: List<Pool> }
+data Candidate { curve: Curve, misfit: F64 }
+
+// Records with no failures favor no curve at all, and the answer for them is none.
+pub fn fit(rows: [Row]) -> Curve? {
+  evidence = Evidence {
+    failed: pooled(rows, row => row.failed),
+    survived: pooled(rows, row => row.survived),
+  }
+
+  if evidence.failed.is_empty() { return none }
+
+  // This is the Bayesian information criterion, with a floor for records that have few failures.
+  price_of_setting = max(evidence.failures().ln() / 2.0, 1.5)
+  candidates = mixes.map(causes => best_with(causes, evidence))
+  best = try candidates.min_by(it => it.misfit + price_of_setting * F64(in_use(it.curve).size))
+
+  var curve = copy best.curve
+  for each in Setting.all {
+    setting.set_rounded(edit curve, each, setting.get(curve, each))
+  }
+
+  curve
+}
+
+fn pooled(rows: [Row], parts_in: fn(Row) -> Int) -> List<Pool> {
+  var pools = List<Pool>(), pool_end = 0.0
+  for row in rows {
+    (age, parts) = (row.hours(), F64(parts_in(row)))
+    if parts == 0.0 { continue }
+    if age > pool_end {
+      pools.push(Pool { age, parts })
+      pool_end = age * pool_width
+    } else {
+      edit pool = pools[pools.size - 1]
+      pool.parts += parts
+      pool.age += (age - pool.age) * parts / pool.parts
+    }
+  }
+
+  pools
+}
+
+fn Evidence.failures(self) -> F64 { @failed.sum(pool => pool.parts) }
+
+// The negative logarithm of the likelihood. Every part had to last as long as it did, but only a
+// failure says anything about the rate at its last moment.
+fn Evidence.misfit(self, curve: Curve) -> F64 {
+  @failed.sum(pool => pool.parts * (curve.hazard(pool.age) - curve.rate(pool.age).ln()))
+    + @survived.sum(pool => pool.parts * curve.hazard(pool.age))
+}
+
+fn in_use(curve: Curve) -> List<Setting> { Setting.all.filter(it => curve.has(it.cause)) }
+
+// A search can settle in a shallow dip, so this starts from several guesses. It then searches once
+// more from the best, since a simplex can also collapse short of the bottom.
+fn best_with(causes: [Cause], evidence: Evidence) -> Candidate {
+  candidates = [(0.3, 2.5), (0.05, 7.0), (0.6, 5.0)].map(((early_reach, wear_shape)) => {
+    var start = first_guess(evidence, early_reach, wear_shape)
+    for cause in Cause.all { start.switch(cause, causes.has(cause)) }
+    improve(start, evidence)
+  })
+
+  best = candidates.min_by(it => it.misfit) else panic("there are three candidates")
+  improve(best.curve, evidence)
+}
+
+// `early_reach` places the early failures between the first failure and the last test, on a
+// logarithmic scale.
+fn first_guess(evidence: Evidence, early_reach: F64, wear_shape: F64) -> Curve {
+  pools = evidence.failed + evidence.survived
+  first = evidence.failed[0].age
+  longest = pools.map(pool => pool.age).max() else first
+  early_life = first * (longest / first).pow(early_reach)
+  failed_early = evidence.failed.sum(pool => if pool.age <= early_life { pool.parts } else { 0.0 })
+  mean_rate = evidence.failures() / pools.sum(pool => pool.parts * pool.age)
+
+  var curve = Curve {
+    early: EarlyFailures { percent: 1.0, life: 1.0, shape: 0.6 },
+    random: RandomFailures { per_million_hours: 1.0 },
+    wear_out: WearOut { life: 1.0, shape: wear_shape },
+  }
+
+  setting.set(edit curve, :weak_percent, 120.0 * failed_early / pools.sum(pool => pool.parts))
+  setting.set(edit curve, :early_life, early_life)
+  setting.set(edit curve, :random_rate, mean_rate * million / 3.0)
+  setting.set(edit curve, :wear_life, longest * 1.3)
+  curve
+}
+
+// The search is over the settings' logarithms, so that a step means as much to each of them.
+fn improve(start: Curve, evidence: Evidence) -> Candidate {
+  settings = in_use(start)
+  logarithms = settings.map(it => setting.get(start, it).ln())
+  best = simplex.minimize(logarithms, -0.4, point => evidence.misfit(moved(start, settings, point)))
+  Candidate { curve: moved(start, settings, best.point), misfit: best.cost }
+}
+
+fn moved(start: Curve, settings: [Setting], logarithms: [F64]) -> Curve {
+  var curve = start
+  for index, each in settings { setting.set(edit curve, each, logarithms[index].exp()) }
+  curve
+}

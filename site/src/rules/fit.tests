@@ -1,0 +1,58 @@
+import ./burn_in { Plan }
+import ./life_table { tabulate }
+import ./records { Record }
+import ./samples { bathtub, factory, only, rows_of }
+import ./simulation { Rack, simulate_test }
+import ./spans
+
+fn fitted(text: Str) -> Curve { fit(rows_of(text)) else panic("the records have failures") }
+
+fn causes(curve: Curve) -> List<Cause> { Cause.all.filter(cause => curve.has(cause)) }
+
+test "a steady rate is the failures over all the hours on test, the survivors' included" {
+  curve = fitted("100\n350\n600\n900\n1000 S 8")
+  expect causes(curve) == [:random]
+  expect curve.random.per_million_hours == 402.0  // That's 4 failures in 9,950 hours.
+}
+
+test "Lieblein and Zelen's ball bearings get their known Weibull fit" {
+  lives = "17.88 28.92 33.00 41.52 42.12 45.60 48.40 51.84 51.96 54.12 55.56 67.80 68.64 68.64 "
+    + "68.88 84.12 93.12 98.64 105.12 105.84 127.92 128.04 173.40"
+  curve = fitted(lives.replace(" ", "\n"))
+  expect causes(curve) == [:wear_out]
+  expect (curve.wear_out.life, curve.wear_out.shape) == (81.9, 2.1)
+}
+
+test "a large test gives back the curve that made it" {
+  curve = fitted(
+    simulate_test(
+      bathtub,
+      [Rack { parts: 6000, hours: 3000 }, Rack { parts: 3000, hours: 45_000 }],
+      1,
+    )
+  )
+  expect causes(curve) == Cause.all
+  for each in Setting.all {
+    truth = setting.get(bathtub, each)
+    expect setting.get(curve, each).is_near(truth, truth * 0.15)
+  }
+}
+
+test "parts that only wear out aren't given early failures, so they get no burn-in" {
+  seed = each(0..20)
+  parts = each(12, 150)
+  curve = fitted(simulate_test(only(:wear_out), [Rack { parts, hours: 45_000 }], seed))
+  expect Plan(curve, factory).advice == :never_falls
+}
+
+test "a fitted curve isn't called a mismatch" {
+  text = simulate_test(bathtub, [Rack { parts: 300, hours: 45_000 }], each(0..8))
+  expect spans.worst_mismatch(spans.split(rows_of(text), 1), fitted(text)) is none
+}
+
+test "there's a fit exactly when something failed" (a: Record, b: Record, c: Record) {
+  records = [a, b, c]
+  expect (fit(tabulate(records)) is none) == records.all(it => it.ending == :survived)
+}
+
+expect fit([]) is none
