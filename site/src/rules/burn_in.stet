@@ -2,6 +2,7 @@
 //
 // Everything is counted for a fixed number of parts shipped, so each part that's scrapped has to be
 // made up by another. Counted by parts built, burning every part to death would look like a saving.
+import json { Json }
 import ./curve { Curve }
 
 pub type WarrantyHours = Int where 1 <= it <= 1_000_000, "Enter from 1 to 1,000,000 whole hours."
@@ -13,7 +14,7 @@ pub type HourlyPrice = F64 where 0.0 <= it <= 1e4, "Enter from 0 to 10,000."
 pub type Dollars = Int where 0 <= it <= 1_000_000_000_000_000_000
 
 // An hour in the oven ages a part as much as `acceleration` hours of normal use.
-pub data Factory {
+pub data Factory is Json {
   warranty_hours: WarrantyHours,
   acceleration: Acceleration,
   oven_limit: OvenLimit,

@@ -2,6 +2,7 @@
 // first. Ages are in hours, and rates are in failures per part and hour.
 //
 // A rate added up from age zero is called the hazard. The chance of surviving is exp(-hazard).
+import json { Json }
 
 pub table Cause | title: Str {
   early         | "Early failures"
@@ -24,14 +25,19 @@ const certain_failure = 1e100
 
 // Flaws are scattered among the parts at random, so that `percent` of them have at least one. Each
 // flaw has a Weibull life, and 63% of them have shown by `life`.
-pub data EarlyFailures { is_on: Bool = true, percent: WeakPercent, life: Life, shape: FallingShape }
+pub data EarlyFailures is Json {
+  is_on: Bool = true,
+  percent: WeakPercent,
+  life: Life,
+  shape: FallingShape,
+}
 
-pub data RandomFailures { is_on: Bool = true, per_million_hours: RandomRate }
+pub data RandomFailures is Json { is_on: Bool = true, per_million_hours: RandomRate }
 
 // Every part has a Weibull life, and without other causes 63% would have worn out by `life`.
-pub data WearOut { is_on: Bool = true, life: Life, shape: RisingShape }
+pub data WearOut is Json { is_on: Bool = true, life: Life, shape: RisingShape }
 
-pub data Curve { early: EarlyFailures, random: RandomFailures, wear_out: WearOut }
+pub data Curve is Json { early: EarlyFailures, random: RandomFailures, wear_out: WearOut }
 
 fn EarlyFailures.flaws_per_part(self) -> F64 { -(-@percent / 100.0).log1p() }
 
