@@ -1,0 +1,66 @@
+// The bathtub itself: failure rate against age, over the rates that the records show.
+import ../rules/curve { Cause, Curve, million }
+import ../rules/spans { Span }
+import ../state
+import ./chart { Chart, Key, Measured }
+import ./plot { Plot, Point }
+
+const height = 300.0
+
+pub view RateChart() {
+  var width = 720.0
+  live plot = Plot(@width, height, state.frame.ages, state.frame.rates)
+
+  <Measured id="rate-chart" width={edit @width}>
+    <Chart
+      plot={@plot}
+      label="Failure rate against age"
+      x_title="Age in hours, stretched near zero"
+      y_title="Failures per million hours"
+    >
+      <Layers plot={@plot} curve={state.curve}/>
+      for index, span in state.drawn_spans key index { <ObservedRate plot={@plot} span={span}/> }
+      <path class="curve" d={@plot.line(rates(@plot, state.curve, Cause.all))}/>
+    </Chart>
+  </Measured>
+  <ul class="legend">
+    <Key mark="curve">"Your curve"</Key>
+    <Key mark="observed">"Rate in the records, with its 95% range"</Key>
+  </ul>
+}
+
+// The causes are stacked, with random failures as the floor of the tub.
+view Layers(plot: Plot, curve: Curve) {
+  live base = rates(plot, curve, [])
+  live floor = rates(plot, curve, [:random])
+  live walls = rates(plot, curve, [:random, :early])
+
+  <path class="layer random" d={plot.band(@base, @floor)}/>
+  <path class="layer early" d={plot.band(@floor, @walls)}/>
+  <path class="layer wear_out" d={plot.band(@walls, rates(plot, curve, Cause.all))}/>
+}
+
+view ObservedRate(plot: Plot, span: Span) {
+  live limits = span.rate_limits()
+  live rate = span.rate() * million
+
+  <path
+    class="observed-range"
+    d={plot.box(
+      Point { x: span.from, y: @limits.0 * million },
+      Point { x: span.to, y: @limits.1 * million },
+    )}
+  />
+  <path
+    class="observed"
+    d={plot.line([Point { x: span.from, y: @rate }, Point { x: span.to, y: @rate }])}
+  />
+}
+
+// The line starts just after age zero, where the rate may be infinite.
+fn rates(plot: Plot, curve: Curve, causes: [Cause]) -> List<Point> {
+  earliest = plot.x.value_at_share(0.001)
+  plot.x.samples(240).map(age => {
+    Point { x: age, y: causes.sum(cause => curve.rate_of(cause, max(age, earliest))) * million }
+  })
+}
