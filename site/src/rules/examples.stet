@@ -53,7 +53,7 @@ fn power_supplies() -> Recipe {
     Rack { parts: 250, hours: 36_000 },
     Rack { parts: 150, hours: 72_000 },
   ]
-  Recipe { curve: usual_curve, racks, factory: usual_factory, seed: 3 }
+  Recipe { curve: usual_curve, racks, factory: usual_factory, seed: 6 }
 }
 
 fn laser_diodes() -> Recipe {
@@ -71,7 +71,7 @@ fn laser_diodes() -> Recipe {
     return_price: 900.0,
   }
 
-  Recipe { curve, racks, factory, seed: 2 }
+  Recipe { curve, racks, factory, seed: 0 }
 }
 
 fn sensor_chips() -> Recipe {

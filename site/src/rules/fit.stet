@@ -32,10 +32,8 @@ pub fn fit(rows: [Row]) -> Curve? {
 
   if evidence.failed.is_empty() { return none }
 
-  // This is the Bayesian information criterion, with a floor for records that have few failures.
-  price_of_setting = max(evidence.failures().ln() / 2.0, 1.5)
   candidates = mixes.map(causes => best_with(causes, evidence))
-  best = try candidates.min_by(it => it.misfit + price_of_setting * F64(in_use(it.curve).size))
+  best = try candidates.min_by(it => it.misfit + in_use(it.curve).sum(each => evidence.price(each)))
 
   var curve = copy best.curve
   for each in Setting.all {
@@ -70,6 +68,14 @@ fn Evidence.failures(self) -> F64 { @failed.sum(pool => pool.parts) }
 fn Evidence.misfit(self, curve: Curve) -> F64 {
   @failed.sum(pool => pool.parts * (curve.hazard(pool.age) - curve.rate(pool.age).ln()))
     + @survived.sum(pool => pool.parts * curve.hazard(pool.age))
+}
+
+// How much misfit a setting has to remove. For the walls of the tub, that's the Bayesian
+// information criterion, with a minimum for records that have few failures. The floor is cheap,
+// since without it the early failures stretch out to explain the middle of life, and call for too
+// long a burn-in.
+fn Evidence.price(self, each: Setting) -> F64 {
+  if each.cause == :random { 0.25 } else { max(@failures().ln() / 2.0, 1.5) }
 }
 
 fn in_use(curve: Curve) -> List<Setting> { Setting.all.filter(it => curve.has(it.cause)) }

@@ -45,6 +45,12 @@ test "parts that only wear out aren't given early failures, so they get no burn-
   expect Plan(curve, factory).advice == :never_falls
 }
 
+test "the early failures aren't stretched to stand in for a floor" {
+  curve = Curve { ..bathtub, random: RandomFailures { per_million_hours: 3.0 } }
+  racks = [Rack { parts: 400, hours: 2000 }, Rack { parts: 400, hours: 45_000 }]
+  expect fitted(simulate_test(curve, racks, each(0..10))).early.life < 300.0
+}
+
 test "a fitted curve isn't called a mismatch" {
   text = simulate_test(bathtub, [Rack { parts: 300, hours: 45_000 }], each(0..8))
   expect spans.worst_mismatch(spans.split(rows_of(text), 1), fitted(text)) is none
