@@ -9,6 +9,8 @@
   --wear-out: light-dark(#8559d1, #b08cf5);
   --oven: light-dark(#e9a014, #f5b942);
   --saved: light-dark(#13804f, #4fd394);
+  --caution: light-dark(#b4400f, #ffa27a);
+  --records: light-dark(#1668d9, #6aa9ff);
   --desk: light-dark(#eef3f5, #0b1114);
   --font-size: 15px;
 }
@@ -47,6 +49,16 @@ main {
 .panel > header { display: flex; flex-wrap: wrap; align-items: center; justify-content: space-between; gap: 0.5rem }
 .panel h2 { font-size: 1.1rem }
 
+.bench { display: grid; gap: 1rem }
+
+.agreement { display: flex; align-items: center; gap: 0.5em; color: var(--saved); font-size: 0.9rem; font-weight: 500 }
+.agreement.is-off { color: var(--caution) }
+.agreement svg { flex: none }
+
+.readout { display: grid; grid-template-columns: repeat(auto-fit, minmax(8.5rem, 1fr)); gap: 0.5rem; margin: 0 }
+.readout dt { color: var(--muted-foreground); font-size: 0.8rem; font-weight: 400 }
+.readout dd { margin: 0; font-weight: 600; font-variant-numeric: tabular-nums }
+
 /* Charts */
 
 .chart { position: relative; user-select: none }
@@ -57,18 +69,22 @@ main {
 .chart .axis { stroke: var(--muted-foreground) }
 .chart .layer { fill: var(--tone); opacity: 0.42 }
 .chart .curve { fill: none; stroke: var(--foreground); stroke-width: 2.5; stroke-linejoin: round }
-.chart .observed { fill: none; stroke: var(--muted-foreground); stroke-width: 1.5 }
-.chart .observed-range { fill: var(--foreground); opacity: 0.09 }
+.chart .observed { fill: none; stroke: var(--records); stroke-width: 1.5 }
+.chart .observed-range { fill: var(--records); opacity: 0.13 }
+.chart :is(.estimate, .survivors) { fill: none; stroke: var(--records); stroke-width: 1.5 }
+.chart .estimate-range { fill: var(--records); opacity: 0.16 }
+.chart .crosshair { stroke: var(--muted-foreground); stroke-dasharray: 3 3 }
 
 .legend { display: flex; flex-wrap: wrap; gap: 0.1rem 1rem; margin: 0; padding: 0; color: var(--muted-foreground); font-size: 0.8rem; list-style: none }
 .legend li { display: flex; align-items: center; gap: 0.4em; margin: 0 }
 
 .swatch { display: inline-block; flex: none; width: 0.8em; height: 0.8em; border-radius: 0.2em; background: var(--tone) }
 .swatch.curve { width: 1.3em; height: 3px; background: var(--foreground) }
+.swatch.survivors { width: 2px; height: 1em; background: var(--records) }
 
-.swatch.observed {
+.swatch:is(.observed, .estimate) {
   width: 1.3em;
   border-radius: 0;
-  background: linear-gradient(var(--muted-foreground) 0 0) center / 100% 1.5px no-repeat,
-    color-mix(in srgb, var(--foreground) 12%, transparent);
+  background: linear-gradient(var(--records) 0 0) center / 100% 1.5px no-repeat,
+    color-mix(in srgb, var(--records) 18%, transparent);
 }

@@ -1,4 +1,5 @@
 import ./charts/rate_chart { RateChart }
+import ./comparison_panel { Agreement, ComparisonPanel }
 
 view Page() {
   <main>
@@ -12,7 +13,9 @@ view Page() {
       <section class="panel" id="shape">
         <header><h2>"Shape the failure rate"</h2></header>
         <RateChart/>
+        <Agreement/>
       </section>
+      <ComparisonPanel/>
     </div>
   </main>
 }

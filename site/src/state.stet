@@ -5,6 +5,7 @@ import ./rules/life_table { tabulate }
 import ./rules/reading { read_records }
 import ./rules/records
 import ./rules/spans
+import ./rules/survival
 
 pub var study = Example.power_supplies.study()
 
@@ -17,8 +18,12 @@ pub live factory = @study.factory
 live test_records = read_records(@records_text).records
 pub live tally = records.tally(@test_records)
 pub live rows = tabulate(@test_records)
+pub live steps = survival.estimate(@rows)
+pub live longest_test = @rows.last()?.hours() else 0.0
 
 // A span that's drawn needs enough failures for its rate to mean something.
 pub live drawn_spans = spans.split(@rows, (@tally.failed / 16).clamp(2, 50))
+live judged_spans = spans.split(@rows, 1)
+pub live mismatch = spans.worst_mismatch(@judged_spans, @curve)
 
 pub live frame = Frame.around(@drawn_spans, @curve, @factory)

@@ -1,0 +1,41 @@
+// Says how well the curve agrees with the records.
+import icons { Icon }
+import ./charts/survival_chart { SurvivalChart }
+import ./figures
+import ./rules/spans { Mismatch }
+import ./state
+
+pub view ComparisonPanel() {
+  <section class="panel" id="comparison">
+    <header><h2>"Check it against the records"</h2></header>
+    <SurvivalChart/>
+  </section>
+}
+
+pub view Agreement() {
+  <p class="agreement" class.is-off={state.mismatch is not none} role="status">
+    if state.mismatch is some(mismatch) {
+      <Icon name={icons.triangle_alert}/>
+      {describe(mismatch)}
+    } else {
+      <Icon name={icons.circle_check}/>
+      "The curve agrees with the records, to within chance."
+    }
+  </p>
+}
+
+fn describe(mismatch: Mismatch) -> Text {
+  side = if mismatch.expected > F64(mismatch.failed) { "high" } else { "low" }
+  ages = "{figures.amount(mismatch.from)} to {figures.hours(mismatch.to)}"
+
+  // A curve that has every part dead long before can expect more failures than there are parts.
+  expected = if mismatch.expected > F64(state.tally.parts()) {
+    "far more"
+  } else if mismatch.expected < 1.0 {
+    "under 1"
+  } else {
+    figures.whole(mismatch.expected)
+  }
+
+  "Too {side} from {ages}: {mismatch.failed.with_commas()} failed, and the curve expects {expected}."
+}
