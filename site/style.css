@@ -59,6 +59,21 @@ main {
 .readout dt { color: var(--muted-foreground); font-size: 0.8rem; font-weight: 400 }
 .readout dd { margin: 0; font-weight: 600; font-variant-numeric: tabular-nums }
 
+/* Fields */
+
+.number-field { gap: 0.15rem; min-width: 0; color: var(--muted-foreground); font-size: 0.8rem; font-weight: 400 }
+.number-field input { width: 100%; min-width: 0; color: var(--foreground); font-variant-numeric: tabular-nums }
+.number-field .input:has(:invalid) { border-color: var(--destructive) }
+
+.causes { display: flex; flex-wrap: wrap; gap: 0.75rem 1.25rem }
+.cause { display: flex; flex: 1 1 8rem; gap: 0.4rem; min-width: 0; margin: 0; padding: 0; border: 0 }
+.cause.early { flex: 3 1 16rem }
+.cause.wear_out { flex: 2 1 11.5rem }
+.cause legend { width: 100%; margin-bottom: 0.4rem; padding: 0 0 0.3rem; border-bottom: 3px solid var(--tone) }
+.cause legend label { font-weight: 600; white-space: nowrap }
+.cause:disabled legend { border-color: var(--border) }
+.cause .number-field { flex: 1 }
+
 /* Charts */
 
 .chart { position: relative; user-select: none }

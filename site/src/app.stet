@@ -1,21 +1,64 @@
-import ./charts/rate_chart { RateChart }
-import ./comparison_panel { Agreement, ComparisonPanel }
+import icons { Icon }
+import widgets/shortcuts
+import widgets/toasts
+import widgets/tooltips
+import ./comparison_panel { ComparisonPanel }
+import ./shape_panel { ShapePanel }
+import ./state
+
+type Shortcut = undo | redo
+
+const commands: List<shortcuts.Command<Shortcut>> = [
+  shortcuts.Command { id: Shortcut.undo, label: "Undo", keys: "mod+z" },
+  shortcuts.Command { id: Shortcut.redo, label: "Redo", keys: "mod+shift+z" },
+]
 
 view Page() {
-  <main>
-    <header class="masthead">
-      <hgroup>
-        <h1>"Bathtub Curve and Burn-In"</h1>
-        <p>"Weak parts fail young. How long should the factory run them hot before they ship?"</p>
-      </hgroup>
-    </header>
+  var listener = shortcuts.Listener()
+
+  <main on.keydown={if @listener.press(event, commands) is some(shortcut) { run(shortcut) }}>
+    <Masthead/>
     <div class="bench">
-      <section class="panel" id="shape">
-        <header><h2>"Shape the failure rate"</h2></header>
-        <RateChart/>
-        <Agreement/>
-      </section>
+      <ShapePanel/>
       <ComparisonPanel/>
     </div>
+    <toasts.ToastList/>
+    <tooltips.Tooltips/>
   </main>
+}
+
+fn run(shortcut: Shortcut) {
+  match shortcut {
+    :undo => state.undo_step()
+    :redo => state.redo_step()
+  }
+}
+
+view Masthead() {
+  <header class="masthead">
+    <hgroup>
+      <h1>"Bathtub Curve and Burn-In"</h1>
+      <p>"Weak parts fail young. How long should the factory run them hot before they ship?"</p>
+    </hgroup>
+    <div class="row">
+      <button
+        class="ghost icon"
+        aria-label="Undo"
+        data-tip="Undo"
+        disabled={not state.can_undo}
+        on.click={state.undo_step()}
+      >
+        <Icon name={icons.undo_2}/>
+      </button>
+      <button
+        class="ghost icon"
+        aria-label="Redo"
+        data-tip="Redo"
+        disabled={not state.can_redo}
+        on.click={state.redo_step()}
+      >
+        <Icon name={icons.redo_2}/>
+      </button>
+    </div>
+  </header>
 }

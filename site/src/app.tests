@@ -1,5 +1,5 @@
 import test_tabs { css, open_tab }
-import ./page_helpers { axes, corners, passes }
+import ./page_helpers { axes, corners, enter, passes }
 
 with test_tabs
 
@@ -13,4 +13,33 @@ test "the page opens on a bathtub" {
   }
 
   expect passes(corners(tab, "#rate-chart .layer.random"), chart.pixel(500.0, 1.5))
+}
+
+test "changes can be undone and redone, and outlast a reload" {
+  tab = open_tab("/")
+  enter(tab, "Weak parts", "9")
+  tab.click("Wear-out")
+  tab.press("ctrl+z")
+  expect tab.is_checked("Wear-out") and tab.value("Weak parts") == "9"
+  tab.click("Undo")
+  expect tab.value("Weak parts") == "6" and tab.is_disabled("Undo")
+  tab.press("ctrl+shift+z")
+  tab.reload()
+  expect tab.value("Weak parts") == "9" and tab.is_checked("Wear-out")
+}
+
+test "two tabs share the study, and neither can undo the other's work" {
+  (first, second) = (open_tab("/"), open_tab("/"))
+  enter(first, "Weak parts", "9")
+  enter(second, "Wear shape", "5")
+  expect first.value("Wear shape") == "5" and second.value("Weak parts") == "9"
+  expect first.is_disabled("Undo")
+}
+
+test "the page still works if nothing can be saved" {
+  tab = open_tab("/")
+  tab.set_storage_full(true)
+  enter(tab, "Weak parts", "9")
+  enter(tab, "Wear shape", "5")
+  expect tab.value("Weak parts") == "9" and tab.value("Wear shape") == "5"
 }

@@ -60,3 +60,8 @@ pub fn passes(path: [Point], point: Point) -> Bool {
 
   false
 }
+
+pub fn enter(tab: BrowserTab, field: Str, text: Str) {
+  tab.type(field, text)
+  tab.press("enter")
+}
