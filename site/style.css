@@ -90,6 +90,29 @@ main {
 .chart .estimate-range { fill: var(--records); opacity: 0.16 }
 .chart .crosshair { stroke: var(--muted-foreground); stroke-dasharray: 3 3 }
 
+.grip { position: absolute; translate: -50% -50%; min-height: 0; padding: 0; touch-action: none; cursor: move }
+.grip.sideways { cursor: ew-resize }
+.grip.up_and_down { cursor: ns-resize }
+
+/* The button is larger than its dot, to make room for a finger. */
+.grip.dot { display: grid; place-content: center; width: 36px; height: 36px; border-radius: 50%; background: none }
+
+.grip.dot::before {
+  content: "";
+  width: 19px;
+  height: 19px;
+  border: 3px solid var(--card);
+  border-radius: 50%;
+  background: var(--tone);
+  box-shadow: 0 0 0 1.5px var(--foreground), 0 2px 6px rgb(0 0 0 / 0.35);
+  transition: scale 0.12s;
+}
+
+.grip.dot:is(:hover, .is-held)::before { scale: 1.25 }
+
+/* A tip would cover the curve that's being dragged. */
+main:has(.grip.is-held) [role="tooltip"] { display: none }
+
 .legend { display: flex; flex-wrap: wrap; gap: 0.1rem 1rem; margin: 0; padding: 0; color: var(--muted-foreground); font-size: 0.8rem; list-style: none }
 .legend li { display: flex; align-items: center; gap: 0.4em; margin: 0 }
 

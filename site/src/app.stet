@@ -16,7 +16,10 @@ const commands: List<shortcuts.Command<Shortcut>> = [
 view Page() {
   var listener = shortcuts.Listener()
 
-  <main on.keydown={if @listener.press(event, commands) is some(shortcut) { run(shortcut) }}>
+  <main
+    on.keydown={if @listener.press(event, commands) is some(shortcut) { run(shortcut) }}
+    on.keydown.escape={state.cancel_gesture()}
+  >
     <Masthead/>
     <div class="bench">
       <ShapePanel/>

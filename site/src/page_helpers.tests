@@ -65,3 +65,13 @@ pub fn enter(tab: BrowserTab, field: Str, text: Str) {
   tab.type(field, text)
   tab.press("enter")
 }
+
+// Presses a grip on the rate chart, and drags it to an age and a rate without letting go.
+pub fn pull(tab: BrowserTab, grip: Str, age: F64, rate: F64) {
+  to = axes(tab, "#rate-chart", :cube_root, :logarithmic).pixel(age, rate)
+  tab.hover(grip)
+  tab.pointer_down()
+  tab.point_at(css("#rate-chart"), to.x, to.y)
+}
+
+pub fn is_about(text: Str, wanted: F64) -> Bool { number(text).is_near(wanted, wanted * 0.03) }

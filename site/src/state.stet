@@ -10,13 +10,17 @@ import ./rules/spans
 import ./rules/study { Study }
 import ./rules/survival
 
+// A drag shows its changes as it goes, and is saved as one step when it ends. The axes hold still
+// meanwhile, so that what's held stays under the pointer.
+data Gesture { study: Study, frame: Frame }
+
+var gesture: Gesture? = none
 var history = undo.History<Study>.new(max_steps: 200)
 
-// Undo mustn't erase what another tab has done.
 live saved =
-  storage.slot("study", Example.power_supplies.study(), on.outside_change: @history.clear())
+  storage.slot("study", Example.power_supplies.study(), on.outside_change: forget_steps())
 
-pub live study = @saved.value
+pub live study = @gesture?.study else @saved.value
 pub live can_undo = @history.can_undo()
 pub live can_redo = @history.can_redo()
 
@@ -37,23 +41,48 @@ pub live drawn_spans = spans.split(@rows, (@tally.failed / 16).clamp(2, 50))
 live judged_spans = spans.split(@rows, 1)
 pub live mismatch = spans.worst_mismatch(@judged_spans, @curve)
 
-pub live frame = Frame.around(@drawn_spans, @curve, @factory)
+pub live frame = @gesture?.frame else Frame.around(@drawn_spans, @curve, @factory)
 
 // Makes one step that can be undone.
 pub fn change(make_change: fn(edit Study)) {
-  var changed = copy @saved.value
+  var changed = copy @study
   make_change(edit changed)
+  @gesture = none
   if changed == @saved.value { return }
   @history.record(@saved.value)
   @saved.set(changed)
 }
 
-pub fn undo_step() {
-  var restored = copy @saved.value
-  if @history.undo(edit restored) { @saved.set(restored) }
+pub fn begin_gesture() { @gesture = Gesture { study: @study, frame: @frame } }
+
+// This does nothing once the gesture has been canceled, though the pointer may still be moving.
+pub fn preview(make_change: fn(edit Study)) {
+  if edit @gesture is some(going) { make_change(edit going.study) }
 }
 
-pub fn redo_step() {
+pub fn finish_gesture() {
+  change(_ => {})
+}
+
+pub fn cancel_gesture() { @gesture = none }
+
+// In the middle of a gesture, what's undone is the gesture.
+pub fn undo_step() {
+  if @study != @saved.value { return cancel_gesture() }
+  restore(study => _ = @history.undo(edit study))
+}
+
+pub fn redo_step() { restore(study => _ = @history.redo(edit study)) }
+
+fn restore(travel: fn(edit Study)) {
+  cancel_gesture()
   var restored = copy @saved.value
-  if @history.redo(edit restored) { @saved.set(restored) }
+  travel(edit restored)
+  @saved.set(restored)
+}
+
+// Neither Undo nor the end of a drag may erase what another tab has done.
+fn forget_steps() {
+  cancel_gesture()
+  @history.clear()
 }

@@ -3,6 +3,8 @@ import ../rules/curve { Cause, Curve, million }
 import ../rules/spans { Span }
 import ../state
 import ./chart { Chart, Key, Measured }
+import ./grip { Grip }
+import ./handles { Handle }
 import ./plot { Plot, Point }
 
 const height = 300.0
@@ -22,11 +24,24 @@ pub view RateChart() {
       for index, span in state.drawn_spans key index { <ObservedRate plot={@plot} span={span}/> }
       <path class="curve" d={@plot.line(rates(@plot, state.curve, Cause.all))}/>
     </Chart>
+    for handle in Handle.all {
+      if state.curve.has(handle.cause) { <CurveGrip plot={@plot} handle={handle}/> }
+    }
   </Measured>
   <ul class="legend">
-    <Key mark="curve">"Your curve"</Key>
+    <Key mark="curve">"Your curve: drag its dots"</Key>
     <Key mark="observed">"Rate in the records, with its 95% range"</Key>
   </ul>
+}
+
+view CurveGrip(plot: Plot, handle: Handle) {
+  <Grip
+    class="dot {handle.cause.name} {handle.freedom.name}"
+    aria-label={handle.label}
+    data-tip={handle.tip}
+    at={plot.pixel_within(handle.place(state.curve, plot.x))}
+    on.move={state.preview(study => handle.drag(edit study.curve, plot.value(value)))}
+  />
 }
 
 // The causes are stacked, with random failures as the floor of the tub.

@@ -1,0 +1,92 @@
+import test_tabs { css, open_blank_tab, open_tab }
+import ../page_helpers { axes, corners, enter, is_about, passes, pull }
+
+with test_tabs
+
+const early = "Move the early failures"
+const floor = "Move the random failures"
+const wear_life = "Move the wear-out life"
+
+test "the curve follows a drag as it goes, and the whole drag is one step" {
+  tab = open_tab("/")
+  pull(tab, early, 2000.0, 30.0)
+  expect is_about(tab.value("Their life"), 2000.0) and is_about(tab.value("Weak parts"), 21.2)
+  expect tab.has_text(css(".agreement"), "Too high")
+
+  tab.point_at(css("#rate-chart"), 200.0, 120.0)
+  tab.pointer_up()
+  tab.click("Undo")
+  expect tab.value("Their life") == "250" and tab.is_disabled("Undo")
+}
+
+test "each of the other dots moves its own number" {
+  (grip, field, age, wanted) = each(
+    (floor, "Per million hours", 100.0, 8.0),
+    (wear_life, "Wear-out life", 40_000.0, 40_000.0),
+    ("Move the start of wear-out", "Wear shape", 6500.0, 2.0),
+  )
+  tab = open_tab("/")
+  pull(tab, grip, age, 8.0)
+  tab.pointer_up()
+  tab.reload()
+  expect is_about(tab.value(field), wanted)
+}
+
+test "Escape or Undo in the middle of a drag puts the curve back" {
+  tab = open_tab("/")
+  enter(tab, "Weak parts", "7")
+  pull(tab, floor, 5000.0, 50.0)
+  tab.press(each("escape", "ctrl+z"))
+  tab.point_at(css("#rate-chart"), 200.0, 120.0)
+  tab.pointer_up()
+  expect tab.value("Per million hours") == "1.5" and tab.value("Weak parts") == "7"
+}
+
+test "a press that doesn't move, or a pointer that only passes over, changes nothing" {
+  tab = open_tab("/")
+  tab.click(early)
+  tab.hover(floor)
+  expect tab.is_disabled("Undo")
+}
+
+test "a touch that's interrupted is dropped, and one that ends is kept" {
+  tab = open_tab("/")
+  tab.finger_down(floor, 18.0, 18.0)
+  tab.finger_move(css("#rate-chart"), 300.0, 100.0)
+  expect tab.value("Per million hours") != "1.5"
+  tab.cancel_touch()
+  expect tab.value("Per million hours") == "1.5"
+
+  tab.finger_down(floor, 18.0, 18.0)
+  tab.finger_move(css("#rate-chart"), 300.0, 100.0)
+  tab.finger_up()
+  expect tab.value("Per million hours") != "1.5" and tab.is_enabled("Undo")
+}
+
+test "another tab's change in the middle of a drag isn't erased" {
+  (first, second) = (open_tab("/"), open_tab("/"))
+  pull(first, floor, 5000.0, 50.0)
+  enter(second, "Wear shape", "5")
+  first.pointer_up()
+  expect first.value("Wear shape") == "5" and second.value("Wear shape") == "5"
+}
+
+test "the arrow keys move a dot, but only along its own direction" {
+  tab = open_tab("/")
+  tab.press_in(wear_life, "up")
+  expect tab.is_disabled("Undo")
+  tab.press("right")
+  life = tab.value("Wear-out life").to_int() else 0
+  expect 65_000 < life < 68_000
+}
+
+test "a dot that's dragged off the chart stops at its edge, and can be dragged back" {
+  tab = open_tab("/")
+  tab.hover(early)
+  tab.pointer_down()
+  tab.point_at(css("#rate-chart"), 0.0, -20.0)
+  tab.pointer_up()
+  pull(tab, early, 500.0, 30.0)
+  tab.pointer_up()
+  expect is_about(tab.value("Their life"), 500.0)
+}
