@@ -18,6 +18,9 @@
 .early { --tone: var(--early) }
 .random { --tone: var(--random) }
 .wear_out { --tone: var(--wear-out) }
+.oven { --tone: var(--oven) }
+.scrap { --tone: light-dark(#8a5a3c, #c08a66) }
+.returns { --tone: light-dark(#8fa1b0, #64788a) }
 
 /* The page */
 
@@ -49,7 +52,38 @@ main {
 .panel > header { display: flex; flex-wrap: wrap; align-items: center; justify-content: space-between; gap: 0.5rem }
 .panel h2 { font-size: 1.1rem }
 
-.bench { display: grid; gap: 1rem }
+.bench { display: grid; grid-template-columns: minmax(0, 1fr); gap: 1rem }
+
+@media (width >= 62rem) {
+  .bench { grid-template-columns: minmax(0, 4fr) minmax(0, 3fr) }
+}
+
+.panel > header { min-height: 2rem; margin: 0 }
+.panel :is(h2, p) { margin: 0 }
+
+.advice { display: flex; align-items: center; justify-content: space-between; gap: 0.75rem; min-height: 4.25rem; padding: 0.55rem 0.85rem; border-radius: 0.6rem; background: color-mix(in srgb, var(--saved) 11%, transparent) }
+.advice strong { display: block; color: var(--saved); font-size: 1.15rem }
+.advice p { font-size: 0.875rem; line-height: 1.35 }
+.advice button { flex: none; border: 1px solid var(--border); background: var(--card) }
+
+.caveat { display: flex; gap: 0.5em; color: var(--caution); font-size: 0.85rem; line-height: 1.35 }
+.caveat svg { flex: none; margin-top: 0.15em }
+
+.length { display: grid; grid-template-columns: auto minmax(0, 1fr) 3.75rem; align-items: center; gap: 0.75rem }
+.length input { width: 100%; max-width: none; --primary: var(--oven) }
+.length output { font-size: 1.15rem; font-weight: 700; font-variant-numeric: tabular-nums; text-align: end; white-space: nowrap }
+
+.effects { display: grid; grid-template-columns: repeat(4, minmax(0, 1fr)); gap: 0.5rem; margin: 0 }
+.effects dt, .effects .note { color: var(--muted-foreground); font-size: 0.8rem; font-weight: 400; line-height: 1.3 }
+.effects dd { margin: 0; font-variant-numeric: tabular-nums; overflow-wrap: anywhere }
+.effects .note { min-height: 2lh }
+.effects .figure { font-size: 1.3rem; font-weight: 650; letter-spacing: -0.02em }
+.effects .better { color: var(--saved) }
+.effects .worse { color: var(--caution) }
+
+@media (width < 32rem) {
+  .effects { grid-template-columns: repeat(2, minmax(0, 1fr)) }
+}
 
 .agreement { display: flex; align-items: center; gap: 0.5em; color: var(--saved); font-size: 0.9rem; font-weight: 500 }
 .agreement.is-off { color: var(--caution) }
@@ -66,8 +100,8 @@ main {
 .number-field .input:has(:invalid) { border-color: var(--destructive) }
 
 .causes { display: flex; flex-wrap: wrap; gap: 0.75rem 1.25rem }
-.cause { display: flex; flex: 1 1 8rem; gap: 0.4rem; min-width: 0; margin: 0; padding: 0; border: 0 }
-.cause.early { flex: 3 1 16rem }
+.cause { display: flex; flex: 1 1 9.5rem; gap: 0.4rem; min-width: 0; margin: 0; padding: 0; border: 0 }
+.cause.early { flex: 3 1 15rem }
 .cause.wear_out { flex: 2 1 11.5rem }
 .cause legend { width: 100%; margin-bottom: 0.4rem; padding: 0 0 0.3rem; border-bottom: 3px solid var(--tone) }
 .cause legend label { font-weight: 600; white-space: nowrap }
@@ -89,6 +123,10 @@ main {
 .chart :is(.estimate, .survivors) { fill: none; stroke: var(--records); stroke-width: 1.5 }
 .chart .estimate-range { fill: var(--records); opacity: 0.16 }
 .chart .crosshair { stroke: var(--muted-foreground); stroke-dasharray: 3 3 }
+.chart .chosen { stroke: var(--oven); stroke-width: 2 }
+.chart .cheapest path { stroke: var(--saved); stroke-width: 1.5; stroke-dasharray: 4 3 }
+.chart .cheapest circle { fill: var(--saved) }
+.chart .cheapest text { fill: var(--saved); font-size: 12px; font-weight: 650 }
 
 .grip { position: absolute; translate: -50% -50%; min-height: 0; padding: 0; touch-action: none; cursor: move }
 .grip.sideways { cursor: ew-resize }
@@ -117,6 +155,7 @@ main:has(.grip.is-held) [role="tooltip"] { display: none }
 .legend li { display: flex; align-items: center; gap: 0.4em; margin: 0 }
 
 .swatch { display: inline-block; flex: none; width: 0.8em; height: 0.8em; border-radius: 0.2em; background: var(--tone) }
+.swatch.layer { opacity: 0.55 }
 .swatch.curve { width: 1.3em; height: 3px; background: var(--foreground) }
 .swatch.survivors { width: 2px; height: 1em; background: var(--records) }
 

@@ -2,6 +2,7 @@ import icons { Icon }
 import widgets/shortcuts
 import widgets/toasts
 import widgets/tooltips
+import ./burn_in_panel { BurnInPanel }
 import ./comparison_panel { ComparisonPanel }
 import ./shape_panel { ShapePanel }
 import ./state
@@ -23,6 +24,7 @@ view Page() {
     <Masthead/>
     <div class="bench">
       <ShapePanel/>
+      <BurnInPanel/>
       <ComparisonPanel/>
     </div>
     <toasts.ToastList/>

@@ -7,7 +7,9 @@ pub fn amount(value: F64) -> Text {
   value.round_to(2 - value.log10().floor().to_int_clamped()).without_exponent()
 }
 
-pub fn whole(value: F64) -> Text { value.round().to_int_clamped().with_commas() }
+pub fn count(value: F64) -> Int { value.round().to_int_clamped() }
+
+pub fn whole(value: F64) -> Text { count(value).with_commas() }
 
 // For an axis, where there's little room.
 pub fn compact(value: F64) -> Text {

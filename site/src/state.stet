@@ -2,6 +2,7 @@
 import storage
 import extra/undo
 import ./charts/frame { Frame }
+import ./rules/burn_in { Plan }
 import ./rules/examples { Example }
 import ./rules/life_table { tabulate }
 import ./rules/reading { read_records }
@@ -41,6 +42,11 @@ pub live drawn_spans = spans.split(@rows, (@tally.failed / 16).clamp(2, 50))
 live judged_spans = spans.split(@rows, 1)
 pub live mismatch = spans.worst_mismatch(@judged_spans, @curve)
 
+pub live plan = Plan(@curve, @factory)
+pub live untreated = @plan.after(0)
+pub live chosen = @plan.after(@study.burn_in_hours)
+pub live advised = @plan.after(@plan.advice.hours())
+
 pub live frame = @gesture?.frame else Frame.around(@drawn_spans, @curve, @factory)
 
 // Makes one step that can be undone.
@@ -58,6 +64,11 @@ pub fn begin_gesture() { @gesture = Gesture { study: @study, frame: @frame } }
 // This does nothing once the gesture has been canceled, though the pointer may still be moving.
 pub fn preview(make_change: fn(edit Study)) {
   if edit @gesture is some(going) { make_change(edit going.study) }
+}
+
+pub fn preview_burn_in(hours: F64) {
+  nearest = hours.round().to_int_clamped(0, @plan.longest())
+  preview(study => study.burn_in_hours = nearest)
 }
 
 pub fn finish_gesture() {

@@ -1,0 +1,138 @@
+// Where the length of burn-in is chosen, beside what it leads to.
+import icons { Icon }
+import ./charts/cost_chart { CostChart }
+import ./figures
+import ./state
+
+pub view BurnInPanel() {
+  <section class="panel" id="burn-in">
+    <header>
+      <h2>"Choose the burn-in"</h2>
+      <small class="muted">"For {state.factory.shipped.with_commas()} parts shipped"</small>
+    </header>
+    <Advice/>
+    <LengthSlider/>
+    <Effects/>
+    <CostChart/>
+    <Caveats/>
+  </section>
+}
+
+view Advice() {
+  live hours = state.advised.hours
+  live saving = state.untreated.bill.total() - state.advised.bill.total()
+
+  <div class="advice">
+    <p role="status">
+      match state.plan.advice {
+        :never_falls => {
+          <strong>"Don't burn in"</strong>
+          "The failure rate never falls, so the oven can't prevent a return."
+        }
+        :does_not_pay => {
+          <strong>"Burn-in doesn't pay"</strong>
+          "No length that's on offer saves more than it costs."
+        }
+        :burn_in(_) => {
+          <strong>"Burn in for {@hours.with_noun("hour", "hours")}"</strong>
+          "That's {figures.dollars(@saving)} cheaper than no burn-in."
+        }
+      }
+    </p>
+    <button class="small" disabled={state.chosen.hours == @hours} on.click={choose(@hours)}>
+      "Go to the cheapest"
+    </button>
+  </div>
+}
+
+fn choose(hours: Size) { state.change(study => study.burn_in_hours = hours) }
+
+view LengthSlider() {
+  fn slide(hours: Size) {
+    state.begin_gesture()
+    state.preview_burn_in(F64(hours))
+  }
+
+  // A slider that's let go where it started sends no change, so its pointerup ends the gesture too.
+  <div class="length">
+    <label for="length">"Time in the oven"</label>
+    <input
+      id="length"
+      type="range"
+      min="0"
+      max={state.plan.longest()}
+      value={state.chosen.hours}
+      on.input={slide(value)}
+      on.change={state.finish_gesture()}
+      on.pointerup={state.finish_gesture()}
+    />
+    <output for="length">"{state.chosen.hours.with_commas()} h"</output>
+  </div>
+}
+
+view Effects() {
+  live chosen = state.chosen
+  live scrap_share = @chosen.scrapped / (@chosen.scrapped + F64(state.factory.shipped))
+  live more_returns = figures.count(@chosen.returned) - figures.count(state.untreated.returned)
+  live more_cost = @chosen.bill.total() - state.untreated.bill.total()
+
+  <dl class="effects">
+    <Effect title="Scrapped" figure={figures.whole(@chosen.scrapped)}>
+      "{figures.percent(@scrap_share)} of those built"
+    </Effect>
+    <Effect title="Life used up" figure={figures.hours(@chosen.age)}>
+      if state.curve.has(:wear_out) {
+        "{figures.percent(@chosen.age / state.curve.wear_out.life)} of wear-out life"
+      } else {
+        "but nothing wears out"
+      }
+    </Effect>
+    <Effect
+      title="Warranty returns"
+      figure={figures.whole(@chosen.returned)}
+      change={@more_returns}
+    >
+      {compared(@more_returns, @more_returns.abs().with_commas(), "fewer")}
+    </Effect>
+    <Effect title="Total cost" figure={figures.dollars(@chosen.bill.total())} change={@more_cost}>
+      {compared(@more_cost, figures.dollars(@more_cost.abs()), "less")}
+    </Effect>
+  </dl>
+}
+
+view Effect(title: Str, figure: Str, change: Int = 0, children: view()) {
+  <div>
+    <dt>{title}</dt>
+    <dd class="figure">{figure}</dd>
+    <dd class="note" class.better={change < 0} class.worse={change > 0}>children()</dd>
+  </div>
+}
+
+fn compared(change: Int, size: Str, word_for_less: Str) -> Text {
+  if change == 0 { return "no change" }
+  "{size} {if change < 0 { word_for_less } else { "more" }}"
+}
+
+view Caveats() {
+  live warranty_end = state.advised.age + F64(state.factory.warranty_hours)
+
+  if state.mismatch is not none {
+    <Caveat>"These figures come from your curve, which doesn't agree with the records."</Caveat>
+  }
+  if @warranty_end > state.longest_test {
+    <Caveat>
+      "The records end at {figures.hours(state.longest_test)}, before the warranty does. Returns after that are the curve's guess."
+    </Caveat>
+  }
+  if state.plan.longest() < state.factory.oven_limit {
+    <Caveat>
+      "More than {state.plan.longest()} h in the oven would scrap over 99% of the parts."
+    </Caveat>
+  } else if state.advised.hours == state.factory.oven_limit {
+    <Caveat>"The cheapest is the longest that you allow. A longer burn-in might save more."</Caveat>
+  }
+}
+
+view Caveat(children: view()) {
+  <p class="caveat"><Icon name={icons.triangle_alert}/><span>children()</span></p>
+}

@@ -1,0 +1,92 @@
+import test_tabs { BrowserTab, css, open_tab }
+import ./page_helpers { axes, corners, enter, passes }
+
+with test_tabs
+
+const slider = "Time in the oven"
+
+fn effects(tab: BrowserTab) -> List<Text> { tab.texts(css(".effects > div")) }
+
+fn advice(tab: BrowserTab) -> Text { tab.texts(css(".advice p"))[0] }
+
+// The figures in this file were worked out in Python, from the first example's settings.
+test "the slider shows scrap, life used up, returns and cost" {
+  tab = open_tab("/")
+  tab.type(slider, "100")
+  expect effects(tab) == [
+    "Scrapped 671 6.29% of those built",
+    "Life used up 2,500 h 3.85% of wear-out life",
+    "Warranty returns 756 446 fewer",
+    "Total cost $420,180 $120,544 less",
+  ]
+  expect tab.texts(css("#burn-in .legend li"))
+    == ["Returns $339,998", "Scrap $26,828", "Oven time $53,354"]
+
+  tab.type(slider, "0")
+  expect tab.texts(css(".effects .figure")) == ["0", "0 h", "1,202", "$540,724"]
+  tab.click("Undo")
+  expect tab.value(slider) == "100"
+}
+
+test "the cheapest length is advised, marked and a click away" {
+  tab = open_tab("/")
+  expect advice(tab) == "Burn in for 35 hours That's $168,060 cheaper than no burn-in."
+  expect tab.texts(css(".cheapest text")) == ["Cheapest: 35 h"] and tab.count(css(".caveat")) == 0
+
+  chart = axes(tab, "#cost-chart")
+  mark = (tab.attribute(css(".cheapest circle"), "cx") else "").to_float() else 0.0
+  expect mark.is_near(chart.x.pixel(35.0), 0.1)
+
+  tab.click("Go to the cheapest")
+  expect tab.value(slider) == "35" and tab.is_disabled("Go to the cheapest")
+  expect effects(tab)[3] == "Total cost $372,664 $168,060 less"
+}
+
+test "the cost chart stacks returns, scrap and oven time" {
+  tab = open_tab("/")
+  chart = axes(tab, "#cost-chart")
+  for (mark, cost) in [
+    (".returns", 339_998.0), (".scrap", 366_826.0), (".oven", 420_180.0), (".curve", 420_180.0),
+  ] {
+    expect passes(corners(tab, "#cost-chart path{mark}"), chart.pixel(100.0, cost))
+  }
+}
+
+test "the dot on the cost chart drags the length, and stops at the ends" {
+  tab = open_tab("/")
+  chart = axes(tab, "#cost-chart")
+  tab.hover("Move the burn-in along its cost")
+  tab.pointer_down()
+  tab.point_at(css("#cost-chart"), chart.x.pixel(60.0), 100.0)
+  expect tab.value(slider) == "60"
+  tab.point_at(css("#cost-chart"), -200.0, 100.0)
+  tab.pointer_up()
+  expect tab.value(slider) == "0"
+}
+
+test "once the rate only rises, burn-in is advised against and is seen to cost more" {
+  tab = open_tab("/")
+  tab.click("Early failures")
+  tab.type(slider, "24")
+  expect advice(tab).starts_with("Don't burn in")
+  expect tab.texts(css(".cheapest text")) == ["Cheapest: none"]
+  expect effects(tab)[2..] == ["Warranty returns 664 24 more", "Total cost $310,997 $22,993 more"]
+  expect tab.texts(css(".caveat"))
+    == ["These figures come from your curve, which doesn't agree with the records."]
+}
+
+test "with very few weak parts, burn-in doesn't pay" {
+  tab = open_tab("/")
+  enter(tab, "Weak parts", "0.01")
+  expect advice(tab).starts_with("Burn-in doesn't pay")
+}
+
+test "a length that would scrap nearly everything isn't offered, and comes back when it can be" {
+  tab = open_tab("/")
+  tab.type(slider, "100")
+  enter(tab, "Wear-out life", "1000")
+  expect tab.value(slider) == "58"
+  expect tab.is_visible("More than 58 h in the oven would scrap over 99% of the parts.")
+  enter(tab, "Wear-out life", "65000")
+  expect tab.value(slider) == "100"
+}
