@@ -70,7 +70,7 @@ main {
 .caveat svg { flex: none; margin-top: 0.15em }
 
 .length { display: grid; grid-template-columns: auto minmax(0, 1fr) 3.75rem; align-items: center; gap: 0.75rem }
-.length input { width: 100%; max-width: none; --primary: var(--oven) }
+.length input { width: 100%; max-width: none }
 .length output { font-size: 1.15rem; font-weight: 700; font-variant-numeric: tabular-nums; text-align: end; white-space: nowrap }
 
 .effects { display: grid; grid-template-columns: repeat(4, minmax(0, 1fr)); gap: 0.5rem; margin: 0 }
@@ -97,7 +97,9 @@ main {
 
 .number-field { gap: 0.15rem; min-width: 0; color: var(--muted-foreground); font-size: 0.8rem; font-weight: 400 }
 .number-field input { width: 100%; min-width: 0; color: var(--foreground); font-variant-numeric: tabular-nums }
-.number-field .input:has(:invalid) { border-color: var(--destructive) }
+
+.factory-fields { display: grid; grid-template-columns: repeat(auto-fill, minmax(9.5rem, 1fr)); gap: 0.75rem }
+.number-field .input > span { white-space: nowrap }
 
 .causes { display: flex; flex-wrap: wrap; gap: 0.75rem 1.25rem }
 .cause { display: flex; flex: 1 1 9.5rem; gap: 0.4rem; min-width: 0; margin: 0; padding: 0; border: 0 }
@@ -123,6 +125,11 @@ main {
 .chart :is(.estimate, .survivors) { fill: none; stroke: var(--records); stroke-width: 1.5 }
 .chart .estimate-range { fill: var(--records); opacity: 0.16 }
 .chart .crosshair { stroke: var(--muted-foreground); stroke-dasharray: 3 3 }
+.chart .heat { fill: var(--oven); opacity: 0.22 }
+.chart .stage.oven { fill: var(--oven) }
+.chart .stage.warranty { fill: light-dark(#3d5360, #b4c6d1) }
+.chart .stage text { fill: var(--card); font-weight: 650 }
+.chart .stage.oven text { fill: #2b1c00 }
 .chart .chosen { stroke: var(--oven); stroke-width: 2 }
 .chart .cheapest path { stroke: var(--saved); stroke-width: 1.5; stroke-dasharray: 4 3 }
 .chart .cheapest circle { fill: var(--saved) }

@@ -4,6 +4,7 @@ import widgets/toasts
 import widgets/tooltips
 import ./burn_in_panel { BurnInPanel }
 import ./comparison_panel { ComparisonPanel }
+import ./factory_panel { FactoryPanel }
 import ./shape_panel { ShapePanel }
 import ./state
 
@@ -26,6 +27,7 @@ view Page() {
       <ShapePanel/>
       <BurnInPanel/>
       <ComparisonPanel/>
+      <FactoryPanel/>
     </div>
     <toasts.ToastList/>
     <tooltips.Tooltips/>

@@ -1,11 +1,45 @@
-// Puts a label and a unit around an `<input>`. The input is written by the caller, since it takes
-// its limits, and its message for a slip, from the type of its value.
-pub view Field(label: Str, unit: Str = "", tip: Str? = none, children: view()) {
+// A labeled number with its unit. An entry that's refused is explained, and the old number returns.
+import widgets/toasts
+import ./figures
+import ./rules/reading { without_thousands_commas }
+
+pub data Limits { low: F64, high: F64, is_whole: Bool = false }
+
+pub view NumberField(label: Str, unit: Str, tip: Str, number: F64, limits: Limits, on.enter: F64) {
+  fn enter(text: Str) {
+    if limits.read(text) is some(entered) { return on.enter(entered) }
+    toasts.show("{label}: enter {limits.describe()}.", kind: :warning)
+  }
+
   <label class="number-field" data-tip={tip}>
     <span>{label}</span>
     <span class="input">
-      children()
+      <input
+        inputmode="decimal"
+        autocomplete="off"
+        value={figures.exact(number)}
+        on.change={enter(value)}
+      />
       if not unit.is_empty() { <span aria-hidden="true">{unit}</span> }
     </span>
   </label>
+}
+
+fn Limits.read(self, text: Str) -> F64? {
+  number = try without_thousands_commas(text.trim()).to_float()
+  if @low <= number <= @high and (not @is_whole or number == number.round()) {
+    number
+  } else {
+    none
+  }
+}
+
+fn Limits.describe(self) -> Text {
+  "a {if @is_whole { "whole " } else { "" }}number from {figures.exact(@low)} to {figures.exact(@high)}"
+}
+
+test "what a field accepts" {
+  limits = Limits { low: 1.0, high: 5000.0, is_whole: true }
+  expect ["1", " 5,000 ", "2e3"].map(text => limits.read(text)) == [1.0, 5000.0, 2000.0]
+  expect ["0", "5001", "2.5", "1,5", "", "nan", "soon"].all(text => limits.read(text) is none)
 }

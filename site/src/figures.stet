@@ -11,6 +11,11 @@ pub fn count(value: F64) -> Int { value.round().to_int_clamped() }
 
 pub fn whole(value: F64) -> Text { count(value).with_commas() }
 
+// Every digit, for a field.
+pub fn exact(value: F64) -> Text {
+  if value == value.round() { whole(value) } else { value.without_exponent() }
+}
+
 // For an axis, where there's little room.
 pub fn compact(value: F64) -> Text {
   for (size, letter) in [(1e12, "T"), (1e9, "B"), (1e6, "M"), (1e3, "k")] {

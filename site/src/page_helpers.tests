@@ -4,7 +4,8 @@ import ./charts/plot { Point }
 import ./charts/scale { Scale, Spacing }
 
 fn number(text: Str) -> F64 {
-  plain = text.replace("$", "").replace("%", "").replace("k", "e3").replace("M", "e6")
+  plain =
+    text.replace(",", "").replace("$", "").replace("%", "").replace("k", "e3").replace("M", "e6")
   plain.to_float() else panic("a chart has something else where a number should be")
 }
 

@@ -3,9 +3,10 @@ import icons { Icon }
 import widgets/toasts
 import ./charts/rate_chart { RateChart }
 import ./comparison_panel { Agreement }
-import ./field { Field }
+import ./field { Limits, NumberField }
 import ./rules/curve { Cause }
 import ./rules/fit { fit }
+import ./rules/setting { Setting }
 import ./state
 
 pub view ShapePanel() {
@@ -18,7 +19,9 @@ pub view ShapePanel() {
     </header>
     <RateChart/>
     <Agreement/>
-    <div class="causes"><EarlyFields/><RandomFields/><WearOutFields/></div>
+    <div class="causes">
+      for cause in Cause.all { <CauseFields cause={cause}/> }
+    </div>
   </section>
 }
 
@@ -34,7 +37,7 @@ fn fit_curve() {
   }
 }
 
-view CauseFields(cause: Cause, children: view()) {
+view CauseFields(cause: Cause) {
   <fieldset class="cause {cause.name}" disabled={not state.curve.has(cause)}>
     <legend>
       <label>
@@ -46,69 +49,31 @@ view CauseFields(cause: Cause, children: view()) {
         {cause.title}
       </label>
     </legend>
-    children()
+    for each in Setting.all {
+      if each.cause == cause { <SettingField each={each}/> }
+    }
   </fieldset>
 }
 
-view EarlyFields() {
-  <CauseFields cause={:early}>
-    <Field label="Weak parts" unit="%">
-      <input
-        inputmode="decimal"
-        value={state.curve.early.percent}
-        on.change={state.change(study => study.curve.early.percent = value)}
-      />
-    </Field>
-    <Field label="Their life" unit="h" tip="63% of the flaws have shown by this age.">
-      <input
-        inputmode="decimal"
-        value={state.curve.early.life}
-        on.change={state.change(study => study.curve.early.life = value)}
-      />
-    </Field>
-    <Field
-      label="Early shape"
-      tip="The Weibull shape. A lower one crowds failures into the first hours."
-    >
-      <input
-        inputmode="decimal"
-        value={state.curve.early.shape}
-        on.change={state.change(study => study.curve.early.shape = value)}
-      />
-    </Field>
-  </CauseFields>
+view SettingField(each: Setting) {
+  (label, unit, tip) = wording(each)
+
+  <NumberField
+    label={label}
+    unit={unit}
+    tip={tip}
+    number={setting.get(state.curve, each)}
+    limits={Limits { low: each.low, high: each.high }}
+    on.enter={state.change(study => setting.set(edit study.curve, each, value))}
+  />
 }
 
-view RandomFields() {
-  <CauseFields cause={:random}>
-    <Field label="Per million hours" tip="One failure per million hours is 1,000 FIT.">
-      <input
-        inputmode="decimal"
-        value={state.curve.random.per_million_hours}
-        on.change={state.change(study => study.curve.random.per_million_hours = value)}
-      />
-    </Field>
-  </CauseFields>
-}
-
-view WearOutFields() {
-  <CauseFields cause={:wear_out}>
-    <Field label="Wear-out life" unit="h" tip="63% of the parts would have worn out by this age.">
-      <input
-        inputmode="decimal"
-        value={state.curve.wear_out.life}
-        on.change={state.change(study => study.curve.wear_out.life = value)}
-      />
-    </Field>
-    <Field
-      label="Wear shape"
-      tip="The Weibull shape. A higher one makes parts wear out closer together."
-    >
-      <input
-        inputmode="decimal"
-        value={state.curve.wear_out.shape}
-        on.change={state.change(study => study.curve.wear_out.shape = value)}
-      />
-    </Field>
-  </CauseFields>
+// A setting's label, unit and tip.
+table wording(each: Setting) -> (Str, Str, Str) {
+  :weak_percent => ("Weak parts", "%", "The share of new parts that have a flaw.")
+  :early_life   => ("Their life", "h", "63% of the flaws have shown by this age.")
+  :early_shape  => ("Early shape", "", "A lower Weibull shape crowds them into the first hours.")
+  :random_rate  => ("Per million hours", "", "One failure per million hours is 1,000 FIT.")
+  :wear_life    => ("Wear-out life", "h", "63% of the parts would have worn out by this age.")
+  :wear_shape   => ("Wear shape", "", "A higher Weibull shape makes a steeper wall.")
 }

@@ -11,7 +11,7 @@ const fields: List<Text> = [
 
 test "each number shapes its own part of the curve" {
   tab = open_tab("/")
-  numbers: List<Text> = ["10", "100", "0.5", "5", "40000", "3"]
+  numbers: List<Text> = ["10", "100", "0.5", "5", "40,000", "3"]
   for index, field in fields { enter(tab, field, numbers[index]) }
   expect fields.map(field => tab.value(field)) == numbers
 
@@ -48,7 +48,7 @@ test "a fit mends a bad curve, and a second fit adds no step" {
   expect tab.has_text(css(".agreement"), "Too high")
     and tab.has_text(css(".agreement"), "expects far more")
   tab.click("Fit to the records")
-  expect fields.map(field => tab.value(field)) == ["6.59", "279", "0.605", "2.1", "64000", "3.95"]
+  expect fields.map(field => tab.value(field)) == ["6.59", "279", "0.605", "2.1", "64,000", "3.95"]
   expect tab.texts(css(".agreement")) == [agrees]
 
   tab.click("Fit to the records")

@@ -33,6 +33,7 @@ pub view CostChart() {
       class="dot oven sideways"
       aria-label="Move the burn-in along its cost"
       at={@chosen}
+      key_step={@plot.x.pixel(1.0) - @plot.left()}
       on.move={state.preview_burn_in(@plot.x.value(value.x))}
     />
   </Measured>

@@ -2,10 +2,8 @@
 import ../state
 import ./plot { Point }
 
-const key_step = 6.0
-
-// `at` is in the chart's pixels, and so is the point that `on.move` sends.
-pub view Grip(at: Point, on.move: Point, children: view(), ...button) {
+// `at` is in the chart's pixels, and so are `key_step` and the point that `on.move` sends.
+pub view Grip(at: Point, key_step: F64 = 6.0, on.move: Point, children: view(), ...button) {
   // While a pointer holds the grip, this leads from the window's pixels to the chart's.
   var offset: Point? = none
 

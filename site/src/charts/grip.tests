@@ -76,7 +76,7 @@ test "the arrow keys move a dot, but only along its own direction" {
   tab.press_in(wear_life, "up")
   expect tab.is_disabled("Undo")
   tab.press("right")
-  life = tab.value("Wear-out life").to_int() else 0
+  life = tab.value("Wear-out life").replace(",", "").to_int() else 0
   expect 65_000 < life < 68_000
 }
 

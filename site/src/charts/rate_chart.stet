@@ -6,6 +6,7 @@ import ./chart { Chart, Key, Measured }
 import ./grip { Grip }
 import ./handles { Handle }
 import ./plot { Plot, Point }
+import ./timeline { ShippingGrip, Timeline }
 
 const height = 300.0
 
@@ -21,9 +22,11 @@ pub view RateChart() {
       y_title="Failures per million hours"
     >
       <Layers plot={@plot} curve={state.curve}/>
+      <Timeline plot={@plot}/>
       for index, span in state.drawn_spans key index { <ObservedRate plot={@plot} span={span}/> }
       <path class="curve" d={@plot.line(rates(@plot, state.curve, Cause.all))}/>
     </Chart>
+    <ShippingGrip plot={@plot}/>
     for handle in Handle.all {
       if state.curve.has(handle.cause) { <CurveGrip plot={@plot} handle={handle}/> }
     }

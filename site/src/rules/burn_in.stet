@@ -5,12 +5,12 @@
 import json { Json }
 import ./curve { Curve }
 
-pub type WarrantyHours = Int where 1 <= it <= 1_000_000, "Enter from 1 to 1,000,000 whole hours."
-pub type Acceleration = F64 where 1.0 <= it <= 10_000.0, "Enter from 1 to 10,000."
-pub type OvenLimit = Int where 1 <= it <= 1000, "Enter from 1 to 1,000 whole hours."
-pub type Batch = Int where 1000 <= it <= 100_000_000, "Enter from 1,000 to 100,000,000 parts."
-pub type Price = F64 where 0.0 <= it <= 1e7, "Enter from 0 to 10,000,000."
-pub type HourlyPrice = F64 where 0.0 <= it <= 1e4, "Enter from 0 to 10,000."
+pub type WarrantyHours = Int where 1 <= it <= 1_000_000
+pub type Acceleration = F64 where 1.0 <= it <= 10_000.0
+pub type OvenLimit = Int where 1 <= it <= 1000
+pub type Batch = Int where 1000 <= it <= 100_000_000
+pub type Price = F64 where 0.0 <= it <= 1e7
+pub type HourlyPrice = F64 where 0.0 <= it <= 1e4
 pub type Dollars = Int where 0 <= it <= 1_000_000_000_000_000_000
 
 // An hour in the oven ages a part as much as `acceleration` hours of normal use.

@@ -10,13 +10,13 @@ pub table Cause | title: Str {
   wear_out      | "Wear-out"
 }
 
-pub type Life = F64 where 0.001 <= it <= 1e10, "Enter from 0.001 to 10,000,000,000 hours."
-pub type WeakPercent = F64 where 1e-6 <= it <= 90.0, "Enter from 0.000001 to 90 percent."
-pub type RandomRate = F64 where 1e-6 <= it <= 1e9, "Enter from 0.000001 to 1,000,000,000."
+pub type Life = F64 where 0.001 <= it <= 1e10
+pub type WeakPercent = F64 where 1e-6 <= it <= 90.0
+pub type RandomRate = F64 where 1e-6 <= it <= 1e9
 
 // A Weibull rate falls with age if its shape is under 1, and rises if it's over 1.
-pub type FallingShape = F64 where 0.2 <= it <= 0.95, "Enter a shape from 0.2 to 0.95."
-pub type RisingShape = F64 where 1.1 <= it <= 30.0, "Enter a shape from 1.1 to 30."
+pub type FallingShape = F64 where 0.2 <= it <= 0.95
+pub type RisingShape = F64 where 1.1 <= it <= 30.0
 
 pub const million = 1e6
 

@@ -82,7 +82,8 @@ fn fields_of(line: Str) -> List<Text> {
   plain.words().list().map(without_thousands_commas)
 }
 
-fn without_thousands_commas(field: Str) -> Text {
+// Leaves any other comma where it is, so that "1,5" isn't read as 15.
+pub fn without_thousands_commas(field: Str) -> Text {
   groups = field.split(',').list()
   is_grouped = groups[0].size <= 3
     and not groups[0].starts_with("0")

@@ -1,0 +1,73 @@
+// The facts about the factory and the warranty that the costs depend on.
+import ./field { Limits, NumberField }
+import ./rules/burn_in { Factory }
+import ./state
+
+table Fact     | label: Str                | unit: Str         | tip: Str {
+  warranty     | "Warranty"                | "h of use"        | "A year of running day and night is 8,760 hours."
+  shipped      | "Parts shipped"           | ""                | "Each part that's scrapped is made up by another."
+  acceleration | "Heat ages a part"        | "× faster"        | "An hour in the oven counts as this many hours of normal use."
+  oven_limit   | "Longest burn-in"         | "h"               | "The cheapest length is sought up to this one."
+  oven_price   | "Cost of the oven"        | "$ per part-hour" | "Power, racks and labor, for one part for one hour."
+  part_price   | "Cost of a scrapped part" | "$"               | "What's lost when a part fails in the oven."
+  return_price | "Cost of a return"        | "$"               | "Include the replacement, the shipping and the lost goodwill."
+}
+
+table limits_of(fact: Fact) -> Limits {
+  :warranty                    => Limits { low: 1.0, high: 1e6, is_whole: true }
+  :shipped                     => Limits { low: 1000.0, high: 1e8, is_whole: true }
+  :acceleration                => Limits { low: 1.0, high: 1e4 }
+  :oven_limit                  => Limits { low: 1.0, high: 1000.0, is_whole: true }
+  :oven_price                  => Limits { low: 0.0, high: 1e4 }
+  :part_price or :return_price => Limits { low: 0.0, high: 1e7 }
+}
+
+pub view FactoryPanel() {
+  <section class="panel" id="factory">
+    <header><h2>"Your factory"</h2></header>
+    <div class="factory-fields">
+      for fact in Fact.all {
+        <NumberField
+          label={fact.label}
+          unit={fact.unit}
+          tip={fact.tip}
+          number={fact.get(state.factory)}
+          limits={limits_of(fact)}
+          on.enter={state.change(study => fact.set(edit study.factory, value))}
+        />
+      }
+    </div>
+  </section>
+}
+
+fn Fact.get(self, factory: Factory) -> F64 {
+  match self {
+    :warranty => F64(factory.warranty_hours)
+    :shipped => F64(factory.shipped)
+    :acceleration => factory.acceleration
+    :oven_limit => F64(factory.oven_limit)
+    :oven_price => factory.oven_price
+    :part_price => factory.part_price
+    :return_price => factory.return_price
+  }
+}
+
+fn Fact.set(self, edit factory: Factory, number: F64) {
+  match self {
+    :warranty => factory.warranty_hours = number.to_int_clamped()
+    :shipped => factory.shipped = number.to_int_clamped()
+    :acceleration => factory.acceleration = number
+    :oven_limit => factory.oven_limit = number.to_int_clamped()
+    :oven_price => factory.oven_price = number
+    :part_price => factory.part_price = number
+    :return_price => factory.return_price = number
+  }
+}
+
+test "a factory can hold all that its fields accept" (before: Factory, fact: Fact) {
+  var factory = before
+  for number in [limits_of(fact).low, limits_of(fact).high] {
+    fact.set(edit factory, number)
+    expect fact.get(factory) == number
+  }
+}

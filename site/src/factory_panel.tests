@@ -1,0 +1,48 @@
+import test_tabs { css, open_tab }
+import ./page_helpers { enter }
+
+with test_tabs
+
+// The figures were worked out in Python.
+test "every fact about the factory goes into the costs" {
+  tab = open_tab("/")
+  for (field, text) in [
+    ("Warranty", "8760"),
+    ("Parts shipped", "50000"),
+    ("Heat ages a part", "10"),
+    ("Longest burn-in", "300"),
+    ("Cost of the oven", "0.2"),
+    ("Cost of a scrapped part", "75"),
+    ("Cost of a return", "900"),
+  ] {
+    enter(tab, field, text)
+  }
+
+  expect tab.texts(css(".effects .figure")) == ["1,193", "80 h", "2,528", "$2,446,883"]
+  expect tab.texts(css(".advice strong")) == ["Burn in for 49 hours"]
+  expect tab.attribute("Time in the oven", "max") == "300"
+}
+
+test "the page says when the oven's limit or the records' end holds the advice back" {
+  tab = open_tab("/")
+  enter(tab, "Longest burn-in", "5")
+  expect tab.texts(css(".caveat"))
+    == ["The cheapest is the longest that you allow. A longer burn-in might save more."]
+  expect tab.value("Time in the oven") == "5"
+
+  // Nine parts in ten now come back whatever the oven does, so no burn-in pays.
+  enter(tab, "Warranty", "80000")
+  expect tab.texts(css(".caveat")) == [
+    "The records end at 72,000 h, before the warranty does. Returns after that are the curve's guess.",
+  ]
+}
+
+test "a price below zero is refused, and a price of zero is not" {
+  tab = open_tab("/")
+  enter(tab, "Cost of a return", "-5")
+  tab.click(css("h1"))
+  expect tab.value("Cost of a return") == "450"
+    and tab.has_text(css("body"), "Cost of a return: enter a number from 0 to 10,000,000.")
+  enter(tab, "Cost of a return", "0")
+  expect tab.texts(css(".advice strong")) == ["Burn-in doesn't pay"]
+}
