@@ -93,6 +93,18 @@ main {
 .readout dt { color: var(--muted-foreground); font-size: 0.8rem; font-weight: 400 }
 .readout dd { margin: 0; font-weight: 600; font-variant-numeric: tabular-nums }
 
+.by-cause { display: grid; grid-template-columns: auto minmax(2rem, 1fr) auto auto; gap: 0.35rem 0.75rem; margin: 0; padding: 0; font-size: 0.875rem; font-variant-numeric: tabular-nums }
+.by-cause li { display: grid; grid-column: 1 / -1; grid-template-columns: subgrid; align-items: center; margin: 0 }
+.by-cause .counts { min-width: 4.75rem; color: var(--muted-foreground); text-align: end }
+.by-cause .difference { min-width: 6.25rem; font-weight: 600; text-align: end }
+.by-cause .bar { display: flex; height: 1rem }
+.by-cause .kept { background: var(--tone) }
+.by-cause .added { background: repeating-linear-gradient(135deg, var(--tone) 0 2px, transparent 2px 4px) }
+:is(.by-cause .prevented, .swatch.prevented) { background: color-mix(in srgb, var(--saved) 14%, transparent); box-shadow: inset 0 0 0 1.25px var(--saved) }
+
+.better { color: var(--saved) }
+.worse { color: var(--caution) }
+
 /* Fields */
 
 .number-field { gap: 0.15rem; min-width: 0; color: var(--muted-foreground); font-size: 0.8rem; font-weight: 400 }
@@ -125,6 +137,9 @@ main {
 .chart :is(.estimate, .survivors) { fill: none; stroke: var(--records); stroke-width: 1.5 }
 .chart .estimate-range { fill: var(--records); opacity: 0.16 }
 .chart .crosshair { stroke: var(--muted-foreground); stroke-dasharray: 3 3 }
+.chart .returned { fill: var(--tone) }
+.chart .prevented { fill: var(--saved); fill-opacity: 0.14; stroke: var(--saved); stroke-width: 1.25 }
+.chart .before { stroke: var(--foreground); stroke-width: 1.5 }
 .chart .heat { fill: var(--oven); opacity: 0.22 }
 .chart .stage.oven { fill: var(--oven) }
 .chart .stage.warranty { fill: light-dark(#3d5360, #b4c6d1) }
@@ -164,6 +179,7 @@ main:has(.grip.is-held) [role="tooltip"] { display: none }
 .swatch { display: inline-block; flex: none; width: 0.8em; height: 0.8em; border-radius: 0.2em; background: var(--tone) }
 .swatch.layer { opacity: 0.55 }
 .swatch.curve { width: 1.3em; height: 3px; background: var(--foreground) }
+.swatch.before { width: 1.1em; height: 2px; background: var(--foreground) }
 .swatch.survivors { width: 2px; height: 1em; background: var(--records) }
 
 .swatch:is(.observed, .estimate) {

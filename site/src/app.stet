@@ -5,6 +5,7 @@ import widgets/tooltips
 import ./burn_in_panel { BurnInPanel }
 import ./comparison_panel { ComparisonPanel }
 import ./factory_panel { FactoryPanel }
+import ./returns_panel { ReturnsPanel }
 import ./shape_panel { ShapePanel }
 import ./state
 
@@ -27,6 +28,7 @@ view Page() {
       <ShapePanel/>
       <BurnInPanel/>
       <ComparisonPanel/>
+      <ReturnsPanel/>
       <FactoryPanel/>
     </div>
     <toasts.ToastList/>
