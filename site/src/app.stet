@@ -5,6 +5,7 @@ import widgets/tooltips
 import ./burn_in_panel { BurnInPanel }
 import ./comparison_panel { ComparisonPanel }
 import ./factory_panel { FactoryPanel }
+import ./records_bar { RecordsBar }
 import ./returns_panel { ReturnsPanel }
 import ./shape_panel { ShapePanel }
 import ./state
@@ -24,6 +25,7 @@ view Page() {
     on.keydown.escape={state.cancel_gesture()}
   >
     <Masthead/>
+    <RecordsBar/>
     <div class="bench">
       <ShapePanel/>
       <BurnInPanel/>

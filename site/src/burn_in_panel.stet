@@ -116,6 +116,11 @@ fn compared(change: Int, size: Str, word_for_less: Str) -> Text {
 view Caveats() {
   live warranty_end = state.advised.age + F64(state.factory.warranty_hours)
 
+  if state.tally.failed == 0 {
+    <Caveat>
+      "No part in the records failed, so there's nothing to fit. The curve is only a guess."
+    </Caveat>
+  }
   if state.mismatch is not none {
     <Caveat>"These figures come from your curve, which doesn't agree with the records."</Caveat>
   }

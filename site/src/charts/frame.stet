@@ -10,7 +10,10 @@ pub data Frame { ages: Axis, rates: Axis }
 // Makes room for the records, the warranty and the main points of the curve.
 pub fn Frame.around(spans: [Span], curve: Curve, factory: Factory) -> Frame {
   var ages = spans.map(span => span.to)
-  ages.push(factory.age_after(factory.oven_limit) + F64(factory.warranty_hours))
+  warranty_end = factory.age_after(factory.oven_limit) + F64(factory.warranty_hours)
+
+  // A warranty that's far longer than the test is cut short, or it would squeeze the records flat.
+  ages.push(min(warranty_end, ages.last().map(longest => longest * 8.0) else warranty_end))
 
   var rates = spans.filter(span => span.failed() > 0).map(span => span.rate())
   if curve.random.is_on { rates.push(curve.random.per_million_hours / million) }

@@ -22,7 +22,7 @@ pub fn Example.study(self) -> Study {
   }
 
   Study {
-    title: @title,
+    title: "{@title} (simulated)",
     records: simulate_test(curve, racks, seed),
     curve,
     factory,

@@ -1,0 +1,53 @@
+// Says which records are in use, and offers others.
+import icons { Icon }
+import widgets/menus
+import ./records_dialog { Draft, RecordsDialog }
+import ./rules/examples { Example }
+import ./state
+
+pub view RecordsBar() {
+  var draft: Draft? = none
+
+  <section class="records-bar" aria-label="Records in use">
+    <h2>{state.study.title}</h2>
+    <Counts/>
+    <div class="row">
+      <button
+        class="ghost"
+        on.click={@draft = Draft { title: state.study.title, records: state.study.records }}
+      >
+        <Icon name={icons.pencil}/>"Edit"
+      </button>
+      <ExampleMenu/>
+      <button class="primary" on.click={@draft = Draft {}}>
+        <Icon name={icons.clipboard_paste}/>"Paste your records"
+      </button>
+    </div>
+  </section>
+  if @draft is some(start) { <RecordsDialog start={start} on.close={@draft = none}/> }
+}
+
+view Counts() {
+  live tally = state.tally
+  live failed_percent = F64(@tally.failed) * 100.0 / F64(max(@tally.parts(), 1))
+
+  <p class="tally">
+    <span><strong>{@tally.parts().with_commas()}</strong>" tested"</span>
+    <span class="meter"><span style.width="{@failed_percent}%"></span></span>
+    <span><strong>{@tally.failed.with_commas()}</strong>" failed"</span>
+    <span class="survived"><strong>{@tally.survived.with_commas()}</strong>" still working"</span>
+  </p>
+}
+
+view ExampleMenu() {
+  <menus.Menu class="ghost">
+    view label() { "Examples"<Icon name={icons.chevron_down}/> }
+    for example in Example.all {
+      <menus.MenuItem aria-label={example.title} on.click={open_example(example)}>
+        <span class="example">{example.title}<small class="muted">{example.lesson}</small></span>
+      </menus.MenuItem>
+    }
+  </menus.Menu>
+}
+
+fn open_example(example: Example) { state.change(study => study = example.study()) }

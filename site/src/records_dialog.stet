@@ -1,0 +1,125 @@
+// Where records are pasted or edited. Nothing changes until every line can be read.
+import uploads
+import extra/code_view
+import widgets/dialog
+import ./rules/fit { fit }
+import ./rules/life_table { tabulate }
+import ./rules/reading { Reading, read_records }
+import ./rules/records { tally }
+import ./state
+
+const problems_listed = 3
+
+pub data Draft { title: Text = "", records: Text = "" }
+
+// A click outside doesn't close this dialog, since that would lose what's been typed.
+pub view RecordsDialog(start: Draft, on.close) {
+  var draft = start
+  var refits = true
+  var notice = ""
+  live reading = read_records(@draft.records)
+  live is_usable = @reading.problems.is_empty() and not @reading.records.is_empty()
+
+  action open_file(file: File) {
+    restart if running
+
+    text = await Files.read_text(file)
+    @notice = if text is none { "That file isn't plain text. Save it as CSV in UTF-8." } else { "" }
+    @draft.records = text else return
+  }
+
+  fn use_records() {
+    if not @is_usable { return }
+    fitted = if @refits { fit(tabulate(@reading.records)) } else { none }
+    state.change(study => {
+      study.title = if @draft.title.is_blank() { "Your records" } else { @draft.title.trim() }
+      study.records = copy @draft.records
+      if fitted is some(curve) { study.curve = copy curve }
+    })
+
+    on.close()
+  }
+
+  <dialog.AlertDialog class="records-dialog" aria-label="Test records" on.close={on.close()}>
+    <form on.submit={use_records()}>
+      <h2>"Test records"</h2>
+      <label>
+        "Name" <input placeholder="Your records" maxlength="60" value={edit @draft.title}/>
+      </label>
+      <div class="records-entry">
+        <uploads.DropZone on.files={if value.first() is some(file) { open_file(file) }}>
+          <code_view.CodeField
+            aria-label="Lifetimes"
+            placeholder="Paste lifetimes here"
+            autofocus
+            marks={marks(@draft.records, @reading)}
+            value={edit @draft.records}
+          />
+        </uploads.DropZone>
+        <Help>
+          <uploads.FileButton
+            class="small"
+            accept=".csv,.tsv,.txt"
+            multiple={false}
+            on.files={if value.first() is some(file) { open_file(file) }}
+          >
+            "Open a file"
+          </uploads.FileButton>
+        </Help>
+      </div>
+      <div class="findings" role="status">
+        if not @notice.is_empty() { <p class="worse">{@notice}</p> }
+        <Findings reading={@reading}/>
+      </div>
+      <footer>
+        <label><input type="checkbox" checked={edit @refits}/>"Fit the curve to them"</label>
+        <button type="button" on.click={on.close()}>"Cancel"</button>
+        <button class="primary" disabled={not @is_usable}>"Use these records"</button>
+      </footer>
+    </form>
+  </dialog.AlertDialog>
+}
+
+view Help(children: view()) {
+  <div class="records-help">
+    <p>
+      "Put an age on each line, in hours of normal use. If the test ran hot, multiply its hours up first."
+    </p>
+    <dl>
+      <dt><code>"120 F"</code></dt><dd>"failed at 120 hours"</dd>
+      <dt><code>"5000 S"</code></dt><dd>"still working when its test ended at 5,000"</dd>
+      <dt><code>"5000 S 40"</code></dt><dd>"40 parts like that"</dd>
+    </dl>
+    <p>"Columns from a spreadsheet work too, as does a plain list with a + after each survivor."</p>
+    children()
+  </div>
+}
+
+view Findings(reading: Reading) {
+  live counts = tally(reading.records)
+  live unlisted = reading.problems.size - problems_listed
+
+  if not reading.problems.is_empty() {
+    for problem in reading.problems[..min(problems_listed, reading.problems.size)] {
+      <p class="worse"><strong>"Line {problem.line}: "</strong>{problem.fault.explanation}</p>
+    }
+    if @unlisted > 0 {
+      <p class="worse">"And {@unlisted.with_noun("more line", "more lines")}."</p>
+    }
+  } else if reading.records.is_empty() {
+    <p class="muted">"No parts yet."</p>
+  } else {
+    <p>
+      <strong>"{@counts.parts().with_noun("part", "parts")}: "</strong>
+      "{@counts.failed.with_commas()} failed, {@counts.survived.with_commas()} still working."
+    </p>
+  }
+}
+
+// The first hundred marks are enough to show the way.
+fn marks(text: Str, reading: Reading) -> List<code_view.Mark> {
+  lines = text.lines()
+  reading.problems[..min(100, reading.problems.size)].map(problem => {
+    code_view.Mark { line: problem.line, start: 0, end: lines.get(problem.line - 1)?.size else 0 }
+  })
+}

@@ -1,0 +1,90 @@
+import test_tabs { BrowserTab, css, open_tab }
+import ./page_helpers { enter, use_records }
+
+with test_tabs
+
+fn counts(tab: BrowserTab) -> List<Text> { tab.texts(css(".tally strong")) }
+
+fn findings(tab: BrowserTab) -> List<Text> { tab.texts(css(".findings p")) }
+
+test "pasted records are counted, fitted and kept, and Undo brings the last ones back" {
+  tab = open_tab("/")
+  tab.click("Paste your records")
+  expect findings(tab) == ["No parts yet."] and tab.is_disabled("Use these records")
+  tab.paste("Lifetimes", "Hours\tResult\tParts\n100\tF\n350\tF\n600\tF\n900\tF\n1,000\tS\t8\n")
+  tab.type("Name", "Relays")
+  expect findings(tab) == ["12 parts: 4 failed, 8 still working."]
+  tab.click("Use these records")
+
+  // That's 4 failures in 9,950 hours on test.
+  expect counts(tab) == ["12", "4", "8"] and tab.is_visible("Relays")
+  expect tab.value("Per million hours") == "402" and not tab.is_checked("Early failures")
+  expect tab.texts(css(".advice strong")) == ["Don't burn in"]
+  expect counts(open_tab("/")) == ["12", "4", "8"]
+
+  tab.click("Undo")
+  expect counts(tab) == ["800", "211", "589"] and tab.value("Weak parts") == "6"
+}
+
+test "records with a bad line can't be used until it's mended" {
+  tab = open_tab("/")
+  tab.click("Paste your records")
+  tab.paste("Lifetimes", "10 F\n20 maybe\n30 S")
+  expect findings(tab) == ["Line 2: After the age, write F for failed or S for still working."]
+  tab.press_in("Name", "enter")
+  expect tab.is_disabled("Use these records")
+
+  tab.type("Lifetimes", "1 a\n2 b\n3 c\n4 d\n5 e")
+  expect findings(tab).last() == "And 2 more lines."
+  tab.type("Lifetimes", "10 F\n20 S")
+  tab.click("Use these records")
+  expect counts(tab) == ["2", "1", "1"]
+}
+
+test "an edit that's canceled leaves nothing behind, and one without a fit keeps the curve" {
+  tab = open_tab("/")
+  tab.click("Edit")
+  tab.type("Lifetimes", "5 F")
+  tab.click("Cancel")
+  expect tab.is_disabled("Undo")
+
+  tab.click("Edit")
+  expect findings(tab) == ["800 parts: 211 failed, 589 still working."]
+  tab.type("Lifetimes", "5 F")
+  tab.click("Fit the curve to them")
+  tab.click("Use these records")
+  expect counts(tab) == ["1", "1", "0"] and tab.value("Weak parts") == "6"
+}
+
+test "records in which nothing failed are drawn, but not fitted" {
+  tab = open_tab("/")
+  use_records(tab, "30000+ 5")
+  expect counts(tab) == ["5", "0", "5"] and tab.is_disabled("Fit to the records")
+  expect tab.texts(css("#comparison dd")) == ["26,280 h", "88%", "100%", "5"]
+  expect tab.has_text(css(".caveat"), "No part in the records failed")
+}
+
+test "a file can be opened or dropped, and one that isn't text is refused" {
+  tab = open_tab("/")
+  tab.add_file("test.csv", "text/csv", "time,event\r\n5,1\r\n9,0\r\n9,0\r\n".bytes)
+  tab.add_file("test.xlsx", "application/zip", [0xff, 0xfe, 0xfd])
+  tab.click("Paste your records")
+  tab.type(css("input[type=file]"), "test.csv")
+  expect findings(tab) == ["3 parts: 1 failed, 2 still working."]
+  tab.drop_files(css(".drop-zone"), ["test.xlsx"])
+  expect findings(tab) == [
+    "That file isn't plain text. Save it as CSV in UTF-8.",
+    "3 parts: 1 failed, 2 still working.",
+  ]
+}
+
+test "an example replaces the whole study, in one step" {
+  tab = open_tab("/")
+  enter(tab, "Cost of a return", "999")
+  tab.click("Examples")
+  tab.click("Cooling fans")
+  expect counts(tab)[0] == "120" and tab.value("Cost of a return") == "90"
+  expect tab.texts(css(".advice strong")) == ["Don't burn in"]
+  tab.click("Undo")
+  expect tab.value("Cost of a return") == "999"
+}
