@@ -116,6 +116,8 @@ main {
 .tally .meter { display: flex; width: 6rem; height: 0.5rem; overflow: hidden; border-radius: 1rem; background: var(--records) }
 .tally .meter span { background: var(--foreground); box-shadow: 2px 0 var(--card) }
 
+#life-table { --background: var(--card); font-size: 0.9rem }
+
 .example { display: grid; padding-block: 0.2rem }
 
 .records-dialog { width: 46rem; max-width: calc(100vw - 1.5rem) }

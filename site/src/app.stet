@@ -5,6 +5,7 @@ import widgets/tooltips
 import ./burn_in_panel { BurnInPanel }
 import ./comparison_panel { ComparisonPanel }
 import ./factory_panel { FactoryPanel }
+import ./life_table_panel { LifeTablePanel }
 import ./records_bar { RecordsBar }
 import ./returns_panel { ReturnsPanel }
 import ./shape_panel { ShapePanel }
@@ -31,6 +32,7 @@ view Page() {
       <BurnInPanel/>
       <ComparisonPanel/>
       <ReturnsPanel/>
+      <LifeTablePanel/>
       <FactoryPanel/>
     </div>
     <toasts.ToastList/>
