@@ -35,7 +35,8 @@ main {
   padding: 1rem clamp(0.5rem, 2vw, 1.5rem) 3rem;
 }
 
-.masthead { display: flex; flex-wrap: wrap; align-items: center; justify-content: space-between; gap: 0.5rem 1.5rem }
+.masthead .row { --gap: 0; flex: none }
+.masthead { display: flex; align-items: center; justify-content: space-between; gap: 0.5rem 1.5rem }
 .masthead h1 { font-size: 1.5rem; letter-spacing: -0.02em }
 
 .panel {
@@ -50,12 +51,23 @@ main {
 }
 
 .panel > header { display: flex; flex-wrap: wrap; align-items: center; justify-content: space-between; gap: 0.5rem }
+.panel h3 { margin: 0 0 0.3rem; color: var(--muted-foreground); font-size: 12px; font-weight: 500; letter-spacing: 0 }
 .panel h2 { font-size: 1.1rem }
 
 .bench { display: grid; grid-template-columns: minmax(0, 1fr); gap: 1rem }
 
 @media (width >= 62rem) {
-  .bench { grid-template-columns: minmax(0, 4fr) minmax(0, 3fr) }
+  .bench {
+    grid-template-areas: "shape burn-in" "comparison returns" "life-table factory";
+    grid-template-columns: minmax(0, 4fr) minmax(0, 3fr);
+  }
+
+  #shape { grid-area: shape }
+  #burn-in { grid-area: burn-in }
+  #comparison { grid-area: comparison }
+  #returns { grid-area: returns }
+  #life-table { grid-area: life-table }
+  #factory { grid-area: factory }
 }
 
 .panel > header { min-height: 2rem; margin: 0 }
@@ -73,23 +85,22 @@ main {
 .length input { width: 100%; max-width: none }
 .length output { font-size: 1.15rem; font-weight: 700; font-variant-numeric: tabular-nums; text-align: end; white-space: nowrap }
 
-.effects { display: grid; grid-template-columns: repeat(4, minmax(0, 1fr)); gap: 0.5rem; margin: 0 }
-.effects dt, .effects .note { color: var(--muted-foreground); font-size: 0.8rem; font-weight: 400; line-height: 1.3 }
-.effects dd { margin: 0; font-variant-numeric: tabular-nums; overflow-wrap: anywhere }
+.effects { display: grid; grid-template-columns: repeat(3, minmax(0, 1fr)) minmax(min-content, 1fr); gap: 0.5rem 0.9rem; margin: 0 }
+.effects dt, :where(.effects .note) { color: var(--muted-foreground); font-size: 0.8rem; font-weight: 400; line-height: 1.3 }
+.effects dd { margin: 0; font-variant-numeric: tabular-nums }
 .effects .note { min-height: 2lh }
 .effects .figure { font-size: 1.3rem; font-weight: 650; letter-spacing: -0.02em }
-.effects .better { color: var(--saved) }
-.effects .worse { color: var(--caution) }
 
 @media (width < 32rem) {
-  .effects { grid-template-columns: repeat(2, minmax(0, 1fr)) }
+  .masthead h1 { font-size: 1.2rem }
+  .masthead { gap: 0.25rem; align-items: start }
 }
 
 .agreement { display: flex; align-items: center; gap: 0.5em; color: var(--saved); font-size: 0.9rem; font-weight: 500 }
 .agreement.is-off { color: var(--caution) }
 .agreement svg { flex: none }
 
-.readout { display: grid; grid-template-columns: repeat(auto-fit, minmax(8.5rem, 1fr)); gap: 0.5rem; margin: 0 }
+.readout { display: grid; grid-template-columns: repeat(auto-fit, minmax(7.5rem, 1fr)); gap: 0.5rem; margin: 0 }
 .readout dt { color: var(--muted-foreground); font-size: 0.8rem; font-weight: 400 }
 .readout dd { margin: 0; font-weight: 600; font-variant-numeric: tabular-nums }
 
@@ -101,6 +112,16 @@ main {
 .by-cause .kept { background: var(--tone) }
 .by-cause .added { background: repeating-linear-gradient(135deg, var(--tone) 0 2px, transparent 2px 4px) }
 :is(.by-cause .prevented, .swatch.prevented) { background: color-mix(in srgb, var(--saved) 14%, transparent); box-shadow: inset 0 0 0 1.25px var(--saved) }
+
+#burn-in { container-type: inline-size }
+
+@container (width < 27rem) {
+  .advice { flex-direction: column; align-items: start; gap: 0.4rem }
+  .effects { grid-template-columns: repeat(2, minmax(0, 1fr)) }
+  .effects .note { min-height: 0 }
+  .by-cause { grid-template-columns: 1fr auto auto; column-gap: 0.4rem }
+  .by-cause .bar { grid-area: 2 / 1 / auto / -1; height: 0.6rem }
+}
 
 .better { color: var(--saved) }
 .worse { color: var(--caution) }
@@ -116,8 +137,6 @@ main {
 .tally .meter { display: flex; width: 6rem; height: 0.5rem; overflow: hidden; border-radius: 1rem; background: var(--records) }
 .tally .meter span { background: var(--foreground); box-shadow: 2px 0 var(--card) }
 
-#life-table { --background: var(--card); font-size: 0.9rem }
-
 .example { display: grid; padding-block: 0.2rem }
 
 .records-dialog { width: 46rem; max-width: calc(100vw - 1.5rem) }
@@ -132,6 +151,9 @@ main {
 .records-help dl { display: grid; grid-template-columns: auto 1fr; gap: 0.3rem 0.75rem }
 .records-help :is(p, dl, dt, dd), .findings p { margin: 0 }
 .findings { min-height: 2lh; font-size: 0.9rem }
+
+.method { display: grid; grid-template-columns: repeat(auto-fit, minmax(min(18rem, 100%), 1fr)); gap: 0.75rem 2rem; padding: 0.5rem 1.25rem; color: var(--muted-foreground); font-size: 0.85rem }
+.method p { margin: 0 }
 
 /* Fields */
 

@@ -29,12 +29,13 @@ view Page() {
     <RecordsBar/>
     <div class="bench">
       <ShapePanel/>
-      <BurnInPanel/>
       <ComparisonPanel/>
+      <BurnInPanel/>
       <ReturnsPanel/>
-      <LifeTablePanel/>
       <FactoryPanel/>
+      <LifeTablePanel/>
     </div>
+    <Method/>
     <toasts.ToastList/>
     <tooltips.Tooltips/>
   </main>
@@ -74,4 +75,21 @@ view Masthead() {
       </button>
     </div>
   </header>
+}
+
+view Method() {
+  <footer class="method">
+    <p>
+      <strong>"The curve"</strong>
+      " adds three rates: flaws in a few weak parts, a steady rate of accidents, and Weibull wear-out. A fit picks the curve under which the records are likeliest, and leaves out a cause that they barely show."
+    </p>
+    <p>
+      <strong>"The oven"</strong>
+      " speeds up all three alike. Parts that fail there are scrapped and made up, and the rest start their warranty already aged. A replacement that fails in its turn isn't counted."
+    </p>
+    <p>
+      <strong>"Your records"</strong>
+      " stay in this browser. The costs are what to expect if the curve is right, and a small test leaves a lot of room for it to be wrong."
+    </p>
+  </footer>
 }

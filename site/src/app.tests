@@ -43,3 +43,19 @@ test "the page still works if nothing can be saved" {
   enter(tab, "Wear shape", "5")
   expect tab.value("Weak parts") == "9" and tab.value("Wear shape") == "5"
 }
+
+test "every example fits a phone and a small laptop" {
+  tab = open_tab("/")
+  tab.resize(each(340, 1024), 800)
+  for example in ["Laser diodes", "Sensor chips", "Cooling fans", "Power supplies"] {
+    tab.click("Examples")
+    tab.click(example)
+    expect not tab.overflows_horizontally(css("html"))
+      and not tab.overflows_horizontally(css(".panel"))
+  }
+}
+
+test "on a laptop, the slider and the returns that it prevents are both on the first screen" {
+  bars = open_tab("/").bounding_box(css(".by-cause"))
+  expect bars.y + bars.height < 800.0
+}

@@ -1,5 +1,6 @@
 // Where the length of burn-in is chosen, beside what it leads to.
 import icons { Icon }
+import ./cause_bars { CauseBars }
 import ./charts/cost_chart { CostChart }
 import ./figures
 import ./state
@@ -13,6 +14,7 @@ pub view BurnInPanel() {
     <Advice/>
     <LengthSlider/>
     <Effects/>
+    <CauseBars/>
     <CostChart/>
     <Caveats/>
   </section>

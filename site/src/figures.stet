@@ -27,6 +27,7 @@ pub fn compact(value: F64) -> Text {
 
 // A share that's nearly everything gets more digits, so that a few failures don't vanish.
 pub fn percent(share: F64) -> Text {
+  if 0.0 < share < 1e-5 { return "<0.001%" }
   if 0.99 < share < 1.0 {
     places = 1 - (100.0 - share * 100.0).log10().floor().to_int_clamped(-7, 0)
     return "{(share * 100.0).round_to(places).without_exponent()}%"
@@ -44,3 +45,5 @@ expect [0.5, 999.0, 2500.0, 1e6].map(compact) == ["0.5", "999", "2.5k", "1M"]
 
 expect [0.0, 0.0567, 0.99234, 0.999987, 1.0].map(percent)
   == ["0%", "5.67%", "99.23%", "99.9987%", "100%"]
+
+expect percent(1e-7) == "<0.001%"

@@ -9,12 +9,12 @@ data Entry { age: Hours, at_risk: Int, failed: Int, survived: Int, by_records: F
 Entry is fields.Fields
 
 const columns: List<data_table.Column> = [
-  data_table.column("age", "Age (h)", width: 104),
-  data_table.column("at_risk", "At risk", width: 92),
-  data_table.column("failed", "Failed", width: 84),
-  data_table.column("survived", "Survived", width: 100),
-  data_table.column("by_records", "Survival", width: 100),
-  data_table.column("by_curve", "Your curve", width: 104, numeric: true, has_data: false),
+  data_table.column("age", "Age (h)", width: 96),
+  data_table.column("at_risk", "At risk", width: 84),
+  data_table.column("failed", "Failed", width: 78),
+  data_table.column("survived", "Survived", width: 94),
+  data_table.column("by_records", "Survival", width: 94),
+  data_table.column("by_curve", "Curve", width: 88, numeric: true, has_data: false),
 ]
 
 pub view LifeTablePanel() {

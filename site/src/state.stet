@@ -7,6 +7,7 @@ import ./rules/examples { Example }
 import ./rules/life_table { tabulate }
 import ./rules/reading { read_records }
 import ./rules/records
+import ./rules/returns { by_period }
 import ./rules/spans
 import ./rules/study { Study }
 import ./rules/survival
@@ -46,6 +47,8 @@ pub live plan = Plan(@curve, @factory)
 pub live untreated = @plan.after(0)
 pub live chosen = @plan.after(@study.burn_in_hours)
 pub live advised = @plan.after(@plan.advice.hours())
+pub live untreated_periods = by_period(@curve, @factory, 0.0)
+pub live chosen_periods = by_period(@curve, @factory, @chosen.age)
 
 pub live frame = @gesture?.frame else Frame.around(@drawn_spans, @curve, @factory)
 

@@ -6,7 +6,7 @@ import ./chart { Chart, Key, Measured }
 import ./grip { Grip }
 import ./plot { Axis, Plot, Point }
 
-const height = 230.0
+const height = 215.0
 
 pub view CostChart() {
   var width = 500.0

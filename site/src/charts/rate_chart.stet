@@ -8,11 +8,10 @@ import ./handles { Handle }
 import ./plot { Plot, Point }
 import ./timeline { ShippingGrip, Timeline }
 
-const height = 300.0
-
 pub view RateChart() {
   var width = 720.0
-  live plot = Plot(@width, height, state.frame.ages, state.frame.rates)
+  live height = (@width * 0.58).clamp(300.0, 400.0).round()
+  live plot = Plot(@width, @height, state.frame.ages, state.frame.rates)
 
   <Measured id="rate-chart" width={edit @width}>
     <Chart

@@ -4,7 +4,7 @@ import ../rules/returns { Period }
 import ./chart { Chart, Key, Measured }
 import ./plot { Axis, Plot, Point }
 
-const height = 210.0
+const height = 260.0
 
 pub view ReturnsChart(before: List<Period>, after: List<Period>) {
   var width = 500.0
@@ -29,6 +29,9 @@ pub view ReturnsChart(before: List<Period>, after: List<Period>) {
     </Chart>
   </Measured>
   <ul class="legend">
+    <Key mark="early">"Early"</Key>
+    <Key mark="random">"Random"</Key>
+    <Key mark="wear_out">"Wear-out"</Key>
     <Key mark="before">"Without burn-in"</Key>
     <Key mark="prevented">"Prevented"</Key>
   </ul>

@@ -63,7 +63,7 @@ view Readout(age: F64, is_warranty: Bool) {
   <dl class="readout">
     <div>
       <dt>
-        if is_warranty { "At the warranty's end" } else { "At age" }
+        if is_warranty { "Warranty's length" } else { "At age" }
       </dt>
       <dd>{figures.hours(age)}</dd>
     </div>
