@@ -1,5 +1,5 @@
 import test_tabs { css, open_tab }
-import ./page_helpers { axes, corners, enter, passes }
+import ./page_helpers { axes, corners, enter, passes, pull, use_records }
 
 with test_tabs
 
@@ -58,4 +58,47 @@ test "every example fits a phone and a small laptop" {
 test "on a laptop, the slider and the returns that it prevents are both on the first screen" {
   bars = open_tab("/").bounding_box(css(".by-cause"))
   expect bars.y + bars.height < 800.0
+}
+
+test "odd records still give six panels with real numbers in them" {
+  tab = open_tab("/")
+  use_records(
+    tab,
+    each("0.001", "100000000 F 1000000000", "7 F 50", "0.001 F\n100000000 S 1000000000"),
+  )
+  tab.hover("Move the burn-in along the curve")
+  tab.pointer_down()
+  tab.point_at(css("#rate-chart"), 300.0, 100.0)
+  tab.pointer_up()
+  expect tab.count(css(".panel")) == 6 and tab.count(css(".chart > svg")) == 4
+  expect tab.count(css("path[d*=NaN], path[d*=nan], path[d*=inf]")) == 0
+  expect not tab.screen().contains("NaN") and not tab.overflows_horizontally(css(".panel"))
+}
+
+test "a saved study that's damaged gives way to the first example" {
+  tab = open_tab("/")
+  enter(tab, "Weak parts", "9")
+  tab.store(
+    :local,
+    "study",
+    (tab.stored(:local, "study") else "").replace(`"percent":9`, `"percent":900`),
+  )
+  tab.reload()
+  expect tab.value("Weak parts") == "6"
+}
+
+test "ten thousand lines are all counted, and the curve can still be dragged" {
+  set_time_limit(120s)
+  tab = open_tab("/")
+  lines =
+    List.filled_by(10_000, index => "{index * 7 + 1} {if index % 4 == 0 { "F" } else { "S" }}")
+  use_records(tab, lines.join("\n"))
+  expect tab.texts(css(".tally strong")) == ["10,000", "2,500", "7,500"]
+  pull(tab, "Move the wear-out life", 20_000.0, 10.0)
+  expect tab.has_text(css(".agreement"), "Too high")
+}
+
+test "random use never breaks the page" {
+  set_time_limit(120s)
+  open_tab("/").run_random_steps(80)
 }

@@ -4,8 +4,11 @@ import ./charts/plot { Point }
 import ./charts/scale { Scale, Spacing }
 
 fn number(text: Str) -> F64 {
-  plain =
-    text.replace(",", "").replace("$", "").replace("%", "").replace("k", "e3").replace("M", "e6")
+  var plain: Text = text
+  for (mark, meaning) in [(",", ""), ("$", ""), ("%", ""), ("k", "e3"), ("M", "e6"), ("B", "e9"), ("T", "e12")] {
+    plain = plain.replace(mark, meaning)
+  }
+
   plain.to_float() else panic("a chart has something else where a number should be")
 }
 

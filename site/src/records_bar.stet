@@ -1,5 +1,6 @@
 // Says which records are in use, and offers others.
 import icons { Icon }
+import widgets/dialog
 import widgets/menus
 import ./records_dialog { Draft, RecordsDialog }
 import ./rules/examples { Example }
@@ -50,4 +51,16 @@ view ExampleMenu() {
   </menus.Menu>
 }
 
-fn open_example(example: Example) { state.change(study => study = example.study()) }
+// Undo doesn't outlast a reload, so this asks before it replaces someone's own records.
+action open_example(example: Example) {
+  skip if running
+
+  is_own = Example.all.all(it => it.study().records != state.study.records)
+  if is_own {
+    question = "Replace “{state.study.title}” with an example?"
+    detail = "Undo brings your records back, but only until this page is closed or reloaded."
+    if not await dialog.confirm(question, detail: detail, accept: "Replace") { return }
+  }
+
+  state.change(study => study = example.study())
+}

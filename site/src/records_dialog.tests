@@ -88,3 +88,14 @@ test "an example replaces the whole study, in one step" {
   tab.click("Undo")
   expect tab.value("Cost of a return") == "999"
 }
+
+test "an example asks before it replaces a person's own records" {
+  tab = open_tab("/")
+  use_records(tab, "10 F\n20 S")
+  for (answer, parts) in [("Cancel", "2"), ("Replace", "120")] {
+    tab.click("Examples")
+    tab.click("Cooling fans")
+    tab.click(answer)
+    expect counts(tab)[0] == parts
+  }
+}
