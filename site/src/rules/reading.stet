@@ -10,7 +10,7 @@ pub table Fault   | explanation: Str {
   age_range       | "An age has to be from 0.001 to 100,000,000 hours. For a part that was dead on arrival, give the time of the first check."
   unknown_ending  | "After the age, write F for failed or S for still working."
   unclear_digit   | "A 1 or a 0 could mean either thing here. Write F for failed or S for still working."
-  missing_ending  | "Other lines are marked as failures, so this one needs an F or an S too."
+  missing_ending  | "A blank could mean either thing here. Write F for failed or S for still working."
   failed_survivor | "A + means still working, so this part can't also have failed."
   not_a_count     | "The number of parts has to be a whole number from 1 to 1,000,000,000."
   extra_fields    | "A line has at most an age, F or S, and a number of parts."
@@ -31,17 +31,21 @@ const survived_words: List<Text> = [
 // opposite.
 const failure_headings: List<Text> = ["failed", "failure", "event", "status"]
 
+// Under a heading with one of these in it, an age by itself might be a survivor's.
+const survivor_stems: List<Text> = ["surviv", "suspen", "censor", "still", "working", "passed"]
+
 data Line { number: Size, fields: List<Text> }
 
 // What the text as a whole says about how to read each of its lines.
-data Style { reads_digits: Bool, marks_failures: Bool }
+data Style { reads_digits: Bool, needs_endings: Bool }
 
 pub fn read_records(text: Str) -> Reading {
   var lines = filled_lines(text)
   heading = if lines.first() is some(first) and first.is_heading() { lines.remove(0) } else { none }
   style = Style {
     reads_digits: heading.map(it => it.names_failures()) else true,
-    marks_failures: lines.any(line => line.marks_failure()),
+    needs_endings: lines.any(line => line.marks_failure())
+      or (heading?.names_survivors() else false),
   }
 
   var reading = Reading {}
@@ -99,6 +103,10 @@ fn Line.names_failures(self) -> Bool {
   @fields.last() is some(word) and failure_headings.has(word) and not @fields.has("not")
 }
 
+fn Line.names_survivors(self) -> Bool {
+  @fields.any(field => survivor_stems.any(stem => field.contains(stem)))
+}
+
 fn Line.marks_failure(self) -> Bool {
   @fields.get(1) is some(word) and (word == "1" or failed_words.has(word))
 }
@@ -108,7 +116,7 @@ fn read_record(fields: [Text], style: Style) -> Record {
 
   age = read_age(fields[0])
   match fields[1..] {
-    [] if style.marks_failures => fail Fault.missing_ending
+    [] if style.needs_endings => fail Fault.missing_ending
     [] => Record { age, ending: :failed }
     ["1"] if style.reads_digits => Record { age, ending: :failed }
     ["0"] if style.reads_digits => Record { age, ending: :survived }

@@ -41,6 +41,12 @@ test "where failures are marked, a blank isn't taken for one" {
   expect read_records("10\n500 S") == only([failed(10), survived(500)])
 }
 
+test "plain ages under a heading about survivors aren't taken for failures" {
+  expect faults("Still working at\n500") == [(2, :missing_ending)]
+  expect faults("hours\tcensored\n500\t") == [(2, :missing_ending)]
+  expect read_records("Running hours\n500") == only([failed(500)])
+}
+
 test "each bad line is reported by its number" {
   expect faults("5 F\n\nsoon F\n0 F\n-3 S\n1e30 S\n7 maybe\n8+ F\n9 S 0\n9 S 2.5\n9 S 2 2") == [
     (3, :not_an_age),
