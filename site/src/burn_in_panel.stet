@@ -67,6 +67,7 @@ view LengthSlider() {
       on.input={slide(value)}
       on.change={state.finish_gesture()}
       on.pointerup={state.finish_gesture()}
+      on.pointercancel={state.cancel_gesture()}
     />
     <output for="length">"{state.chosen.hours.with_commas()} h"</output>
   </div>

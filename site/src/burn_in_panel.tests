@@ -90,3 +90,22 @@ test "a length that would scrap nearly everything isn't offered, and comes back 
   enter(tab, "Wear-out life", "65000")
   expect tab.value(slider) == "100"
 }
+
+test "a slide is one step, and one that's interrupted leaves nothing unsaved on show" {
+  tab = open_tab("/")
+  tab.point_at(slider, 60.0, 8.0)
+  tab.pointer_down()
+  tab.point_at(slider, 120.0, 8.0)
+  tab.point_at(slider, 180.0, 8.0)
+  tab.pointer_up()
+  expect tab.value(slider) != "8"
+  tab.click("Undo")
+  expect tab.value(slider) == "8" and tab.is_disabled("Undo")
+
+  tab.finger_down(slider, 60.0, 8.0)
+  tab.finger_move(slider, 180.0, 8.0)
+  tab.cancel_touch()
+  shown = tab.texts(css(".length output"))
+  tab.reload()
+  expect tab.texts(css(".length output")) == shown
+}

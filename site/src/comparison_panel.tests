@@ -1,5 +1,5 @@
 import test_tabs { css, open_tab }
-import ./page_helpers { axes, corners, passes }
+import ./page_helpers { axes, corners, passes, use_records }
 
 with test_tabs
 
@@ -35,4 +35,16 @@ test "the readout follows the pointer, and doesn't speak for ages that weren't t
 
   tab.hover(css("h1"))
   expect tab.texts(css("#comparison dd"))[0] == "26,280 h"
+}
+
+// With 3 failures among 10 parts, the estimate is 70%, and its limits are 32.9% and 89.2%.
+test "the records' estimate drops at a failure and not at a survivor, inside its 95% range" {
+  tab = open_tab("/")
+  use_records(tab, "5000 S 4\n10000 F 3\n30000 S 7")
+  chart = axes(tab, "#survival-chart", :cube_root)
+  estimate = corners(tab, "path.estimate")
+  expect passes(estimate, chart.pixel(9000.0, 100.0))
+    and passes(estimate, chart.pixel(20_000.0, 70.0))
+  range = corners(tab, "path.estimate-range")
+  expect passes(range, chart.pixel(20_000.0, 32.87)) and passes(range, chart.pixel(20_000.0, 89.19))
 }

@@ -5,7 +5,9 @@ import ./charts/scale { Scale, Spacing }
 
 fn number(text: Str) -> F64 {
   var plain: Text = text
-  for (mark, meaning) in [(",", ""), ("$", ""), ("%", ""), ("k", "e3"), ("M", "e6"), ("B", "e9"), ("T", "e12")] {
+  for (mark, meaning) in [
+    (",", ""), ("$", ""), ("%", ""), ("k", "e3"), ("M", "e6"), ("B", "e9"), ("T", "e12"),
+  ] {
     plain = plain.replace(mark, meaning)
   }
 

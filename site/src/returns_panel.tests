@@ -15,6 +15,14 @@ test "a long burn-in prevents early returns, and adds late ones" {
     "Wear-out 240 → 365 125 added",
   ]
 
+  widths = [".early .kept", ".early .prevented", ".wear_out .kept", ".wear_out .added"].map(
+    part => {
+      600.0 * tab.bounding_box(css(".by-cause {part}")).width
+        / tab.bounding_box(css(".early .bar")).width
+    }
+  )
+  expect widths.map(width => width.round()) == [7.0, 593.0, 240.0, 125.0]
+
   chart = axes(tab, "#returns-chart")
   prevented = corners(tab, ".period:first-of-type .prevented")
   expect passes(prevented, chart.pixel(1000.0, 621.2))

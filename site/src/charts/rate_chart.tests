@@ -1,0 +1,27 @@
+import test_tabs { css, open_tab }
+import ../page_helpers { axes, corners, passes, use_records }
+
+with test_tabs
+
+// That's 10 failures in 100,000 hours on test, for which the exact limits are 4.8 and 18.4.
+test "the records' rate counts the survivors' hours, and has its 95% range" {
+  tab = open_tab("/")
+  use_records(tab, "500 S 180\n1000 F 10")
+  chart = axes(tab, "#rate-chart", :cube_root, :logarithmic)
+  expect passes(corners(tab, "path.observed"), chart.pixel(300.0, 100.0))
+  range = corners(tab, "path.observed-range")
+  expect passes(range, chart.pixel(300.0, 48.0)) and passes(range, chart.pixel(300.0, 184.0))
+}
+
+test "each wall has its own color, and a cause that's off has no dots" {
+  tab = open_tab("/")
+  chart = axes(tab, "#rate-chart", :cube_root, :logarithmic)
+  (early, worn) = (corners(tab, "path.layer.early"), corners(tab, "path.layer.wear_out"))
+  expect passes(early, chart.pixel(250.0, 60.68))
+    and not passes(early, chart.pixel(65_000.0, 63.04))
+  expect passes(worn, chart.pixel(65_000.0, 63.04))
+
+  expect tab.count(css(".grip.wear_out")) == 2
+  tab.click("Wear-out")
+  expect tab.count(css(".grip.wear_out")) == 0
+}
