@@ -18,6 +18,8 @@ spec fn ending_at(records: [Record], age: Age, ending: Ending) -> Int {
 
 pub fn tabulate(records: [Record]) -> List<Row> {
   claim every i in 1..result.size { result[i - 1].age < result[i].age }
+
+  // A part is at risk up to the end of its test, and is a failure only if its record says so.
   claim every row in result {
     row.at_risk == reaching(records, row.age)
       and row.failed == ending_at(records, row.age, :failed)
@@ -47,13 +49,7 @@ pub fn tabulate(records: [Record]) -> List<Row> {
     invariant every row in rows { row.survived == ending_at(sorted[..at], row.age, :survived) }
 
     if rows.is_empty() or rows[rows.size - 1].age != record.age {
-      prove every it in sorted[..at] { it.age < record.age }
-      prove every it in sorted[at..] { it.age >= record.age }
-      prove reaching(sorted[..at], record.age) == 0
-      prove reaching(sorted[at..], record.age) == on_test
-      prove reaching(sorted, record.age) == on_test
-      prove ending_at(sorted[..at], record.age, :failed) == 0
-      prove ending_at(sorted[..at], record.age, :survived) == 0
+      proof first_of_its_age(sorted, at)
       rows.push(Row { age: record.age, at_risk: on_test, failed: 0, survived: 0 })
     }
 
@@ -64,4 +60,18 @@ pub fn tabulate(records: [Record]) -> List<Row> {
   }
 
   rows
+}
+
+// When a row is begun, the parts at risk are those not yet counted, and none has ended at its age.
+proof fn first_of_its_age(sorted: [Record], at: Size) {
+  require at < sorted.size
+  require every it in sorted[..at] { it.age < sorted[at].age }
+  require every it in sorted[at..] { it.age >= sorted[at].age }
+
+  claim reaching(sorted, sorted[at].age) == sorted[at..].sum(it => it.parts)
+  claim ending_at(sorted[..at], sorted[at].age, :failed) == 0
+  claim ending_at(sorted[..at], sorted[at].age, :survived) == 0
+
+  prove reaching(sorted[..at], sorted[at].age) == 0
+  prove reaching(sorted[at..], sorted[at].age) == sorted[at..].sum(it => it.parts)
 }

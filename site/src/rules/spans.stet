@@ -22,7 +22,6 @@ pub fn split(rows: [Row], least_failures: Int) -> List<Span> {
 
   var spans = List<Span>(), start: Size = 0, from = 0.0, failed = 0
   for index, row in rows {
-    invariant start <= index and (index < rows.size or start == index)
     invariant spans.flat_map(span => span.rows) == rows[..start]
 
     failed += row.failed
