@@ -1,5 +1,5 @@
 import test_tabs { BrowserTab, css, open_tab }
-import ./page_helpers { axes, corners, enter, passes }
+import ./page_helpers { axes, corners, enter, passes, use_records }
 
 with test_tabs
 
@@ -108,4 +108,12 @@ test "a slide is one step, and one that's interrupted leaves nothing unsaved on 
   shown = tab.texts(css(".length output"))
   tab.reload()
   expect tab.texts(css(".length output")) == shown
+}
+
+// The advised 35 hours age a part by 875, so its warranty ends at 27,155.
+test "the records have to cover the burn-in as well as the warranty" {
+  (hours, is_short) = each((27_100, true), (27_200, false))
+  tab = open_tab("/")
+  use_records(tab, "{hours} S 5")
+  expect tab.has_text(css(".caveat"), "before the warranty does") == is_short
 }

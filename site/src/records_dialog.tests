@@ -18,6 +18,8 @@ test "pasted records are counted, fitted and kept, and Undo brings the last ones
 
   // That's 4 failures in 9,950 hours on test.
   expect counts(tab) == ["12", "4", "8"] and tab.is_visible("Relays")
+  failed_width = tab.bounding_box(css(".meter span")).width
+  expect (failed_width * 3.0).is_near(tab.bounding_box(css(".meter")).width, 1.0)
   expect tab.value("Per million hours") == "402" and not tab.is_checked("Early failures")
   expect tab.texts(css(".advice strong")) == ["Don't burn in"]
   expect counts(open_tab("/")) == ["12", "4", "8"]

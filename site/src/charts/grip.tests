@@ -1,5 +1,5 @@
-import test_tabs { css, open_blank_tab, open_tab }
-import ../page_helpers { axes, corners, enter, is_about, passes, pull }
+import test_tabs { css, open_tab }
+import ../page_helpers { enter, is_about, pull }
 
 with test_tabs
 
@@ -89,4 +89,12 @@ test "a dot that's dragged off the chart stops at its edge, and can be dragged b
   pull(tab, early, 500.0, 30.0)
   tab.pointer_up()
   expect is_about(tab.value("Their life"), 500.0)
+}
+
+test "the axes hold still during a drag, and make room afterward" {
+  tab = open_tab("/")
+  pull(tab, wear_life, 100_000.0, 10.0)
+  expect tab.texts(css("#rate-chart .tick.x")).last() == "100k"
+  tab.pointer_up()
+  expect tab.texts(css("#rate-chart .tick.x")).last() == "200k"
 }
