@@ -1,4 +1,4 @@
-import ./samples { agree, bathtub, factory, only }
+import ./samples { agree, bathtub, ever_falls, factory, only, probing_ages }
 
 // The figures in the first two tests were worked out separately, in Python.
 test "scrap, returns and the bill, without burn-in and after ten hours" {
@@ -36,6 +36,21 @@ test "if the rate never falls, burn-in prevents no returns and saves nothing" (
     expect outcome.returned >= without.returned * (1.0 - 1e-8)
     expect F64(outcome.bill.total()) >= F64(without.bill.total()) * (1.0 - 1e-8) - 1.0
   }
+}
+
+// This goes by the rate alone, so it also covers early failures that are too faint to show in it.
+test "a rate that's only ever seen to rise gets no burn-in" (curve: Curve, any_factory: Factory) {
+  rates = probing_ages(curve).map(age => curve.rate(age))
+  rises = curve.rate(F64(any_factory.warranty_hours)) > rates[0] * 1.001
+  if rises and not ever_falls(rates) { expect Plan(curve, any_factory).advice.hours() == 0 }
+}
+
+test "early failures that wear-out hides get no burn-in, even if it's free" {
+  var curve = bathtub
+  (curve.early.percent, curve.early.shape, curve.wear_out.shape) = (1e-6, 0.95, 1.1)
+  expect not ever_falls(probing_ages(curve).map(age => curve.rate(age)))
+  expect Plan(curve, Factory { ..factory, oven_price: 0.0, part_price: 0.0 }).advice
+    == :does_not_pay
 }
 
 test "any settings give figures that could be true" (curve: Curve, any_factory: Factory) {

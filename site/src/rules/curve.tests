@@ -1,4 +1,4 @@
-import ./samples { agree, bathtub, only }
+import ./samples { agree, bathtub, ever_falls, only, probing_ages }
 
 test "each cause means what its settings say" {
   expect agree(only(:early).survival(1e9), 0.9)
@@ -24,12 +24,12 @@ test "the rate that's drawn is the slope of the hazard that's used" {
   expect (rise / (age * 0.0002)).is_near(bathtub.rate_of(cause, age), bathtub.rate(age) * 1e-5)
 }
 
-test "a curve is said never to fall exactly when its rate never does" (curve: Curve) {
-  rates = List.filled_by(620, step => curve.rate(10.0.powi(step / 2 - 300) * F64(1 + step % 2 * 2)))
-  falls = List.filled_by(619, step => rates[step + 1] < rates[step] * 0.999).has(true)
-
-  // At the limit on the hazard, nothing has survived for the rate to describe.
-  if curve.hazard(3e9) < certain_failure { expect curve.never_falls() == not falls }
+test "a curve is said never to fall exactly when none of its causes has a falling rate" (
+  curve: Curve,
+) {
+  ages = probing_ages(curve)
+  falls = Cause.all.any(cause => ever_falls(ages.map(age => curve.rate_of(cause, age))))
+  expect curve.never_falls() == not falls
 }
 
 test "survival stays a share, and never rises" (curve: Curve, young: u32, older_by: u32) {

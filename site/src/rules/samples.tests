@@ -34,3 +34,15 @@ pub fn rows_of(text: Str) -> List<Row> {
 
 // Whether two numbers agree to about five digits.
 pub fn agree(a: F64, b: F64) -> Bool { a.is_near(b, b.abs() * 1e-5 + 1e-300) }
+
+// Ages from a few microseconds on, up to where nothing has survived for a rate to describe.
+pub fn probing_ages(curve: Curve) -> List<F64> {
+  List
+    .filled_by(200, step => 10.0.pow(F64(step) / 10.0 - 9.0))
+    .filter(age => curve.hazard(age) < 1e50)
+}
+
+// A rate that's too small for a float to hold exactly doesn't count.
+pub fn ever_falls(rates: [F64]) -> Bool {
+  List.filled_by(rates.size - 1, at => rates[at] > 1e-250 and rates[at + 1] < rates[at]).has(true)
+}
