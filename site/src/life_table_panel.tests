@@ -16,3 +16,11 @@ test "survivors are listed as at risk until they leave, and never as failed" {
     "900 5 0 5 59.5% 40.7%",
   ]
 }
+
+test "grouped records give the same table under a heading that names their parts, or under none" {
+  heading = each(`State End Time (hr),State F or S,"Number of Parts"`, "hours result qty", "")
+  tab = open_tab("/")
+  use_records(tab, "{heading}\n24,F,3\n168,F,2\n500,F,1\n1000,S,225")
+  expect tab.texts(css(".tally strong")) == ["231", "6", "225"]
+  expect tab.texts(css("#life-table td:nth-child(2)")) == ["231", "228", "226", "225"]
+}

@@ -43,6 +43,29 @@ test "records with a bad line can't be used until it's mended" {
   expect counts(tab) == ["2", "1", "1"]
 }
 
+const column_order = "The heading doesn't fit this line. The columns have to be put in this order: the age in hours, F or S, and the number of parts, headed Parts."
+
+test "a column that isn't a number of parts is refused, and the study stays as it was" {
+  grouped = "Number in State,State F or S,State End Time (hr)\n3,F,24\n2,F,168\n1,F,500\n225,S,1000"
+  tab = open_tab("/")
+  tab.click("Paste your records")
+  for text in [
+    grouped.replace(",", "\t"),
+    Text(grouped),
+    "Hours,State,Temperature\n120,F,125\n1000,S,125",
+    "Unit,Result,Hours\n1,F,120\n2,S,1000\n3,S,1000",
+    "Hours,Serial\n1000+,4712",
+  ] {
+    tab.type("Lifetimes", text)
+    expect findings(tab)[0] == "Line 2: {column_order}" and tab.is_disabled("Use these records")
+    tab.press_in("Name", "enter")
+    expect counts(tab) == ["800", "211", "589"]
+  }
+
+  tab.type("Lifetimes", "Hours,Count\n1000+,4712")
+  expect findings(tab) == ["4,712 parts: 0 failed, 4,712 still working."]
+}
+
 test "an edit that's canceled leaves nothing behind, and one without a fit keeps the curve" {
   tab = open_tab("/")
   tab.click("Edit")
