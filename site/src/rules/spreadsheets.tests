@@ -1,0 +1,77 @@
+// Pastes every small spreadsheet that can be made from some cells, and compares what's read with
+// what a person would take those cells to say.
+import ./reading { read_records }
+import ./records { Ending, Record }
+
+type Meaning = nothing | hours | survivors_hours | ending(Ending) | parts(Int) | something_else
+
+data Cell { title: Text, text: Text, meaning: Meaning }
+
+fn cell(title: Str, text: Str, meaning: Meaning) -> Cell { Cell { title, text, meaning } }
+
+const cells: List<Cell> = [
+  cell("Hours", "120", :hours),
+  cell("Running hours", "120+", :survivors_hours),
+  cell("State", "F", :ending(:failed)),
+  cell("State F or S", "S", :ending(:survived)),
+  cell("Number of parts", "3", :parts(3)),
+  cell("Temperature", "125", :something_else),
+  cell(`"Number, serial"`, "7", :something_else),
+  cell("", "9", :something_else),
+  cell("Count", "", :nothing),
+  cell("", "", :nothing),
+]
+
+// Each choice of up to four cells, in each order, that has an age in it.
+fn rows() -> List<List<Cell>> {
+  var all = List<List<Cell>>(), latest: List<List<Cell>> = [[]]
+  for _ in 0..4 {
+    latest = latest.flat_map(row => cells.filter(it => not row.has(it)).map(it => row + [it]))
+    all.extend(latest)
+  }
+
+  all.filter(row => row.any(it => it.meaning is :hours | :survivors_hours))
+}
+
+fn pasted(row: [Cell], gap: Str) -> Text {
+  "{row.map(it => it.title).join(gap)}\n{row.map(it => it.text).join(gap)}"
+}
+
+fn Cell.agrees_with(self, record: Record) -> Bool {
+  match @meaning {
+    :nothing => true
+    :hours => record.age == 120
+    :survivors_hours => record.age == 120 and record.ending == :survived
+    :ending(ending) => record.ending == ending
+    :parts(parts) => record.parts == parts
+    :something_else => false
+  }
+}
+
+fn is_misread(row: [Cell], gap: Str) -> Bool {
+  reading = read_records(pasted(row, gap))
+  [record] = reading.records else return reading.problems.is_empty()
+  has_count = row.any(it => it.meaning is :parts(_))
+  not (row.all(it => it.agrees_with(record)) and (has_count or record.parts == 1))
+}
+
+fn is_in_order(row: [Cell]) -> Bool {
+  row.map(it => it.meaning).filter(it => it != :nothing) is [:hours, :ending(_)]
+    | [:hours, :ending(_), :parts(_)]
+    | [:survivors_hours]
+    | [:survivors_hours, :parts(_)]
+    | [:survivors_hours, :ending(:survived)]
+    | [:survivors_hours, :ending(:survived), :parts(_)]
+}
+
+test "a spreadsheet is either refused or read as its cells and its heading say" {
+  gap = each("\t", ",", " ; ")
+  expect rows().first_where(row => is_misread(row, gap)).map(row => pasted(row, gap)) == none
+}
+
+test "a spreadsheet in the page's order is never refused" {
+  gap = each("\t", ",", " ; ")
+  texts = rows().filter(is_in_order).map(row => pasted(row, gap))
+  expect texts.size > 100
+  expect texts.first_where(text => read_records(text).records.size != 1) == none
+}
