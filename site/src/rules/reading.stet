@@ -3,6 +3,7 @@
 //
 // A line that could mean two things is a problem and not a guess, since a wrong guess could count a
 // surviving part as a failure.
+import ./columns { Heading, cells_of }
 import ./records { Age, Ending, Hours, PartCount, Record }
 
 pub table Fault   | explanation: Str {
@@ -14,6 +15,7 @@ pub table Fault   | explanation: Str {
   failed_survivor | "A + means still working, so this part can't also have failed."
   not_a_count     | "The number of parts has to be a whole number from 1 to 1,000,000,000."
   extra_fields    | "A line has at most an age, F or S, and a number of parts."
+  column_order    | "The heading doesn't fit this line. The columns have to be put in this order: the age in hours, F or S, and the number of parts, headed Parts."
 }
 
 // Lines count from 1.
@@ -31,19 +33,20 @@ const survived_words: List<Text> = [
 // opposite.
 const failure_headings: List<Text> = ["failed", "failure", "event", "status"]
 
-// Under a heading with one of these in it, an age by itself might be a survivor's.
-const survivor_stems: List<Text> = ["surviv", "suspen", "censor", "still", "working", "passed"]
-
-data Line { number: Size, fields: List<Text> }
+// Columns count from 0.
+data Field { text: Text, column: Size }
+data Line { number: Size, text: Text, fields: List<Field> }
 
 // What the text as a whole says about how to read each of its lines.
-data Style { reads_digits: Bool, needs_endings: Bool }
+data Style { heading: Heading?, reads_digits: Bool, needs_endings: Bool }
 
 pub fn read_records(text: Str) -> Reading {
   var lines = filled_lines(text)
-  heading = if lines.first() is some(first) and first.is_heading() { lines.remove(0) } else { none }
+  top = if lines.first() is some(first) and first.is_heading() { lines.remove(0) } else { none }
+  heading = top.map(line => Heading(line.text))
   style = Style {
-    reads_digits: heading.map(it => it.names_failures()) else true,
+    heading,
+    reads_digits: top.map(it => it.names_failures()) else true,
     needs_endings: lines.any(line => line.marks_failure())
       or (heading?.names_survivors() else false),
   }
@@ -70,20 +73,30 @@ fn filled_lines(text: Str) -> List<Line> {
       .lines() {
     (before_comment, _) = line.cut('#')
     fields = fields_of(before_comment)
-    if not fields.is_empty() { lines.push(Line { number: index + 1, fields }) }
+    if not fields.is_empty() {
+      lines.push(Line { number: index + 1, text: before_comment, fields })
+    }
   }
 
   lines
 }
 
 // A spreadsheet puts tabs between its cells, and only there can a comma be part of a number.
-fn fields_of(line: Str) -> List<Text> {
-  plain = line.lower_ascii().replace("\"", "").replace(";", " ")
-  if not plain.has('\t') {
-    return plain.replace(",", " ").words().list().map(word => Text(word))
+fn fields_of(line: Str) -> List<Field> {
+  has_tabs = line.has('\t')
+  var fields = List<Field>()
+  for column, cell in cells_of(line.lower_ascii()) {
+    plain = cell.replace(";", " ")
+    texts = if has_tabs {
+      plain.words().list().map(without_thousands_commas)
+    } else {
+      plain.replace(",", " ").words().list().map(word => Text(word))
+    }
+
+    for text in texts { fields.push(Field { text, column }) }
   }
 
-  plain.words().list().map(without_thousands_commas)
+  fields
 }
 
 // Leaves any other comma where it is, so that "1,5" isn't read as 15.
@@ -96,40 +109,42 @@ pub fn without_thousands_commas(field: Str) -> Text {
 }
 
 fn Line.is_heading(self) -> Bool {
-  not @fields.any(field => field.bytes.any(byte => byte.is_digit()))
+  not @fields.any(field => field.text.bytes.any(byte => byte.is_digit()))
 }
 
 fn Line.names_failures(self) -> Bool {
-  @fields.last() is some(word) and failure_headings.has(word) and not @fields.has("not")
-}
-
-fn Line.names_survivors(self) -> Bool {
-  @fields.any(field => survivor_stems.any(stem => field.contains(stem)))
+  words = @fields.map(field => field.text)
+  words.last() is some(word) and failure_headings.has(word) and not words.has("not")
 }
 
 fn Line.marks_failure(self) -> Bool {
-  @fields.get(1) is some(word) and (word == "1" or failed_words.has(word))
+  @fields.get(1) is some(field) and (field.text == "1" or failed_words.has(field.text))
 }
 
-fn read_record(fields: [Text], style: Style) -> Record {
-  if fields[0].strip_suffix("+") is some(age) { return read_survivor(read_age(age), fields[1..]) }
+fn read_record(fields: [Field], style: Style) -> Record {
+  first = fields[0]
+  age = read_age(first.text.trim_suffix("+"))
+  if style.heading is some(heading) and heading.has_parts_for_ages(first.column) {
+    fail Fault.column_order
+  }
 
-  age = read_age(fields[0])
-  match fields[1..] {
+  if first.text.ends_with("+") { return read_survivor(age, fields[1..], style) }
+  match fields[1..].map(field => field.text) {
     [] if style.needs_endings => fail Fault.missing_ending
     [] => Record { age, ending: :failed }
     ["1"] if style.reads_digits => Record { age, ending: :failed }
     ["0"] if style.reads_digits => Record { age, ending: :survived }
     ["1" | "0", ..] => fail Fault.unclear_digit
-    [word, ..] => Record { age, ending: read_ending(word), parts: read_count(fields[2..]) }
+    [word, ..] => Record { age, ending: read_ending(word), parts: read_count(fields[2..], style) }
   }
 }
 
 // After a +, an S is allowed but isn't needed.
-fn read_survivor(age: Age, rest: [Text]) -> Record {
-  ending = rest.first().map(word => ending_named(word)) else none
+fn read_survivor(age: Age, rest: [Field], style: Style) -> Record {
+  ending = rest.first().map(field => ending_named(field.text)) else none
   if ending == :failed { fail Fault.failed_survivor }
-  Record { age, ending: :survived, parts: read_count(rest[if ending is none { 0 } else { 1 }..]) }
+  parts = read_count(rest[if ending is none { 0 } else { 1 }..], style)
+  Record { age, ending: :survived, parts }
 }
 
 fn read_age(field: Str) -> Age {
@@ -146,9 +161,13 @@ fn ending_named(word: Str) -> Ending? {
 
 fn read_ending(word: Str) -> Ending { ending_named(word) else fail Fault.unknown_ending }
 
-fn read_count(fields: [Text]) -> PartCount {
-  if fields.size > 1 { fail Fault.extra_fields }
+fn read_count(fields: [Field], style: Style) -> PartCount {
   field = fields.first() else return 1
-  count = (field.strip_prefix("x") else field).to_int() else fail Fault.not_a_count
+  if style.heading is some(heading) and not heading.counts_parts(field.column) {
+    fail Fault.column_order
+  }
+
+  if fields.size > 1 { fail Fault.extra_fields }
+  count = field.text.trim_prefix("x").to_int() else fail Fault.not_a_count
   PartCount.of(count) else fail Fault.not_a_count
 }

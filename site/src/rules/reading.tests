@@ -35,6 +35,42 @@ test "1 and 0 are read only where 1 surely means a failure" {
   expect faults("hours,failed,survived\n1000,1,40") == [(2, :unclear_digit)]
 }
 
+test "a number of parts is read under each of its titles, however that's written" {
+  title = each("Parts", "COUNT", " qty ", `" Quantity"`, "'Number'", "“Number of Parts”", "N\u{a0}")
+  gap = each("\t", ",", ";")
+  expect read_records("Hours{gap}State{gap}{title}\n120 F 3\n500,S,40\t# Rack 2")
+    == only([failed(120, 3), survived(500, 40)])
+}
+
+test "a number is refused under any other title, or under none" {
+  heading = each(
+    "Hours,State,Part number",
+    "Hours,State,Number in state",
+    "Hours\tState\tNumber, serial",
+    `hours state "number failed"`,
+    "Hours,State,,Count",
+    "Hours,State",
+    "Rack two",
+  )
+
+  expect faults("{heading}\n120,F,3\n120,F,85.5\n120,F,125,3\n500,S")
+    == [(2, :column_order), (3, :column_order), (4, :column_order)]
+}
+
+test "a number's column is found past a blank cell, a detached + and quotes" {
+  expect faults("Hours,State,Count,Serial\n120,F,,4712") == [(2, :column_order)]
+  expect faults("Hours,Serial,Count\n1000 +,4712") == [(2, :column_order)]
+  expect read_records("Hours,Count\n1000 +,40") == only([survived(1000, 40)])
+  expect read_records(`"Time, h",State,Count` + "\n1000+,,40") == only([survived(1000, 40)])
+  expect read_records(`"Hours,State,Count"` + "\n" + `"120,F,3"`) == only([failed(120, 3)])
+}
+
+test "numbers of parts aren't taken for ages" {
+  expect faults("Qty,State\n3,F") == [(2, :column_order)]
+  expect faults("Count,State,Hours\n3,F,") == [(2, :column_order)]
+  expect read_records("Number of hours\n120") == only([failed(120)])
+}
+
 test "where failures are marked, a blank isn't taken for one" {
   expect faults("10\tF\n500\t\n") == [(2, :missing_ending)]
   expect faults("10 1\n500") == [(2, :missing_ending)]

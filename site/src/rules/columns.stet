@@ -1,0 +1,71 @@
+// Finds the columns in a pasted line, and what a heading says that each one holds.
+import unicode
+
+const count_titles: List<Text> = [
+  "parts", "count", "qty", "quantity", "number", "number of parts", "n",
+]
+
+// Under a heading with one of these in it, an age by itself might be a survivor's.
+const survivor_stems: List<Text> = ["surviv", "suspen", "censor", "still", "working", "passed"]
+
+// A blank cell is kept, so that those after it stay under their own titles.
+pub fn cells_of(line: Str) -> List<Text> {
+  filled = line.trim_end()
+  cells = split_outside_quotes(filled, if filled.has('\t') { ["\t", ";"] } else { [",", ";"] })
+  if cells.size > 1 { return cells }
+
+  words = split_outside_quotes(filled, [" "]).filter(word => not word.is_empty())
+  if words.size == 1 and filled.has('"') { cells_of(filled.replace("\"", "")) } else { words }
+}
+
+// The quotes themselves are dropped.
+fn split_outside_quotes(line: Str, separators: [Str]) -> List<Text> {
+  var marked = ""
+  for index, piece in line.split('"').list() {
+    var text = Text(piece)
+    if index % 2 == 0 {
+      for separator in separators { text = text.replace(separator, "\n") }
+    }
+
+    marked.add(text)
+  }
+
+  marked.split('\n').list().map(cell => Text(cell))
+}
+
+// `lead` has the words that may belong to the first title. A title can have spaces in it, as in
+// "Number of hours", and so a heading that has only spaces doesn't show where that one ends.
+pub type Heading { titles: List<Text>, lead: List<Text> }
+
+pub fn Heading.new(line: Str) -> Heading {
+  plain = line.lower_ascii()
+  widest_gap = ["\t", ";"].first_where(gap => plain.contains(gap)) else ","
+  lead = split_outside_quotes(plain, [widest_gap]).first_where(it => not it.is_blank()) else ""
+  Heading { titles: cells_of(plain).map(bare_title), lead: words_in(lead) }
+}
+
+fn bare_title(cell: Str) -> Text {
+  var title = Text(cell)
+  for quote in ["'", "‘", "’", "“", "”"] { title = title.replace(quote, " ") }
+  unicode.trim(title).words().list().join(" ")
+}
+
+fn words_in(text: Str) -> List<Text> {
+  text.split_in(not_letters).filter(word => not word.is_empty()).map(word => Text(word))
+}
+
+const not_letters = ascii_set_where(c => c is not 'a'..='z')
+
+// A column past the end of the heading has a blank title.
+fn Heading.title(self, column: Size) -> Text { @titles.get(column) else "" }
+
+pub fn Heading.counts_parts(self, column: Size) -> Bool { count_titles.has(@title(column)) }
+
+// Whether a column that's read as ages is said to hold numbers of parts.
+pub fn Heading.has_parts_for_ages(self, column: Size) -> Bool {
+  @counts_parts(column) and not @lead.has("hours")
+}
+
+pub fn Heading.names_survivors(self) -> Bool {
+  @titles.any(title => survivor_stems.any(stem => title.contains(stem)))
+}
