@@ -66,6 +66,28 @@ test "a column that isn't a number of parts is refused, and the study stays as i
   expect findings(tab) == ["4,712 parts: 0 failed, 4,712 still working."]
 }
 
+test "a 1 or a 0 is refused unless its column's heading says that 1 is a failure" {
+  unclear = "A 1 or a 0 could mean either thing here. Write F for failed or S for still working."
+  tab = open_tab("/")
+  tab.click("Paste your records")
+  for heading in [
+    "Hours,Censored status", "Hours,Status", "Hours,Working status", "Hours,No failure",
+    "# hours, censored", "",
+  ] {
+    tab.type("Lifetimes", "{heading}\n20,0\n150,0\n1000,1\n1000,1\n1000,1")
+    expect findings(tab)
+      == ["Line 2: {unclear}", "Line 3: {unclear}", "Line 4: {unclear}", "And 2 more lines."]
+    expect tab.is_disabled("Use these records")
+  }
+}
+
+test "1 is a failure and 0 a survivor under a heading that says so" {
+  tab = open_tab("/")
+  use_records(tab, "{each("time,event", "Hours;FAILED")}\n20,1\n150,1\n1000,0\n1000,0\n1000,0")
+  expect counts(tab) == ["5", "2", "3"]
+  expect tab.texts(css("#life-table td:nth-child(5)")) == ["80%", "60%", "60%"]
+}
+
 test "an edit that's canceled leaves nothing behind, and one without a fit keeps the curve" {
   tab = open_tab("/")
   tab.click("Edit")
