@@ -14,11 +14,16 @@ const cells: List<Cell> = [
   cell("Running hours", "120+", :survivors_hours),
   cell("State", "F", :ending(:failed)),
   cell("State F or S", "S", :ending(:survived)),
+  cell("Failed", "1", :ending(:failed)),
+  cell("Event", "0", :ending(:survived)),
+  cell("Censored status", "1", :something_else),
+  cell("No failure", "0", :something_else),
   cell("Number of parts", "3", :parts(3)),
   cell("Temperature", "125", :something_else),
   cell(`"Number, serial"`, "7", :something_else),
   cell("", "9", :something_else),
   cell("Count", "", :nothing),
+  cell("Failure", "", :nothing),
   cell("", "", :nothing),
 ]
 
@@ -67,6 +72,14 @@ fn is_in_order(row: [Cell]) -> Bool {
 test "a spreadsheet is either refused or read as its cells and its heading say" {
   gap = each("\t", ",", " ; ")
   expect rows().first_where(row => is_misread(row, gap)).map(row => pasted(row, gap)) == none
+}
+
+test "with no heading, a 1 or a 0 after an age is never read" {
+  digit = each("0", "1")
+  gap = each(" ", "\t", ",", " ; ")
+  for rest in ["", "F", "S", "1", "40"] {
+    expect not read_records("120{gap}{digit}{gap}{rest}").problems.is_empty()
+  }
 }
 
 test "a spreadsheet in the page's order is never refused" {
