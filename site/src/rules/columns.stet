@@ -5,6 +5,9 @@ const count_titles: List<Text> = [
   "parts", "count", "qty", "quantity", "number", "number of parts", "n",
 ]
 
+// Some tools write 1 for a failure and others for a survivor. Only these titles say which.
+const failure_titles: List<Text> = ["failed", "failure", "event"]
+
 // Under a heading with one of these in it, an age by itself might be a survivor's.
 const survivor_stems: List<Text> = ["surviv", "suspen", "censor", "still", "working", "passed"]
 
@@ -60,6 +63,8 @@ const not_letters = ascii_set_where(c => c is not 'a'..='z')
 fn Heading.title(self, column: Size) -> Text { @titles.get(column) else "" }
 
 pub fn Heading.counts_parts(self, column: Size) -> Bool { count_titles.has(@title(column)) }
+
+pub fn Heading.has_one_for_failed(self, column: Size) -> Bool { failure_titles.has(@title(column)) }
 
 // Whether a column that's read as ages is said to hold numbers of parts.
 pub fn Heading.has_parts_for_ages(self, column: Size) -> Bool {

@@ -29,24 +29,19 @@ const survived_words: List<Text> = [
   "pass", "passed",
 ]
 
-// Statisticians write 1 for a failure, but under a heading such as "censored" it means the
-// opposite.
-const failure_headings: List<Text> = ["failed", "failure", "event", "status"]
-
 // Columns count from 0.
 data Field { text: Text, column: Size }
 data Line { number: Size, text: Text, fields: List<Field> }
 
 // What the text as a whole says about how to read each of its lines.
-data Style { heading: Heading?, reads_digits: Bool, needs_endings: Bool }
+data Style { heading: Heading?, needs_endings: Bool }
 
 pub fn read_records(text: Str) -> Reading {
   var lines = filled_lines(text)
-  top = if lines.first() is some(first) and first.is_heading() { lines.remove(0) } else { none }
-  heading = top.map(line => Heading(line.text))
+  has_heading = lines.first()?.is_heading() else false
+  heading = if has_heading { Heading(lines.remove(0).text) } else { none }
   style = Style {
     heading,
-    reads_digits: top.map(it => it.names_failures()) else true,
     needs_endings: lines.any(line => line.marks_failure())
       or (heading?.names_survivors() else false),
   }
@@ -112,11 +107,6 @@ fn Line.is_heading(self) -> Bool {
   not @fields.any(field => field.text.bytes.any(byte => byte.is_digit()))
 }
 
-fn Line.names_failures(self) -> Bool {
-  words = @fields.map(field => field.text)
-  words.last() is some(word) and failure_headings.has(word) and not words.has("not")
-}
-
 fn Line.marks_failure(self) -> Bool {
   @fields.get(1) is some(field) and (field.text == "1" or failed_words.has(field.text))
 }
@@ -129,19 +119,20 @@ fn read_record(fields: [Field], style: Style) -> Record {
   }
 
   if first.text.ends_with("+") { return read_survivor(age, fields[1..], style) }
-  match fields[1..].map(field => field.text) {
+  match fields[1..] {
     [] if style.needs_endings => fail Fault.missing_ending
     [] => Record { age, ending: :failed }
-    ["1"] if style.reads_digits => Record { age, ending: :failed }
-    ["0"] if style.reads_digits => Record { age, ending: :survived }
-    ["1" | "0", ..] => fail Fault.unclear_digit
-    [word, ..] => Record { age, ending: read_ending(word), parts: read_count(fields[2..], style) }
+    [field, ..] => Record {
+      age,
+      ending: read_ending(field, style),
+      parts: read_count(fields[2..], style),
+    }
   }
 }
 
 // After a +, an S is allowed but isn't needed.
 fn read_survivor(age: Age, rest: [Field], style: Style) -> Record {
-  ending = rest.first().map(field => ending_named(field.text)) else none
+  ending = rest.first().map(field => ending_named(field, style)) else none
   if ending == :failed { fail Fault.failed_survivor }
   parts = read_count(rest[if ending is none { 0 } else { 1 }..], style)
   Record { age, ending: :survived, parts }
@@ -153,13 +144,21 @@ fn read_age(field: Str) -> Age {
   Age.of(Hours.units(thousandths)) else fail Fault.age_range
 }
 
-fn ending_named(word: Str) -> Ending? {
-  if failed_words.has(word) { return :failed }
-  if word == "+" or survived_words.has(word) { return :survived }
-  none
+fn ending_named(field: Field, style: Style) -> Ending? {
+  reads_digits = style.heading?.has_one_for_failed(field.column) else false
+  match field.text {
+    "1" if reads_digits => :failed
+    "0" if reads_digits => :survived
+    word if failed_words.has(word) => :failed
+    word if word == "+" or survived_words.has(word) => :survived
+    else => none
+  }
 }
 
-fn read_ending(word: Str) -> Ending { ending_named(word) else fail Fault.unknown_ending }
+fn read_ending(field: Field, style: Style) -> Ending {
+  if ending_named(field, style) is some(ending) { return ending }
+  fail if field.text is "1" | "0" { Fault.unclear_digit } else { Fault.unknown_ending }
+}
 
 fn read_count(fields: [Field], style: Style) -> PartCount {
   field = fields.first() else return 1

@@ -28,11 +28,16 @@ test "a spreadsheet's thousands commas are read, but a decimal comma isn't guess
 }
 
 test "1 and 0 are read only where 1 surely means a failure" {
-  expect read_records("5 1\n9 0") == only([failed(5), survived(9)])
+  expect faults("5 1\n9 0") == [(1, :unclear_digit), (2, :unclear_digit)]
   expect read_records("time,event\n5,1\n9,0") == only([failed(5), survived(9)])
   expect faults("time,censored\n5,1\n9,0") == [(2, :unclear_digit), (3, :unclear_digit)]
   expect faults("time,not failed\n5,1") == [(2, :unclear_digit)]
-  expect faults("hours,failed,survived\n1000,1,40") == [(2, :unclear_digit)]
+  expect faults("hours,failed,survived\n1000,1,40") == [(2, :column_order)]
+  expect faults("hours,failed,censored\n1000,,1") == [(2, :unclear_digit)]
+  expect faults("hours,censored,failed\n1000,1") == [(2, :unclear_digit)]
+  expect faults("hours,failed\n1000+,1") == [(2, :failed_survivor)]
+  expect read_records(`Hours " Failure " N` + "\n5 1 2\n9 0 40")
+    == only([failed(5, 2), survived(9, 40)])
 }
 
 test "a number of parts is read under each of its titles, however that's written" {
@@ -73,7 +78,8 @@ test "numbers of parts aren't taken for ages" {
 
 test "where failures are marked, a blank isn't taken for one" {
   expect faults("10\tF\n500\t\n") == [(2, :missing_ending)]
-  expect faults("10 1\n500") == [(2, :missing_ending)]
+  expect faults("10 1\n500") == [(1, :unclear_digit), (2, :missing_ending)]
+  expect faults("hours failed\n10 1\n500") == [(3, :missing_ending)]
   expect read_records("10\n500 S") == only([failed(10), survived(500)])
 }
 
