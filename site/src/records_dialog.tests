@@ -88,6 +88,19 @@ test "1 is a failure and 0 a survivor under a heading that says so" {
   expect tab.texts(css("#life-table td:nth-child(5)")) == ["80%", "60%", "60%"]
 }
 
+test "ages in days or minutes are refused, whether they're typed or come from a file" {
+  refusal = "Line 2: Ages have to be in hours. Convert them, and change the heading to Hours."
+  tab = open_tab("/")
+  tab.add_file("days.csv", "text/csv", "Days,State\r\n5,F\r\n40,S\r\n".bytes)
+  tab.click("Edit")
+  tab.type("Lifetimes", "Time (minutes),State\n90,F\n6000,S")
+  expect findings(tab)[0] == refusal and tab.is_disabled("Use these records")
+  tab.type("Lifetimes", "Running hours,State\n120,F\n960,S")
+  expect findings(tab) == ["2 parts: 1 failed, 1 still working."]
+  tab.type(css("input[type=file]"), "days.csv")
+  expect findings(tab)[0] == refusal and tab.is_disabled("Use these records")
+}
+
 test "an edit that's canceled leaves nothing behind, and one without a fit keeps the curve" {
   tab = open_tab("/")
   tab.click("Edit")
