@@ -3,7 +3,14 @@
 import ./reading { read_records }
 import ./records { Ending, Record }
 
-type Meaning = nothing | hours | survivors_hours | ending(Ending) | parts(Int) | something_else
+type Meaning =
+  | nothing
+  | hours
+  | survivors_hours
+  | days
+  | ending(Ending)
+  | parts(Int)
+  | something_else
 
 data Cell { title: Text, text: Text, meaning: Meaning }
 
@@ -12,6 +19,7 @@ fn cell(title: Str, text: Str, meaning: Meaning) -> Cell { Cell { title, text, m
 const cells: List<Cell> = [
   cell("Hours", "120", :hours),
   cell("Running hours", "120+", :survivors_hours),
+  cell("Age in days", "5", :days),
   cell("State", "F", :ending(:failed)),
   cell("State F or S", "S", :ending(:survived)),
   cell("Failed", "1", :ending(:failed)),
@@ -24,6 +32,7 @@ const cells: List<Cell> = [
   cell("", "9", :something_else),
   cell("Count", "", :nothing),
   cell("Failure", "", :nothing),
+  cell("Week", "", :nothing),
   cell("", "", :nothing),
 ]
 
@@ -35,7 +44,7 @@ fn rows() -> List<List<Cell>> {
     all.extend(latest)
   }
 
-  all.filter(row => row.any(it => it.meaning is :hours | :survivors_hours))
+  all.filter(row => row.any(it => it.meaning is :hours | :survivors_hours | :days))
 }
 
 fn pasted(row: [Cell], gap: Str) -> Text {
@@ -49,7 +58,7 @@ fn Cell.agrees_with(self, record: Record) -> Bool {
     :survivors_hours => record.age == 120 and record.ending == :survived
     :ending(ending) => record.ending == ending
     :parts(parts) => record.parts == parts
-    :something_else => false
+    :days | :something_else => false
   }
 }
 
@@ -79,6 +88,16 @@ test "with no heading, a 1 or a 0 after an age is never read" {
   gap = each(" ", "\t", ",", " ; ")
   for rest in ["", "F", "S", "1", "40"] {
     expect not read_records("120{gap}{digit}{gap}{rest}").problems.is_empty()
+  }
+}
+
+test "no other unit is read as hours, however the age's title is put" {
+  unit = each("second", "Minute", "day", "WEEK", "month", "Year") + each("", "s")
+  for title in [unit, "Time ({unit})", "Age in {unit}", "age_{unit}", `"Time, ` + unit + `"`] {
+    expect not read_records("{title}\n5\n40+").problems.is_empty()
+    for gap in [" ", "\t", ",", ";"] {
+      expect not read_records("{title}{gap}State\n5{gap}F").problems.is_empty()
+    }
   }
 }
 
