@@ -8,6 +8,8 @@ const count_titles: List<Text> = [
 // Some tools write 1 for a failure and others for a survivor. Only these titles say which.
 const failure_titles: List<Text> = ["failed", "failure", "event"]
 
+const other_units: List<Text> = ["second", "minute", "day", "week", "month", "year"]
+
 // Under a heading with one of these in it, an age by itself might be a survivor's.
 const survivor_stems: List<Text> = ["surviv", "suspen", "censor", "still", "working", "passed"]
 
@@ -37,7 +39,7 @@ fn split_outside_quotes(line: Str, separators: [Str]) -> List<Text> {
 }
 
 // `lead` has the words that may belong to the first title. A title can have spaces in it, as in
-// "Number of hours", and so a heading that has only spaces doesn't show where that one ends.
+// "Time in days", and so a heading that has only spaces doesn't show where that one ends.
 pub type Heading { titles: List<Text>, lead: List<Text> }
 
 pub fn Heading.new(line: Str) -> Heading {
@@ -70,6 +72,14 @@ pub fn Heading.has_one_for_failed(self, column: Size) -> Bool { failure_titles.h
 pub fn Heading.has_parts_for_ages(self, column: Size) -> Bool {
   @counts_parts(column) and not @lead.has("hours")
 }
+
+// Whether a column that's read as ages is said to be in some unit other than hours.
+pub fn Heading.has_other_unit(self, column: Size) -> Bool {
+  own = words_in(@title(column))
+  own.any(is_other_unit) or (@lead.any(is_other_unit) and not (@lead + own).has("hours"))
+}
+
+fn is_other_unit(word: Text) -> Bool { other_units.has(word.trim_suffix("s")) }
 
 pub fn Heading.names_survivors(self) -> Bool {
   @titles.any(title => survivor_stems.any(stem => title.contains(stem)))

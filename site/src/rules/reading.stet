@@ -9,6 +9,7 @@ import ./records { Age, Ending, Hours, PartCount, Record }
 pub table Fault   | explanation: Str {
   not_an_age      | "Begin the line with an age in hours, such as 1200 or 0.5."
   age_range       | "An age has to be from 0.001 to 100,000,000 hours. For a part that was dead on arrival, give the time of the first check."
+  not_hours       | "Ages have to be in hours. Convert them, and change the heading to Hours."
   unknown_ending  | "After the age, write F for failed or S for still working."
   unclear_digit   | "A 1 or a 0 could mean either thing here. Write F for failed or S for still working."
   missing_ending  | "A blank could mean either thing here. Write F for failed or S for still working."
@@ -113,11 +114,12 @@ fn Line.marks_failure(self) -> Bool {
 
 fn read_record(fields: [Field], style: Style) -> Record {
   first = fields[0]
-  age = read_age(first.text.trim_suffix("+"))
-  if style.heading is some(heading) and heading.has_parts_for_ages(first.column) {
-    fail Fault.column_order
+  if style.heading is some(heading) {
+    if heading.has_other_unit(first.column) { fail Fault.not_hours }
+    if heading.has_parts_for_ages(first.column) { fail Fault.column_order }
   }
 
+  age = read_age(first.text.trim_suffix("+"))
   if first.text.ends_with("+") { return read_survivor(age, fields[1..], style) }
   match fields[1..] {
     [] if style.needs_endings => fail Fault.missing_ending

@@ -76,6 +76,16 @@ test "numbers of parts aren't taken for ages" {
   expect read_records("Number of hours\n120") == only([failed(120)])
 }
 
+test "another unit counts only as a whole word, and only in the age's title" {
+  expect faults("Days,State\n5,F\n40,S") == [(2, :not_hours), (3, :not_hours)]
+  expect faults("Seconds\n360000000") == [(2, :not_hours)]
+  expect faults("Time, days;State\n5;F") == [(2, :not_hours)]
+  expect faults("Days\tState\n\t5\tF") == [(2, :not_hours)]
+  for heading in ["Time,State after a week", "Secondary life,State", "hours state day", "# Days"] {
+    expect read_records("{heading}\n5,F") == only([failed(5)])
+  }
+}
+
 test "where failures are marked, a blank isn't taken for one" {
   expect faults("10\tF\n500\t\n") == [(2, :missing_ending)]
   expect faults("10 1\n500") == [(1, :unclear_digit), (2, :missing_ending)]
