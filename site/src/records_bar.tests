@@ -1,5 +1,7 @@
+import json
 import test_tabs { BrowserTab, css, open_tab }
 import ./page_helpers { enter }
+import ./rules/study { Study }
 
 with test_tabs
 
@@ -8,16 +10,17 @@ const mending = "These records need mending. Press Edit to see which lines."
 // Opens a study that was saved when these records were still accepted.
 fn open_saved(records: Str) -> BrowserTab {
   tab = open_tab("/")
-  tab.click("Edit")
-  tab.type("Lifetimes", "77 F")
-  tab.click("Fit the curve to them")
-  tab.click("Use these records")
   enter(tab, "Weak parts", "9")
   enter(tab, "Cost of a return", "999")
-  saved = tab.stored(:local, "study") else panic("the study was just saved")
-  tab.store(:local, "study", saved.replace("77 F", records.replace("\n", `\n`)), is_heard: false)
-  tab.reload()
+  save_records(tab, records)
   tab
+}
+
+fn save_records(tab: BrowserTab, records: Str) {
+  var study = json.decode<Study>(tab.stored(:local, "study") else panic("nothing was saved"))
+  study.records = records
+  tab.store(:local, "study", json.encode(study), is_heard: false)
+  tab.reload()
 }
 
 test "a saved study whose records are now refused opens, and can be mended" {
@@ -36,4 +39,21 @@ test "a saved study whose records are now refused opens, and can be mended" {
 
   tab.click("Undo")
   expect tab.is_visible(mending)
+}
+
+test "nothing on the page depends on the readable lines of records that need mending" {
+  tab = open_saved("20 F\n150 F\n1000 1")
+  for drawn in [".tally", ".agreement", ".observed", ".estimate", ".readout", "table"] {
+    expect tab.count(css(drawn)) == 0
+  }
+
+  expect tab.is_disabled("Fit to the records")
+  expect tab.texts(css(".caveat"))
+    == ["These figures come from your curve, which can't be checked until the records are mended."]
+
+  (screen, curve) = (tab.screen(), tab.attribute(css("#rate-chart path.curve"), "d"))
+  for records in ["900000 S 40\n1000 0", "Days,State\n5,F", "Hours,State,Serial\n9,F\n9,S,7"] {
+    save_records(tab, records)
+    expect tab.screen() == screen and tab.attribute(css("#rate-chart path.curve"), "d") == curve
+  }
 }

@@ -21,7 +21,10 @@ pub table Fault   | explanation: Str {
 
 // Lines count from 1.
 pub data Problem { key line: Size, fault: Fault }
-pub data Reading { records: List<Record> = [], problems: List<Problem> = [] }
+
+pub type Reading { pub readonly records: List<Record> = [], pub readonly problems: List<Problem> = [] }
+  // No figure can come from only the readable part of a text.
+  claim @problems.is_empty() or @records.is_empty()
 
 const failed_words: List<Text> = ["f", "fail", "failed", "failure", "dead"]
 
