@@ -16,7 +16,14 @@ pub view BurnInPanel() {
     <Effects/>
     <CauseBars/>
     <CostChart/>
-    <Caveats/>
+    if state.needs_mending {
+      <Caveat>
+        "These figures come from your curve, which can't be checked until the records are mended."
+      </Caveat>
+    } else {
+      <RecordsCaveats/>
+    }
+    <OvenCaveats/>
   </section>
 }
 
@@ -116,7 +123,7 @@ fn compared(change: Int, size: Str, word_for_less: Str) -> Text {
   "{size} {if change < 0 { word_for_less } else { "more" }}"
 }
 
-view Caveats() {
+view RecordsCaveats() {
   live warranty_end = state.advised.age + F64(state.factory.warranty_hours)
 
   if state.tally.failed == 0 {
@@ -132,6 +139,9 @@ view Caveats() {
       "The records end at {figures.hours(state.longest_test)}, before the warranty does. Returns after that are the curve's guess."
     </Caveat>
   }
+}
+
+view OvenCaveats() {
   if state.plan.longest() < state.factory.oven_limit {
     <Caveat>
       "More than {state.plan.longest()} h in the oven would scrap over 99% of the parts."

@@ -8,7 +8,11 @@ import ./state
 pub view ComparisonPanel() {
   <section class="panel" id="comparison">
     <header><h2>"Check it against the records"</h2></header>
-    <SurvivalChart/>
+    if state.needs_mending {
+      <p class="muted">"There's nothing to compare until the records are mended."</p>
+    } else {
+      <SurvivalChart/>
+    }
   </section>
 }
 

@@ -41,9 +41,13 @@ pub view LifeTablePanel() {
         "A survivor is at risk until its test ends, and is never a failure."
       </small>
     </header>
-    <data_table.Table table={@table} label="Life table" cards={false} style.max-height="17rem">
-      view cell(entry, field) { {cell_text(entry, field)} }
-    </data_table.Table>
+    if state.needs_mending {
+      <p class="muted">"There's nothing to list until the records are mended."</p>
+    } else {
+      <data_table.Table table={@table} label="Life table" cards={false} style.max-height="17rem">
+        view cell(entry, field) { {cell_text(entry, field)} }
+      </data_table.Table>
+    }
   </section>
 }
 

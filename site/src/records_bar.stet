@@ -11,7 +11,13 @@ pub view RecordsBar() {
 
   <section class="records-bar" aria-label="Records in use">
     <h2>{state.study.title}</h2>
-    <Counts/>
+    if state.needs_mending {
+      <p class="mending worse" role="status">
+        "These records need mending. Press Edit to see which lines."
+      </p>
+    } else {
+      <Counts/>
+    }
     <div class="row">
       <button
         class="ghost"

@@ -18,7 +18,7 @@ pub view ShapePanel() {
       </button>
     </header>
     <RateChart/>
-    <Agreement/>
+    if not state.needs_mending { <Agreement/> }
     <div class="causes">
       for cause in Cause.all { <CauseFields cause={cause}/> }
     </div>

@@ -32,7 +32,11 @@ live records_text = @study.records
 pub live curve = @study.curve
 pub live factory = @study.factory
 
-live test_records = read_records(@records_text).records
+live reading = read_records(@records_text)
+
+// A study that was saved earlier may have text that's now refused, and then it has no records.
+pub live needs_mending = not @reading.problems.is_empty()
+live test_records = @reading.records
 pub live tally = records.tally(@test_records)
 pub live rows = tabulate(@test_records)
 pub live steps = survival.estimate(@rows)

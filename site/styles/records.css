@@ -14,7 +14,7 @@
 .records-bar h2 { margin: 0; font-size: 1rem; overflow-wrap: anywhere }
 .records-bar .row { --gap: 0.25rem; margin-inline-start: auto }
 
-.tally {
+.tally, .mending {
   display: flex;
   flex-wrap: wrap;
   align-items: center;

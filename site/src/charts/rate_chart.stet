@@ -32,7 +32,9 @@ pub view RateChart() {
   </Measured>
   <ul class="legend">
     <Key mark="curve">"Your curve: drag its dots"</Key>
-    <Key mark="observed">"Rate in the records, with its 95% range"</Key>
+    if not state.needs_mending {
+      <Key mark="observed">"Rate in the records, with its 95% range"</Key>
+    }
   </ul>
 }
 

@@ -22,7 +22,10 @@ pub table Fault   | explanation: Str {
 // Lines count from 1.
 pub data Problem { key line: Size, fault: Fault }
 
-pub type Reading { pub readonly records: List<Record> = [], pub readonly problems: List<Problem> = [] }
+pub type Reading {
+  pub readonly records: List<Record> = [],
+  pub readonly problems: List<Problem> = [],
+}
   // No figure can come from only the readable part of a text.
   claim @problems.is_empty() or @records.is_empty()
 
@@ -50,17 +53,17 @@ pub fn read_records(text: Str) -> Reading {
       or (heading?.names_survivors() else false),
   }
 
-  var reading = Reading {}
+  var records = List<Record>(), problems = List<Problem>()
   for line in lines {
     record = read_record(line.fields, style) catch fault {
-      reading.problems.push(Problem { line: line.number, fault })
+      problems.push(Problem { line: line.number, fault })
       continue
     }
 
-    reading.records.push(record)
+    records.push(record)
   }
 
-  reading
+  if problems.is_empty() { Reading { records } } else { Reading { problems } }
 }
 
 fn filled_lines(text: Str) -> List<Line> {

@@ -124,7 +124,8 @@ test "records that are written out read back the same" (records: List<Record>) {
 }
 
 test "no line with a digit in it goes missing" (texts: List<Text>) {
-  lines = texts.map(text => "7" + text.replace("\n", "").replace("\r", ""))
-  reading = read_records(lines.join("\n"))
-  expect reading.records.size + reading.problems.size == lines.size
+  var lines = texts.map(text => "7" + text.replace("\n", "").replace("\r", ""))
+  refused = faults(lines.join("\n")).map(it => it.0)
+  for number in refused { lines[number - 1] = "" }
+  expect read_records(lines.join("\n")).records.size + refused.size == lines.size
 }
