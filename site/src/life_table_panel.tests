@@ -24,3 +24,15 @@ test "grouped records give the same table under a heading that names their parts
   expect tab.texts(css(".tally strong")) == ["231", "6", "225"]
   expect tab.texts(css("#life-table td:nth-child(2)")) == ["231", "228", "226", "225"]
 }
+
+test "Failed and Survived are shown in full, also while the table is sorted by them" {
+  tab = open_tab("/")
+  tab.resize(each(1280, 390), 800)
+  labels = css("#life-table th span")
+  expect tab.texts(labels)[2..4] == ["Failed", "Survived"]
+    and not tab.overflows_horizontally(labels)
+  for column in ["Failed", "Survived"] {
+    tab.click(column)
+    expect not tab.overflows_horizontally(labels)
+  }
+}
