@@ -36,3 +36,28 @@ test "Failed and Survived are shown in full, also while the table is sorted by t
     expect not tab.overflows_horizontally(labels)
   }
 }
+
+test "no heading or figure is cut off, at any width, in any order and with the longest numbers" {
+  set_time_limit(120s)
+  tab = open_tab("/")
+  tab.resize(each(340, 390, 1024, 1280), 800)
+  contents = css("#life-table :is(th, th span, td)")
+  for records in ["5 F\n9 S", "0.001 F 1000000000\n99999999.999 S 1000000000"] {
+    use_records(tab, records)
+    for column in tab.texts(css("#life-table th button")) {
+      for _ in 0..2 {
+        tab.click(column)
+        expect not tab.overflows_horizontally(contents)
+      }
+    }
+  }
+}
+
+test "a laptop shows every heading without scrolling, and a phone those up to Survived" {
+  (width, last) = each((1280, "Curve"), (390, "Survived"))
+  tab = open_tab("/")
+  tab.resize(width, 800)
+  frame = tab.bounding_box(css("#life-table .data-table"))
+  label = tab.bounding_box(css("#life-table th span", text: last))
+  expect label.x + label.width <= frame.x + frame.width
+}
