@@ -107,6 +107,10 @@
   box-shadow: inset 0 0 0 1.25px var(--saved);
 }
 
+/* A column's width is only its least, so that it grows to fit its heading and figures in any font. */
+#life-table table { table-layout: auto }
+#life-table td { max-width: none }
+
 #burn-in { container-type: inline-size }
 
 @container (width < 27rem) {
