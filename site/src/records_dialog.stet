@@ -91,6 +91,9 @@ view Help(children: view()) {
       <dt><code>"5000 S 40"</code></dt><dd>"40 parts like that"</dd>
     </dl>
     <p>"Columns from a spreadsheet work too, as does a plain list with a + after each survivor."</p>
+    <p>
+      "With no heading, the columns are taken as age, F or S, and parts. An age alone is a failure. Whatever follows a # is ignored."
+    </p>
     children()
   </div>
 }

@@ -28,6 +28,18 @@ test "pasted records are counted, fitted and kept, and Undo brings the last ones
   expect counts(tab) == ["800", "211", "589"] and tab.value("Weak parts") == "6"
 }
 
+test "the help gives the limits of what's read" {
+  tab = open_tab("/")
+  tab.click("Paste your records")
+  for limit in [
+    "With no heading, the columns are taken as age, F or S, and parts.",
+    "An age alone is a failure.",
+    "Whatever follows a # is ignored.",
+  ] {
+    expect tab.has_text(css(".records-help"), limit)
+  }
+}
+
 test "records with a bad line can't be used until it's mended" {
   tab = open_tab("/")
   tab.click("Paste your records")
