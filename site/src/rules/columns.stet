@@ -16,11 +16,11 @@ const survivor_stems: List<Text> = ["surviv", "suspen", "censor", "still", "work
 // A blank cell is kept, so that those after it stay under their own titles.
 pub fn cells_of(line: Str) -> List<Text> {
   filled = line.trim_end()
-  cells = split_outside_quotes(filled, if filled.has('\t') { ["\t", ";"] } else { [",", ";"] })
+  cells = split_outside_quotes(filled, if line.has('\t') { ["\t", ";"] } else { [",", ";"] })
   if cells.size > 1 { return cells }
 
   words = split_outside_quotes(filled, [" "]).filter(word => not word.is_empty())
-  if words.size == 1 and filled.has('"') { cells_of(filled.replace("\"", "")) } else { words }
+  if words.size == 1 and filled.has('"') { cells_of(line.replace("\"", "")) } else { words }
 }
 
 // The quotes themselves are dropped.
@@ -43,7 +43,7 @@ fn split_outside_quotes(line: Str, separators: [Str]) -> List<Text> {
 pub type Heading { titles: List<Text>, lead: List<Text> }
 
 pub fn Heading.new(line: Str) -> Heading {
-  plain = line.lower_ascii()
+  plain = line.trim_end().lower_ascii()
   widest_gap = ["\t", ";"].first_where(gap => plain.contains(gap)) else ","
   lead = split_outside_quotes(plain, [widest_gap]).first_where(it => not it.is_blank()) else ""
   Heading { titles: cells_of(plain).map(bare_title), lead: words_in(lead) }

@@ -23,6 +23,7 @@ test "words, counts, headings, comments and blank lines" {
 test "a spreadsheet's thousands commas are read, but a decimal comma isn't guessed at" {
   expect read_records("1,200.5\tF\n20,000+\t1,500")
     == only([failed(1200.5), survived(20_000, 1500)])
+  expect read_records("20,000+\t\n1,200\t# Rack 2") == only([survived(20_000), failed(1200)])
   expect faults("12,5\tF\n0,125\tF\n1,200 F")
     == [(1, :not_an_age), (2, :not_an_age), (3, :unknown_ending)]
 }
@@ -43,8 +44,9 @@ test "1 and 0 are read only where 1 surely means a failure" {
 test "a number of parts is read under each of its titles, however that's written" {
   title = each("Parts", "COUNT", " qty ", `" Quantity"`, "'Number'", "“Number of Parts”", "N\u{a0}")
   gap = each("\t", ",", ";")
-  expect read_records("Hours{gap}State{gap}{title}\n120 F 3\n500,S,40\t# Rack 2")
+  expect read_records("Hours{gap}State{gap}{title}\n120 F 3\n500,S,40 # Rack 2")
     == only([failed(120, 3), survived(500, 40)])
+  expect read_records("Hours{gap}{title}\t# Rack 2\n500+ 40\t") == only([survived(500, 40)])
 }
 
 test "a number is refused under any other title, or under none" {
