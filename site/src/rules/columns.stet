@@ -13,29 +13,30 @@ const other_units: List<Text> = ["second", "minute", "day", "week", "month", "ye
 // Under a heading with one of these in it, an age by itself might be a survivor's.
 const survivor_stems: List<Text> = ["surviv", "suspen", "censor", "still", "working", "passed"]
 
-// A blank cell is kept, so that those after it stay under their own titles.
+const not_letters = ascii_set_where(c => c is not 'a'..='z')
+
+// A blank cell is kept, so that those after it stay under their own titles. Quotes around a whole
+// line don't make it one cell.
 pub fn cells_of(line: Str) -> List<Text> {
-  filled = line.trim_end()
-  cells = split_outside_quotes(filled, if line.has('\t') { ["\t", ";"] } else { [",", ";"] })
+  gap = if line.has('\t') { "\t" } else { "," }
+  filled = line.trim_end().replace(";", gap)
+  cells = split_outside_quotes(filled, gap)
   if cells.size > 1 { return cells }
 
-  words = split_outside_quotes(filled, [" "]).filter(word => not word.is_empty())
+  words = split_outside_quotes(filled, " ").filter(word => not word.is_empty())
   if words.size == 1 and filled.has('"') { cells_of(line.replace("\"", "")) } else { words }
 }
 
 // The quotes themselves are dropped.
-fn split_outside_quotes(line: Str, separators: [Str]) -> List<Text> {
+fn split_outside_quotes(line: Str, gap: Str) -> List<Text> {
+  if not line.has('"') { return line.split_text(gap).map(cell => Text(cell)) }
+
   var marked = ""
   for index, piece in line.split('"').list() {
-    var text = Text(piece)
-    if index % 2 == 0 {
-      for separator in separators { text = text.replace(separator, "\n") }
-    }
-
-    marked.add(text)
+    marked.add(if index % 2 == 0 { piece.replace(gap, "\n") } else { Text(piece) })
   }
 
-  marked.split('\n').list().map(cell => Text(cell))
+  split_outside_quotes(marked, "\n")
 }
 
 // `lead` has the words that may belong to the first title. A title can have spaces in it, as in
@@ -45,7 +46,7 @@ pub type Heading { titles: List<Text>, lead: List<Text> }
 pub fn Heading.new(line: Str) -> Heading {
   plain = line.trim_end().lower_ascii()
   widest_gap = ["\t", ";"].first_where(gap => plain.contains(gap)) else ","
-  lead = split_outside_quotes(plain, [widest_gap]).first_where(it => not it.is_blank()) else ""
+  lead = split_outside_quotes(plain, widest_gap).first_where(it => not it.is_blank()) else ""
   Heading { titles: cells_of(plain).map(bare_title), lead: words_in(lead) }
 }
 
@@ -59,8 +60,6 @@ fn words_in(text: Str) -> List<Text> {
   text.split_in(not_letters).filter(word => not word.is_empty()).map(word => Text(word))
 }
 
-const not_letters = ascii_set_where(c => c is not 'a'..='z')
-
 // A column past the end of the heading has a blank title.
 fn Heading.title(self, column: Size) -> Text { @titles.get(column) else "" }
 
@@ -68,7 +67,8 @@ pub fn Heading.counts_parts(self, column: Size) -> Bool { count_titles.has(@titl
 
 pub fn Heading.has_one_for_failed(self, column: Size) -> Bool { failure_titles.has(@title(column)) }
 
-// Whether a column that's read as ages is said to hold numbers of parts.
+// Whether a column that's read as ages is said to hold numbers of parts. One that's headed "Number
+// of hours" isn't, though its first title is "number".
 pub fn Heading.has_parts_for_ages(self, column: Size) -> Bool {
   @counts_parts(column) and not @lead.has("hours")
 }

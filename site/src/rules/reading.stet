@@ -88,14 +88,11 @@ fn fields_of(line: Str) -> List<Field> {
   has_tabs = line.has('\t')
   var fields = List<Field>()
   for column, cell in cells_of(line.lower_ascii()) {
-    plain = cell.replace(";", " ")
-    texts = if has_tabs {
-      plain.words().list().map(without_thousands_commas)
-    } else {
-      plain.replace(",", " ").words().list().map(word => Text(word))
+    spaced = if has_tabs { cell } else { cell.replace(",", " ") }
+    for word in spaced.words() {
+      text = if has_tabs { without_thousands_commas(word) } else { Text(word) }
+      fields.push(Field { text, column })
     }
-
-    for text in texts { fields.push(Field { text, column }) }
   }
 
   fields

@@ -20,6 +20,10 @@ test "words, counts, headings, comments and blank lines" {
   expect read_records("") == only([]) and read_records("hours") == only([])
 }
 
+test "a separator inside quotes still parts a line's fields" {
+  expect read_records(`120 "F;3"`) == only([failed(120, 3)])
+}
+
 test "a spreadsheet's thousands commas are read, but a decimal comma isn't guessed at" {
   expect read_records("1,200.5\tF\n20,000+\t1,500")
     == only([failed(1200.5), survived(20_000, 1500)])
