@@ -42,14 +42,30 @@ pub fn Advice.hours(self) -> Size {
 
 pub fn Factory.age_after(self, hours: Size) -> F64 { F64(hours) * @acceleration }
 
+spec fn scraps_nearly_all(curve: Curve, factory: Factory, hours: Size) -> Bool {
+  curve.survival(F64(hours) * factory.acceleration) < 0.01
+}
+
 // There's an outcome for each whole hour, starting with no burn-in.
 pub type Plan { pub readonly outcomes: List<Outcome>, pub readonly advice: Advice }
   claim @advice.hours() < @outcomes.size
   claim every hours, outcome in @outcomes { outcome.hours == hours }
 
 pub fn Plan.new(curve: Curve, factory: Factory) -> Plan {
-  spec totals = result.outcomes.map(it => it.bill.total())
+  spec totals = result.outcomes.map(it => it.bill.oven + it.bill.scrap + it.bill.returns)
   spec advised = result.advice.hours()
+  spec longest = result.outcomes.size - 1
+
+  // Every whole hour up to the oven's limit is on offer, until one would scrap over 99%.
+  claim longest <= factory.oven_limit
+  claim every hours in 1..=longest { not scraps_nearly_all(curve, factory, hours) }
+  claim longest == factory.oven_limit or scraps_nearly_all(curve, factory, longest + 1)
+
+  // Each length has its own figures, and no burn-in costs nothing but returns.
+  claim identical(result.outcomes[0], without_burn_in(curve, factory))
+  claim every hours in 1..=longest {
+    identical(result.outcomes[hours], with_burn_in(curve, factory, hours))
+  }
 
   // A failure rate that never falls never gets a burn-in, whatever the prices.
   claim if curve.never_falls() { advised == 0 }
@@ -81,10 +97,19 @@ pub fn Plan.new(curve: Curve, factory: Factory) -> Plan {
   Plan { outcomes, advice }
 }
 
-pub fn Plan.longest(self) -> Size { @outcomes.size - 1 }
+pub fn Plan.longest(self) -> Size {
+  claim every hours: Size { (hours <= result) == @outcomes.any(it => it.hours == hours) }
+
+  @outcomes.size - 1
+}
 
 // A length that isn't offered gets the longest that is.
-pub fn Plan.after(self, hours: Size) -> read Outcome { @outcomes[min(hours, @longest())] }
+pub fn Plan.after(self, hours: Size) -> read Outcome {
+  claim result.hours == min(hours, @outcomes.size - 1)
+  claim identical(result, @outcomes[result.hours])
+
+  @outcomes[min(hours, @longest())]
+}
 
 fn cheapest(outcomes: [Outcome]) -> Size {
   var best: Size = 0

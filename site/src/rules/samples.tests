@@ -1,4 +1,5 @@
 // Values that several files' tests share.
+import random
 import ./burn_in { Factory }
 import ./curve { Cause, Curve, EarlyFailures, RandomFailures, WearOut }
 import ./life_table { Row, tabulate }
@@ -45,4 +46,43 @@ pub fn probing_ages(curve: Curve) -> List<F64> {
 // A rate that's too small for a float to hold exactly doesn't count.
 pub fn ever_falls(rates: [F64]) -> Bool {
   List.filled_by(rates.size - 1, at => rates[at] > 1e-250 and rates[at + 1] < rates[at]).has(true)
+}
+
+// Generated curves and factories lean toward the ends of their ranges, where burn-in seldom pays.
+// These two draw settings such as a person would enter.
+pub fn likely_curve(edit rng: random.Rng) -> Curve {
+  Curve {
+    early: EarlyFailures {
+      is_on: rng.below(4) > 0,
+      percent: spread(edit rng, 0.01, 40.0),
+      life: spread(edit rng, 1.0, 20_000.0),
+      shape: spread(edit rng, 0.2, 0.95),
+    },
+    random: RandomFailures {
+      is_on: rng.below(4) > 0,
+      per_million_hours: spread(edit rng, 0.01, 100.0),
+    },
+    wear_out: WearOut {
+      is_on: rng.below(4) > 0,
+      life: spread(edit rng, 1000.0, 1e6),
+      shape: spread(edit rng, 1.1, 12.0),
+    },
+  }
+}
+
+pub fn likely_factory(edit rng: random.Rng) -> Factory {
+  Factory {
+    warranty_hours: 100 + rng.below(40_000),
+    acceleration: spread(edit rng, 1.0, 200.0),
+    oven_limit: 1 + rng.below(200),
+    shipped: 1000 + rng.below(1_000_000),
+    oven_price: spread(edit rng, 0.001, 1.0),
+    part_price: spread(edit rng, 1.0, 500.0),
+    return_price: spread(edit rng, 10.0, 5000.0),
+  }
+}
+
+// A number that's spread evenly on a logarithmic scale.
+fn spread(edit rng: random.Rng, low: F64, high: F64) -> F64 {
+  min(low * (high / low).pow(rng.float()), high)
 }
