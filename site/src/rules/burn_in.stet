@@ -5,6 +5,8 @@
 import json { Json }
 import ./curve { Curve }
 
+part proofs/burn_in
+
 pub type WarrantyHours = Int where 1 <= it <= 1_000_000
 pub type Acceleration = F64 where 1.0 <= it <= 10_000.0
 pub type OvenLimit = Int where 1 <= it <= 1000
@@ -46,6 +48,19 @@ spec fn scraps_nearly_all(curve: Curve, factory: Factory, hours: Size) -> Bool {
   curve.survival(F64(hours) * factory.acceleration) < 0.01
 }
 
+// The chance that a part fails under warranty, after this long in the oven. It can only be lower
+// than a new part's if the failure rate adds up to less over its warranty, and so has fallen.
+spec fn chance_of_return(curve: Curve, factory: Factory, hours: Size) -> F64 {
+  opaque
+  age = if hours == 0 { 0.0 } else { F64(hours) * factory.acceleration }
+  curve.failing(age, age + F64(factory.warranty_hours))
+}
+
+spec fn bill_for_returns(factory: Factory, chance: F64) -> Int? {
+  opaque
+  (F64(factory.shipped) * chance * factory.return_price).round().to_int()
+}
+
 // There's an outcome for each whole hour, starting with no burn-in.
 pub type Plan { pub readonly outcomes: List<Outcome>, pub readonly advice: Advice }
   claim @advice.hours() < @outcomes.size
@@ -61,7 +76,7 @@ pub fn Plan.new(curve: Curve, factory: Factory) -> Plan {
   claim every hours in 1..=longest { not scraps_nearly_all(curve, factory, hours) }
   claim longest == factory.oven_limit or scraps_nearly_all(curve, factory, longest + 1)
 
-  // Each length has its own figures, and no burn-in costs nothing but returns.
+  // Each length has the figures that were worked out for it.
   claim identical(result.outcomes[0], without_burn_in(curve, factory))
   claim every hours in 1..=longest {
     identical(result.outcomes[hours], with_burn_in(curve, factory, hours))
@@ -70,7 +85,11 @@ pub fn Plan.new(curve: Curve, factory: Factory) -> Plan {
   // A failure rate that never falls never gets a burn-in, whatever the prices.
   claim if curve.never_falls() { advised == 0 }
 
-  // Otherwise, the advice is the cheapest length, and the shortest of any that tie.
+  // Whichever causes are on, a burn-in is only advised if it leaves a part less likely to fail.
+  claim advised == 0
+    or chance_of_return(curve, factory, advised) < chance_of_return(curve, factory, 0)
+
+  // If the rate falls, the advice is the cheapest length, and the shortest of any that tie.
   claim curve.never_falls() or every total in totals { totals[advised] <= total }
   claim every shorter in 0..advised { totals[advised] < totals[shorter] }
 
@@ -84,6 +103,11 @@ pub fn Plan.new(curve: Curve, factory: Factory) -> Plan {
   }
 
   best = cheapest(outcomes)
+  spec chance = chance_of_return(curve, factory, best)
+  prove bill_for_returns(factory, chance) == outcomes[best].bill.returns
+  prove bill_for_returns(factory, chance_of_return(curve, factory, 0)) == outcomes[0].bill.returns
+  prove best == 0 or outcomes[best].bill.returns < outcomes[0].bill.returns
+  proof lower_bill_takes_lower_chance(factory, chance, chance_of_return(curve, factory, 0))
 
   // The bills would say the same of a rate that never falls, but for rounding in their last digit.
   advice: Advice = if curve.never_falls() {
@@ -112,6 +136,14 @@ pub fn Plan.after(self, hours: Size) -> read Outcome {
 }
 
 fn cheapest(outcomes: [Outcome]) -> Size {
+  require not outcomes.is_empty()
+
+  claim result < outcomes.size
+  claim every outcome in outcomes { outcomes[result].bill.total() <= outcome.bill.total() }
+  claim every shorter in 0..result {
+    outcomes[result].bill.total() < outcomes[shorter].bill.total()
+  }
+
   var best: Size = 0
   for hours, outcome in outcomes {
     if outcome.bill.total() < outcomes[best].bill.total() { best = hours }
@@ -121,6 +153,8 @@ fn cheapest(outcomes: [Outcome]) -> Size {
 }
 
 fn without_burn_in(curve: Curve, factory: Factory) -> Outcome {
+  claim bill_for_returns(factory, chance_of_return(curve, factory, 0)) == result.bill.returns
+
   returned = returns_from(curve, factory, 0.0)
   bill = Bill { oven: 0, scrap: 0, returns: dollars(returned * factory.return_price) }
   Outcome { hours: 0, age: 0.0, scrapped: 0.0, returned, bill }
@@ -128,6 +162,10 @@ fn without_burn_in(curve: Curve, factory: Factory) -> Outcome {
 
 // A part that fails in the oven keeps its place there until the end.
 fn with_burn_in(curve: Curve, factory: Factory, hours: Size) -> Outcome {
+  require hours > 0
+
+  claim bill_for_returns(factory, chance_of_return(curve, factory, hours)) == result.bill.returns
+
   age = factory.age_after(hours)
   scrapped = F64(factory.shipped) * curve.hazard(age).expm1()
   returned = returns_from(curve, factory, age)

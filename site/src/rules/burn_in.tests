@@ -1,4 +1,7 @@
-import ./samples { agree, bathtub, ever_falls, factory, only, probing_ages }
+import random
+import ./samples {
+  agree, bathtub, ever_falls, factory, likely_curve, likely_factory, only, probing_ages,
+}
 
 // The figures in the first two tests were worked out separately, in Python.
 test "scrap, returns and the bill, without burn-in and after ten hours" {
@@ -43,6 +46,17 @@ test "a rate that's only ever seen to rise gets no burn-in" (curve: Curve, any_f
   rates = probing_ages(curve).map(age => curve.rate(age))
   rises = curve.rate(F64(any_factory.warranty_hours)) > rates[0] * 1.001
   if rises and not ever_falls(rates) { expect Plan(curve, any_factory).advice.hours() == 0 }
+}
+
+test "after an advised burn-in, the drawn rate is somewhere lower than it was in the oven" (
+  seed: u32,
+) {
+  var rng = random.new(seed)
+  (curve, any_factory) = (likely_curve(edit rng), likely_factory(edit rng))
+  plan = Plan(curve, any_factory)
+  :burn_in(hours) = plan.advice else return
+  in_oven = probing_ages(curve).filter(age => age <= plan.after(hours).age)
+  expect in_oven.any(age => curve.rate(age + F64(any_factory.warranty_hours)) < curve.rate(age))
 }
 
 test "early failures that wear-out hides get no burn-in, even if it's free" {

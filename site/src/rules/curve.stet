@@ -103,4 +103,10 @@ pub fn Curve.failing(self, from: F64, to: F64) -> F64 { -(@hazard(from) - @hazar
 
 // Random failures and wear-out never fall. Early failures start from an infinite rate, so a curve
 // that has them always falls at first.
-pub fn Curve.never_falls(self) -> Bool { not @early.is_on }
+pub fn Curve.never_falls(self) -> Bool {
+  spec early_falls = @early.is_on and @early.shape < 1.0
+  spec wear_out_falls = @wear_out.is_on and @wear_out.shape < 1.0
+  claim result == not (early_falls or wear_out_falls)
+
+  not @early.is_on
+}

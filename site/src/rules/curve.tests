@@ -1,4 +1,5 @@
-import ./samples { agree, bathtub, ever_falls, only, probing_ages }
+import random
+import ./samples { agree, bathtub, ever_falls, likely_curve, only, probing_ages }
 
 test "each cause means what its settings say" {
   expect agree(only(:early).survival(1e9), 0.9)
@@ -22,6 +23,20 @@ test "the rate that's drawn is the slope of the hazard that's used" {
   cause = each(Cause.early, Cause.random, Cause.wear_out)
   rise = bathtub.hazard_of(cause, age * 1.0001) - bathtub.hazard_of(cause, age * 0.9999)
   expect (rise / (age * 0.0002)).is_near(bathtub.rate_of(cause, age), bathtub.rate(age) * 1e-5)
+}
+
+// The proofs about burn-in stop at `failing`. This ties it to the rate that's drawn.
+test "the chance of failing between two ages is what the drawn rate adds up to" (seed: u32) {
+  var rng = random.new(seed)
+  curve = likely_curve(edit rng)
+  from = 10.0.pow(rng.float() * 7.0 - 2.0)
+  step = rng.float() * 2.0 / 1000.0
+
+  // The slices grow with age, by the factor exp(step).
+  middles = List.filled_by(1000, slice => from * ((F64(slice) + 0.5) * step).exp())
+  added_up = middles.sum(age => curve.rate(age) * age * step)
+  chance = 1.0 - (-added_up).exp()
+  expect curve.failing(from, from * (1000.0 * step).exp()).is_near(chance, chance * 1e-4 + 1e-14)
 }
 
 test "a curve is said never to fall exactly when none of its causes has a falling rate" (
