@@ -3,16 +3,22 @@
 import ./records { Age, Ending, Record, in_hours }
 
 // `at_risk` counts the parts that were on test up to this age, including those in this row.
-pub data Row { age: Age, at_risk: Int, failed: Int, survived: Int }
+pub type Row {
+  pub readonly age: Age,
+  pub readonly at_risk: Int,
+  pub readonly failed: Int,
+  pub readonly survived: Int,
+}
+  claim @failed >= 0 and @survived >= 0 and @failed + @survived <= @at_risk
 
 pub fn Row.hours(self) -> F64 { in_hours(@age) }
 
 // How many parts were tested for at least this long, however their tests ended.
-spec fn reaching(records: [Record], age: Age) -> Int {
+pub spec fn reaching(records: [Record], age: Age) -> Int {
   records.sum(it => if it.age >= age { it.parts } else { 0 })
 }
 
-spec fn ending_at(records: [Record], age: Age, ending: Ending) -> Int {
+pub spec fn ending_at(records: [Record], age: Age, ending: Ending) -> Int {
   records.sum(it => if it.age == age and it.ending == ending { it.parts } else { 0 })
 }
 
@@ -39,6 +45,8 @@ pub fn tabulate(records: [Record]) -> List<Row> {
     } else {
       not rows.is_empty() and rows[rows.size - 1].age == sorted[at - 1].age
     }
+
+    invariant if rows.last() is some(last) { last.failed + last.survived + on_test == last.at_risk }
 
     invariant every j in 0..rows.size {
       every i in 0..j { rows[i].age < rows[j].age }
