@@ -19,17 +19,15 @@ const mixes: List<List<Cause>> = [
 ]
 
 // Parts whose tests ended in the same way, at about this age.
-data Pool { age: F64, parts: F64 }
+data Pool { age: F64, parts: Int }
 data Evidence { failed: List<Pool>, survived: List<Pool> }
 data Candidate { curve: Curve, misfit: F64 }
 
 // Records with no failures favor no curve at all, and the answer for them is none.
 pub fn fit(rows: [Row]) -> Curve? {
-  evidence = Evidence {
-    failed: pooled(rows, row => row.failed),
-    survived: pooled(rows, row => row.survived),
-  }
+  claim (result is none) == rows.all(row => row.failed == 0)
 
+  evidence = evidence_in(rows)
   if evidence.failed.is_empty() { return none }
 
   candidates = mixes.map(causes => best_with(causes, evidence))
@@ -43,31 +41,41 @@ pub fn fit(rows: [Row]) -> Curve? {
   curve
 }
 
+// The search sees nothing of the records but this.
+fn evidence_in(rows: [Row]) -> Evidence {
+  // Every part is weighed once, and a survivor is never among the failures.
+  claim result.failed.sum(pool => pool.parts) == rows.sum(row => row.failed)
+  claim result.survived.sum(pool => pool.parts) == rows.sum(row => row.survived)
+  claim result.failed.is_empty() == rows.all(row => row.failed == 0)
+
+  Evidence { failed: pooled(rows, row => row.failed), survived: pooled(rows, row => row.survived) }
+}
+
 fn pooled(rows: [Row], parts_in: fn(Row) -> Int) -> List<Pool> {
   var pools = List<Pool>(), pool_end = 0.0
   for row in rows {
-    (age, parts) = (row.hours(), F64(parts_in(row)))
-    if parts == 0.0 { continue }
+    (age, parts) = (row.hours(), parts_in(row))
+    if parts == 0 { continue }
     if age > pool_end {
       pools.push(Pool { age, parts })
       pool_end = age * pool_width
     } else {
       edit pool = pools[pools.size - 1]
       pool.parts += parts
-      pool.age += (age - pool.age) * parts / pool.parts
+      pool.age += (age - pool.age) * F64(parts) / F64(pool.parts)
     }
   }
 
   pools
 }
 
-fn Evidence.failures(self) -> F64 { @failed.sum(pool => pool.parts) }
+fn Evidence.failures(self) -> F64 { F64(@failed.sum(pool => pool.parts)) }
 
 // The negative logarithm of the likelihood. Every part had to last as long as it did, but only a
 // failure says anything about the rate at its last moment.
 fn Evidence.misfit(self, curve: Curve) -> F64 {
-  @failed.sum(pool => pool.parts * (curve.hazard(pool.age) - curve.rate(pool.age).ln()))
-    + @survived.sum(pool => pool.parts * curve.hazard(pool.age))
+  @failed.sum(pool => F64(pool.parts) * (curve.hazard(pool.age) - curve.rate(pool.age).ln()))
+    + @survived.sum(pool => F64(pool.parts) * curve.hazard(pool.age))
 }
 
 // How much misfit a setting has to remove. For the walls of the tub, that's the Bayesian
@@ -100,8 +108,8 @@ fn first_guess(evidence: Evidence, early_reach: F64, wear_shape: F64) -> Curve {
   first = evidence.failed[0].age
   longest = pools.map(pool => pool.age).max() else first
   early_life = first * (longest / first).pow(early_reach)
-  failed_early = evidence.failed.sum(pool => if pool.age <= early_life { pool.parts } else { 0.0 })
-  mean_rate = evidence.failures() / pools.sum(pool => pool.parts * pool.age)
+  failed_early = evidence.failed.sum(pool => if pool.age <= early_life { pool.parts } else { 0 })
+  mean_rate = evidence.failures() / pools.sum(pool => F64(pool.parts) * pool.age)
 
   var curve = Curve {
     early: EarlyFailures { percent: 1.0, life: 1.0, shape: 0.6 },
@@ -109,7 +117,11 @@ fn first_guess(evidence: Evidence, early_reach: F64, wear_shape: F64) -> Curve {
     wear_out: WearOut { life: 1.0, shape: wear_shape },
   }
 
-  setting.set(edit curve, :weak_percent, 120.0 * failed_early / pools.sum(pool => pool.parts))
+  setting.set(
+    edit curve,
+    :weak_percent,
+    120.0 * F64(failed_early) / F64(pools.sum(pool => pool.parts)),
+  )
   setting.set(edit curve, :early_life, early_life)
   setting.set(edit curve, :random_rate, mean_rate * million / 3.0)
   setting.set(edit curve, :wear_life, longest * 1.3)

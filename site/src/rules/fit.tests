@@ -1,7 +1,9 @@
+import random
 import ./burn_in { Plan }
 import ./life_table { tabulate }
-import ./records { Record }
-import ./samples { bathtub, factory, only, rows_of }
+import ./reading { read_records }
+import ./records { Ending, Hours, Record, in_hours, tally }
+import ./samples { agree, bathtub, factory, likely_curve, only, rows_of }
 import ./simulation { Rack, simulate_test }
 import ./spans
 
@@ -62,3 +64,61 @@ test "there's a fit exactly when something failed" (a: Record, b: Record, c: Rec
 }
 
 expect fit([]) is none
+
+// Two of these end either together, or too far apart to be pooled.
+data Batch { thousands_of_hours: Int, ending: Ending, parts: Int }
+  where 1 <= thousands_of_hours <= 45 and 1 <= parts <= 100
+
+test "a curve is judged by the chance of each failure, and of each survivor's lasting" (
+  batches: List<Batch>,
+) {
+  records = batches.map(it => Record {
+    age: Hours.units(it.thousands_of_hours * 1_000_000),
+    ending: it.ending,
+    parts: it.parts,
+  })
+
+  surprise = records.sum(it => {
+    age = in_hours(it.age)
+    lasting = bathtub.survival(age)
+    failing_in_an_hour = bathtub.survival(age - 0.5) - bathtub.survival(age + 0.5)
+    -F64(it.parts) * (if it.ending == :failed { failing_in_an_hour } else { lasting }).ln()
+  })
+
+  expect agree(evidence_in(tabulate(records)).misfit(bathtub), surprise)
+}
+
+test "pooling keeps all the hours on test, and moves no part's age by over 2%" (seed: u32) {
+  var rng = random.new(seed)
+  records = List.filled_by(40, _ => Record {
+    age: Hours.units(100_000 + rng.below(30_000)),
+    ending: Ending.all[rng.below(2)],
+    parts: 1 + rng.below(50),
+  })
+
+  evidence = evidence_in(tabulate(records))
+  for (pools, ending) in [(evidence.failed, Ending.failed), (evidence.survived, Ending.survived)] {
+    ages = records
+      .sorted_by(it => it.age)
+      .flat_map(it => List.filled(it.parts_that(ending), in_hours(it.age)))
+    pooled_ages = pools.flat_map(pool => List.filled(pool.parts, pool.age))
+    expect pooled_ages.size == ages.size and agree(pooled_ages.sum(it => it), ages.sum(it => it))
+    for part, age in ages { expect pooled_ages[part].is_near(age, age * 0.02) }
+  }
+}
+
+// That holds of the likeliest curve, or scaling its rate would make it likelier still. Dropping the
+// survivors, or counting them as failures, would upset it.
+test "a fitted curve expects as many failures as there were, over every part's hours" (seed: u32) {
+  var rng = random.new(seed)
+  racks = List.filled_by(3, _ => Rack { parts: 1 + rng.below(20), hours: 100 + rng.below(50_000) })
+  records = read_records(simulate_test(likely_curve(edit rng), racks, seed)).records
+  curve = fit(tabulate(records)) else return
+
+  // A life is rounded by up to 0.5%, which moves a steep wall's hazard by far more than that.
+  expected = [0.995, 1.005].map(stretch => {
+    records.sum(it => F64(it.parts) * curve.hazard(in_hours(it.age) * stretch))
+  })
+
+  expect expected[0] * 0.97 <= F64(tally(records).failed) <= expected[1] * 1.03
+}
