@@ -1,0 +1,107 @@
+// Goes the whole way from pasted records, through the fit, to the advice.
+import random
+import ./burn_in { Factory, Plan }
+import ./fit { fit }
+import ./samples { bathtub, factory, only, rows_of }
+import ./simulation { Rack, simulate_test }
+
+// At these prices, even faint early failures in a fit earn a burn-in.
+const eager = Factory {
+  ..factory,
+  oven_price: 0.0,
+  part_price: 0.0,
+  return_price: 1e7,
+  acceleration: 1.0,
+  warranty_hours: 100,
+}
+
+fn gets_burn_in(text: Str) -> Bool {
+  curve = fit(rows_of(text)) else return false
+  Plan(curve, eager).advice.hours() > 0
+}
+
+// Records whose own rate only rises: each failure comes after fewer part-hours than the one before.
+// Survivors are taken off along the way, and the rest just after the last failure.
+fn ever_sooner(edit rng: random.Rng) -> Text {
+  var lines = List<Text>(), age = 0.0, on_test = 2 + rng.below([10, 100, 10_000][rng.below(3)])
+  var wait = 10.0.pow(3.0 + rng.float() * 3.0)
+  hurry = rng.float().powi(3)
+  for _ in 0..1 + rng.below(30) {
+    if on_test == 0 { break }
+    age += wait / F64(on_test)
+    wait *= 1.0 - hurry * rng.float()
+    lines.push("{age.to_fixed(3)} F")
+    on_test -= 1
+
+    leaving = if rng.below(4) == 0 { rng.below(on_test + 1) } else { 0 }
+    if leaving > 0 { lines.push("{age.to_fixed(3)} S {leaving}") }
+    on_test -= leaving
+  }
+
+  if on_test > 0 {
+    lines.push("{(age + wait / F64(on_test)).to_fixed(3)} S {on_test}")
+  }
+
+  lines.join("\n")
+}
+
+test "records in which failures only come faster get no burn-in" (seed: u32) {
+  var rng = random.new(seed)
+  text = ever_sooner(edit rng)
+  expect not gets_burn_in(text)
+}
+
+// Lives whose rate never falls. Only the first two are of a kind that the curve can take exactly.
+type Life = weibull | steady | gompertz | even | safe_at_first
+
+// The age by which this share of the parts have failed.
+fn Life.age_at(self, share: F64) -> F64 {
+  hazard = -(1.0 - share).ln()
+  20_000.0 * match self {
+    :weibull => hazard.pow(1.0 / 1.3)
+    :steady => hazard
+    :gompertz => (1.0 + hazard * 50.0).ln() / 4.0
+    :even => share
+    :safe_at_first => 1.0 + hazard
+  }
+}
+
+type Watch = to_the_end | stopped_early | in_four_racks | at_inspections
+
+fn Watch.line(self, life: Life, part: Int, age: F64) -> Text {
+  end = match self {
+    :to_the_end => age
+    :stopped_early => life.age_at(0.3)
+    :in_four_racks => life.age_at((F64(part % 4) + 0.5) / 4.0)
+    :at_inspections => return "{(age / 5000.0).ceil() * 5000.0} F"
+  }
+
+  if age <= end { "{age.to_fixed(1)} F" } else { "{end.to_fixed(1)} S" }
+}
+
+test "typical records of a rate that never falls get no burn-in, however the test was run" {
+  (life, watch) = (Life.all[each(0..5)], Watch.all[each(0..4)])
+  parts = each(4, 25, 200)
+  lines = List.filled_by(parts, part => {
+    watch.line(life, part, life.age_at((F64(part) + 0.5) / F64(parts)))
+  })
+
+  expect not gets_burn_in(lines.join("\n"))
+}
+
+// Chance can crowd a few failures into the first hours, and no fit can tell those from weak parts.
+test "small tests of a rate that barely rises mislead the fit at most once in a hundred" {
+  set_time_limit(120s)
+  var curve = only(:wear_out)
+  curve.wear_out.shape = 1.1
+  racks = [Rack { parts: 20, hours: 10_000 }]
+  samples = List.filled_by(500, seed => simulate_test(curve, racks, seed))
+  expect samples.count(text => gets_burn_in(text)) <= 5
+}
+
+// A fit that never found early failures would pass all of the tests above.
+test "records with weak parts in them do get a burn-in, at ordinary prices too" {
+  text = simulate_test(bathtub, [Rack { parts: 200, hours: 45_000 }], each(0..10))
+  curve = fit(rows_of(text)) else panic("the records have failures")
+  expect gets_burn_in(text) and Plan(curve, factory).advice.hours() > 0
+}
