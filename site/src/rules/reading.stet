@@ -14,6 +14,7 @@ pub table Fault   | explanation: Str {
   unclear_digit   | "A 1 or a 0 could mean either thing here. Write F for failed or S for still working."
   missing_ending  | "A blank could mean either thing here. Write F for failed or S for still working."
   failed_survivor | "A + means still working, so this part can't also have failed."
+  stray_plus      | "A + means still working, and goes after the age, as in 5000+. Move it, or take it out."
   not_a_count     | "The number of parts has to be a whole number from 1 to 1,000,000,000."
   extra_fields    | "A line has at most an age, F or S, and a number of parts."
   column_order    | "The heading doesn't fit this line. The columns have to be put in this order: the age in hours, F or S, and the number of parts, headed Parts."
@@ -124,7 +125,7 @@ fn read_record(fields: [Field], style: Style) -> Record {
 
   age = read_age(first.text.trim_suffix("+"))
   if first.text.ends_with("+") { return read_survivor(age, fields[1..], style) }
-  match fields[1..] {
+  record = match fields[1..] {
     [] if style.needs_endings => fail Fault.missing_ending
     [] => Record { age, ending: :failed }
     [field, ..] => Record {
@@ -133,6 +134,11 @@ fn read_record(fields: [Field], style: Style) -> Record {
       parts: read_count(fields[2..], style),
     }
   }
+
+  // To a number a + is only a sign, but whoever wrote it may have meant a survivor.
+  has_sign = first.text.starts_with("+") or fields[1..].any(field => field.text.has('+'))
+  if record.ending == :failed and has_sign { fail Fault.stray_plus }
+  record
 }
 
 // After a +, an S is allowed but isn't needed.

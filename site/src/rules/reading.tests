@@ -13,6 +13,14 @@ test "a plain age is a failure, and a + marks a survivor" {
     == only([failed(12.5), survived(300), survived(1000), survived(400, 7), survived(500, 2)])
 }
 
+test "a + in the wrong place isn't taken for a number's sign, which would leave a failure" {
+  expect faults("+120\n500+") == [(1, :stray_plus)]
+  expect faults("+120 F\n120 F +3\n120 F x+3")
+    == [(1, :stray_plus), (2, :stray_plus), (3, :stray_plus)]
+  expect read_records("1.2E+03 F\n1.2E+03+\n+120 S")
+    == only([failed(1200), survived(1200), survived(120)])
+}
+
 test "words, counts, headings, comments and blank lines" {
   text =
     "\u{feff}Hours,Result,Parts\r\n# Rack 2\r\n\r\n40,Failed,3\r\n\"90\";\"OK\";12 # unplugged\r7 f"
