@@ -13,6 +13,9 @@ const other_units: List<Text> = ["second", "minute", "day", "week", "month", "ye
 // Under a heading with one of these in it, an age by itself might be a survivor's.
 const survivor_stems: List<Text> = ["surviv", "suspen", "censor", "still", "working", "passed"]
 
+// These say the same, but only as a whole title.
+const survivor_titles: List<Text> = ["s", "ok", "pass"]
+
 const not_letters = ascii_set_where(c => c is not 'a'..='z')
 
 // A blank cell is kept, so that those after it stay under their own titles. Quotes around a whole
@@ -81,6 +84,9 @@ pub fn Heading.has_other_unit(self, column: Size) -> Bool {
 
 fn is_other_unit(word: Text) -> Bool { other_units.has(word.trim_suffix("s")) }
 
+// "Running" by itself is a title for survivors, but not in "Running time".
 pub fn Heading.names_survivors(self) -> Bool {
   @titles.any(title => survivor_stems.any(stem => title.contains(stem)))
+    or @titles.any(title => survivor_titles.has(title))
+    or (@titles.has("running") and not (@lead.size > 1 and @lead.has("running")))
 }

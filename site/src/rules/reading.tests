@@ -113,6 +113,20 @@ test "plain ages under a heading about survivors aren't taken for failures" {
   expect read_records("Running hours\n500") == only([failed(500)])
 }
 
+test "a column of survivors' ages isn't taken for failures, whichever word is its title" {
+  gap = each(",", "\t", ";")
+  for word in survived_words {
+    expect faults("Failed{gap}{word}\n120{gap}\n{gap}500")
+      == [(2, :missing_ending), (3, :missing_ending)]
+    expect faults("{word.upper_ascii()}{gap}F\n500{gap}") == [(2, :missing_ending)]
+    expect faults("{word}\n500") == [(2, :missing_ending)]
+  }
+
+  for heading in ["Running time", "Hours running", "Running time{gap}Notes", "Part's age"] {
+    expect read_records("{heading}\n500") == only([failed(500)])
+  }
+}
+
 test "each bad line is reported by its number" {
   expect faults("5 F\n\nsoon F\n0 F\n-3 S\n1e30 S\n7 maybe\n8+ F\n9 S 0\n9 S 2.5\n9 S 2 2") == [
     (3, :not_an_age),
