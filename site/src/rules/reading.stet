@@ -44,7 +44,35 @@ data Line { number: Size, text: Text, fields: List<Field> }
 // What the text as a whole says about how to read each of its lines.
 data Style { heading: Heading?, needs_endings: Bool }
 
+// A line with only these on it is blank.
+const separators = ascii_set(" \t\n\r\u{c},;\"")
+
+spec fn is_separator(byte: u8) -> Bool { byte is ' ' | '\t' | '\n' | '\r' | 0x0c | ',' | ';' | '"' }
+
+spec fn is_filled(line: [u8]) -> Bool { line.any(byte => not is_separator(byte)) }
+
+// Every line of a text, without its comment.
+spec fn written_lines(text: Str) -> List<List<u8>> {
+  plain = text.bytes.replace("\u{feff}", "").replace("\r\n", "\n").replace("\r", "\n")
+  plain.parts('\n').map(line => line.cut('#').0)
+}
+
+// The lines that each have to give a record. A first line with no digits is a heading.
+spec fn record_lines(text: Str) -> List<List<u8>> {
+  filled = written_lines(text).filter(is_filled)
+  if filled.size > 0 and not filled[0].any(byte => byte is '0'..='9') {
+    filled[1..]
+  } else {
+    filled
+  }
+}
+
 pub fn read_records(text: Str) -> Reading {
+  spec written = record_lines(text)
+
+  // Unless a line is pointed out, each line gives one record.
+  claim if result.problems.is_empty() { result.records.size == written.size }
+
   var lines = filled_lines(text)
   has_heading = lines.first()?.is_heading() else false
   heading = if has_heading { Heading(lines.remove(0).text) } else { none }
@@ -52,6 +80,19 @@ pub fn read_records(text: Str) -> Reading {
     heading,
     needs_endings: lines.any(line => line.marks_failure())
       or (heading?.names_survivors() else false),
+  }
+
+  read_lines(lines, style)
+}
+
+fn read_lines(lines: [Line], style: Style) -> Reading {
+  // The lines that are pointed out are just those that can't be read, each once and in order.
+  claim result.problems.map(problem => problem.line)
+    == lines.filter(line => read_record(line.fields, style) fails _).map(line => line.number)
+
+  claim if result.problems.is_empty() {
+    result.records.size == lines.size
+      and every i, line in lines { result.records[i] == read_record(line.fields, style) }
   }
 
   var records = List<Record>(), problems = List<Problem>()
@@ -68,16 +109,22 @@ pub fn read_records(text: Str) -> Reading {
 }
 
 fn filled_lines(text: Str) -> List<Line> {
+  claim result.map(line => line.text.bytes) == written_lines(text).filter(is_filled)
+  claim every line in result {
+    1 <= line.number <= written_lines(text).size
+      and line.text == written_lines(text)[line.number - 1]
+  }
+
+  plain = text.replace("\u{feff}", "").replace("\r\n", "\n").replace("\r", "\n")
   var lines = List<Line>()
-  for index, line in text
-      .replace("\u{feff}", "")
-      .replace("\r\n", "\n")
-      .replace("\r", "\n")
-      .lines() {
+  for index, line in plain.split('\n').list() {
     (before_comment, _) = line.cut('#')
-    fields = fields_of(before_comment)
-    if not fields.is_empty() {
-      lines.push(Line { number: index + 1, text: before_comment, fields })
+    if before_comment.bytes.any(byte => not separators.has(byte)) {
+      lines.push(Line {
+        number: index + 1,
+        text: before_comment,
+        fields: fields_of(before_comment),
+      })
     }
   }
 
@@ -108,9 +155,7 @@ pub fn without_thousands_commas(field: Str) -> Text {
   if is_grouped { groups.join("") } else { Text(field) }
 }
 
-fn Line.is_heading(self) -> Bool {
-  not @fields.any(field => field.text.bytes.any(byte => byte.is_digit()))
-}
+fn Line.is_heading(self) -> Bool { not @text.bytes.any(byte => byte.is_digit()) }
 
 fn Line.marks_failure(self) -> Bool {
   @fields.get(1) is some(field) and (field.text == "1" or failed_words.has(field.text))

@@ -28,6 +28,10 @@ test "words, counts, headings, comments and blank lines" {
   expect read_records("") == only([]) and read_records("hours") == only([])
 }
 
+test "a line of nothing but separators and quotes is blank" {
+  expect read_records(",,\n\t,\nHours;State\n\"\";\"\"\n120;F\n \t # Rack 2") == only([failed(120)])
+}
+
 test "a separator inside quotes still parts a line's fields" {
   expect read_records(`120 "F;3"`) == only([failed(120, 3)])
 }
