@@ -55,6 +55,8 @@ pub fn tabulate(records: [Record]) -> List<Row> {
     invariant every row in rows { row.at_risk == reaching(sorted, row.age) }
     invariant every row in rows { row.failed == ending_at(sorted[..at], row.age, :failed) }
     invariant every row in rows { row.survived == ending_at(sorted[..at], row.age, :survived) }
+    invariant rows.sum(row => row.failed) == sorted[..at].sum(it => it.parts_that(:failed))
+    invariant rows.sum(row => row.survived) == sorted[..at].sum(it => it.parts_that(:survived))
 
     if rows.is_empty() or rows[rows.size - 1].age != record.age {
       proof first_of_its_age(sorted, at)
