@@ -1,5 +1,6 @@
 // Finds the columns in a pasted line, and what a heading says that each one holds.
 import unicode
+import ./proofs/bytes
 
 const count_titles: List<Text> = [
   "parts", "count", "qty", "quantity", "number", "number of parts", "n",
@@ -18,27 +19,54 @@ const survivor_titles: List<Text> = ["s", "ok", "pass"]
 
 const not_letters = ascii_set_where(c => c is not 'a'..='z')
 
+pub spec fn is_separator(byte: u8) -> Bool {
+  byte is ' ' | '\t' | '\n' | '\r' | 0x0c | ',' | ';' | '"'
+}
+
+// Whether all that's written on a line is in one of these cells.
+spec fn loses_nothing(line: [u8], cells: [Text]) -> Bool {
+  every byte in line {
+    is_separator(byte) or cells.any(cell => cell.bytes.has(byte))
+  }
+}
+
 // A blank cell is kept, so that those after it stay under their own titles. Quotes around a whole
 // line don't make it one cell.
 pub fn cells_of(line: Str) -> List<Text> {
+  claim loses_nothing(line, result)
+
   gap = if line.has('\t') { "\t" } else { "," }
   filled = line.trim_end().replace(";", gap)
+  proof bytes.replace_keeps(line.trim_end(), ";", gap)
+  prove every byte in line.bytes { is_separator(byte) or filled.bytes.has(byte) }
   cells = split_outside_quotes(filled, gap)
   if cells.size > 1 { return cells }
 
   words = split_outside_quotes(filled, " ").filter(word => not word.is_empty())
+  proof bytes.replace_keeps(line, "\"", "")
   if words.size == 1 and filled.has('"') { cells_of(line.replace("\"", "")) } else { words }
 }
 
 // The quotes themselves are dropped.
 fn split_outside_quotes(line: Str, gap: Str) -> List<Text> {
+  claim if gap.bytes.all(is_separator) { loses_nothing(line, result) }
+
+  proof bytes.text_parts_keep(line, gap)
   if not line.has('"') { return line.split_text(gap).map(cell => Text(cell)) }
 
   var marked = ""
-  for index, piece in line.split('"').list() {
+  pieces = line.split('"').list()
+  for index, piece in pieces {
+    invariant every done in pieces[..index] {
+      every byte in done.bytes { gap.bytes.has(byte) or marked.bytes.has(byte) }
+    }
+
+    proof bytes.replace_keeps(piece, gap, "\n")
     marked.add(if index % 2 == 0 { piece.replace(gap, "\n") } else { Text(piece) })
   }
 
+  proof bytes.parts_keep(line, '"')
+  prove every byte in line.bytes { byte == '"' or gap.bytes.has(byte) or marked.bytes.has(byte) }
   split_outside_quotes(marked, "\n")
 }
 

@@ -3,7 +3,8 @@
 //
 // A line that could mean two things is a problem and not a guess, since a wrong guess could count a
 // surviving part as a failure.
-import ./columns { Heading, cells_of }
+import ./columns { Heading, cells_of, is_separator }
+import ./proofs/bytes
 import ./records { Age, Ending, Hours, PartCount, Record }
 
 pub table Fault   | explanation: Str {
@@ -39,15 +40,15 @@ const survived_words: List<Text> = [
 
 // Columns count from 0.
 data Field { text: Text, column: Size }
-data Line { number: Size, text: Text, fields: List<Field> }
+
+type Line { number: Size, text: Text, fields: List<Field> }
+  claim loses_nothing_of(@text, @fields)
 
 // What the text as a whole says about how to read each of its lines.
 data Style { heading: Heading?, needs_endings: Bool }
 
 // A line with only these on it is blank.
 const separators = ascii_set(" \t\n\r\u{c},;\"")
-
-spec fn is_separator(byte: u8) -> Bool { byte is ' ' | '\t' | '\n' | '\r' | 0x0c | ',' | ';' | '"' }
 
 spec fn is_filled(line: [u8]) -> Bool { line.any(byte => not is_separator(byte)) }
 
@@ -67,11 +68,27 @@ spec fn record_lines(text: Str) -> List<List<u8>> {
   }
 }
 
+// Whether a line has an S anywhere on it, or a + that isn't an exponent's, as in 1.2E+03.
+spec fn marks_survivor(line: [u8]) -> Bool {
+  line.has('s') or line.has('S') or marks_with_plus(line)
+}
+
+spec fn marks_with_plus(line: [u8]) -> Bool {
+  any at in 0..line.size {
+    line[at] == '+' and (at == 0 or line[at - 1] is not 'e' | 'E')
+  }
+}
+
 pub fn read_records(text: Str) -> Reading {
   spec written = record_lines(text)
 
   // Unless a line is pointed out, each line gives one record.
   claim if result.problems.is_empty() { result.records.size == written.size }
+
+  // A line that's marked S or + never gives a failure.
+  claim every i, record in result.records {
+    i < written.size and (record.ending == :survived or not marks_survivor(written[i]))
+  }
 
   var lines = filled_lines(text)
   has_heading = lines.first()?.is_heading() else false
@@ -88,16 +105,20 @@ pub fn read_records(text: Str) -> Reading {
 fn read_lines(lines: [Line], style: Style) -> Reading {
   // The lines that are pointed out are just those that can't be read, each once and in order.
   claim result.problems.map(problem => problem.line)
-    == lines.filter(line => read_record(line.fields, style) fails _).map(line => line.number)
+    == lines.filter(line => read_record(line, style) fails _).map(line => line.number)
 
   claim if result.problems.is_empty() {
     result.records.size == lines.size
-      and every i, line in lines { result.records[i] == read_record(line.fields, style) }
+      and every i, line in lines { result.records[i] == read_record(line, style) }
+  }
+
+  claim every i, record in result.records {
+    i < lines.size and (record.ending == :survived or not marks_survivor(lines[i].text))
   }
 
   var records = List<Record>(), problems = List<Problem>()
   for line in lines {
-    record = read_record(line.fields, style) catch fault {
+    record = read_record(line, style) catch fault {
       problems.push(Problem { line: line.number, fault })
       continue
     }
@@ -118,7 +139,10 @@ fn filled_lines(text: Str) -> List<Line> {
   plain = text.replace("\u{feff}", "").replace("\r\n", "\n").replace("\r", "\n")
   var lines = List<Line>()
   for index, line in plain.split('\n').list() {
+    invariant lines.map(it => it.text.bytes) == written_lines(text)[..index].filter(is_filled)
+
     (before_comment, _) = line.cut('#')
+    prove before_comment == written_lines(text)[index]
     if before_comment.bytes.any(byte => not separators.has(byte)) {
       lines.push(Line {
         number: index + 1,
@@ -133,11 +157,30 @@ fn filled_lines(text: Str) -> List<Line> {
 
 // A spreadsheet puts tabs between its cells, and only there can a comma be part of a number.
 fn fields_of(line: Str) -> List<Field> {
+  claim loses_nothing_of(line, result)
+
   has_tabs = line.has('\t')
+  cells = cells_of(line.lower_ascii())
   var fields = List<Field>()
-  for column, cell in cells_of(line.lower_ascii()) {
+  for column, cell in cells {
+    invariant every done in cells[..column] {
+      every byte in done.bytes { is_separator(byte) or is_in_fields(byte, fields) }
+    }
+
     spaced = if has_tabs { cell } else { cell.replace(",", " ") }
+    proof bytes.replace_keeps(cell, ",", " ")
+    proof bytes.words_keep(spaced)
     for word in spaced.words() {
+      invariant every done in cells[..column] {
+        every byte in done.bytes { is_separator(byte) or is_in_fields(byte, fields) }
+      }
+
+      invariant every byte in cell.bytes {
+        is_separator(byte)
+          or is_in_fields(byte, fields)
+          or _rest.remaining().any(it => it.has(byte))
+      }
+
       text = if has_tabs { without_thousands_commas(word) } else { Text(word) }
       fields.push(Field { text, column })
     }
@@ -146,12 +189,26 @@ fn fields_of(line: Str) -> List<Field> {
   fields
 }
 
+spec fn loses_nothing_of(line: [u8], fields: [Field]) -> Bool {
+  every byte in line {
+    is_separator(byte) or is_in_fields(byte.lower_ascii(), fields)
+  }
+}
+
+spec fn is_in_fields(byte: u8, fields: [Field]) -> Bool {
+  fields.any(field => field.text.bytes.has(byte))
+}
+
 // Leaves any other comma where it is, so that "1,5" isn't read as 15.
 pub fn without_thousands_commas(field: Str) -> Text {
+  claim every byte in field.bytes { byte == ',' or result.bytes.has(byte) }
+
   groups = field.split(',').list()
   is_grouped = groups[0].size <= 3
     and not groups[0].starts_with("0")
     and groups[1..].all(group => group.cut('.').0.replace("+", "").size == 3)
+  proof bytes.parts_keep(field, ',')
+  proof bytes.join_keeps(field.bytes.parts(','), "")
   if is_grouped { groups.join("") } else { Text(field) }
 }
 
@@ -161,7 +218,10 @@ fn Line.marks_failure(self) -> Bool {
   @fields.get(1) is some(field) and (field.text == "1" or failed_words.has(field.text))
 }
 
-fn read_record(fields: [Field], style: Style) -> Record {
+fn read_record(line: Line, style: Style) -> Record {
+  claim if succeeds and marks_survivor(line.text) { result.ending == :survived }
+
+  fields = line.fields
   first = fields[0]
   if style.heading is some(heading) {
     if heading.has_other_unit(first.column) { fail Fault.not_hours }
@@ -181,9 +241,19 @@ fn read_record(fields: [Field], style: Style) -> Record {
   }
 
   // To a number a + is only a sign, but whoever wrote it may have meant a survivor.
-  has_sign = first.text.starts_with("+") or fields[1..].any(field => field.text.has('+'))
-  if record.ending == :failed and has_sign { fail Fault.stray_plus }
+  if record.ending == :failed and has_plus_mark(line.text) { fail Fault.stray_plus }
+  prove record.ending == :survived or every field in fields { not field.text.bytes.has('s') }
   record
+}
+
+fn has_plus_mark(line: Str) -> Bool {
+  claim result == marks_with_plus(line)
+
+  for at, byte in line.bytes {
+    if byte == '+' and (at == 0 or line[at - 1].lower_ascii() != 'e') { return true }
+  }
+
+  false
 }
 
 // After a +, an S is allowed but isn't needed.
@@ -195,6 +265,10 @@ fn read_survivor(age: Age, rest: [Field], style: Style) -> Record {
 }
 
 fn read_age(field: Str) -> Age {
+  claim if succeeds { not field.has('s') }
+
+  // to_float refuses an S too, but the prover can't reliably show that.
+  if field.has('s') { fail Fault.not_an_age }
   hours = field.to_float() else fail Fault.not_an_age
   thousandths = (hours * 1000.0).round().to_int() else fail Fault.age_range
   Age.of(Hours.units(thousandths)) else fail Fault.age_range
@@ -212,11 +286,17 @@ fn ending_named(field: Field, style: Style) -> Ending? {
 }
 
 fn read_ending(field: Field, style: Style) -> Ending {
+  claim if succeeds and result == :failed { not field.text.bytes.has('s') }
+
   if ending_named(field, style) is some(ending) { return ending }
   fail if field.text is "1" | "0" { Fault.unclear_digit } else { Fault.unknown_ending }
 }
 
 fn read_count(fields: [Field], style: Style) -> PartCount {
+  claim if succeeds {
+    every field in fields { not field.text.bytes.has('s') }
+  }
+
   field = fields.first() else return 1
   if style.heading is some(heading) and not heading.counts_parts(field.column) {
     fail Fault.column_order
