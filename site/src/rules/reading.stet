@@ -218,8 +218,64 @@ fn Line.marks_failure(self) -> Bool {
   @fields.get(1) is some(field) and (field.text == "1" or failed_words.has(field.text))
 }
 
+// Whether a field says that its parts ended this way. A 1 or a 0 needs a title to explain it.
+spec fn says(field: Field, style: Style, ending: Ending) -> Bool {
+  has_title = style.heading is some(heading) and heading.has_one_for_failed(field.column)
+  match ending {
+    :failed => failed_words.has(field.text) or (has_title and field.text == "1")
+    :survived =>
+      survived_words.has(field.text) or field.text == "+" or (has_title and field.text == "0")
+  }
+}
+
+// The number of parts comes last, after the age and any F or S.
+spec fn count_field(fields: [Field], style: Style) -> Field? {
+  match fields {
+    [_, second] if not (says(second, style, :failed) or says(second, style, :survived)) => second
+    [_, _, third] => third
+    else => none
+  }
+}
+
+// A line as the help shows it: an age, F or S, and perhaps a number of parts.
+spec fn is_plain(line: Line) -> Bool {
+  fields = line.fields
+  2 <= fields.size <= 3
+    and not line.text.has('+')
+    and not fields[0].text.ends_with("+")
+    and read_age(fields[0].text) succeeds
+    and (fields[1].text == "f" or fields[1].text == "s")
+    and (fields.size == 2
+      or (parsed_int(fields[2].text) is some(parts) and 1 <= parts <= 1_000_000_000))
+}
+
 fn read_record(line: Line, style: Style) -> Record {
+  spec second = line.fields.get(1)
   claim if succeeds and marks_survivor(line.text) { result.ending == :survived }
+
+  // Parts have failed only if the line says so, or is a lone age where that's allowed.
+  claim if succeeds {
+    (result.ending == :failed)
+      == if second is some(field) {
+        says(field, style, :failed)
+      } else {
+        not style.needs_endings and not line.fields[0].text.ends_with("+")
+      }
+  }
+
+  // A line is one part unless it gives their number, and a heading has to say that it's that.
+  claim if succeeds { line.fields.size <= 3 }
+  claim if succeeds {
+    if count_field(line.fields, style) is some(field) {
+      parsed_int(field.text.trim_prefix("x")) == result.parts
+        and (style.heading?.counts_parts(field.column) else true)
+    } else {
+      result.parts == 1
+    }
+  }
+
+  // A reader that refused everything would meet the claims above.
+  claim if style.heading is none and is_plain(line) { succeeds }
 
   fields = line.fields
   first = fields[0]

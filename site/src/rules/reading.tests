@@ -1,3 +1,5 @@
+import random
+
 fn failed(age: Age, parts: PartCount = 1) -> Record { Record { age, ending: :failed, parts } }
 
 fn survived(age: Age, parts: PartCount = 1) -> Record { Record { age, ending: :survived, parts } }
@@ -160,4 +162,39 @@ test "no line with a digit in it goes missing" (texts: List<Text>) {
   refused = faults(lines.join("\n")).map(it => it.0)
   for number in refused { lines[number - 1] = "" }
   expect read_records(lines.join("\n")).records.size + refused.size == lines.size
+}
+
+type Written = blank | remark | worded(Record) | with_plus(Age, PartCount) | slip(Age)
+
+// The proofs stop short of the age's digits, and of where a line is cut into fields.
+test "a paste gives just the records that were written, or else points out just its slips" (
+  lines: List<Written>,
+  seed: u32,
+) {
+  var rng = random.new(seed), text = "", records = List<Record>(), slips = List<Size>()
+  for index, line in lines {
+    gap = [" ", "\t", ",", " ; "][rng.below(4)]
+    match line {
+      :blank => text.add(gap)
+      :remark => text.add("# 120{gap}S")
+      :worded(record) => {
+        words = if record.ending == :failed { failed_words } else { survived_words }
+        text.add("{record.age}{gap}{words[rng.below(words.size)].upper_ascii()}{gap}{record.parts}")
+        records.push(record)
+      }
+      :with_plus(age, parts) => {
+        text.add("\"{age}+\"{gap}x{parts} # F")
+        records.push(survived(age, parts))
+      }
+      :slip(age) => {
+        text.add(["{age}{gap}F{gap}S", "{age}+{gap}F", "+{age}{gap}F", "{age}s"][rng.below(4)])
+        slips.push(index + 1)
+      }
+    }
+
+    text.add(["\n", "\r\n", "\r"][rng.below(3)])
+  }
+
+  expect faults(text).map(it => it.0) == slips
+  expect read_records(text).records == if slips.is_empty() { records } else { [] }
 }
