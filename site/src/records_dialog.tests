@@ -100,6 +100,27 @@ test "1 is a failure and 0 a survivor under a heading that says so" {
   expect tab.texts(css("#life-table td:nth-child(5)")) == ["80%", "60%", "60%"]
 }
 
+test "what may be a survivor is pointed out, and isn't counted as a failure" {
+  tab = open_tab("/")
+  tab.click("Paste your records")
+  tab.type("Lifetimes", "120\n+5000")
+  expect findings(tab) == [
+    "Line 2: A + means still working, and goes after the age, as in 5000+. Move it, or take it out.",
+  ]
+
+  tab.type("Lifetimes", "F,S\n120,\n,5000")
+  expect tab.texts(css(".findings strong")) == ["Line 2:", "Line 3:"]
+  expect tab.is_disabled("Use these records")
+}
+
+test "pasting records of nothing but wear-out takes back the advice to burn in" {
+  tab = open_tab("/")
+  expect tab.texts(css(".advice strong")) == ["Burn in for 35 hours"]
+  use_records(tab, "500 S 30\n21000 F\n29000 F\n34000 F\n37000 F\n39000 F 2\n40000 S 9")
+  expect tab.is_checked("Wear-out") and tab.texts(css(".advice strong")) == ["Don't burn in"]
+  expect tab.texts(css(".cheapest text")) == ["Cheapest: none"]
+}
+
 test "ages in days or minutes are refused, whether they're typed or come from a file" {
   refusal = "Line 2: Ages have to be in hours. Convert them, and change the heading to Hours."
   tab = open_tab("/")
