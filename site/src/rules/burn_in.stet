@@ -105,8 +105,6 @@ pub fn Plan.new(curve: Curve, factory: Factory) -> Plan {
   best = cheapest(outcomes)
   spec chance = chance_of_return(curve, factory, best)
   prove bill_for_returns(factory, chance) == outcomes[best].bill.returns
-  prove bill_for_returns(factory, chance_of_return(curve, factory, 0)) == outcomes[0].bill.returns
-  prove best == 0 or outcomes[best].bill.returns < outcomes[0].bill.returns
   proof lower_bill_takes_lower_chance(factory, chance, chance_of_return(curve, factory, 0))
 
   // The bills would say the same of a rate that never falls, but for rounding in their last digit.

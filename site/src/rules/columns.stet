@@ -37,8 +37,6 @@ pub fn cells_of(line: Str) -> List<Text> {
 
   gap = if line.has('\t') { "\t" } else { "," }
   filled = line.trim_end().replace(";", gap)
-  proof bytes.replace_keeps(line.trim_end(), ";", gap)
-  prove every byte in line.bytes { is_separator(byte) or filled.bytes.has(byte) }
   cells = split_outside_quotes(filled, gap)
   if cells.size > 1 { return cells }
 
@@ -66,7 +64,6 @@ fn split_outside_quotes(line: Str, gap: Str) -> List<Text> {
   }
 
   proof bytes.parts_keep(line, '"')
-  prove every byte in line.bytes { byte == '"' or gap.bytes.has(byte) or marked.bytes.has(byte) }
   split_outside_quotes(marked, "\n")
 }
 

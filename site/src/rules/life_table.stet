@@ -82,6 +82,7 @@ proof fn first_of_its_age(sorted: [Record], at: Size) {
   claim ending_at(sorted[..at], sorted[at].age, :failed) == 0
   claim ending_at(sorted[..at], sorted[at].age, :survived) == 0
 
+  // None of the earlier records reaches this age, and all of the rest do.
   prove reaching(sorted[..at], sorted[at].age) == 0
   prove reaching(sorted[at..], sorted[at].age) == sorted[at..].sum(it => it.parts)
 }

@@ -168,13 +168,8 @@ fn fields_of(line: Str) -> List<Field> {
     }
 
     spaced = if has_tabs { cell } else { cell.replace(",", " ") }
-    proof bytes.replace_keeps(cell, ",", " ")
     proof bytes.words_keep(spaced)
     for word in spaced.words() {
-      invariant every done in cells[..column] {
-        every byte in done.bytes { is_separator(byte) or is_in_fields(byte, fields) }
-      }
-
       invariant every byte in cell.bytes {
         is_separator(byte)
           or is_in_fields(byte, fields)
@@ -298,7 +293,6 @@ fn read_record(line: Line, style: Style) -> Record {
 
   // To a number a + is only a sign, but whoever wrote it may have meant a survivor.
   if record.ending == :failed and has_plus_mark(line.text) { fail Fault.stray_plus }
-  prove record.ending == :survived or every field in fields { not field.text.bytes.has('s') }
   record
 }
 

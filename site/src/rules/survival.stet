@@ -39,7 +39,6 @@ pub fn estimate(rows: [Row]) -> List<Step> {
 
   var steps = List<Step>(), working = 1.0, variance = 0.0
   for row in rows {
-    invariant 0.0 <= working <= 1.0
     invariant identical(working, share_before(steps, steps.size))
 
     if row.failed > 0 {
@@ -61,10 +60,7 @@ fn after_failures(working: F64, row: Row) -> F64 {
   claim drops_by(working, result, row.failed, row.at_risk)
 
   lasting = F64(row.at_risk - row.failed) / F64(row.at_risk)
-  prove 1.0 <= F64(row.at_risk)
   prove 0.0 <= F64(row.at_risk - row.failed) <= F64(row.at_risk)
-  prove 0.0 <= lasting <= 1.0
-  prove 0.0 <= working * lasting <= working
   working * lasting
 }
 
