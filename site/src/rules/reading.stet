@@ -270,7 +270,9 @@ fn read_record(line: Line, style: Style) -> Record {
   }
 
   // A reader that refused everything would meet the claims above.
-  claim if style.heading is none and is_plain(line) { succeeds }
+  claim if style.heading is none and is_plain(line) {
+    succeeds and (result.ending == :failed) == (line.fields[1].text == "f")
+  }
 
   fields = line.fields
   first = fields[0]
