@@ -192,3 +192,15 @@ test "an example asks before it replaces a person's own records" {
     expect counts(tab)[0] == parts
   }
 }
+
+// These are the failures to expect of 10,000 parts with a Weibull life of 20,000 hours and shape
+// 1.3.
+test "parts that only wear out get no burn-in when their failures were found at inspections" {
+  tab = open_tab("/")
+  use_records(
+    tab,
+    "500 F 82\n1000 F 119\n2000 F 288\n4000 F 672\n8000 F 1459\n16000 F 2648\n32000 F 3147\n"
+      + "32000 S 1585",
+  )
+  expect tab.texts(css(".advice strong")) == ["Don't burn in"]
+}
