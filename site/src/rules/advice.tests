@@ -51,6 +51,38 @@ test "records in which failures only come faster get no burn-in" (seed: u32) {
   expect not gets_burn_in(text)
 }
 
+// The failures to expect of a rate that holds or rises from each inspection to the next. Some
+// schedules are sparse, and some so dense that the ages are as good as exact.
+fn inspected(edit rng: random.Rng) -> Text {
+  parts = 10.0.pow(1.0 + rng.float() * 6.0).round()
+  (checks, stretch) = [(5, 9.0), (10, 2.0), (80, 0.1)][rng.below(3)]
+  var lines = List<Text>(), working = parts, hazard = 0.0, age = 0.0
+  var gap = 24.0, rate = 10.0.pow(-7.0 + rng.float() * 3.5)
+  for _ in 0..2 + rng.below(checks) {
+    age += gap
+    hazard += rate * gap
+    left = (parts * (-hazard).exp()).round()
+    if left < working {
+      lines.push("{age.to_fixed(3)} F {(working - left).to_fixed(0)}")
+    }
+
+    working = left
+    gap *= 1.0 + stretch * rng.float()
+    if rng.below(checks) < 2 { rate *= 1.0 + 5.0 * rng.float() }
+  }
+
+  if working > 0.0 { lines.push("{age.to_fixed(3)} S {working.to_fixed(0)}") }
+  lines.join("\n")
+}
+
+test "a rate that never falls gets no burn-in, whatever its shape, parts and inspections" (
+  seed: u32,
+) {
+  set_time_limit(120s)
+  var rng = random.new(seed)
+  expect not gets_burn_in(inspected(edit rng))
+}
+
 // Lives whose rate never falls. Only the first two are of a kind that the curve can take exactly.
 type Life = weibull | steady | gompertz | even | safe_at_first
 
