@@ -4,6 +4,7 @@ import ./curve { Cause, Curve, EarlyFailures, RandomFailures, WearOut, million }
 import ./life_table { Row }
 import ./setting { Setting }
 import ./simplex
+import ./spans { shows_fall }
 
 // Tests that ended within this ratio of each other are pooled, which bounds the work on long lists.
 const pool_width = 1.02
@@ -27,10 +28,20 @@ data Candidate { curve: Curve, misfit: F64 }
 pub fn fit(rows: [Row]) -> Curve? {
   claim (result is none) == rows.all(row => row.failed == 0)
 
+  // Whatever the search finds, records whose own rate doesn't fall get no case for burn-in.
+  claim if result is some(curve) and not shows_fall(rows) { curve.never_falls() }
+
   evidence = evidence_in(rows)
   if evidence.failed.is_empty() { return none }
 
-  candidates = mixes.map(causes => best_with(causes, evidence))
+  // Early failures can also patch a curve that's a poor match for a rising rate, and with enough
+  // parts that would pay for them. So they're only tried if the records' own rate falls.
+  falls = shows_fall(rows)
+  var candidates = List<Candidate>()
+  for causes in mixes {
+    if falls or not causes.has(:early) { candidates.push(best_with(causes, evidence)) }
+  }
+
   best = try candidates.min_by(it => it.misfit + in_use(it.curve).sum(each => evidence.price(each)))
 
   var curve = copy best.curve
@@ -91,6 +102,8 @@ fn in_use(curve: Curve) -> List<Setting> { Setting.all.filter(it => curve.has(it
 // A search can settle in a shallow dip, so this starts from several guesses. It then searches once
 // more from the best, since a simplex can also collapse short of the bottom.
 fn best_with(causes: [Cause], evidence: Evidence) -> Candidate {
+  claim result.curve.early.is_on == causes.has(:early)
+
   candidates = [(0.3, 2.5), (0.05, 7.0), (0.6, 5.0)].map(((early_reach, wear_shape)) => {
     var start = first_guess(evidence, early_reach, wear_shape)
     for cause in Cause.all { start.switch(cause, causes.has(cause)) }
@@ -130,6 +143,8 @@ fn first_guess(evidence: Evidence, early_reach: F64, wear_shape: F64) -> Curve {
 
 // The search is over the settings' logarithms, so that a step means as much to each of them.
 fn improve(start: Curve, evidence: Evidence) -> Candidate {
+  claim result.curve.early.is_on == start.early.is_on
+
   settings = in_use(start)
   logarithms = settings.map(it => setting.get(start, it).ln())
   best = simplex.minimize(logarithms, -0.4, point => evidence.misfit(moved(start, settings, point)))
@@ -137,6 +152,8 @@ fn improve(start: Curve, evidence: Evidence) -> Candidate {
 }
 
 fn moved(start: Curve, settings: [Setting], logarithms: [F64]) -> Curve {
+  claim result.early.is_on == start.early.is_on
+
   var curve = start
   for index, each in settings { setting.set(edit curve, each, logarithms[index].exp()) }
   curve

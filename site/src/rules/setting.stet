@@ -23,6 +23,8 @@ pub fn get(curve: Curve, setting: Setting) -> F64 {
 
 // A search or a drag may overshoot, so a value that's out of range stops at the nearer limit.
 pub fn set(edit curve: Curve, setting: Setting, wanted: F64) {
+  claim curve.early.is_on == old curve.early.is_on
+
   if wanted.is_nan() { return }
   value = wanted.clamp(setting.low, setting.high)
   match setting {
@@ -37,6 +39,8 @@ pub fn set(edit curve: Curve, setting: Setting, wanted: F64) {
 
 // Keeps three digits, so that the number in a field is short and is just the one in use.
 pub fn set_rounded(edit curve: Curve, setting: Setting, wanted: F64) {
+  claim curve.early.is_on == old curve.early.is_on
+
   value = wanted.clamp(setting.low, setting.high)
   exponent = value.log10().floor().to_int() else return
   digits = (value / 10.0.powi(exponent - 2)).round().to_int() else return

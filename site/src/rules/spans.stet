@@ -10,6 +10,9 @@ const least_stretch = 1.4
 // of many overlapping spans is what's judged.
 const mismatch_score = 3.5
 
+// A drop in the records' own rate of this many standard deviations is a fall.
+const fall_score = 3.0
+
 // A span leaves out the age `from` and includes the age `to`. Its last row is at `to`.
 pub data Span { from: F64, to: F64, rows: List<Row> }
 
@@ -51,6 +54,17 @@ fn Span.accrued(self, clock: fn(F64) -> F64) -> F64 {
 
 pub fn Span.part_hours(self) -> F64 { @accrued(age => age) }
 
+// A failure may have come at any time since the last one was found. This takes it to be at once.
+fn Span.least_part_hours(self) -> F64 {
+  var hours = @part_hours(), last_failure = @from
+  for row in @rows {
+    hours -= F64(row.failed) * (row.hours() - last_failure)
+    if row.failed > 0 { last_failure = row.hours() }
+  }
+
+  hours
+}
+
 pub fn Span.expected(self, curve: Curve) -> F64 { @accrued(age => curve.hazard(age)) }
 
 pub fn Span.rate(self) -> F64 { F64(@failed()) / @part_hours() }
@@ -84,9 +98,42 @@ pub fn worst_mismatch(spans: [Span], curve: Curve) -> Mismatch? {
   worst
 }
 
-// The square root of the Poisson deviance, which reads as a number of standard deviations.
-fn Mismatch.score(self) -> F64 {
-  failed = F64(@failed)
-  surprise = if @failed == 0 { 0.0 } else { failed * (failed / @expected).ln() }
-  max(2.0 * (surprise - failed + @expected), 0.0).sqrt()
+fn Mismatch.score(self) -> F64 { deviance(@failed, @expected).sqrt() }
+
+// The Poisson deviance, whose square root reads as a number of standard deviations.
+fn deviance(failed: Int, expected: F64) -> F64 {
+  surprise = if failed == 0 { 0.0 } else { F64(failed) * (F64(failed) / expected).ln() }
+  max(2.0 * (surprise - F64(failed) + expected), 0.0)
+}
+
+data Exposure { failed: Int = 0, hours: F64 = 0.0 }
+
+fn Exposure.plus(self, other: Exposure) -> Exposure {
+  Exposure { failed: @failed + other.failed, hours: @hours + other.hours }
+}
+
+// Whether the records' rate up to some age is higher than in a stretch just after it, by more than
+// chance. The later failures are put as early as they could be, so that finding them late at an
+// inspection can't pass for a fall.
+pub fn shows_fall(rows: [Row]) -> Bool {
+  spans = split(rows, 1)
+  least = spans.map(span => Exposure { failed: span.failed(), hours: span.least_part_hours() })
+  var before = Exposure {}
+  for cut, span in spans {
+    before = before.plus(Exposure { failed: span.failed(), hours: span.part_hours() })
+    var after = Exposure {}
+    for later in least[cut + 1..] {
+      after = after.plus(later)
+      if is_fall(before, after) { return true }
+    }
+  }
+
+  false
+}
+
+fn is_fall(before: Exposure, after: Exposure) -> Bool {
+  both = before.plus(after)
+  rate = F64(both.failed) / both.hours
+  gap = deviance(before.failed, rate * before.hours) + deviance(after.failed, rate * after.hours)
+  F64(before.failed) > rate * before.hours and gap.sqrt() > fall_score
 }

@@ -54,3 +54,13 @@ test "a fair curve has no mismatch, and a curve with no failures at all has one"
   nothing.switch(:random, false)
   expect worst_mismatch(spans, nothing) is not none
 }
+
+test "a fall has to be more than chance, and more than finding failures late would explain" {
+  expect shows_fall(rows_of("5\n20\n10000 S 48"))
+  expect shows_fall(rows_of("24 F 3\n168 F 2\n500 F\n1000 S 225"))
+  expect not shows_fall(rows_of("100 F 12\n200 F 8\n200 S 980"))
+
+  // A steady rate takes half of the parts in each 1,000 hours, and so 15 in 16 in the last 4,000.
+  expect not shows_fall(rows_of("1000 F 1600\n5000 F 1500\n5000 S 100"))
+  expect not shows_fall([]) and not shows_fall(rows_of("10 S 5\n900 S"))
+}
