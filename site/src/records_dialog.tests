@@ -204,3 +204,10 @@ test "parts that only wear out get no burn-in when their failures were found at 
   )
   expect tab.texts(css(".advice strong")) == ["Don't burn in"]
 }
+
+test "failures found at the last inspection aren't taken for every part's wearing out" {
+  tab = open_tab("/")
+  use_records(tab, "24 F 8\n168 F 3\n500 F 1\n1000 F 2\n1000 S 217")
+  expect tab.is_checked("Early failures") and not tab.is_checked("Wear-out")
+  expect tab.texts(css(".advice strong"))[0].starts_with("Burn in for")
+}
