@@ -122,3 +122,27 @@ test "a fitted curve expects as many failures as there were, over every part's h
 
   expect expected[0] * 0.97 <= F64(tally(records).failed) <= expected[1] * 1.03
 }
+
+// The records are the failures to expect of a Weibull life, as found at five inspections.
+test "a fit to inspections comes near the true life, in the test and just past its end" (
+  seed: u32,
+) {
+  var rng = random.new(seed), lines = List<Text>()
+  (shape, parts) = (1.0 + 2.0 * rng.float(), 10.0.pow(3.0 + 3.0 * rng.float()).round())
+  last_hazard = 0.02 * 50.0.pow(rng.float())
+  var working = parts
+  for age in [[24.0, 48.0, 168.0, 500.0, 1000.0], [200.0, 400.0, 600.0, 800.0, 1000.0]][rng.below(
+    2
+  )] {
+    left = (parts * (-last_hazard * (age / 1000.0).pow(shape)).exp()).round()
+    if left < working {
+      lines.push("{age.to_fixed(0)} F {(working - left).to_fixed(0)}")
+    }
+
+    working = left
+  }
+
+  curve = fitted("{lines.join("\n")}\n1000 S {working.to_fixed(0)}")
+  expect curve.hazard(1000.0).is_near(last_hazard, last_hazard * 0.15)
+  expect 0.5 < curve.hazard(1500.0) / (last_hazard * 1.5.pow(shape)) < 2.0
+}
