@@ -2,6 +2,7 @@
 // to pay for its settings, so noise in the records doesn't turn into a case for burn-in.
 import ./curve { Cause, Curve, EarlyFailures, RandomFailures, WearOut, million }
 import ./life_table { Row }
+import ./records { Ending }
 import ./setting { Setting }
 import ./simplex
 import ./spans { shows_fall }
@@ -19,8 +20,9 @@ const mixes: List<List<Cause>> = [
   [:early, :random, :wear_out],
 ]
 
-// Parts whose tests ended in the same way, at about this age.
-data Pool { age: F64, parts: Int }
+// Parts whose tests ended in the same way, at about this age. With `since`, they were found at an
+// inspection, and failed somewhere between that age and this one.
+data Pool { age: F64, parts: Int, since: F64? = none }
 data Evidence { failed: List<Pool>, survived: List<Pool> }
 data Candidate { curve: Curve, misfit: F64 }
 
@@ -59,15 +61,19 @@ fn evidence_in(rows: [Row]) -> Evidence {
   claim result.survived.sum(pool => pool.parts) == rows.sum(row => row.survived)
   claim result.failed.is_empty() == rows.all(row => row.failed == 0)
 
-  Evidence { failed: pooled(rows, row => row.failed), survived: pooled(rows, row => row.survived) }
+  Evidence { failed: pooled(rows, :failed), survived: pooled(rows, :survived) }
 }
 
-fn pooled(rows: [Row], parts_in: fn(Row) -> Int) -> List<Pool> {
-  var pools = List<Pool>(), pool_end = 0.0
+fn pooled(rows: [Row], ending: Ending) -> List<Pool> {
+  var pools = List<Pool>(), pool_end = 0.0, previous = 0.0
   for row in rows {
-    (age, parts) = (row.hours(), parts_in(row))
+    (age, parts) = (row.hours(), if ending == :failed { row.failed } else { row.survived })
     if parts == 0 { continue }
-    if age > pool_end {
+    since = if ending == :failed { row.failed_since(previous) } else { none }
+    previous = age
+    if since is not none {
+      pools.push(Pool { age, parts, since })
+    } else if age > pool_end {
       pools.push(Pool { age, parts })
       pool_end = age * pool_width
     } else {
@@ -83,10 +89,18 @@ fn pooled(rows: [Row], parts_in: fn(Row) -> Int) -> List<Pool> {
 fn Evidence.failures(self) -> F64 { F64(@failed.sum(pool => pool.parts)) }
 
 // The negative logarithm of the likelihood. Every part had to last as long as it did, but only a
-// failure says anything about the rate at its last moment.
+// failure says anything about the rate at its last moment. One that was found when the test ended
+// doesn't say even that, or the likeliest curve would have a sheer wall there.
 fn Evidence.misfit(self, curve: Curve) -> F64 {
-  @failed.sum(pool => F64(pool.parts) * (curve.hazard(pool.age) - curve.rate(pool.age).ln()))
+  @failed.sum(pool => F64(pool.parts) * pool.surprise(curve))
     + @survived.sum(pool => F64(pool.parts) * curve.hazard(pool.age))
+}
+
+fn Pool.surprise(self, curve: Curve) -> F64 {
+  match @since {
+    some(since) => curve.hazard(since) - curve.failing(since, @age).ln()
+    none => curve.hazard(@age) - curve.rate(@age).ln()
+  }
 }
 
 // How much misfit a setting has to remove. For the walls of the tub, that's the Bayesian

@@ -3,7 +3,7 @@ import ./burn_in { Plan }
 import ./life_table { tabulate }
 import ./reading { read_records }
 import ./records { Ending, Hours, Record, in_hours, tally }
-import ./samples { agree, bathtub, factory, likely_curve, only, rows_of }
+import ./samples { agree, bathtub, factory, found_since, likely_curve, only, rows_of }
 import ./simulation { Rack, simulate_test }
 import ./spans
 
@@ -81,8 +81,9 @@ test "a curve is judged by the chance of each failure, and of each survivor's la
   surprise = records.sum(it => {
     age = in_hours(it.age)
     lasting = bathtub.survival(age)
-    failing_in_an_hour = bathtub.survival(age - 0.5) - bathtub.survival(age + 0.5)
-    -F64(it.parts) * (if it.ending == :failed { failing_in_an_hour } else { lasting }).ln()
+    (from, to) = found_since(records, it).map(since => (since, age)) else (age - 0.5, age + 0.5)
+    failing = bathtub.survival(from) - bathtub.survival(to)
+    -F64(it.parts) * (if it.ending == :failed { failing } else { lasting }).ln()
   })
 
   expect agree(evidence_in(tabulate(records)).misfit(bathtub), surprise)

@@ -2,6 +2,9 @@
 // from it, so this is where surviving parts are kept apart from failures.
 import ./records { Age, Ending, Record, in_hours }
 
+// An inspection that's within this ratio of the failure before it gives as good as an exact age.
+const least_gap = 1.02
+
 // `at_risk` counts the parts that were on test up to this age, including those in this row.
 pub type Row {
   pub readonly age: Age,
@@ -12,6 +15,18 @@ pub type Row {
   claim @failed >= 0 and @survived >= 0 and @failed + @survived <= @at_risk
 
 pub fn Row.hours(self) -> F64 { in_hours(@age) }
+
+// Failures at just the age when survivors were taken off were found then, at an inspection. This
+// gives the age after which they came, or none for failures whose own age is taken as exact.
+// `previous` is the age of the failure before, or 0.
+//
+// It keeps to a tenth of the row's age, or to that age itself for the first failures of a test that
+// goes on. Otherwise a fit could move them to the first hours, and promise that burn-in stops them.
+pub fn Row.failed_since(self, previous: F64) -> F64? {
+  if @failed == 0 or @survived == 0 or @hours() <= previous * least_gap { return none }
+  if previous > 0.0 { return max(previous, @hours() / 10.0) }
+  if @failed + @survived == @at_risk { 0.0 } else { none }
+}
 
 // How many parts were tested for at least this long, however their tests ended.
 pub spec fn reaching(records: [Record], age: Age) -> Int {

@@ -4,6 +4,7 @@ import ./burn_in { Factory }
 import ./curve { Cause, Curve, EarlyFailures, RandomFailures, WearOut }
 import ./life_table { Row, tabulate }
 import ./reading { read_records }
+import ./records { Record, in_hours }
 
 pub const bathtub = Curve {
   early: EarlyFailures { percent: 10.0, life: 100.0, shape: 0.5 },
@@ -31,6 +32,20 @@ pub fn rows_of(text: Str) -> List<Row> {
   reading = read_records(text)
   if not reading.problems.is_empty() { panic("the test's records can't be read") }
   tabulate(reading.records)
+}
+
+// The README's rule for a failure that was found at an inspection: the age after which it came.
+pub fn found_since(records: [Record], record: Record) -> F64? {
+  has_survivors = records.any(it => it.age == record.age and it.ending == :survived)
+  if record.ending == :survived or not has_survivors { return none }
+
+  earlier = records.filter(it => it.ending == :failed and it.age < record.age)
+  previous = earlier.map(it => in_hours(it.age)).max() else {
+    return if records.all(it => it.age <= record.age) { 0.0 } else { none }
+  }
+
+  age = in_hours(record.age)
+  if age > previous * 1.02 { max(previous, age / 10.0) } else { none }
 }
 
 // Whether two numbers agree to about five digits.

@@ -40,19 +40,15 @@ pub fn split(rows: [Row], least_failures: Int) -> List<Span> {
 
 pub fn Span.failed(self) -> Int { @rows.sum(row => row.failed) }
 
-// Adds up how far `clock` advances for each part while it's on test in this span.
-fn Span.accrued(self, clock: fn(F64) -> F64) -> F64 {
-  var total = 0.0, before = clock(@from)
+pub fn Span.part_hours(self) -> F64 {
+  var total = 0.0, before = @from
   for row in @rows {
-    now = clock(row.hours())
-    total += F64(row.at_risk) * (now - before)
-    before = now
+    total += F64(row.at_risk) * (row.hours() - before)
+    before = row.hours()
   }
 
   total
 }
-
-pub fn Span.part_hours(self) -> F64 { @accrued(age => age) }
 
 // A failure may have come at any time since the last one was found. This takes it to be at once.
 fn Span.least_part_hours(self) -> F64 {
@@ -65,7 +61,30 @@ fn Span.least_part_hours(self) -> F64 {
   hours
 }
 
-pub fn Span.expected(self, curve: Curve) -> F64 { @accrued(age => curve.hazard(age)) }
+// Adds up the hazard that each part meets while it's on test in this span.
+pub fn Span.expected(self, curve: Curve) -> F64 {
+  var total = 0.0, before = curve.hazard(@from), last_failure = @from
+  for row in @rows {
+    now = curve.hazard(row.hours())
+    total += if row.failed_since(last_failure) is some(since) {
+      start = curve.hazard(since)
+      F64(row.at_risk - row.failed) * (now - before)
+        + F64(row.failed) * (start - before + hazard_until_failure(now - start))
+    } else {
+      F64(row.at_risk) * (now - before)
+    }
+
+    before = now
+    if row.failed > 0 { last_failure = row.hours() }
+  }
+
+  total
+}
+
+// How much of the hazard between two inspections is met, on average, by a part that fails there.
+fn hazard_until_failure(hazard: F64) -> F64 {
+  if hazard < 1e-6 { hazard / 2.0 } else { 1.0 - hazard / hazard.expm1() }
+}
 
 pub fn Span.rate(self) -> F64 { F64(@failed()) / @part_hours() }
 

@@ -1,7 +1,7 @@
 import ./curve { Cause, RandomFailures }
 import ./records { Record, in_hours }
 import ./life_table { tabulate }
-import ./samples { agree, bathtub, only, rows_of }
+import ./samples { agree, bathtub, found_since, only, rows_of }
 
 fn steady(per_million_hours: F64) -> Curve {
   Curve { ..only(Cause.random), random: RandomFailures { per_million_hours } }
@@ -23,6 +23,24 @@ test "the limits of a rate are close to the exact ones" {
   expect zero == 0.0 and at_most.is_near(0.003689, 0.00003)
 }
 
+// Between two inspections, the hazard that a failure meets is exponential, and cut off at the
+// second.
+fn hazard_met(records: [Record], record: Record) -> F64 {
+  end = bathtub.hazard(in_hours(record.age))
+  start = bathtub.hazard(found_since(records, record) else return end)
+  if end - start < 1e-9 {
+    (start + end) / 2.0
+  } else {
+    start + 1.0 - (end - start) / (end - start).expm1()
+  }
+}
+
+test "a curve that leaves just the survivors at an inspection expects just its failures" {
+  spans = split(rows_of("1000 F 800\n1000 S 200"), 1)
+  expect agree(spans[0].expected(steady(5.0.ln() * 1000.0)), 800.0)
+  expect worst_mismatch(spans, steady(5.0.ln() * 2000.0)) is not none
+}
+
 test "each part is exposed for its own test and no longer" (records: List<Record>) {
   spans = split(tabulate(records), 1)
   expect agree(
@@ -31,7 +49,7 @@ test "each part is exposed for its own test and no longer" (records: List<Record
   )
   expect agree(
     spans.sum(span => span.expected(bathtub)),
-    records.sum(it => F64(it.parts) * bathtub.hazard(in_hours(it.age))),
+    records.sum(it => F64(it.parts) * hazard_met(records, it)),
   )
 }
 
