@@ -198,3 +198,10 @@ test "a paste gives just the records that were written, or else points out just 
   expect faults(text).map(it => it.0) == slips
   expect read_records(text).records == if slips.is_empty() { records } else { [] }
 }
+
+test "survivors in a column of their own, or with a blank under Failed, aren't failures" {
+  expect faults("Failed,Alive\n120,\n,5000") == [(2, :missing_ending), (3, :missing_ending)]
+  expect faults("120\t\n\t5000") == [(1, :missing_ending), (2, :missing_ending)]
+  expect faults("Hours,Failed\n1000,\n1000,") == [(2, :missing_ending), (3, :missing_ending)]
+  expect faults("Hours without failure\n1000") == [(2, :missing_ending)]
+}
