@@ -107,3 +107,41 @@ test "a spreadsheet in the page's order is never refused" {
   expect texts.size > 100
   expect texts.first_where(text => read_records(text).records.size != 1) == none
 }
+
+// Each title is any word at all, so that no list of words in the reader can pass this.
+test "ages in two columns are never all failures, whatever their titles" (first: u16, second: u16) {
+  gap = each("\t", ",", ";")
+  titles = [first, second].map(
+    number => number.hex(4).chars.map(c => if c.is_digit() { "z" } else { "{c}" }).join("")
+  )
+  for heading in ["", titles.join(gap)] {
+    expect not read_records("{heading}\n120{gap}\n{gap}5000").problems.is_empty()
+  }
+}
+
+test "an age isn't a failure if its part's cell under a title for failures is blank" {
+  gap = each("\t", ",", ";")
+  title = each("F", "Failed", "Failure", "Event", "Failed?", "Failed at (h)", "Dead", "Failures")
+  for row in rows().filter(row => row.size < 3 and row.all(it => it.meaning is :hours | :nothing)) {
+    blank = cell(title, "", :nothing)
+    for sheet in [row + [blank], [blank] + row] {
+      expect not read_records(pasted(sheet, gap)).problems.is_empty()
+    }
+  }
+}
+
+test "a plain list is failures or is refused, as its title says" {
+  unit = each("", " (h)", " hours")
+  for title in [
+    "Not failed", "No failure", "Without failure", "Non-failures", "Unfailed", "Failure-free",
+    "Didn't fail", "Alive", "OK", "Pass", "Intact", "Runout", "Removed", "Withdrawn",
+  ] {
+    expect not read_records("{title}{unit}\n500").problems.is_empty()
+  }
+
+  for title in [
+    "Failed", "Time to failure", "Failed at", "Life", "Running time", "Time in service",
+  ] {
+    expect read_records("{title}{unit}\n500").records == [Record { age: 500, ending: :failed }]
+  }
+}
