@@ -12,10 +12,16 @@ const failure_titles: List<Text> = ["failed", "failure", "event"]
 const other_units: List<Text> = ["second", "minute", "day", "week", "month", "year"]
 
 // Under a heading with one of these in it, an age by itself might be a survivor's.
-const survivor_stems: List<Text> = ["surviv", "suspen", "censor", "still", "working", "passed"]
+const survivor_stems: List<Text> = [
+  "surviv", "suspen", "censor", "still", "working", "passed", "alive", "intact", "runout",
+  "removed", "withdraw", "unfail",
+]
 
-// These say the same, but only as a whole title.
-const survivor_titles: List<Text> = ["s", "ok", "pass"]
+// These say the same, but only as a whole word.
+const survivor_words: List<Text> = ["ok", "pass"]
+
+// With one of these, a heading that speaks of failures may mean the parts that had none.
+const denials: List<Text> = ["no", "not", "non", "never", "without", "free", "didn"]
 
 const not_letters = ascii_set_where(c => c is not 'a'..='z')
 
@@ -69,13 +75,17 @@ fn split_outside_quotes(line: Str, gap: Str) -> List<Text> {
 
 // `lead` has the words that may belong to the first title. A title can have spaces in it, as in
 // "Time in days", and so a heading that has only spaces doesn't show where that one ends.
-pub type Heading { titles: List<Text>, lead: List<Text> }
+pub type Heading { titles: List<Text>, lead: List<Text>, has_only_spaces: Bool }
 
 pub fn Heading.new(line: Str) -> Heading {
   plain = line.trim_end().lower_ascii()
   widest_gap = ["\t", ";"].first_where(gap => plain.contains(gap)) else ","
   lead = split_outside_quotes(plain, widest_gap).first_where(it => not it.is_blank()) else ""
-  Heading { titles: cells_of(plain).map(bare_title), lead: words_in(lead) }
+  Heading {
+    titles: cells_of(plain).map(bare_title),
+    lead: words_in(lead),
+    has_only_spaces: not plain.bytes.any(byte => byte is '\t' | ',' | ';'),
+  }
 }
 
 fn bare_title(cell: Str) -> Text {
@@ -111,7 +121,23 @@ fn is_other_unit(word: Text) -> Bool { other_units.has(word.trim_suffix("s")) }
 
 // "Running" by itself is a title for survivors, but not in "Running time".
 pub fn Heading.names_survivors(self) -> Bool {
-  @titles.any(title => survivor_stems.any(stem => title.contains(stem)))
-    or @titles.any(title => survivor_titles.has(title))
+  words = @titles.flat_map(title => words_in(title))
+  words.any(word => survivor_stems.any(stem => word.contains(stem)) or survivor_words.has(word))
+    or (words.any(is_about_failure) and words.any(word => denials.has(word)))
+    or @titles.has("s")
     or (@titles.has("running") and not (@lead.size > 1 and @lead.has("running")))
+}
+
+// Whether failures have a column besides this one. "Time to failure" is one title and not three.
+pub fn Heading.has_failures_beside(self, column: Size) -> Bool {
+  if @has_only_spaces { return false }
+  for other, title in @titles {
+    if other != column and words_in(title).any(is_about_failure) { return true }
+  }
+
+  false
+}
+
+fn is_about_failure(word: Text) -> Bool {
+  word.starts_with("fail") or word is "f" | "dead" | "event"
 }

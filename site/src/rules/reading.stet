@@ -93,13 +93,18 @@ pub fn read_records(text: Str) -> Reading {
   var lines = filled_lines(text)
   has_heading = lines.first()?.is_heading() else false
   heading = if has_heading { Heading(lines.remove(0).text) } else { none }
-  style = Style {
-    heading,
-    needs_endings: lines.any(line => line.marks_failure())
-      or (heading?.names_survivors() else false),
-  }
+  read_lines(lines, Style { heading, needs_endings: needs_endings(lines, heading) })
+}
 
-  read_lines(lines, style)
+// Whether anything in a text suggests that an age by itself might not be a failure's. Ages that are
+// set apart in two columns are of two kinds, whatever the columns are called.
+fn needs_endings(lines: [Line], heading: Heading?) -> Bool {
+  if lines.any(line => line.marks_failure()) { return true }
+
+  columns = lines.filter_map(line => line.lone_age_column())
+  column = columns.first() else return false
+  columns.any(other => other != column)
+    or (heading is some(it) and (it.names_survivors() or it.has_failures_beside(column)))
 }
 
 fn read_lines(lines: [Line], style: Style) -> Reading {
@@ -211,6 +216,11 @@ fn Line.is_heading(self) -> Bool { not @text.bytes.any(byte => byte.is_digit()) 
 
 fn Line.marks_failure(self) -> Bool {
   @fields.get(1) is some(field) and (field.text == "1" or failed_words.has(field.text))
+}
+
+fn Line.lone_age_column(self) -> Size? {
+  [field] = @fields else return none
+  if field.text.ends_with("+") { none } else { field.column }
 }
 
 // Whether a field says that its parts ended this way. A 1 or a 0 needs a title to explain it.
