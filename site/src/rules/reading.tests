@@ -205,3 +205,9 @@ test "survivors in a column of their own, or with a blank under Failed, aren't f
   expect faults("Hours,Failed\n1000,\n1000,") == [(2, :missing_ending), (3, :missing_ending)]
   expect faults("Hours without failure\n1000") == [(2, :missing_ending)]
 }
+
+test "a first part that has no age isn't skipped as a heading" {
+  for line in ["DOA,F", ",F", "N/A\tFailed", "DOA"] {
+    expect faults("{line}\n120 F\n500 S").map(it => it.0) == [1]
+  }
+}
