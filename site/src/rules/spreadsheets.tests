@@ -145,3 +145,22 @@ test "a plain list is failures or is refused, as its title says" {
     expect read_records("{title}{unit}\n500").records == [Record { age: 500, ending: :failed }]
   }
 }
+
+test "a part with no age is pointed out, wherever it comes in the list" {
+  gap = each(" ", "\t", ",", ";")
+  marked = ["", "DOA", "?", "lost", "see note", "∞"].flat_map(
+    age => ["F", "s"].map(mark => "{age}{gap}{mark}")
+  )
+  worded = ["DOA", "Dead on arrival", "N/A", "NA", "NaN", "-", "?", "unknown"].flat_map(age => {
+    ["", "Failed", "OK"].map(word => "{age}{gap}{word}")
+  })
+
+  // An F or an S with only spaces before it may be the title of a plain list.
+  for line in (marked + worded).filter(line => line is not " F" | " s") {
+    for at in 0..3 {
+      var lines: List<Text> = ["120{gap}F", "500{gap}S"]
+      lines.insert(at, line)
+      expect read_records(lines.join("\n")).problems.map(it => it.line) == [at + 1]
+    }
+  }
+}
