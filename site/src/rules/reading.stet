@@ -9,6 +9,7 @@ import ./records { Age, Ending, Hours, PartCount, Record }
 
 pub table Fault   | explanation: Str {
   not_an_age      | "Begin the line with an age in hours, such as 1200 or 0.5."
+  missing_age     | "This looks like a part with no age. Give its age in hours, or if it's a heading, take it out. For a part that was dead on arrival, give the time of the first check."
   age_range       | "An age has to be from 0.001 to 100,000,000 hours. For a part that was dead on arrival, give the time of the first check."
   not_hours       | "Ages have to be in hours. Convert them, and change the heading to Hours."
   unknown_ending  | "After the age, write F for failed or S for still working."
@@ -37,6 +38,9 @@ const survived_words: List<Text> = [
   "s", "survived", "survivor", "suspended", "suspension", "censored", "working", "running", "ok",
   "pass", "passed",
 ]
+
+// What's written where a part's age isn't known.
+const no_age: List<Text> = ["doa", "dead on arrival", "n/a", "na", "nan", "-", "?", "unknown"]
 
 // Columns count from 0.
 data Field { text: Text, column: Size }
@@ -92,6 +96,17 @@ pub fn read_records(text: Str) -> Reading {
 
   var lines = filled_lines(text)
   has_heading = lines.first()?.is_heading() else false
+  if has_heading and lines[0].is_part_without_age() {
+    rest = read_lines(lines[1..], Style {
+      heading: none,
+      needs_endings: needs_endings(lines[1..], none),
+    })
+
+    return Reading {
+      problems: [Problem { line: lines[0].number, fault: :missing_age }] + rest.problems,
+    }
+  }
+
   heading = if has_heading { Heading(lines.remove(0).text) } else { none }
   read_lines(lines, Style { heading, needs_endings: needs_endings(lines, heading) })
 }
@@ -213,6 +228,18 @@ pub fn without_thousands_commas(field: Str) -> Text {
 }
 
 fn Line.is_heading(self) -> Bool { not @text.bytes.any(byte => byte.is_digit()) }
+
+// Whether a line with no digits is a record and not a heading, as "DOA,F" is. "F,S" is two titles,
+// and an F by itself is one.
+fn Line.is_part_without_age(self) -> Bool {
+  words = @fields.map(field => field.text)
+  last = words.last() else return false
+  before = words[..words.size - 1]
+  is_marked = last is "f" | "s" and @fields[before.size].column > 0 and not before.any(is_ending)
+  is_marked or no_age.has((if is_ending(last) { before } else { words[..] }).join(" "))
+}
+
+fn is_ending(word: Text) -> Bool { failed_words.has(word) or survived_words.has(word) }
 
 fn Line.marks_failure(self) -> Bool {
   @fields.get(1) is some(field) and (field.text == "1" or failed_words.has(field.text))
