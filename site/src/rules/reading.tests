@@ -211,3 +211,8 @@ test "a first part that has no age isn't skipped as a heading" {
     expect faults("{line}\n120 F\n500 S").map(it => it.0) == [1]
   }
 }
+
+test "minutes that are abbreviated aren't taken for hours, and nor are cycles" {
+  expect faults("Time (min),State\n90,F") == [(2, :not_hours)]
+  expect faults("Cycles,State\n90,F") == [(2, :not_hours)]
+}
