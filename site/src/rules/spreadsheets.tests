@@ -92,13 +92,43 @@ test "with no heading, a 1 or a 0 after an age is never read" {
 }
 
 test "no other unit is read as hours, however the age's title is put" {
-  unit = each("second", "Minute", "day", "WEEK", "month", "Year") + each("", "s")
+  unit = each(
+    "second",
+    "Minute",
+    "day",
+    "WEEK",
+    "month",
+    "Year",
+    "sec",
+    "min",
+    "wk",
+    "mo",
+    "yr",
+    "millisecond",
+    "cycle",
+    "mile",
+    "km",
+    "kh",
+    "kilohour",
+    "thousand",
+  ) + each("", "s")
   for title in [unit, "Time ({unit})", "Age in {unit}", "age_{unit}", `"Time, ` + unit + `"`] {
     expect not read_records("{title}\n5\n40+").problems.is_empty()
     for gap in [" ", "\t", ",", ";"] {
       expect not read_records("{title}{gap}State\n5{gap}F").problems.is_empty()
     }
   }
+}
+
+test "a unit's symbol in brackets is refused, unless it's the hour's" {
+  (open, close) = each(("(", ")"), ("[", "]"))
+  gap = each(" ", "\t", ",", ";")
+  for symbol in ["s", "ms", "d", "y", "h", "hr", "hrs"] {
+    reading = read_records("Time {open}{symbol}{close}{gap}State\n5{gap}F")
+    expect reading.problems.is_empty() == symbol.starts_with("h")
+  }
+
+  expect read_records("Hour{open}s{close}{gap}State\n5{gap}F").problems.is_empty()
 }
 
 test "a spreadsheet in the page's order is never refused" {
