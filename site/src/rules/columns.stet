@@ -9,7 +9,15 @@ const count_titles: List<Text> = [
 // Some tools write 1 for a failure and others for a survivor. Only these titles say which.
 const failure_titles: List<Text> = ["failed", "failure", "event"]
 
-const other_units: List<Text> = ["second", "minute", "day", "week", "month", "year"]
+const other_units: List<Text> = [
+  "second", "minute", "day", "week", "month", "year", "sec", "min", "wk", "mo", "yr", "millisecond",
+  "cycle", "mile", "km", "kh", "kilohour", "thousand",
+]
+
+// These are units only in brackets of their own, as in "Time (s)" and not in "Hour(s)".
+const unit_symbols: List<(Text, Text)> = [
+  ("s", "second"), ("ms", "millisecond"), ("d", "day"), ("y", "year"),
+]
 
 // Under a heading with one of these in it, an age by itself might be a survivor's.
 const survivor_stems: List<Text> = [
@@ -95,7 +103,12 @@ fn bare_title(cell: Str) -> Text {
 }
 
 fn words_in(text: Str) -> List<Text> {
-  text.split_in(not_letters).filter(word => not word.is_empty()).map(word => Text(word))
+  var spelled = Text(text)
+  for (symbol, unit) in unit_symbols {
+    spelled = spelled.replace(" ({symbol})", " {unit}").replace(" [{symbol}]", " {unit}")
+  }
+
+  spelled.split_in(not_letters).filter(word => not word.is_empty()).map(word => Text(word))
 }
 
 // A column past the end of the heading has a blank title.
