@@ -211,3 +211,18 @@ test "failures found at the last inspection aren't taken for every part's wearin
   expect tab.is_checked("Early failures") and not tab.is_checked("Wear-out")
   expect tab.texts(css(".advice strong"))[0].starts_with("Burn in for")
 }
+
+// Tab indents in that field, so Escape is the keyboard's only way out of it.
+test "records can be typed and used with only a keyboard" {
+  tab = open_tab("/")
+  tab.press_in("Paste your records", "enter")
+  tab.type("Lifetimes", "10 F\n20 S")
+  tab.press("escape")
+  expect tab.value("Lifetimes") == "10 F\n20 S"
+  for _ in 0..5 {
+    if not tab.is_focused("Use these records") { tab.press("tab") }
+  }
+
+  tab.press("enter")
+  expect counts(tab) == ["2", "1", "1"]
+}
