@@ -226,3 +226,49 @@ test "records can be typed and used with only a keyboard" {
   tab.press("enter")
   expect counts(tab) == ["2", "1", "1"]
 }
+
+const controls: List<Text> = [
+  "Name",
+  "Lifetimes",
+  "Open a file",
+  "Fit the curve to them",
+  "Cancel",
+  "Use these records",
+]
+
+test "wherever Escape is pressed, and however often, what's typed stays until it's given up" {
+  set_time_limit(120s)
+  tab = open_tab("/")
+  tab.click("Edit")
+  (field, text) = each(("Lifetimes", "10 F\n20 S"), ("Name", "Relays"))
+  tab.type(field, text)
+  for control in controls {
+    for presses in 1..=4 {
+      tab.focus(control)
+      for _ in 0..presses { tab.press("escape") }
+      if tab.is_visible("Keep editing") { tab.click("Keep editing") }
+      expect tab.value(field) == text
+    }
+  }
+
+  tab.press_in("Name", "escape")
+  tab.click("Discard")
+  expect tab.count(css("dialog")) == 0 and tab.is_disabled("Undo")
+}
+
+test "a reload or Escape asks first only if something has been typed" {
+  tab = open_tab("/")
+  tab.click("Edit")
+  tab.press_in("Name", "escape")
+  expect tab.count(css("dialog")) == 0
+  tab.click("Edit")
+  tab.reload()
+  use_records(tab, "10 F\n20 S")
+  tab.reload()
+  expect tab.browser_messages() == []
+
+  tab.click("Edit")
+  tab.type("Lifetimes", "5 F")
+  tab.reload()
+  expect tab.browser_messages() == ["Leave site?"]
+}
