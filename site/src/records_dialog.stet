@@ -1,4 +1,5 @@
 // Where records are pasted or edited. Nothing changes until every line can be read.
+import router
 import uploads
 import extra/code_view
 import widgets/dialog
@@ -19,6 +20,38 @@ pub view RecordsDialog(start: Draft, on.close) {
   var notice = ""
   live reading = read_records(@draft.records)
   live is_usable = @reading.problems.is_empty() and not @reading.records.is_empty()
+  live is_changed = @draft != start
+
+  task guard_draft {
+    run while @is_changed
+
+    await router.ask_before_leaving("Leave without using these records?")
+  }
+
+  action close_unless_kept() {
+    skip if running
+
+    if @is_changed {
+      question = "Discard what you've typed?"
+      if not await dialog.confirm(
+        question,
+        accept: "Discard",
+        decline: "Keep editing",
+        is_destructive: true,
+      ) {
+        return
+      }
+    }
+
+    await on.close()
+  }
+
+  // Tab indents in the field, so Escape is the way out of it, and mustn't close the dialog too.
+  fn leave_field(event: KeyEvent) {
+    if not event.in_text_field { return }
+    event.prevent_default()
+    Window.focus("open-file")
+  }
 
   action open_file(file: File) {
     restart if running
@@ -40,13 +73,17 @@ pub view RecordsDialog(start: Draft, on.close) {
     on.close()
   }
 
-  <dialog.AlertDialog class="records-dialog" aria-label="Test records" on.close={on.close()}>
+  <dialog.AlertDialog
+    class="records-dialog"
+    aria-label="Test records"
+    on.close={close_unless_kept()}
+  >
     <form on.submit={use_records()}>
       <h2>"Test records"</h2>
       <label>
         "Name" <input placeholder="Your records" maxlength="60" value={edit @draft.title}/>
       </label>
-      <div class="records-entry">
+      <div class="records-entry" on.keydown.escape={leave_field(event)}>
         <uploads.DropZone on.files={if value.first() is some(file) { open_file(file) }}>
           <code_view.CodeField
             aria-label="Lifetimes"
@@ -58,6 +95,7 @@ pub view RecordsDialog(start: Draft, on.close) {
         </uploads.DropZone>
         <Help>
           <uploads.FileButton
+            id="open-file"
             class="small"
             accept=".csv,.tsv,.txt"
             multiple={false}
