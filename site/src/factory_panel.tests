@@ -1,4 +1,4 @@
-import test_tabs { css, open_tab }
+import test_tabs { css, open_tab, wait }
 import ./page_helpers { enter }
 
 with test_tabs
@@ -45,4 +45,11 @@ test "a price below zero is refused, and a price of zero is not" {
     and tab.has_text(css("body"), "Cost of a return: enter a number from 0 to 10,000,000.")
   enter(tab, "Cost of a return", "0")
   expect tab.texts(css(".advice strong")) == ["Burn-in doesn't pay"]
+}
+
+test "a field's tip shows for the keyboard too" {
+  tab = open_tab("/")
+  tab.press_in("Warranty", "tab")
+  wait(1s)
+  expect tab.is_visible("Each part that's scrapped is made up by another.")
 }
