@@ -102,3 +102,9 @@ test "random use never breaks the page" {
   set_time_limit(120s)
   open_tab("/").run_random_steps(80)
 }
+
+test "every tip is on something that the keyboard can reach" {
+  tab = open_tab("/")
+  expect tab.count(css("[data-tip]")) >= 20
+  expect tab.count(css("[data-tip]:not(button, input):not(:has([data-tip]))")) == 0
+}
