@@ -17,6 +17,7 @@ pub view NumberField(label: Str, unit: Str, tip: Str, number: F64, limits: Limit
       <input
         inputmode="decimal"
         autocomplete="off"
+        data-tip={tip}
         value={figures.exact(number)}
         on.change={enter(value)}
       />
