@@ -98,3 +98,13 @@ test "the axes hold still during a drag, and make room afterward" {
   tab.pointer_up()
   expect tab.texts(css("#rate-chart .tick.x")).last() == "200k"
 }
+
+test "a dot can be dragged straight after a number is typed, and each is a step" {
+  tab = open_tab("/")
+  tab.type("Weak parts", "7")
+  pull(tab, floor, 5000.0, 50.0)
+  tab.pointer_up()
+  expect is_about(tab.value("Per million hours"), 50.0) and tab.value("Weak parts") == "7"
+  tab.click("Undo")
+  expect tab.value("Per million hours") == "1.5" and tab.value("Weak parts") == "7"
+}
