@@ -1,4 +1,4 @@
-import test_tabs { css, open_tab }
+import test_tabs { BrowserTab, css, open_tab }
 import ../page_helpers { enter, is_about, pull }
 
 with test_tabs
@@ -107,4 +107,36 @@ test "a dot can be dragged straight after a number is typed, and each is a step"
   expect is_about(tab.value("Per million hours"), 50.0) and tab.value("Weak parts") == "7"
   tab.click("Undo")
   expect tab.value("Per million hours") == "1.5" and tab.value("Weak parts") == "7"
+}
+
+const draggable: List<Text> = [
+  early, floor, wear_life, "Move the start of wear-out", "Move the burn-in along the curve",
+  "Move the burn-in along its cost", "Time in the oven",
+]
+
+// Presses a control, and moves up and to the right without letting go.
+fn start_drag(tab: BrowserTab, control: Str) {
+  tab.hover(control)
+  tab.pointer_down()
+  tab.point_at(control, 60.0, -10.0)
+}
+
+fn figures(tab: BrowserTab) -> List<Text> { tab.texts(css(".effects .figure")) }
+
+test "every drag ends the same, whether or not Enter was pressed after typing" {
+  set_time_limit(120s)
+  control = draggable[each(0..7)]
+  endings = [true, false].map(presses_enter => {
+    tab = open_tab("/", browser: "enter {presses_enter}")
+    tab.type("Weak parts", "6.01")
+    if presses_enter { tab.press("enter") }
+    start_drag(tab, control)
+    tab.pointer_up()
+    dragged = figures(tab)
+    tab.click("Undo")
+    expect figures(tab) != dragged and tab.value("Weak parts") == "6.01"
+    dragged
+  })
+
+  expect endings[0] == endings[1]
 }
