@@ -60,7 +60,10 @@ pub live frame = @gesture?.frame else Frame.around(@drawn_spans, @curve, @factor
 pub fn change(make_change: fn(edit Study)) {
   var changed = copy @study
   make_change(edit changed)
-  @gesture = none
+
+  // A press takes the focus from a field, whose change comes just after. The drag goes on from it.
+  is_just_pressed = @gesture is not none and @study == @saved.value
+  @gesture = if is_just_pressed { Gesture { study: changed, frame: @frame } } else { none }
   if changed == @saved.value { return }
   @history.record(@saved.value)
   @saved.set(changed)
@@ -80,6 +83,7 @@ pub fn preview_burn_in(hours: F64) {
 
 pub fn finish_gesture() {
   change(_ => {})
+  @gesture = none
 }
 
 pub fn cancel_gesture() { @gesture = none }
