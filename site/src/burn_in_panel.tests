@@ -117,3 +117,16 @@ test "the records have to cover the burn-in as well as the warranty" {
   use_records(tab, "{hours} S 5")
   expect tab.has_text(css(".caveat"), "before the warranty does") == is_short
 }
+
+test "Escape drops a slide, even if the pointer moves again before it's let go" {
+  tab = open_tab("/")
+  tab.point_at(slider, 60.0, 8.0)
+  tab.pointer_down()
+  tab.point_at(slider, 120.0, 8.0)
+  tab.press("escape")
+  tab.point_at(slider, 130.0, 8.0)
+  tab.pointer_up()
+  expect tab.value(slider) == "8" and tab.texts(css(".length output")) == ["8 h"]
+  tab.press_in(slider, "right")
+  expect tab.texts(css(".length output")) == ["9 h"]
+}
