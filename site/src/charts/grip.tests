@@ -140,3 +140,18 @@ test "every drag ends the same, whether or not Enter was pressed after typing" {
 
   expect endings[0] == endings[1]
 }
+
+test "Escape or Undo drops every drag for good" {
+  set_time_limit(120s)
+  key = each("escape", "ctrl+z")
+  tab = open_tab("/")
+  before = figures(tab)
+  for control in draggable {
+    start_drag(tab, control)
+    expect figures(tab) != before
+    tab.press(key)
+    tab.point_at(control, 90.0, -20.0)
+    tab.pointer_up()
+    expect figures(tab) == before and tab.is_disabled("Undo")
+  }
+}
