@@ -57,9 +57,23 @@ view Advice() {
 fn choose(hours: Size) { state.change(study => study.burn_in_hours = hours) }
 
 view LengthSlider() {
-  fn slide(hours: Size) {
+  var is_held = false
+
+  fn grab(event: PointerEvent) {
+    if event.button != 0 { return }
+    @is_held = true
     state.begin_gesture()
+  }
+
+  // Each press of a key is a gesture of its own. A pointer's lasts until it's let go or dropped.
+  fn slide(hours: Size) {
+    if not @is_held { state.begin_gesture() }
     state.preview_burn_in(F64(hours))
+  }
+
+  fn let_go(keeps_change: Bool) {
+    @is_held = false
+    if keeps_change { state.finish_gesture() } else { state.cancel_gesture() }
   }
 
   // A slider that's let go where it started sends no change, so its pointerup ends the gesture too.
@@ -71,10 +85,11 @@ view LengthSlider() {
       min="0"
       max={state.plan.longest()}
       value={state.chosen.hours}
+      on.pointerdown={grab(event)}
       on.input={slide(value)}
-      on.change={state.finish_gesture()}
-      on.pointerup={state.finish_gesture()}
-      on.pointercancel={state.cancel_gesture()}
+      on.change={let_go(true)}
+      on.pointerup={let_go(true)}
+      on.pointercancel={let_go(false)}
     />
     <output for="length">"{state.chosen.hours.with_commas()} h"</output>
   </div>
