@@ -233,8 +233,7 @@ fn Line.is_heading(self) -> Bool { not @text.bytes.any(byte => byte.is_digit()) 
 // and an F by itself is one.
 fn Line.is_part_without_age(self) -> Bool {
   words = @fields.map(field => field.text)
-  last = words.last() else return false
-  before = words[..words.size - 1]
+  (before, last) = (words[..words.size - 1], words[words.size - 1])
   is_marked = last is "f" | "s" and @fields[before.size].column > 0 and not before.any(is_ending)
   is_marked or no_age.has((if is_ending(last) { before } else { words[..] }).join(" "))
 }
