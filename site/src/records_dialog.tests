@@ -212,6 +212,21 @@ test "failures found at the last inspection aren't taken for every part's wearin
   expect tab.texts(css(".advice strong"))[0].starts_with("Burn in for")
 }
 
+test "a few late failures aren't taken for every part's wearing out" {
+  tab = open_tab("/")
+  for (text, least, most) in [
+    ("24 F 8\n168 F 3\n500 F 1\n1000 F 2\n1008 S 217", 7, 12),
+    ("24 F 8\n168 F 3\n500 F 1\n1000 F 2\n1001 S 217", 7, 12),
+    ("3 F\n9 F\n14 F\n20 F\n60 F\n130 F\n410 F\n960 F\n992 F\n1000 S 222", 4, 8),
+    ("24 F 3\n168 F 2\n500 F\n1000 S 225", 23, 23),
+  ] {
+    use_records(tab, text)
+    expect tab.is_checked("Early failures") and not tab.is_checked("Wear-out")
+    hours = tab.texts(css(".advice strong"))[0].trim_prefix("Burn in for ").trim_suffix(" hours")
+    expect least <= (hours.to_int() else panic("no burn-in is advised")) <= most
+  }
+}
+
 // Tab indents in that field, so Escape is the keyboard's only way out of it.
 test "records can be typed and used with only a keyboard" {
   tab = open_tab("/")

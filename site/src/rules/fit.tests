@@ -47,6 +47,24 @@ test "parts that only wear out aren't given early failures, so they get no burn-
   expect Plan(curve, factory).advice == :never_falls
 }
 
+test "wear-out is found after a few early failures, in a short test or a small one" {
+  (text, least, most) = each(
+    (
+      "3 F\n9 F\n14 F\n20 F\n60 F\n130 F\n700 F 2\n800 F 6\n900 F 14\n980 F 25\n1000 S 178",
+      1000.0,
+      1300.0,
+    ),
+    (
+      "5 F\n20 F\n8200 F\n8800 F\n9100 F\n9400 F\n9700 F\n10000 F\n10300 F\n10900 F",
+      9500.0,
+      10_300.0,
+    ),
+  )
+
+  curve = fitted(text)
+  expect curve.has(:wear_out) and least <= curve.wear_out.life <= most
+}
+
 test "the early failures aren't stretched to stand in for a floor" {
   curve = Curve { ..bathtub, random: RandomFailures { per_million_hours: 3.0 } }
   racks = [Rack { parts: 400, hours: 2000 }, Rack { parts: 400, hours: 45_000 }]
