@@ -165,3 +165,75 @@ test "a fit to inspections comes near the true life, in the test and just past i
   expect curve.hazard(1000.0).is_near(last_hazard, last_hazard * 0.15)
   expect 0.5 < curve.hazard(1500.0) / (last_hazard * 1.5.pow(shape)) < 2.0
 }
+
+// The failures to expect at each inspection, of a rate that may climb to its peak, then drops to a
+// twentieth of that or less, and from there on holds or falls. The test may outlast its last
+// inspection.
+fn fallen_for_good(edit rng: random.Rng) -> Text {
+  (checks, stretch) = [(4, 9.0), (10, 2.0), (60, 0.1)][rng.below(3)]
+  peak = rng.below(3)
+  var lines = List<Text>(), working = 10.0.pow(3.0 + rng.float() * 4.0).round()
+  var age = 0.0, gap = 24.0, rate = (0.03 + 0.1 * rng.float()) / gap / 4.0.powi(peak)
+  for check in 0..peak + 3 + rng.below(checks) {
+    age += gap
+    failed = (working * -(-rate * gap).expm1()).round()
+    if failed > 0.0 { lines.push("{age.to_fixed(3)} F {failed.to_fixed(0)}") }
+    working -= failed
+    if check < peak {
+      rate *= 4.0
+    } else if check == peak {
+      rate /= 20.0 + 200.0 * rng.float()
+    } else {
+      gap *= 1.0 + stretch * rng.float()
+      if rng.below(checks) < 2 { rate /= 1.0 + 5.0 * rng.float() }
+    }
+  }
+
+  end = age + [0.0, 1.0, 8.0, gap][rng.below(4)]
+  if working > 0.0 { lines.push("{end.to_fixed(3)} S {working.to_fixed(0)}") }
+  lines.join("\n")
+}
+
+test "a rate that falls and never rises again gets no wear-out, however it's inspected" (
+  seed: u32,
+) {
+  set_time_limit(120s)
+  var rng = random.new(seed)
+  expect not fitted(fallen_for_good(edit rng)).has(:wear_out)
+}
+
+// A test of 231 parts, each of whose failures is only found at the next of these inspections.
+fn read_out(curve: Curve, inspections: [Hours], seed: Int) -> List<Row> {
+  exact = read_records(simulate_test(curve, [Rack { parts: 231, hours: 1000 }], seed)).records
+  tabulate(exact.map(it => Record {
+    ..it,
+    age: if it.ending == :survived {
+      1008
+    } else {
+      inspections.first_where(at => at >= it.age) else it.age
+    },
+  }))
+}
+
+const weak_batch = Curve {
+  early: EarlyFailures { percent: 10.0, life: 20.0, shape: 0.6 },
+  random: RandomFailures { per_million_hours: 15.0 },
+  wear_out: WearOut { is_on: false, life: 1400.0, shape: 5.0 },
+}
+
+fn count_worn_out(curve: Curve, inspections: [Hours]) -> Int {
+  List
+    .filled_by(100, seed => fit(read_out(curve, inspections, seed)))
+    .count(it => it?.has(:wear_out) else false)
+}
+
+// Chance can crowd a few failures into the last hours, and no fit can tell those from wear-out.
+test "tests of weak parts are seldom given wear-out, unless the parts do wear out" {
+  set_time_limit(120s)
+  inspections: List<Hours> = each([], [24, 168, 500, 1000], [24, 48, 168, 500, 750, 1000])
+  expect count_worn_out(weak_batch, inspections) <= 2
+
+  var wearing = weak_batch
+  wearing.switch(:wear_out, true)
+  expect count_worn_out(wearing, inspections) >= 90
+}
