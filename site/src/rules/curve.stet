@@ -60,6 +60,12 @@ pub fn Curve.has(self, cause: Cause) -> Bool {
   }
 }
 
+pub spec fn Curve.has_causes_of(self, other: Curve) -> Bool {
+  @early.is_on == other.early.is_on
+    and @random.is_on == other.random.is_on
+    and @wear_out.is_on == other.wear_out.is_on
+}
+
 pub fn Curve.switch(edit self, cause: Cause, is_on: Bool) {
   match cause {
     :early => @early.is_on = is_on

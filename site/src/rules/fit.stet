@@ -5,7 +5,7 @@ import ./life_table { Row }
 import ./records { Ending }
 import ./setting { Setting }
 import ./simplex
-import ./spans { shows_fall }
+import ./spans { shows_fall, shows_rise_again }
 
 // Tests that ended within this ratio of each other are pooled, which bounds the work on long lists.
 const pool_width = 1.02
@@ -33,15 +33,25 @@ pub fn fit(rows: [Row]) -> Curve? {
   // Whatever the search finds, records whose own rate doesn't fall get no case for burn-in.
   claim if result is some(curve) and not shows_fall(rows) { curve.never_falls() }
 
+  // Nor do records whose rate falls and never rises again get any wear-out.
+  claim if result is some(curve) and shows_fall(rows) and not shows_rise_again(rows) {
+    not curve.wear_out.is_on
+  }
+
   evidence = evidence_in(rows)
   if evidence.failed.is_empty() { return none }
 
   // Early failures can also patch a curve that's a poor match for a rising rate, and with enough
   // parts that would pay for them. So they're only tried if the records' own rate falls.
   falls = shows_fall(rows)
+
+  // In the same way, a steep wall would explain a few failures that were found late in a test.
+  stays_low = falls and not shows_rise_again(rows)
   var candidates = List<Candidate>()
   for causes in mixes {
-    if falls or not causes.has(:early) { candidates.push(best_with(causes, evidence)) }
+    if causes.has(:early) and not falls { continue }
+    if causes.has(:wear_out) and stays_low { continue }
+    candidates.push(best_with(causes, evidence))
   }
 
   best = try candidates.min_by(it => it.misfit + in_use(it.curve).sum(each => evidence.price(each)))
@@ -117,6 +127,7 @@ fn in_use(curve: Curve) -> List<Setting> { Setting.all.filter(it => curve.has(it
 // more from the best, since a simplex can also collapse short of the bottom.
 fn best_with(causes: [Cause], evidence: Evidence) -> Candidate {
   claim result.curve.early.is_on == causes.has(:early)
+  claim result.curve.wear_out.is_on == causes.has(:wear_out)
 
   candidates = [(0.3, 2.5), (0.05, 7.0), (0.6, 5.0)].map(((early_reach, wear_shape)) => {
     var start = first_guess(evidence, early_reach, wear_shape)
@@ -157,7 +168,7 @@ fn first_guess(evidence: Evidence, early_reach: F64, wear_shape: F64) -> Curve {
 
 // The search is over the settings' logarithms, so that a step means as much to each of them.
 fn improve(start: Curve, evidence: Evidence) -> Candidate {
-  claim result.curve.early.is_on == start.early.is_on
+  claim result.curve.has_causes_of(start)
 
   settings = in_use(start)
   logarithms = settings.map(it => setting.get(start, it).ln())
@@ -166,7 +177,7 @@ fn improve(start: Curve, evidence: Evidence) -> Candidate {
 }
 
 fn moved(start: Curve, settings: [Setting], logarithms: [F64]) -> Curve {
-  claim result.early.is_on == start.early.is_on
+  claim result.has_causes_of(start)
 
   var curve = start
   for index, each in settings { setting.set(edit curve, each, logarithms[index].exp()) }

@@ -235,5 +235,8 @@ test "tests of weak parts are seldom given wear-out, unless the parts do wear ou
 
   var wearing = weak_batch
   wearing.switch(:wear_out, true)
-  expect count_worn_out(wearing, inspections) >= 90
+
+  // With four inspections, all of the wear-out is found at the last, which doesn't always show a
+  // rise.
+  expect count_worn_out(wearing, inspections) >= if inspections.size == 4 { 85 } else { 100 }
 }

@@ -23,7 +23,7 @@ pub fn get(curve: Curve, setting: Setting) -> F64 {
 
 // A search or a drag may overshoot, so a value that's out of range stops at the nearer limit.
 pub fn set(edit curve: Curve, setting: Setting, wanted: F64) {
-  claim curve.early.is_on == old curve.early.is_on
+  claim curve.has_causes_of(old curve)
 
   if wanted.is_nan() { return }
   value = wanted.clamp(setting.low, setting.high)
@@ -39,7 +39,7 @@ pub fn set(edit curve: Curve, setting: Setting, wanted: F64) {
 
 // Keeps three digits, so that the number in a field is short and is just the one in use.
 pub fn set_rounded(edit curve: Curve, setting: Setting, wanted: F64) {
-  claim curve.early.is_on == old curve.early.is_on
+  claim curve.has_causes_of(old curve)
 
   value = wanted.clamp(setting.low, setting.high)
   exponent = value.log10().floor().to_int() else return

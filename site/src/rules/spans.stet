@@ -10,8 +10,8 @@ const least_stretch = 1.4
 // of many overlapping spans is what's judged.
 const mismatch_score = 3.5
 
-// A drop in the records' own rate of this many standard deviations is a fall.
-const fall_score = 3.0
+// A change in the records' own rate of this many standard deviations is a fall or a rise.
+const change_score = 3.0
 
 // A span leaves out the age `from` and includes the age `to`. Its last row is at `to`.
 pub data Span { from: F64, to: F64, rows: List<Row> }
@@ -125,34 +125,58 @@ fn deviance(failed: Int, expected: F64) -> F64 {
   max(2.0 * (surprise - F64(failed) + expected), 0.0)
 }
 
-data Exposure { failed: Int = 0, hours: F64 = 0.0 }
+data Exposure { failed: Int, hours: F64 }
 
-fn Exposure.plus(self, other: Exposure) -> Exposure {
-  Exposure { failed: @failed + other.failed, hours: @hours + other.hours }
+// Failures are put as late as they could be for `lowest`, and as early for `highest`.
+data RateBounds { lowest: Exposure, highest: Exposure }
+
+fn rate_bounds(rows: [Row]) -> List<RateBounds> {
+  split(rows, 1).map(span => RateBounds {
+    lowest: Exposure { failed: span.failed(), hours: span.part_hours() },
+    highest: Exposure { failed: span.failed(), hours: span.least_part_hours() },
+  })
 }
 
 // Whether the records' rate up to some age is higher than in a stretch just after it, by more than
-// chance. The later failures are put as early as they could be, so that finding them late at an
-// inspection can't pass for a fall.
-pub fn shows_fall(rows: [Row]) -> Bool {
-  spans = split(rows, 1)
-  least = spans.map(span => Exposure { failed: span.failed(), hours: span.least_part_hours() })
-  var before = Exposure {}
-  for cut, span in spans {
-    before = before.plus(Exposure { failed: span.failed(), hours: span.part_hours() })
-    var after = Exposure {}
-    for later in least[cut + 1..] {
-      after = after.plus(later)
-      if is_fall(before, after) { return true }
+// chance.
+pub fn shows_fall(rows: [Row]) -> Bool { first_fall(rate_bounds(rows)) is not none }
+
+// Where the first stretch to show a fall starts and ends.
+fn first_fall(spans: [RateBounds]) -> (Size, Size)? {
+  for end in 2..=spans.size {
+    for start in 1..end {
+      if is_higher(spans[..start], spans[start..end]) { return (start, end) }
+    }
+  }
+
+  none
+}
+
+// Whether the rate, once it has fallen, is higher in some stretch than in one just before it, by
+// more than chance. A climb on the way to the first fall doesn't count.
+pub fn shows_rise_again(rows: [Row]) -> Bool {
+  spans = rate_bounds(rows)
+  (fall_start, fall_end) = first_fall(spans) else return false
+  for cut in fall_end..spans.size {
+    for start in fall_start..cut {
+      for end in cut + 1..=spans.size {
+        if is_higher(spans[cut..end], spans[start..cut]) { return true }
+      }
     }
   }
 
   false
 }
 
-fn is_fall(before: Exposure, after: Exposure) -> Bool {
-  both = before.plus(after)
-  rate = F64(both.failed) / both.hours
-  gap = deviance(before.failed, rate * before.hours) + deviance(after.failed, rate * after.hours)
-  F64(before.failed) > rate * before.hours and gap.sqrt() > fall_score
+// The one rate is taken at its lowest and the other at its highest, so that finding failures late
+// at an inspection can't pass for a change.
+fn is_higher(these: [RateBounds], those: [RateBounds]) -> Bool {
+  (high, low) = (total(these.map(it => it.lowest)), total(those.map(it => it.highest)))
+  rate = F64(high.failed + low.failed) / (high.hours + low.hours)
+  gap = deviance(high.failed, rate * high.hours) + deviance(low.failed, rate * low.hours)
+  F64(high.failed) > rate * high.hours and gap.sqrt() > change_score
+}
+
+fn total(exposures: [Exposure]) -> Exposure {
+  Exposure { failed: exposures.sum(it => it.failed), hours: exposures.sum(it => it.hours) }
 }

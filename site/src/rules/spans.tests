@@ -82,3 +82,23 @@ test "a fall has to be more than chance, and more than finding failures late wou
   expect not shows_fall(rows_of("1000 F 1600\n5000 F 1500\n5000 S 100"))
   expect not shows_fall([]) and not shows_fall(rows_of("10 S 5\n900 S"))
 }
+
+test "a rise has to follow a fall, and is held to the same standard" {
+  // In equal hours, 11 failures against 1 is 3.12 standard deviations, and 10 against 1 is 2.92.
+  fall = "1 F 20\n1000 F\n"
+  expect shows_rise_again(rows_of("{fall}2000 F 11\n2000 S 10000"))
+  expect not shows_rise_again(rows_of("{fall}2000 F 10\n2000 S 10000"))
+
+  // The rate climbs steeply, but only before it falls.
+  hump = rows_of("100 F 20\n200 F 200\n100000 F\n100000 S 10000")
+  expect shows_fall(hump) and not shows_rise_again(hump)
+
+  // After the fall, a steady rate takes 15 in 16 of the parts in 4,000 hours, and half in 1,000.
+  expect not shows_rise_again(rows_of("1 F 5000\n4001 F 15000\n5001 F 500\n5001 S 500"))
+  expect not shows_rise_again([]) and not shows_rise_again(rows_of("1000 F\n2000 F 50\n2000 S 99"))
+}
+
+test "a rise counts though it stops far short of the first hours' rate, or doesn't last" {
+  fall = "1 F 900\n10 F 500\n100 F 300\n1000 F 5\n"
+  expect shows_rise_again(rows_of("{fall}2000 F 50\n{each(2000, 1_000_000)} S 10000"))
+}
