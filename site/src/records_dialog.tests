@@ -157,6 +157,33 @@ test "records in which nothing failed are drawn, but not fitted" {
   expect tab.has_text(css(".caveat"), "No part in the records failed")
 }
 
+fn advice(tab: BrowserTab) -> Text { tab.texts(css(".advice strong"))[0] }
+
+test "records in which nothing failed don't get the last study's burn-in" {
+  tab = open_tab("/")
+  use_records(tab, "1000 S 231")
+  expect counts(tab) == ["231", "0", "231"] and advice(tab) == "Don't burn in"
+  expect not tab.is_checked("Early failures") and tab.value("Weak parts") == "6"
+  expect tab.is_checked("Random failures") and tab.value("Per million hours") == "1.5"
+  expect tab.is_checked("Wear-out") and tab.value("Wear-out life") == "65,000"
+  expect tab.has_text(css(".caveat"), "The curve is only a guess.")
+
+  tab.click("Undo")
+  expect counts(tab) == ["800", "211", "589"] and tab.is_checked("Early failures")
+  tab.click("Redo")
+  tab.click("Early failures")
+  expect advice(tab) == "Burn in for 35 hours"
+}
+
+test "without a fit, records in which nothing failed leave the curve and its advice alone" {
+  tab = open_tab("/")
+  tab.click("Paste your records")
+  tab.paste("Lifetimes", "1000 S 231")
+  tab.click("Fit the curve to them")
+  tab.click("Use these records")
+  expect counts(tab) == ["231", "0", "231"] and advice(tab) == "Burn in for 35 hours"
+}
+
 test "a file can be opened or dropped, and one that isn't text is refused" {
   tab = open_tab("/")
   tab.add_file("test.csv", "text/csv", "time,event\r\n5,1\r\n9,0\r\n9,0\r\n".bytes)
