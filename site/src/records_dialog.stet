@@ -3,7 +3,7 @@ import router
 import uploads
 import extra/code_view
 import widgets/dialog
-import ./rules/fit { fit }
+import ./rules/fit { refit }
 import ./rules/life_table { tabulate }
 import ./rules/reading { Reading, read_records }
 import ./rules/records { tally }
@@ -63,11 +63,10 @@ pub view RecordsDialog(start: Draft, on.close) {
 
   fn use_records() {
     if not @is_usable { return }
-    fitted = if @refits { fit(tabulate(@reading.records)) } else { none }
     state.change(study => {
       study.title = if @draft.title.is_blank() { "Your records" } else { @draft.title.trim() }
       study.records = copy @draft.records
-      if fitted is some(curve) { study.curve = copy curve }
+      if @refits { study.curve = refit(study.curve, tabulate(@reading.records)) }
     })
 
     on.close()

@@ -64,6 +64,24 @@ pub fn fit(rows: [Row]) -> Curve? {
   curve
 }
 
+// The curve that takes the place of `before` when new records are fitted.
+pub fn refit(before: Curve, rows: [Row]) -> Curve {
+  spec has_failures = rows.any(row => row.failed > 0)
+
+  // Records with no failures make no case for burn-in, whatever the curve before them did.
+  claim has_failures or result.never_falls()
+
+  // Nor do they say anything else about the curve.
+  claim has_failures or identical(result, Curve {
+    ..before,
+    early: EarlyFailures { ..before.early, is_on: result.early.is_on },
+  })
+
+  claim if has_failures { identical(fit(rows), some(result)) }
+
+  fit(rows) else before
+}
+
 // The search sees nothing of the records but this.
 fn evidence_in(rows: [Row]) -> Evidence {
   // Every part is weighed once, and a survivor is never among the failures.
