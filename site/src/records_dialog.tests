@@ -153,7 +153,7 @@ test "records in which nothing failed are drawn, but not fitted" {
   tab = open_tab("/")
   use_records(tab, "30000+ 5")
   expect counts(tab) == ["5", "0", "5"] and tab.is_disabled("Fit to the records")
-  expect tab.texts(css("#comparison dd")) == ["26,280 h", "88%", "100%", "5"]
+  expect tab.texts(css("#comparison dd")) == ["26,280 h", "93.6%", "100%", "5"]
   expect tab.has_text(css(".caveat"), "No part in the records failed")
 }
 

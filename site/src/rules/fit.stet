@@ -79,7 +79,7 @@ pub fn refit(before: Curve, rows: [Row]) -> Curve {
 
   claim if has_failures { identical(fit(rows), some(result)) }
 
-  fit(rows) else before
+  fit(rows) else Curve { ..before, early: EarlyFailures { ..before.early, is_on: false } }
 }
 
 // The search sees nothing of the records but this.
