@@ -100,6 +100,27 @@ test "1 is a failure and 0 a survivor under a heading that says so" {
   expect tab.texts(css("#life-table td:nth-child(5)")) == ["80%", "60%", "60%"]
 }
 
+// Gives the line that's said to be at fault first, or else the counts.
+fn verdict(tab: BrowserTab, text: Str) -> Text {
+  tab.type("Lifetimes", text)
+  first = findings(tab)[0]
+  if tab.is_disabled("Use these records") { first.cut(':').0 } else { first }
+}
+
+test "a table of readouts is refused, and isn't counted as groups of parts" {
+  tab = open_tab("/")
+  tab.click("Paste your records")
+  for (text, said) in [
+    ("Hours,Failed,Number\n24,1,231\n168,0,230\n500,1,230", "Line 2"),
+    ("Hours,Failure,Count\n24,1,3\n1000,0,200", "Line 2"),
+    ("Hours,Event,Count\n24,1,3\n1000,0,200", "203 parts: 3 failed, 200 still working."),
+    ("Hours,Failed,Count\n24,F,3\n1000,S,200", "203 parts: 3 failed, 200 still working."),
+    ("Hours,Failed\n20,1\n1000,0", "2 parts: 1 failed, 1 still working."),
+  ] {
+    expect verdict(tab, text) == said
+  }
+}
+
 test "what may be a survivor is pointed out, and isn't counted as a failure" {
   tab = open_tab("/")
   tab.click("Paste your records")
