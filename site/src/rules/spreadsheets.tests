@@ -1,7 +1,7 @@
 // Pastes every small spreadsheet that can be made from some cells, and compares what's read with
 // what a person would take those cells to say.
 import ./reading { read_records }
-import ./records { Ending, Record }
+import ./records { Ending, Record, Tally, tally }
 
 type Meaning =
   | nothing
@@ -81,6 +81,25 @@ fn is_in_order(row: [Cell]) -> Bool {
 test "a spreadsheet is either refused or read as its cells and its heading say" {
   gap = each("\t", ",", " ; ")
   expect rows().first_where(row => is_misread(row, gap)).map(row => pasted(row, gap)) == none
+}
+
+// Each row has the failures that a readout found, and the parts that were on test for it.
+test "a table of readouts is either refused or counted as the parts that were tested" (
+  found: List<Bool>,
+) {
+  gap = each(" ", "\t", ",", " ; ")
+  titles = ["Hours", each("Failed", "FAILURE", "Failures"), each("Number", "Parts", "N")]
+  mark = each("", "+")
+  var lines: List<Text> = [titles.join(gap)], on_test = 100_000
+  for index, has_failure in found + [false, false] {
+    failed = if has_failure { 1 } else { 0 }
+    lines.push("{24 * (index + 1)}{mark}{gap}{failed}{gap}{on_test}")
+    on_test -= failed
+  }
+
+  reading = read_records(lines.join("\n"))
+  expect not reading.problems.is_empty()
+    or tally(reading.records) == Tally { failed: 100_000 - on_test, survived: on_test }
 }
 
 test "with no heading, a 1 or a 0 after an age is never read" {
