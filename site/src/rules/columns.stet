@@ -118,6 +118,11 @@ pub fn Heading.counts_parts(self, column: Size) -> Bool { count_titles.has(@titl
 
 pub fn Heading.has_one_for_failed(self, column: Size) -> Bool { failure_titles.has(@title(column)) }
 
+// Beside a number of parts, a 1 under Failed may be how many of them failed. One under Event can't.
+pub fn Heading.may_count_failures(self, column: Size) -> Bool {
+  @title(column) is "failed" | "failure"
+}
+
 // Whether a column that's read as ages is said to hold numbers of parts. One that's headed "Number
 // of hours" isn't, though its first title is "number".
 pub fn Heading.has_parts_for_ages(self, column: Size) -> Bool {

@@ -14,6 +14,7 @@ pub table Fault   | explanation: Str {
   not_hours       | "Ages have to be in hours. Convert them, and change the heading to Hours."
   unknown_ending  | "After the age, write F for failed or S for still working."
   unclear_digit   | "A 1 or a 0 could mean either thing here. Write F for failed or S for still working."
+  readout         | "This 1 or 0 could be how many of these parts failed. List each part once, with F or S: 24 F 1 for one that failed, and 500 S 229 for those still working at the end."
   missing_ending  | "A blank could mean either thing here. Write F for failed or S for still working."
   failed_survivor | "A + means still working, so this part can't also have failed."
   stray_plus      | "A + means still working, and goes after the age, as in 5000+. Move it, or take it out."
@@ -249,6 +250,14 @@ fn Line.lone_age_column(self) -> Size? {
   if field.text.ends_with("+") { none } else { field.column }
 }
 
+// A table of readouts gives the failures that each one found, and the parts that were on test.
+fn Line.may_be_readout(self, heading: Heading) -> Bool {
+  [_, failed, parts] = @fields else return false
+  failed.text is "1" | "0"
+    and heading.may_count_failures(failed.column)
+    and heading.counts_parts(parts.column)
+}
+
 // Whether a field says that its parts ended this way. A 1 or a 0 needs a title to explain it.
 spec fn says(field: Field, style: Style, ending: Ending) -> Bool {
   has_title = style.heading is some(heading) and heading.has_one_for_failed(field.column)
@@ -318,6 +327,7 @@ fn read_record(line: Line, style: Style) -> Record {
   }
 
   age = read_age(first.text.trim_suffix("+"))
+  if style.heading is some(heading) and line.may_be_readout(heading) { fail Fault.readout }
   if first.text.ends_with("+") { return read_survivor(age, fields[1..], style) }
   record = match fields[1..] {
     [] if style.needs_endings => fail Fault.missing_ending

@@ -55,7 +55,8 @@ test "1 and 0 are read only where 1 surely means a failure" {
   expect faults("hours,failed,censored\n1000,,1") == [(2, :unclear_digit)]
   expect faults("hours,censored,failed\n1000,1") == [(2, :unclear_digit)]
   expect faults("hours,failed\n1000+,1") == [(2, :failed_survivor)]
-  expect read_records(`Hours " Failure " N` + "\n5 1 2\n9 0 40")
+  expect faults(`Hours " Failure " N` + "\n5 1 2\n9 0 40") == [(2, :readout), (3, :readout)]
+  expect read_records(`Hours " Event " N` + "\n5 1 2\n9 0 40")
     == only([failed(5, 2), survived(9, 40)])
 }
 

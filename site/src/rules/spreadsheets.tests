@@ -150,11 +150,17 @@ test "a unit's symbol in brackets is refused, unless it's the hour's" {
   expect read_records("Hour{open}s{close}{gap}State\n5{gap}F").problems.is_empty()
 }
 
-test "a spreadsheet in the page's order is never refused" {
+fn may_be_readout(row: [Cell]) -> Bool {
+  row.any(it => it.title == "Failed") and row.any(it => it.meaning is :parts(_))
+}
+
+test "a spreadsheet in the page's order is only refused if it may be a table of readouts" {
   gap = each("\t", ",", " ; ")
-  texts = rows().filter(is_in_order).map(row => pasted(row, gap))
-  expect texts.size > 100
-  expect texts.first_where(text => read_records(text).records.size != 1) == none
+  ordered = rows().filter(is_in_order)
+  expect ordered.size > 100
+  for row in ordered {
+    expect read_records(pasted(row, gap)).records.size == if may_be_readout(row) { 0 } else { 1 }
+  }
 }
 
 // Each title is any word at all, so that no list of words in the reader can pass this.
