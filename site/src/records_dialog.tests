@@ -121,6 +121,25 @@ test "a table of readouts is refused, and isn't counted as groups of parts" {
   }
 }
 
+test "a # hides no part and no heading, unless it begins a remark" {
+  tab = open_tab("/")
+  tab.click("Paste your records")
+  for (text, said) in [
+    ("120,F\n#N/A,F\n500,S", "Line 2"),
+    ("120,F\n500,S,#REF!", "Line 2"),
+    ("#,Result,Hours\n1,F,120\n2,S,5000", "Line 1"),
+    ("#\tResult\tHours\n1\tF\t120\n2\tS\t5000", "Line 1"),
+    ("120\n500 # still working", "Line 1"),
+    ("# failed\n120\n# still working\n1000", "Line 2"),
+    ("# lot 7\n120 F # cracked, see #12\n500 S 3\n#", "4 parts: 1 failed, 3 still working."),
+  ] {
+    expect verdict(tab, text) == said
+  }
+
+  tab.type("Lifetimes", "120 F #cracked")
+  expect tab.has_text(css(".findings"), "To write a remark, put a space after the #.")
+}
+
 test "what may be a survivor is pointed out, and isn't counted as a failure" {
   tab = open_tab("/")
   tab.click("Paste your records")
