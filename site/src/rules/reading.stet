@@ -57,10 +57,16 @@ const separators = ascii_set(" \t\n\r\u{c},;\"")
 
 spec fn is_filled(line: [u8]) -> Bool { line.any(byte => not is_separator(byte)) }
 
-// Every line of a text, without its comment.
+// A line's first # begins a remark if a space follows it, or nothing does.
+spec fn outside_remark(line: [u8]) -> [u8] {
+  at = line.find('#') else return line
+  if at + 1 == line.size or line[at + 1] == ' ' { line[..at] } else { line }
+}
+
+// Every line of a text, without its remark.
 spec fn written_lines(text: Str) -> List<List<u8>> {
   plain = text.bytes.replace("\u{feff}", "").replace("\r\n", "\n").replace("\r", "\n")
-  plain.parts('\n').map(line => line.cut('#').0)
+  plain.parts('\n').map(line => outside_remark(line))
 }
 
 // The lines that each have to give a record. A first line with no digits is a heading.

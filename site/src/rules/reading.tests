@@ -217,3 +217,29 @@ test "minutes that are abbreviated aren't taken for hours, and nor are cycles" {
   expect faults("Time (min),State\n90,F") == [(2, :not_hours)]
   expect faults("Cycles,State\n90,F") == [(2, :not_hours)]
 }
+
+test "a line with a # is pointed out, unless a space or the line's end comes next" (rest: Text) {
+  before = each("", " ", "Hours", "500 S ", "500,S,", "500+\t")
+  after = each("", " ", "\t", ",", ";", "\"", "#", "N/A", "7", "\u{a0}")
+  tail = if after.is_empty() { "" } else { rest.replace("\n", "").replace("\r", "") }
+  for (above, below, number) in [("", "\r\n120 F", 1), ("120 F\n", "", 2)] {
+    text = "{above}{before}#{after}{tail}{below}"
+    if after is "" | " " {
+      expect read_records(text) == read_records("{above}{before}{below}")
+    } else {
+      expect faults(text).map(it => it.0) == [number]
+    }
+  }
+}
+
+test "wherever a remark stands, and whatever it says, an age alone isn't a failure" (
+  age: Age,
+  words: Text,
+) {
+  remark = each("#", "# " + words.replace("\n", "").replace("\r", ""))
+  expect faults("{remark}\n{age}\n500+") == [(2, :missing_ending)]
+  expect faults("{age} {remark}\n500+") == [(1, :missing_ending)]
+  expect faults("{age}\n500+ {remark}") == [(1, :missing_ending)]
+  expect faults("{age}\r500+\r{remark}\r") == [(1, :missing_ending)]
+  expect faults("Hours {remark}\n{age}") == [(2, :missing_ending)]
+}
