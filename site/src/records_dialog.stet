@@ -129,7 +129,7 @@ view Help(children: view()) {
     </dl>
     <p>"Columns from a spreadsheet work too, as does a plain list with a + after each survivor."</p>
     <p>
-      "With no heading, the columns are taken as age, F or S, and parts. An age alone is a failure. Whatever follows a # is ignored."
+      "With no heading, the columns are taken as age, F or S, and parts. An age alone is a failure. A # and a space begin a remark, which is ignored, and then every age needs its F, S or +."
     </p>
     children()
   </div>

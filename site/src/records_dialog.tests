@@ -34,7 +34,7 @@ test "the help gives the limits of what's read" {
   for limit in [
     "With no heading, the columns are taken as age, F or S, and parts.",
     "An age alone is a failure.",
-    "Whatever follows a # is ignored.",
+    "A # and a space begin a remark, which is ignored",
   ] {
     expect tab.has_text(css(".records-help"), limit)
   }

@@ -18,6 +18,7 @@ pub table Fault   | explanation: Str {
   missing_ending  | "A blank could mean either thing here. Write F for failed or S for still working."
   failed_survivor | "A + means still working, so this part can't also have failed."
   stray_plus      | "A + means still working, and goes after the age, as in 5000+. Move it, or take it out."
+  stray_hash      | "A # here could hide a part or a heading. To write a remark, put a space after the #. Otherwise take it out."
   not_a_count     | "The number of parts has to be a whole number from 1 to 1,000,000,000."
   extra_fields    | "A line has at most an age, F or S, and a number of parts."
   column_order    | "The heading doesn't fit this line. The columns have to be put in this order: the age in hours, F or S, and the number of parts, headed Parts."
@@ -69,10 +70,10 @@ spec fn written_lines(text: Str) -> List<List<u8>> {
   plain.parts('\n').map(line => outside_remark(line))
 }
 
-// The lines that each have to give a record. A first line with no digits is a heading.
+// The lines that each have to give a record. A first line with no digits and no # is a heading.
 spec fn record_lines(text: Str) -> List<List<u8>> {
   filled = written_lines(text).filter(is_filled)
-  if filled.size > 0 and not filled[0].any(byte => byte is '0'..='9') {
+  if filled.size > 0 and not filled[0].any(byte => byte is '0'..='9' | '#') {
     filled[1..]
   } else {
     filled
@@ -102,11 +103,12 @@ pub fn read_records(text: Str) -> Reading {
   }
 
   var lines = filled_lines(text)
+  has_remark = with_plain_breaks(text).split('\n').list().any(line => without_remark(line) != line)
   has_heading = lines.first()?.is_heading() else false
   if has_heading and lines[0].is_part_without_age() {
     rest = read_lines(lines[1..], Style {
       heading: none,
-      needs_endings: needs_endings(lines[1..], none),
+      needs_endings: has_remark or needs_endings(lines[1..], none),
     })
 
     return Reading {
@@ -115,7 +117,9 @@ pub fn read_records(text: Str) -> Reading {
   }
 
   heading = if has_heading { Heading(lines.remove(0).text) } else { none }
-  read_lines(lines, Style { heading, needs_endings: needs_endings(lines, heading) })
+
+  // A remark may be all that says that a part survived, on its own line or any other.
+  read_lines(lines, Style { heading, needs_endings: has_remark or needs_endings(lines, heading) })
 }
 
 // Whether anything in a text suggests that an age by itself might not be a failure's. Ages that are
@@ -163,23 +167,31 @@ fn filled_lines(text: Str) -> List<Line> {
       and line.text == written_lines(text)[line.number - 1]
   }
 
-  plain = text.replace("\u{feff}", "").replace("\r\n", "\n").replace("\r", "\n")
+  plain = with_plain_breaks(text)
   var lines = List<Line>()
   for index, line in plain.split('\n').list() {
     invariant lines.map(it => it.text.bytes) == written_lines(text)[..index].filter(is_filled)
 
-    (before_comment, _) = line.cut('#')
-    prove before_comment == written_lines(text)[index]
-    if before_comment.bytes.any(byte => not separators.has(byte)) {
-      lines.push(Line {
-        number: index + 1,
-        text: before_comment,
-        fields: fields_of(before_comment),
-      })
+    written = without_remark(line)
+    prove written == written_lines(text)[index]
+    if written.bytes.any(byte => not separators.has(byte)) {
+      lines.push(Line { number: index + 1, text: written, fields: fields_of(written) })
     }
   }
 
   lines
+}
+
+fn with_plain_breaks(text: Str) -> Text {
+  text.replace("\u{feff}", "").replace("\r\n", "\n").replace("\r", "\n")
+}
+
+// Any other # stays on its line, which is then pointed out.
+fn without_remark(line: Str) -> Str {
+  claim result == outside_remark(line)
+
+  (before, some(after)) = line.cut('#') else return line
+  if after.is_empty() or after.starts_with(" ") { before } else { line }
 }
 
 // A spreadsheet puts tabs between its cells, and only there can a comma be part of a number.
@@ -234,7 +246,7 @@ pub fn without_thousands_commas(field: Str) -> Text {
   if is_grouped { groups.join("") } else { Text(field) }
 }
 
-fn Line.is_heading(self) -> Bool { not @text.bytes.any(byte => byte.is_digit()) }
+fn Line.is_heading(self) -> Bool { not @text.bytes.any(byte => byte.is_digit() or byte == '#') }
 
 // Whether a line with no digits is a record and not a heading, as "DOA,F" is. "F,S" is two titles,
 // and an F by itself is one.
@@ -288,6 +300,7 @@ spec fn is_plain(line: Line) -> Bool {
   fields = line.fields
   2 <= fields.size <= 3
     and not line.text.has('+')
+    and not line.text.has('#')
     and not fields[0].text.ends_with("+")
     and read_age(fields[0].text) succeeds
     and (fields[1].text == "f" or fields[1].text == "s")
@@ -324,6 +337,8 @@ fn read_record(line: Line, style: Style) -> Record {
   claim if style.heading is none and is_plain(line) {
     succeeds and (result.ending == :failed) == (line.fields[1].text == "f")
   }
+
+  if line.text.has('#') { fail Fault.stray_hash }
 
   fields = line.fields
   first = fields[0]

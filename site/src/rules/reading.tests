@@ -41,7 +41,8 @@ test "a separator inside quotes still parts a line's fields" {
 test "a spreadsheet's thousands commas are read, but a decimal comma isn't guessed at" {
   expect read_records("1,200.5\tF\n20,000+\t1,500")
     == only([failed(1200.5), survived(20_000, 1500)])
-  expect read_records("20,000+\t\n1,200\t# Rack 2") == only([survived(20_000), failed(1200)])
+  expect read_records("20,000+\t\n1,200\t") == only([survived(20_000), failed(1200)])
+  expect read_records("20,000+\t# Rack 2") == only([survived(20_000)])
   expect faults("12,5\tF\n0,125\tF\n1,200 F")
     == [(1, :not_an_age), (2, :not_an_age), (3, :unknown_ending)]
 }
