@@ -41,6 +41,17 @@ test "a saved study whose records are now refused opens, and can be mended" {
   expect tab.is_visible(mending)
 }
 
+test "a saved study whose ages are serial numbers keeps its text, curve and advice" {
+  tab = open_saved("1,F\n2,S")
+  advice = tab.texts(css(".advice p"))
+  save_records(tab, "Unit,State\n1,F\n2,S")
+  expect tab.is_visible(mending) and tab.texts(css(".advice p")) == advice
+  expect tab.value("Weak parts") == "9" and tab.value("Cost of a return") == "999"
+  expect tab.is_checked("Early failures") and tab.is_checked("Wear-out")
+  tab.click("Edit")
+  expect tab.value("Lifetimes") == "Unit,State\n1,F\n2,S"
+}
+
 test "nothing on the page depends on the readable lines of records that need mending" {
   tab = open_saved("20 F\n150 F\n1000 1")
   for drawn in [".tally", ".agreement", ".observed", ".estimate", ".readout", "table"] {

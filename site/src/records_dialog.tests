@@ -140,6 +140,29 @@ test "a # hides no part and no heading, unless it begins a remark" {
   expect tab.has_text(css(".findings"), "To write a remark, put a space after the #.")
 }
 
+test "ages are only read under a title that says they're ages" {
+  tab = open_tab("/")
+  tab.click("Paste your records")
+  for text in [
+    "Unit,State\n1,F\n2,S", "Serial,State\n1001,F", "Good\n1000\n1000", "lost,Failed\n120,F\n500,S",
+  ] {
+    expect verdict(tab, text) == "Line 1"
+    expect tab.has_text(css(".findings"), "The ages' column has to be headed Hours.")
+  }
+
+  expect verdict(tab, "Hours (thousands),State\n1,F") == "Line 2"
+  for heading in [
+    "Time,State",
+    "AGE,Result",
+    "Life (h),State",
+    "State End Time (hr),State F or S",
+  ] {
+    expect verdict(tab, "{heading}\n120,F\n500,S") == "2 parts: 1 failed, 1 still working."
+  }
+
+  expect verdict(tab, "Life in hours\n120\n300") == "2 parts: 2 failed, 0 still working."
+}
+
 test "what may be a survivor is pointed out, and isn't counted as a failure" {
   tab = open_tab("/")
   tab.click("Paste your records")
