@@ -163,13 +163,15 @@ test "a spreadsheet in the page's order is only refused if it may be a table of 
   }
 }
 
-// Each title is any word at all, so that no list of words in the reader can pass this.
+// A word that the reader can't have on any list. It has the letters a to f, and z.
+fn any_word(number: u16) -> Text {
+  number.hex(4).chars.map(c => if c.is_digit() { "z" } else { "{c}" }).join("")
+}
+
 test "ages in two columns are never all failures, whatever their titles" (first: u16, second: u16) {
   gap = each("\t", ",", ";")
-  titles = [first, second].map(
-    number => number.hex(4).chars.map(c => if c.is_digit() { "z" } else { "{c}" }).join("")
-  )
-  for heading in ["", titles.join(gap)] {
+  titles = [first, second].map(any_word)
+  for heading in ["", titles.join(gap), titles.map(title => "{title} (h)").join(gap)] {
     expect not read_records("{heading}\n120{gap}\n{gap}5000").problems.is_empty()
   }
 }
@@ -216,6 +218,33 @@ test "a part with no age is pointed out, wherever it comes in the list" {
       var lines: List<Text> = ["120{gap}F", "500{gap}S"]
       lines.insert(at, line)
       expect read_records(lines.join("\n")).problems.map(it => it.line) == [at + 1]
+    }
+  }
+}
+
+test "numbers are ages only if their own title speaks of hours" (number: u16) {
+  word = any_word(number)
+  gap = each("\t", ",", ";")
+  for unit in ["hours", "Hour", "HRS", "hr", "h"] {
+    for title in [Text(unit), "{word} ({unit})", "{unit}_{word}", "{word}\u{a0}{unit}"] {
+      expect read_records("{title}{gap}State\n120{gap}F").problems.is_empty()
+      expect not read_records("{word}{gap}{title}\n120{gap}F").problems.is_empty()
+      expect not read_records("{title}{gap}{word}\n{gap}120+").problems.is_empty()
+    }
+
+    expect read_records("{word} in {unit} State\n120 F").problems.is_empty()
+    for title in [word, "{word}{unit}", "{unit}{word}", "{unit}ö", "Time {word}", "{word} age"] {
+      expect not read_records("{title}{gap}State\n120{gap}F").problems.is_empty()
+    }
+  }
+}
+
+test "a first part isn't taken for a heading, whatever word stands for its age" (number: u16) {
+  gap = each(" ", "\t", ",", ";")
+  for ending in ["", "Failed", "Survived"] {
+    for rest in ["", "120{gap}F\n500{gap}S"] {
+      reading = read_records("{any_word(number)}{gap}{ending}\n{rest}")
+      expect reading.problems.map(it => it.line) == [1]
     }
   }
 }
