@@ -9,6 +9,8 @@ const count_titles: List<Text> = [
 // Some tools write 1 for a failure and others for a survivor. Only these titles say which.
 const failure_titles: List<Text> = ["failed", "failure", "event"]
 
+const hour_words: List<Text> = ["hours", "hour", "hrs", "hr", "h"]
+
 const other_units: List<Text> = [
   "second", "minute", "day", "week", "month", "year", "sec", "min", "wk", "mo", "yr", "millisecond",
   "cycle", "mile", "km", "kh", "kilohour", "thousand",
@@ -121,6 +123,16 @@ pub fn Heading.has_one_for_failed(self, column: Size) -> Bool { failure_titles.h
 // Beside a number of parts, a 1 under Failed may be how many of them failed. One under Event can't.
 pub fn Heading.may_count_failures(self, column: Size) -> Bool {
   @title(column) is "failed" | "failure"
+}
+
+// Under any other title, a number might be a serial number.
+pub fn Heading.has_ages(self, column: Size) -> Bool {
+  title = @title(column)
+  title is "time" | "age" or if @has_only_spaces { @titles.any(names_hours) } else { names_hours(title) }
+}
+
+fn names_hours(title: Text) -> Bool {
+  words_in(title.replace("\u{a0}", " ")).any(word => hour_words.has(word))
 }
 
 // Whether a column that's read as ages is said to hold numbers of parts. One that's headed "Number

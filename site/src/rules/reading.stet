@@ -12,6 +12,7 @@ pub table Fault   | explanation: Str {
   missing_age     | "This looks like a part with no age. Give its age in hours, or if it's a heading, take it out. For a part that was dead on arrival, give the time of the first check."
   age_range       | "An age has to be from 0.001 to 100,000,000 hours. For a part that was dead on arrival, give the time of the first check."
   not_hours       | "Ages have to be in hours. Convert them, and change the heading to Hours."
+  unheaded_ages   | "The ages' column has to be headed Hours. If this line is a part and not a heading, give its age."
   unknown_ending  | "After the age, write F for failed or S for still working."
   unclear_digit   | "A 1 or a 0 could mean either thing here. Write F for failed or S for still working."
   readout         | "This 1 or 0 could be how many of these parts failed. List each part once, with F or S: 24 F 1 for one that failed, and 500 S 229 for those still working at the end."
@@ -102,24 +103,39 @@ pub fn read_records(text: Str) -> Reading {
     i < written.size and (record.ending == :survived or not marks_survivor(written[i]))
   }
 
-  var lines = filled_lines(text)
+  lines = filled_lines(text)
   has_remark = with_plain_breaks(text).split('\n').list().any(line => without_remark(line) != line)
-  has_heading = lines.first()?.is_heading() else false
-  if has_heading and lines[0].is_part_without_age() {
-    rest = read_lines(lines[1..], Style {
-      heading: none,
-      needs_endings: has_remark or needs_endings(lines[1..], none),
-    })
-
-    return Reading {
-      problems: [Problem { line: lines[0].number, fault: :missing_age }] + rest.problems,
-    }
+  if lines.is_empty() or not lines[0].is_heading() {
+    return read_lines(lines, style_of(lines, none, has_remark))
   }
 
-  heading = if has_heading { Heading(lines.remove(0).text) } else { none }
+  (top, rest) = (lines[0], lines[1..])
+  if top.is_part_without_age() {
+    problems = read_lines(rest, style_of(rest, none, has_remark)).problems
+    return Reading { problems: [Problem { line: top.number, fault: :missing_age }] + problems }
+  }
 
-  // A remark may be all that says that a part survived, on its own line or any other.
-  read_lines(lines, Style { heading, needs_endings: has_remark or needs_endings(lines, heading) })
+  // With nothing under it, a heading is judged by its own first title.
+  heading = Heading(top.text)
+  is_headed = heads_ages(heading, if rest.is_empty() { lines[..1] } else { rest })
+  reading = read_lines(rest, style_of(rest, heading, has_remark))
+
+  // The lines' own faults come first, since a new title wouldn't mend days, or a wrong order.
+  if reading.problems.is_empty() and not is_headed {
+    return Reading { problems: [Problem { line: top.number, fault: :unheaded_ages }] }
+  }
+
+  reading
+}
+
+// Whether each line's first field is under a title for ages.
+fn heads_ages(heading: Heading, lines: [Line]) -> Bool {
+  Set.of(lines.map(line => line.fields[0].column)).all(column => heading.has_ages(column))
+}
+
+// A remark may be all that says that a part survived, on its own line or on any other.
+fn style_of(lines: [Line], take heading: Heading?, has_remark: Bool) -> Style {
+  Style { needs_endings: has_remark or needs_endings(lines, heading), heading }
 }
 
 // Whether anything in a text suggests that an age by itself might not be a failure's. Ages that are

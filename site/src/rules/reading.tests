@@ -103,7 +103,12 @@ test "another unit counts only as a whole word, and only in the age's title" {
   expect faults("Seconds\n360000000") == [(2, :not_hours)]
   expect faults("Time, days;State\n5;F") == [(2, :not_hours)]
   expect faults("Days\tState\n\t5\tF") == [(2, :not_hours)]
-  for heading in ["Time,State after a week", "Secondary life,State", "hours state day", "# Days"] {
+  for heading in [
+    "Time,State after a week",
+    "Secondary life (h),State",
+    "hours state day",
+    "# Days",
+  ] {
     expect read_records("{heading}\n5,F") == only([failed(5)])
   }
 }
@@ -130,7 +135,12 @@ test "a column of survivors' ages isn't taken for failures, whichever word is it
     expect faults("{word}\n500") == [(2, :missing_ending)]
   }
 
-  for heading in ["Running time", "Hours running", "Running time{gap}Notes", "Part's age"] {
+  for heading in [
+    "Running time (h)",
+    "Hours running",
+    "Running time (h){gap}Notes",
+    "Part's age (h)",
+  ] {
     expect read_records("{heading}\n500") == only([failed(500)])
   }
 }
@@ -243,4 +253,22 @@ test "wherever a remark stands, and whatever it says, an age alone isn't a failu
   expect faults("{age}\n500+ {remark}") == [(1, :missing_ending)]
   expect faults("{age}\r500+\r{remark}\r") == [(1, :missing_ending)]
   expect faults("Hours {remark}\n{age}") == [(2, :missing_ending)]
+}
+
+test "a title with no word for hours has to be just Time or Age" {
+  for heading in ["Time,State", `" AGE ";State`, "Time State", "age"] {
+    expect read_records("{heading}\n120 F") == only([failed(120)])
+  }
+
+  for heading in [
+    "Running time",
+    "Part's age",
+    "Secondary life,State",
+    "Time to failure,State",
+    "Unit,Time",
+  ] {
+    expect faults("# Rack 2\n{heading}\n120 F") == [(2, :unheaded_ages)]
+  }
+
+  expect faults("Hours,Serial\n120+\n,4712+") == [(1, :unheaded_ages)]
 }

@@ -131,7 +131,14 @@ test "no other unit is read as hours, however the age's title is put" {
     "kilohour",
     "thousand",
   ) + each("", "s")
-  for title in [unit, "Time ({unit})", "Age in {unit}", "age_{unit}", `"Time, ` + unit + `"`] {
+  for title in [
+    unit,
+    "Time ({unit})",
+    "Age in {unit}",
+    "age_{unit}",
+    `"Time, ` + unit + `"`,
+    "{unit}/h",
+  ] {
     expect not read_records("{title}\n5\n40+").problems.is_empty()
     for gap in [" ", "\t", ",", ";"] {
       expect not read_records("{title}{gap}State\n5{gap}F").problems.is_empty()
@@ -199,7 +206,10 @@ test "a plain list is failures or is refused, as its title says" {
   for title in [
     "Failed", "Time to failure", "Failed at", "Life", "Running time", "Time in service",
   ] {
-    expect read_records("{title}{unit}\n500").records == [Record { age: 500, ending: :failed }]
+    // Where only spaces part the titles, the first of "Time to failure" is just Time.
+    is_read = not unit.is_empty() or title.starts_with("Time ")
+    expect read_records("{title}{unit}\n500").records
+      == if is_read { [Record { age: 500, ending: :failed }] } else { [] }
   }
 }
 
