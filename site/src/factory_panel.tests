@@ -47,6 +47,15 @@ test "a price below zero is refused, and a price of zero is not" {
   expect tab.texts(css(".advice strong")) == ["Burn-in doesn't pay"]
 }
 
+test "a decimal comma in a price is refused, and a thousands comma is read" {
+  (text, price) = each(("1,5e3", "450"), ("1,5", "450"), ("1,500", "1,500"), ("1.5e3", "1,500"))
+  tab = open_tab("/")
+  enter(tab, "Cost of a return", text)
+  tab.click(css("h1"))
+  expect tab.value("Cost of a return") == price
+  expect tab.has_text(css("body"), "Cost of a return: enter a number") == (price == "450")
+}
+
 test "a field's tip shows for the keyboard too" {
   tab = open_tab("/")
   tab.press_in("Warranty", "tab")

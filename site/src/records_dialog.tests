@@ -163,6 +163,16 @@ test "ages are only read under a title that says they're ages" {
   expect verdict(tab, "Life in hours\n120\n300") == "2 parts: 2 failed, 0 still working."
 }
 
+test "a decimal comma in the records is refused, and a thousands comma beside a tab is read" {
+  tab = open_tab("/")
+  tab.click("Paste your records")
+  expect verdict(tab, "Hours;Failed;Parts\n20,0;1;") == "Line 2"
+  expect verdict(tab, "1,5e3\tF") == "Line 1"
+  expect verdict(tab, "1,500\tF") == "1 part: 1 failed, 0 still working."
+  tab.click("Use these records")
+  expect tab.texts(css("#life-table td:nth-child(1)")) == ["1,500"]
+}
+
 test "what may be a survivor is pointed out, and isn't counted as a failure" {
   tab = open_tab("/")
   tab.click("Paste your records")
