@@ -272,3 +272,48 @@ test "a title with no word for hours has to be just Time or Age" {
 
   expect faults("Hours,Serial\n120+\n,4712+") == [(1, :unheaded_ages)]
 }
+
+// Every text of up to this many of the pieces.
+fn spellings(pieces: [Text], most: Int) -> List<Text> {
+  var all = List<Text>(), latest: List<Text> = [""]
+  for _ in 0..most {
+    latest = latest.flat_map(start => pieces.map(piece => start + piece))
+    all.extend(latest)
+  }
+
+  all
+}
+
+// Whether a number's commas are just where the page itself would write them.
+fn has_thousands_commas(number: Str) -> Bool {
+  unsigned = number.trim_prefix("+").trim_prefix("-")
+  (whole, fraction) = unsigned.cut('.')
+  whole.replace(",", "").to_int()?.with_commas() == whole and not (fraction?.has(',') else false)
+}
+
+test "a number with commas is only read if they group its thousands" {
+  for text in spellings(["0", "1", "25", "500", ",", ".", "e", "+", "-"], 5) {
+    if not text.has(',') { continue }
+    if without_thousands_commas(text).to_float() is some(number) {
+      expect has_thousands_commas(text) and text.replace(",", "").to_float() == number
+    }
+  }
+}
+
+test "a number that the page writes with commas is read back" (whole: u32) {
+  fraction = each("", ".", ".25", "+")
+  expect without_thousands_commas("{Int(whole).with_commas()}{fraction}") == "{whole}{fraction}"
+}
+
+test "between tabs or semicolons, a comma never cuts a number in two" {
+  gap = each("\t", ";")
+  title = each("Failed", "Event", "Parts")
+  cells = ["", "0", "1", "20", "20+", "F", "20,0", "20,1", "0,5", "1,1", "1,500", "0,500"]
+  for heading in ["", ["Hours", title, "Parts"].join(gap)] {
+    for line in spellings(cells.map(cell => cell + gap), 3) {
+      reading = read_records("{heading}\n{line}")
+      expect not reading.problems.is_empty()
+        or reading == read_records("{heading}\n{line.replace("1,500", "1500").replace(",", ".")}")
+    }
+  }
+}
