@@ -20,6 +20,7 @@ pub table Fault   | explanation: Str {
   failed_survivor | "A + means still working, so this part can't also have failed."
   stray_plus      | "A + means still working, and goes after the age, as in 5000+. Move it, or take it out."
   stray_hash      | "A # here could hide a part or a heading. To write a remark, put a space after the #. Otherwise take it out."
+  decimal_comma   | "A comma in a number could mean either thing here. Write 1.5 or 1500."
   not_a_count     | "The number of parts has to be a whole number from 1 to 1,000,000,000."
   extra_fields    | "A line has at most an age, F or S, and a number of parts."
   column_order    | "The heading doesn't fit this line. The columns have to be put in this order: the age in hours, F or S, and the number of parts, headed Parts."
@@ -253,13 +254,35 @@ spec fn is_in_fields(byte: u8, fields: [Field]) -> Bool {
 pub fn without_thousands_commas(field: Str) -> Text {
   claim every byte in field.bytes { byte == ',' or result.bytes.has(byte) }
 
-  groups = field.split(',').list()
-  is_grouped = groups[0].size <= 3
-    and not groups[0].starts_with("0")
-    and groups[1..].all(group => group.cut('.').0.replace("+", "").size == 3)
   proof bytes.parts_keep(field, ',')
   proof bytes.join_keeps(field.bytes.parts(','), "")
-  if is_grouped { groups.join("") } else { Text(field) }
+  if groups_thousands(field) { field.split(',').list().join("") } else { Text(field) }
+}
+
+// The number may have the x of a count or a + before it, and a survivor's + after it.
+fn groups_thousands(field: Str) -> Bool {
+  (whole, fraction) = field.trim_suffix("+").cut('.')
+  groups = whole.split(',').list()
+  lead = groups[0].trim_prefix("x").trim_prefix("+")
+  groups[0].size <= 3
+    and is_digits(lead)
+    and not lead.starts_with("0")
+    and groups[1..].all(group => group.size == 3 and is_digits(group))
+    and not (fraction?.has(',') else false)
+}
+
+fn is_digits(text: Str) -> Bool {
+  not text.is_empty() and text.bytes.all(byte => byte.is_digit())
+}
+
+// With no tabs, a line is cut at its commas. Between semicolons, even "1,500" may be a fraction.
+fn Line.has_cut_number(self) -> Bool {
+  if @text.has('\t') or not @text.has(';') { return false }
+  for at in 2..@text.size {
+    if @text[at - 2].is_digit() and @text[at - 1] == ',' and @text[at].is_digit() { return true }
+  }
+
+  false
 }
 
 fn Line.is_heading(self) -> Bool { not @text.bytes.any(byte => byte.is_digit() or byte == '#') }
@@ -317,6 +340,7 @@ spec fn is_plain(line: Line) -> Bool {
   2 <= fields.size <= 3
     and not line.text.has('+')
     and not line.text.has('#')
+    and not line.has_cut_number()
     and not fields[0].text.ends_with("+")
     and read_age(fields[0].text) succeeds
     and (fields[1].text == "f" or fields[1].text == "s")
@@ -355,6 +379,7 @@ fn read_record(line: Line, style: Style) -> Record {
   }
 
   if line.text.has('#') { fail Fault.stray_hash }
+  if line.has_cut_number() { fail Fault.decimal_comma }
 
   fields = line.fields
   first = fields[0]

@@ -47,6 +47,12 @@ test "a spreadsheet's thousands commas are read, but a decimal comma isn't guess
     == [(1, :not_an_age), (2, :not_an_age), (3, :unknown_ending)]
 }
 
+test "a comma between digits is refused beside semicolons, and other commas still part cells" {
+  expect faults("Hours;Event;Parts\n20,0;1;\n1,500;F") == [(2, :decimal_comma), (3, :decimal_comma)]
+  expect read_records("Hours,Event,Parts\n20,0,1 # a;b\n120,F;3\n500+\t\tx1,500;")
+    == only([survived(20), failed(120, 3), survived(500, 1500)])
+}
+
 test "1 and 0 are read only where 1 surely means a failure" {
   expect faults("5 1\n9 0") == [(1, :unclear_digit), (2, :unclear_digit)]
   expect read_records("time,event\n5,1\n9,0") == only([failed(5), survived(9)])
