@@ -83,15 +83,21 @@ pub view RecordsDialog(start: Draft, on.close) {
         "Name" <input placeholder="Your records" maxlength="60" value={edit @draft.title}/>
       </label>
       <div class="records-entry" on.keydown.escape={leave_field(event)}>
-        <uploads.DropZone on.files={if value.first() is some(file) { open_file(file) }}>
-          <code_view.CodeField
-            aria-label="Lifetimes"
-            placeholder="Paste lifetimes here"
-            autofocus
-            marks={marks(@draft.records, @reading)}
-            value={edit @draft.records}
-          />
-        </uploads.DropZone>
+        <div>
+          <uploads.DropZone on.files={if value.first() is some(file) { open_file(file) }}>
+            <code_view.CodeField
+              aria-label="Lifetimes"
+              placeholder="Paste lifetimes here"
+              autofocus
+              marks={marks(@draft.records, @reading)}
+              value={edit @draft.records}
+            />
+          </uploads.DropZone>
+          <div class="findings" role="status">
+            if not @notice.is_empty() { <p class="worse">{@notice}</p> }
+            <Findings reading={@reading}/>
+          </div>
+        </div>
         <Help>
           <uploads.FileButton
             id="open-file"
@@ -103,10 +109,6 @@ pub view RecordsDialog(start: Draft, on.close) {
             "Open a file"
           </uploads.FileButton>
         </Help>
-      </div>
-      <div class="findings" role="status">
-        if not @notice.is_empty() { <p class="worse">{@notice}</p> }
-        <Findings reading={@reading}/>
       </div>
       <footer>
         <label><input type="checkbox" checked={edit @refits}/>"Fit the curve to them"</label>
@@ -128,9 +130,20 @@ view Help(children: view()) {
       <dt><code>"5000 S 40"</code></dt><dd>"40 parts like that"</dd>
     </dl>
     <p>"Columns from a spreadsheet work too, as does a plain list with a + after each survivor."</p>
-    <p>
-      "With no heading, the columns are taken as age, F or S, and parts. An age alone is a failure. A # and a space begin a remark, which is ignored, and then every age needs its F, S or +."
-    </p>
+    <p>"A # and a space begin a remark, which is ignored. Every age then needs its F, S or +."</p>
+    <ul aria-label="Limits">
+      <li>"With no heading, the columns are taken as age, F or S, and parts."</li>
+      <li>
+        "An age alone is a failure. A heading has to call the ages Hours, Time or Age. One such as Good hours won't make them survivors."
+      </li>
+      <li>"Write decimals with a point. Beside a tab, 1,500 is 1500."</li>
+      <li>
+        "Failures that only share an age are taken as exact, which can hide weak parts. A fit can also miss slight wear-out."
+      </li>
+      <li>
+        "A paste or an example replaces the records in use. Undo brings them back, but only until a reload."
+      </li>
+    </ul>
     children()
   </div>
 }

@@ -35,6 +35,11 @@ test "the help gives the limits of what's read" {
     "With no heading, the columns are taken as age, F or S, and parts.",
     "An age alone is a failure.",
     "A # and a space begin a remark, which is ignored",
+    "A heading has to call the ages Hours",
+    "Write decimals with a point.",
+    "Failures that only share an age are taken as exact",
+    "A fit can also miss slight wear-out.",
+    "Undo brings them back, but only until a reload.",
   ] {
     expect tab.has_text(css(".records-help"), limit)
   }

@@ -38,7 +38,7 @@
 
 .example { display: grid; padding-block: 0.2rem }
 
-.records-dialog { width: 46rem; max-width: calc(100vw - 1.5rem) }
+.records-dialog { width: 56rem; max-width: calc(100vw - 1.5rem) }
 .records-dialog form { max-width: none }
 .records-dialog footer { align-items: center }
 .records-dialog footer label { margin-inline-end: auto }
@@ -51,6 +51,7 @@
   gap: 1rem;
 }
 
+.records-entry > div { min-width: 0 }
 .records-entry .drop-zone { display: block; min-width: 0; padding: 0; border: 0; text-align: start }
 .records-entry .dropping { outline: 2px dashed var(--primary) }
 
@@ -64,8 +65,9 @@
 }
 
 .records-help dl { display: grid; grid-template-columns: auto 1fr; gap: 0.3rem 0.75rem }
-.records-help :is(p, dl, dt, dd), .findings p { margin: 0 }
-.findings { min-height: 2lh; font-size: 0.9rem }
+.records-help ul { padding-inline-start: 1.1rem }
+.records-help :is(p, dl, dt, dd, ul, li), .findings p { margin: 0 }
+.findings { min-height: 2lh; margin-block-start: 0.75rem; font-size: 0.9rem }
 
 @media (width < 32rem) {
   .tally .meter, .records-bar .row svg { display: none }

@@ -128,7 +128,8 @@ pub fn Heading.may_count_failures(self, column: Size) -> Bool {
 // Under any other title, a number might be a serial number.
 pub fn Heading.has_ages(self, column: Size) -> Bool {
   title = @title(column)
-  title is "time" | "age" or if @has_only_spaces { @titles.any(names_hours) } else { names_hours(title) }
+  title is "time" | "age"
+    or if @has_only_spaces { @titles.any(names_hours) } else { names_hours(title) }
 }
 
 fn names_hours(title: Text) -> Bool {
