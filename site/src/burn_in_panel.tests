@@ -115,6 +115,7 @@ test "the records have to cover the burn-in as well as the warranty" {
   (hours, is_short) = each((27_100, true), (27_200, false))
   tab = open_tab("/")
   use_records(tab, "{hours} S 5")
+  tab.click("Early failures")
   expect tab.has_text(css(".caveat"), "before the warranty does") == is_short
 }
 
