@@ -150,6 +150,8 @@ fn best_with(causes: [Cause], evidence: Evidence) -> Candidate {
   candidates = [(0.3, 2.5), (0.05, 7.0), (0.6, 5.0)].map(((early_reach, wear_shape)) => {
     var start = first_guess(evidence, early_reach, wear_shape)
     for cause in Cause.all { start.switch(cause, causes.has(cause)) }
+    prove start.early.is_on == causes.has(:early)
+    prove start.wear_out.is_on == causes.has(:wear_out)
     improve(start, evidence)
   })
 
