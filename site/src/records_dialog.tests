@@ -392,3 +392,23 @@ test "a reload or Escape asks first only if something has been typed" {
   tab.reload()
   expect tab.browser_messages() == ["Leave site?"]
 }
+
+test "a range is one failure at its end, and one that's unclear is refused" {
+  tab = open_tab("/")
+  tab.click("Paste your records")
+  for text in [
+    "168-24 F", "24-24 F", "24-168 S", "24-168+", "24-168", "24 - 168 F", "-24 F", "24- F",
+    "2027-01-09 F", "0 F",
+  ] {
+    expect verdict(tab, text) == "Line 1"
+  }
+
+  expect verdict(tab, "Days,State\n1-7,F") == "Line 2"
+  expect verdict(tab, "Hours,Failed\n0-24,1\n1000,0") == "2 parts: 1 failed, 1 still working."
+  tab.click("Cancel")
+  for (text, age) in [("24–168,failed", "168"), ("1,000-1,500\tF", "1,500"), ("1e-3 F", "0.001")] {
+    use_records(tab, text)
+    expect counts(tab) == ["1", "1", "0"]
+    expect tab.texts(css("#life-table td:nth-child(1)")) == [age]
+  }
+}

@@ -1,18 +1,22 @@
 // The life table has a row for each age at which any test ended. Every estimate on the page starts
 // from it, so this is where surviving parts are kept apart from failures.
-import ./records { Age, Ending, Record, in_hours }
+import ./ranges { Range }
+import ./records { Age, Ending, Hours, Record, in_hours }
 
 // An inspection that's within this ratio of the failure before it gives as good as an exact age.
 const least_gap = 1.02
 
-// `at_risk` counts the parts that were on test up to this age, including those in this row.
+// `at_risk` counts the parts that were on test up to this age, including those in this row. Parts
+// that failed in a range are listed at its end, so `ranges` has some or all of those that `failed`.
 pub type Row {
   pub readonly age: Age,
   pub readonly at_risk: Int,
   pub readonly failed: Int,
   pub readonly survived: Int,
+  pub readonly ranges: List<Range> = [],
 }
   claim @failed >= 0 and @survived >= 0 and @failed + @survived <= @at_risk
+  claim 0 <= @ranges.sum(it => it.parts) <= @failed
 
 pub fn Row.hours(self) -> F64 { in_hours(@age) }
 
@@ -37,6 +41,10 @@ pub spec fn ending_at(records: [Record], age: Age, ending: Ending) -> Int {
   records.sum(it => if it.age == age and it.ending == ending { it.parts } else { 0 })
 }
 
+pub spec fn failing_between(records: [Record], since: Hours, age: Age) -> Int {
+  records.sum(it => if it.age == age and it.since == since { it.parts } else { 0 })
+}
+
 pub fn tabulate(records: [Record]) -> List<Row> {
   claim every i in 1..result.size { result[i - 1].age < result[i].age }
 
@@ -47,11 +55,19 @@ pub fn tabulate(records: [Record]) -> List<Row> {
       and row.survived == ending_at(records, row.age, :survived)
   }
 
+  // A row keeps the ranges that end at its age, each with just the parts that failed in it.
+  claim every row in result {
+    every since: Hours {
+      row.ranges.sum(it => if it.since == since and it.age == row.age { it.parts } else { 0 })
+        == failing_between(records, since, row.age)
+    }
+  }
+
   // No part is lost, counted twice, or moved from one column to the other.
   claim result.sum(row => row.failed) == records.sum(it => it.parts_that(:failed))
   claim result.sum(row => row.survived) == records.sum(it => it.parts_that(:survived))
 
-  sorted = records.sorted_by(it => it.age)
+  sorted = records.sorted_by(it => (it.age, it.since else 0))
   var rows = List<Row>(), on_test: Int = sorted.sum(it => it.parts)
   for at, record in sorted {
     invariant on_test == sorted[at..].sum(it => it.parts)
@@ -81,10 +97,20 @@ pub fn tabulate(records: [Record]) -> List<Row> {
     edit row = rows[rows.size - 1]
     row.failed += record.parts_that(:failed)
     row.survived += record.parts_that(:survived)
+    if record.since is some(since) { add_range(edit row.ranges, since, record) }
     on_test -= record.parts
   }
 
   rows
+}
+
+// Equal ranges come together, and are kept as one, so a line for each part costs no more to fit.
+fn add_range(edit ranges: List<Range>, since: Hours, record: Record) {
+  if ranges.is_empty() or ranges[ranges.size - 1].since != since {
+    ranges.push(Range { since, age: record.age, parts: 0 })
+  }
+
+  ranges[ranges.size - 1].parts += record.parts
 }
 
 // When a row is begun, the parts at risk are those not yet counted, and none has ended at its age.

@@ -15,3 +15,21 @@ test "a survivor is at risk until its test ends, even if another part fails at t
 }
 
 expect tabulate([]).is_empty()
+
+test "parts in a range are at risk up to its end and fail there, and equal ranges are one" {
+  rows = tabulate([
+    Record { age: 168, ending: :failed, parts: 2, since: 24 },
+    Record { age: 168, ending: :failed, since: 0 },
+    Record { age: 168, ending: :failed },
+    Record { age: 100, ending: :survived, parts: 5 },
+    Record { age: 168, ending: :failed, parts: 4, since: 24 },
+  ])
+  ranges: List<Range> = [
+    Range { since: 0, age: 168, parts: 1 },
+    Range { since: 24, age: 168, parts: 6 },
+  ]
+  expect rows == [
+    Row { age: 100, at_risk: 13, failed: 0, survived: 5 },
+    Row { age: 168, at_risk: 8, failed: 8, survived: 0, ranges },
+  ]
+}

@@ -1,5 +1,6 @@
 // Reads pasted test records. Each line has an age in hours, and may go on with how the test ended
-// and how many parts ended that way: "120", "120 F", "5000+" or "5000, S, 40".
+// and how many parts ended that way: "120", "120 F", "5000+" or "5000, S, 40". Failures may have a
+// range in place of an age: "24-168 F 2".
 //
 // A line that could mean two things is a problem and not a guess, since a wrong guess could count a
 // surviving part as a failure.
@@ -11,6 +12,9 @@ pub table Fault   | explanation: Str {
   not_an_age      | "Begin the line with an age in hours, such as 1200 or 0.5."
   missing_age     | "This looks like a part with no age. Give its age in hours, or if it's a heading, take it out. For a part that was dead on arrival, give the time of the first check."
   age_range       | "An age has to be from 0.001 to 100,000,000 hours. For a part that was dead on arrival, give the time of the first check."
+  not_a_range     | "A range is two ages joined by a hyphen, with no spaces, as in 24-168."
+  range_order     | "A range's first age has to be less than its second, as in 0-24."
+  unfailed_range  | "A range is for parts that failed in it, so write F after it. For parts that were still working, give just the age at which their test ended."
   not_hours       | "Ages have to be in hours. Convert them, and change the heading to Hours."
   unheaded_ages   | "The ages' column has to be headed Hours. If this line is a part and not a heading, give its age."
   unknown_ending  | "After the age, write F for failed or S for still working."
@@ -51,6 +55,9 @@ data Field { text: Text, column: Size }
 
 type Line { number: Size, text: Text, fields: List<Field> }
   claim loses_nothing_of(@text, @fields)
+
+// What a line's first field gives. Only a range has `since`.
+data Ages { since: Hours? = none, age: Age }
 
 // What the text as a whole says about how to read each of its lines.
 data Style { heading: Heading?, needs_endings: Bool }
@@ -334,7 +341,7 @@ spec fn count_field(fields: [Field], style: Style) -> Field? {
   }
 }
 
-// A line as the help shows it: an age, F or S, and perhaps a number of parts.
+// A line as the help shows it: an age and F or S, or a range and F, and perhaps a number of parts.
 spec fn is_plain(line: Line) -> Bool {
   fields = line.fields
   2 <= fields.size <= 3
@@ -342,8 +349,8 @@ spec fn is_plain(line: Line) -> Bool {
     and not line.text.has('#')
     and not line.has_cut_number()
     and not fields[0].text.ends_with("+")
-    and read_age(fields[0].text) succeeds
-    and (fields[1].text == "f" or fields[1].text == "s")
+    and read_ages(fields[0].text) returns ages
+    and (fields[1].text == "f" or (fields[1].text == "s" and ages.since is none))
     and (fields.size == 2
       or (parsed_int(fields[2].text) is some(parts) and 1 <= parts <= 1_000_000_000))
 }
@@ -388,8 +395,10 @@ fn read_record(line: Line, style: Style) -> Record {
     if heading.has_parts_for_ages(first.column) { fail Fault.column_order }
   }
 
-  age = read_age(first.text.trim_suffix("+"))
+  Ages { since, age } = read_ages(first.text.trim_suffix("+"))
   if style.heading is some(heading) and line.may_be_readout(heading) { fail Fault.readout }
+  if line.has_spaced_range() { fail Fault.not_a_range }
+  if since is not none and not line.is_marked_failed(style) { fail Fault.unfailed_range }
   if first.text.ends_with("+") { return read_survivor(age, fields[1..], style) }
   record = match fields[1..] {
     [] if style.needs_endings => fail Fault.missing_ending
@@ -398,12 +407,23 @@ fn read_record(line: Line, style: Style) -> Record {
       age,
       ending: read_ending(field, style),
       parts: read_count(fields[2..], style),
+      since,
     }
   }
 
   // To a number a + is only a sign, but whoever wrote it may have meant a survivor.
   if record.ending == :failed and has_plus_mark(line.text) { fail Fault.stray_plus }
   record
+}
+
+fn Line.has_spaced_range(self) -> Bool {
+  @fields.size > 2 and @fields[1].text is "-" | "–" and @text.contains(" {@fields[1].text} ")
+}
+
+fn Line.is_marked_failed(self, style: Style) -> Bool {
+  not @fields[0].text.ends_with("+")
+    and @fields.get(1) is some(field)
+    and read_ending(field, style) == :failed
 }
 
 fn has_plus_mark(line: Str) -> Bool {
@@ -424,14 +444,36 @@ fn read_survivor(age: Age, rest: [Field], style: Style) -> Record {
   Record { age, ending: :survived, parts }
 }
 
-fn read_age(field: Str) -> Age {
+fn read_ages(field: Str) -> Ages {
   claim if succeeds { not field.has('s') }
 
   // to_float refuses an S too, but the prover can't reliably show that.
   if field.has('s') { fail Fault.not_an_age }
-  hours = field.to_float() else fail Fault.not_an_age
-  thousandths = (hours * 1000.0).round().to_int() else fail Fault.age_range
-  Age.of(Hours.units(thousandths)) else fail Fault.age_range
+  if field.to_float() is some(hours) { return Ages { age: age_of(hours) } }
+
+  (first, second) = cut_range(field) else fail Fault.not_an_age
+  start = without_thousands_commas(first).to_float() else fail Fault.not_a_range
+  end = without_thousands_commas(second).to_float() else fail Fault.not_a_range
+  (since, age) = (rounded(start), age_of(end))
+  if start < 0.0 { fail Fault.age_range }
+  if since >= age { fail Fault.range_order }
+  Ages { since, age }
+}
+
+// A hyphen that follows an E is an exponent's, as in 1e-3.
+fn cut_range(field: Str) -> (Str, Str)? {
+  if field.cut_text("–") is (first, some(second)) { return (first, second) }
+  for at in 1..field.size {
+    if field[at] == '-' and field[at - 1] != 'e' { return (field[..at], field[at + 1..]) }
+  }
+
+  none
+}
+
+fn age_of(hours: F64) -> Age { Age.of(rounded(hours)) else fail Fault.age_range }
+
+fn rounded(hours: F64) -> Hours {
+  Hours.units((hours * 1000.0).round().to_int() else fail Fault.age_range)
 }
 
 fn ending_named(field: Field, style: Style) -> Ending? {

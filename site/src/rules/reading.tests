@@ -4,6 +4,15 @@ fn failed(age: Age, parts: PartCount = 1) -> Record { Record { age, ending: :fai
 
 fn survived(age: Age, parts: PartCount = 1) -> Record { Record { age, ending: :survived, parts } }
 
+fn ranged(since: Hours, age: Age, parts: PartCount = 1) -> Record {
+  Record { age, ending: :failed, parts, since }
+}
+
+// A record's first field.
+fn ages_of(record: Record, dash: Str = "-") -> Text {
+  if record.since is some(since) { "{since}{dash}{record.age}" } else { "{record.age}" }
+}
+
 fn only(take records: List<Record>) -> Reading { Reading { records } }
 
 fn faults(text: Str) -> List<(Size, Fault)> {
@@ -171,7 +180,7 @@ test "a first line with a slip in it isn't skipped as a heading" {
 
 test "records that are written out read back the same" (records: List<Record>) {
   gap = each(" ", ", ", "\t", ";")
-  lines = records.map(it => ["{it.age}", "{it.ending.name}", "{it.parts}"].join(gap))
+  lines = records.map(it => [ages_of(it), "{it.ending.name}", "{it.parts}"].join(gap))
   expect read_records(lines.join("\n")) == only(records)
 }
 
@@ -197,7 +206,8 @@ test "a paste gives just the records that were written, or else points out just 
       :remark => text.add("# 120{gap}S")
       :worded(record) => {
         words = if record.ending == :failed { failed_words } else { survived_words }
-        text.add("{record.age}{gap}{words[rng.below(words.size)].upper_ascii()}{gap}{record.parts}")
+        ages = ages_of(record, dash: ["-", "–"][rng.below(2)])
+        text.add("{ages}{gap}{words[rng.below(words.size)].upper_ascii()}{gap}{record.parts}")
         records.push(record)
       }
       :with_plus(age, parts) => {
@@ -322,4 +332,61 @@ test "between tabs or semicolons, a comma never cuts a number in two" {
         or reading == read_records("{heading}\n{line.replace("1,500", "1500").replace(",", ".")}")
     }
   }
+}
+
+test "a range is two ages joined by a hyphen or an en dash, and mixes with single ages" {
+  expect read_records("24-168 F 2\n0-24.5 F\n24–168,failed\n100 F\n1000+")
+    == only([ranged(24, 168, 2), ranged(0, 24.5), ranged(24, 168), failed(100), survived(1000)])
+}
+
+test "an exponent's hyphen makes no range" {
+  expect read_records("1e-3 F\n1E-3-5e-3 F\n1.2E+02–1.2E+03 F")
+    == only([failed(0.001), ranged(0.001, 0.005), ranged(120, 1200)])
+}
+
+test "a range is refused unless it's two ages in order, and is marked as failed" {
+  for (line, fault) in [
+    ("168-24 F", Fault.range_order),
+    ("24-24 F", :range_order),
+    ("24.0001-24.0004 F", :range_order),
+    ("24-168 S", :unfailed_range),
+    ("24-168+", :unfailed_range),
+    ("24-168 +", :unfailed_range),
+    ("24-168+ F", :unfailed_range),
+    ("24-168", :unfailed_range),
+    ("24-168 2", :unknown_ending),
+    ("24 - 168 F", :not_a_range),
+    ("24 -168 F", :unknown_ending),
+    ("24- 168 F", :not_a_range),
+    ("24- F", :not_a_range),
+    ("–24 F", :not_a_range),
+    ("2027-01-09 F", :not_a_range),
+    ("1–2–3 F", :not_a_range),
+    ("24-+168 F", :stray_plus),
+    ("-24 F", :age_range),
+    ("-0.0001-24 F", :age_range),
+    ("24--168 F", :age_range),
+    ("0 F", :age_range),
+    ("0-0 F", :age_range),
+    ("0-100000001 F", :age_range),
+    ("nan-24 F", :not_a_range),
+  ] {
+    expect (line, faults(line)) == (line, [(1, fault)])
+  }
+}
+
+test "a range is under the same rules for headings, commas and counts as an age is" {
+  expect faults("Days,State\n1-7,F") == [(2, :not_hours)]
+  expect faults("Serial,State\n1-7,F") == [(1, :unheaded_ages)]
+  expect faults("Hours,State,Serial\n1-7,F,9") == [(2, :column_order)]
+  expect faults("Hours,Failed,Parts\n0-24,1,231") == [(2, :readout)]
+  expect faults("Hours,Failed\n0-24,0") == [(2, :unfailed_range)]
+  expect faults("0-24,1") == [(1, :unclear_digit)]
+  expect faults("0-24 F\n500") == [(2, :missing_ending)]
+  expect read_records("Hours,Failed\n0-24,1\n1000,0") == only([ranged(0, 24), survived(1000)])
+
+  expect read_records("1,000-1,500\tF\n999.5–1,000.5\tF\t1,200")
+    == only([ranged(1000, 1500), ranged(999.5, 1000.5, 1200)])
+  expect faults("0-1,5\tF\n0,5-24\tF\n0-1,500;F\n0-1,500 F")
+    == [(1, :not_a_range), (2, :not_a_range), (3, :decimal_comma), (4, :unknown_ending)]
 }

@@ -8,8 +8,10 @@ pub type PartCount = Int where 1 <= it <= 1_000_000_000
 // A part that `survived` was still working when its test ended.
 pub type Ending = failed | survived
 
-// Some parts whose tests ended in the same way at the same age.
-pub data Record { age: Age, ending: Ending, parts: PartCount = 1 }
+// Some parts whose tests ended in the same way at the same age. With `since`, they're in a range:
+// they were working at that age, and had failed by this one.
+pub data Record { age: Age, ending: Ending, parts: PartCount = 1, since: Hours? = none }
+  where if since is some(start) { ending == :failed and 0 <= start < age } else { true }
 
 pub data Tally { failed: Int, survived: Int }
 
