@@ -29,7 +29,7 @@ pub view Agreement() {
 }
 
 fn describe(mismatch: Mismatch) -> Text {
-  side = if mismatch.expected > F64(mismatch.failed) { "high" } else { "low" }
+  side = if mismatch.expected > mismatch.failed { "high" } else { "low" }
   ages = "{figures.amount(mismatch.from)} to {figures.hours(mismatch.to)}"
 
   // A curve that has every part dead long before can expect more failures than there are parts.
@@ -41,5 +41,6 @@ fn describe(mismatch: Mismatch) -> Text {
     figures.whole(mismatch.expected)
   }
 
-  "Too {side} from {ages}: {mismatch.failed.with_commas()} failed, and the curve expects {expected}."
+  about = if mismatch.failed.is_near(mismatch.failed.round(), 1e-6) { "" } else { "about " }
+  "Too {side} from {ages}: {about}{figures.whole(mismatch.failed)} failed, and the curve expects {expected}."
 }

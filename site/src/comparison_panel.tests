@@ -1,5 +1,5 @@
 import test_tabs { css, open_tab }
-import ./page_helpers { axes, corners, passes, use_records }
+import ./page_helpers { axes, corners, enter, passes, use_records }
 
 with test_tabs
 
@@ -47,4 +47,16 @@ test "the records' estimate drops at a failure and not at a survivor, inside its
     and passes(estimate, chart.pixel(20_000.0, 70.0))
   range = corners(tab, "path.estimate-range")
   expect passes(range, chart.pixel(20_000.0, 32.87)) and passes(range, chart.pixel(20_000.0, 89.19))
+}
+
+// A steady rate puts about a fortieth of the wide range's 10 failures in the first 24 hours.
+test "the verdict says when its count has a share of a wider range" {
+  (wide, failed) = each(("", "20"), ("0-1000 F 10\n", "about 20"))
+  tab = open_tab("/")
+  use_records(tab, "0-24 F 20\n{wide}1000 S 930")
+  tab.click("Early failures")
+  if not tab.is_checked("Random failures") { tab.click("Random failures") }
+  enter(tab, "Per million hours", "10")
+  expect tab.texts(css(".agreement"))
+    == ["Too low from 0 to 24 h: {failed} failed, and the curve expects under 1."]
 }

@@ -2,6 +2,7 @@
 // to pay for its settings, so noise in the records doesn't turn into a case for burn-in.
 import ./curve { Cause, Curve, EarlyFailures, RandomFailures, WearOut, million }
 import ./life_table { Row }
+import ./ranges { Range }
 import ./records { Ending }
 import ./setting { Setting }
 import ./simplex
@@ -89,16 +90,27 @@ fn evidence_in(rows: [Row]) -> Evidence {
   claim result.survived.sum(pool => pool.parts) == rows.sum(row => row.survived)
   claim result.failed.is_empty() == rows.all(row => row.failed == 0)
 
-  Evidence { failed: pooled(rows, :failed), survived: pooled(rows, :survived) }
+  // Ranges aren't pooled with anything, which could move a failure outside its own.
+  claim every row in rows {
+    every range in row.ranges { result.failed.any(pool => identical(pool, pool_of(range))) }
+  }
+
+  ranged = rows.flat_map(row => row.ranges.map(pool_of))
+  Evidence { failed: pooled(rows, :failed) + ranged, survived: pooled(rows, :survived) }
 }
 
+fn pool_of(range: Range) -> Pool {
+  Pool { age: range.to(), parts: range.parts, since: range.from() }
+}
+
+// The parts that have a single age.
 fn pooled(rows: [Row], ending: Ending) -> List<Pool> {
   var pools = List<Pool>(), pool_end = 0.0, previous = 0.0
   for row in rows {
-    (age, parts) = (row.hours(), if ending == :failed { row.failed } else { row.survived })
-    if parts == 0 { continue }
+    (age, parts) = (row.hours(), if ending == :failed { row.singles() } else { row.survived })
     since = if ending == :failed { row.failed_since(previous) } else { none }
-    previous = age
+    if row.failed > 0 { previous = age }
+    if parts == 0 { continue }
     if since is not none {
       pools.push(Pool { age, parts, since })
     } else if age > pool_end {
@@ -163,7 +175,7 @@ fn best_with(causes: [Cause], evidence: Evidence) -> Candidate {
 // logarithmic scale.
 fn first_guess(evidence: Evidence, early_reach: F64, wear_shape: F64) -> Curve {
   pools = evidence.failed + evidence.survived
-  first = evidence.failed[0].age
+  first = evidence.failed.map(pool => pool.age).min() else panic("some part has failed")
   longest = pools.map(pool => pool.age).max() else first
   early_life = first * (longest / first).pow(early_reach)
   failed_early = evidence.failed.sum(pool => if pool.age <= early_life { pool.parts } else { 0 })

@@ -83,9 +83,12 @@ test "there's a fit exactly when something failed" (a: Record, b: Record, c: Rec
 
 expect fit([]) is none
 
-// Two of these end either together, or too far apart to be pooled.
-data Batch { thousands_of_hours: Int, ending: Ending, parts: Int }
+// Two of these end either together, or too far apart to be pooled. Failures may have a range, which
+// starts at so many quarters of their age.
+data Batch { thousands_of_hours: Int, ending: Ending, parts: Int, quarters: Quarters? }
   where 1 <= thousands_of_hours <= 45 and 1 <= parts <= 100
+
+type Quarters = Int where 0 <= it <= 3
 
 test "a curve is judged by the chance of each failure, and of each survivor's lasting" (
   batches: List<Batch>,
@@ -94,6 +97,11 @@ test "a curve is judged by the chance of each failure, and of each survivor's la
     age: Hours.units(it.thousands_of_hours * 1_000_000),
     ending: it.ending,
     parts: it.parts,
+    since: if it.ending == :failed and it.quarters is some(quarters) {
+      Hours.units(it.thousands_of_hours * 250_000 * quarters)
+    } else {
+      none
+    },
   })
 
   surprise = records.sum(it => {
@@ -239,4 +247,32 @@ test "tests of weak parts are seldom given wear-out, unless the parts do wear ou
   // With four inspections, all of the wear-out is found at the last, which doesn't always show a
   // rise.
   expect count_worn_out(wearing, inspections) >= if inspections.size == 4 { 85 } else { 100 }
+}
+
+// 30 of 100 by 1,000 hours is a rate of -ln(0.7) / 1000. Taken to have failed then, they'd
+// give 300.
+test "failures in a range are only taken to have come somewhere in it" {
+  (text, least, most) =
+    each(("500-1000 F 2\n1001 S 217", 8.9, 9.4), ("0-1000 F 30\n1000 S 70", 357.0, 357.0))
+
+  curve = fitted(text)
+  expect causes(curve) == [:random] and least <= curve.random.per_million_hours <= most
+}
+
+test "readouts of parts that wear out give back their life and shape" {
+  curve = fitted("0-250 F 1\n250-500 F 9\n500-750 F 24\n750-1000 F 29\n1000 S 37")
+  expect Plan(curve, factory).advice == :never_falls and curve.has(:wear_out)
+  expect 950.0 <= curve.wear_out.life <= 1050.0 and 2.8 <= curve.wear_out.shape <= 3.6
+}
+
+test "ranges that are too narrow to matter give the fit that their ages do" {
+  text = simulate_test(bathtub, [Rack { parts: 150, hours: 45_000 }], each(0..3))
+  narrow = read_records(text).records
+    .map(it => Record { ..it, since: if it.ending == :failed { it.age - 0.001 } else { none } })
+
+  (by_ages, by_ranges) = (fitted(text), fit(tabulate(narrow)) else panic("some have failed"))
+  expect causes(by_ranges) == causes(by_ages)
+  for age in [10.0, 1000.0, 45_000.0] {
+    expect by_ranges.hazard(age).is_near(by_ages.hazard(age), by_ages.hazard(age) * 0.02)
+  }
 }

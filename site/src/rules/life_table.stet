@@ -20,14 +20,17 @@ pub type Row {
 
 pub fn Row.hours(self) -> F64 { in_hours(@age) }
 
-// Failures at just the age when survivors were taken off were found then, at an inspection. This
+// The failures that were given a single age, and not a range.
+pub fn Row.singles(self) -> Int { @failed - @ranges.sum(it => it.parts) }
+
+// Singles at just the age when survivors were taken off were found then, at an inspection. This
 // gives the age after which they came, or none for failures whose own age is taken as exact.
-// `previous` is the age of the failure before, or 0.
+// `previous` is the age of the last row before with any failure, or 0.
 //
 // It keeps to a tenth of the row's age, or to that age itself for the first failures of a test that
 // goes on. Otherwise a fit could move them to the first hours, and promise that burn-in stops them.
 pub fn Row.failed_since(self, previous: F64) -> F64? {
-  if @failed == 0 or @survived == 0 or @hours() <= previous * least_gap { return none }
+  if @singles() == 0 or @survived == 0 or @hours() <= previous * least_gap { return none }
   if previous > 0.0 { return max(previous, @hours() / 10.0) }
   if @failed + @survived == @at_risk { 0.0 } else { none }
 }

@@ -22,6 +22,10 @@ pub const factory = Factory {
   return_price: 400.0,
 }
 
+// A steady 1,000 failures per million hours. Only the first lot was read at 168 hours.
+pub const two_lots =
+  "0-24 F 2\n24-168 F 13\n168-1000 F 48\n1000 S 37\n0-24 F 24\n24-1000 F 608\n1000 S 368"
+
 pub fn only(cause: Cause) -> Curve {
   var curve = bathtub
   for other in Cause.all { curve.switch(other, other == cause) }
@@ -34,8 +38,11 @@ pub fn rows_of(text: Str) -> List<Row> {
   tabulate(reading.records)
 }
 
-// The README's rule for a failure that was found at an inspection: the age after which it came.
+// The README's rule for a failure that's in a range, or was found at an inspection: the age after
+// which it came.
 pub fn found_since(records: [Record], record: Record) -> F64? {
+  if record.since is some(since) { return in_hours(since) }
+
   has_survivors = records.any(it => it.age == record.age and it.ending == :survived)
   if record.ending == :survived or not has_survivors { return none }
 

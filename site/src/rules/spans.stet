@@ -2,8 +2,10 @@
 // curve gives a number of failures to expect.
 import ./curve { Curve }
 import ./life_table { Row }
+import ./ranges { Range, hazard_until_failure }
 
-// A span ends at least this many times later than it starts, which keeps the spans few.
+// A span ends at least this many times later than it starts, or than the last span that ended at a
+// failure does. That keeps the spans few.
 const least_stretch = 1.4
 
 // A gap of this many standard deviations is a mismatch. It's more than the usual 2, since the worst
@@ -13,29 +15,51 @@ const mismatch_score = 3.5
 // A change in the records' own rate of this many standard deviations is a fall or a rise.
 const change_score = 3.0
 
-// A span leaves out the age `from` and includes the age `to`. Its last row is at `to`.
-pub data Span { from: F64, to: F64, rows: List<Row> }
+// A span leaves out the age `from` and includes the age `to`. The `outlasting` parts are those in
+// later rows. `ranges` has each range that overlaps it, whichever row that's in.
+pub data Span { from: F64, to: F64, rows: List<Row>, outlasting: Int, ranges: List<Range> }
 
-pub data Mismatch { from: F64, to: F64, failed: Int, expected: F64 }
+// A range that reaches outside these ages counts as the curve shares it out, so `failed` may not be
+// a whole number.
+pub data Mismatch { from: F64, to: F64, failed: F64, expected: F64 }
 
 // Each span but the last has at least `least_failures`, and ends at a failure. That also suits a
-// test whose failures were only found at a few inspections.
+// test whose failures were only found at a few inspections. But if the next failures are in a range
+// that starts later, a span may end there too, even with none.
 pub fn split(rows: [Row], least_failures: Int) -> List<Span> {
   claim result.flat_map(span => span.rows) == rows
 
+  ranges = rows.flat_map(row => row.ranges)
   var spans = List<Span>(), start: Size = 0, from = 0.0, failed = 0
+  var last_failure = 0.0, least_end = 0.0
   for index, row in rows {
     invariant spans.flat_map(span => span.rows) == rows[..start]
 
+    for range in row.ranges {
+      is_later = range.from() >= last_failure and range.from() > from * least_stretch
+      if is_later and row.singles() == 0 and (failed == 0 or failed >= least_failures) {
+        end = start + rows[start..index].count(it => it.age <= range.since)
+        spans.push(span_of(from, range.from(), rows[start..end], rows[end].at_risk, ranges))
+        (start, from, failed) = (end, range.from(), 0)
+      }
+    }
+
     failed += row.failed
-    is_full = row.failed > 0 and failed >= least_failures and row.hours() >= from * least_stretch
+    if row.failed > 0 { last_failure = row.hours() }
+    is_full = row.failed > 0 and failed >= least_failures and row.hours() >= least_end
     if is_full or index == rows.size - 1 {
-      spans.push(Span { from, to: row.hours(), rows: rows[start..index + 1] })
+      outlasting = row.at_risk - row.failed - row.survived
+      spans.push(span_of(from, row.hours(), rows[start..index + 1], outlasting, ranges))
       (start, from, failed) = (index + 1, row.hours(), 0)
+      least_end = from * least_stretch
     }
   }
 
   spans
+}
+
+fn span_of(from: F64, to: F64, rows: [Row], outlasting: Int, ranges: [Range]) -> Span {
+  Span { from, to, rows, outlasting, ranges: ranges.filter(it => it.overlaps(from, to)) }
 }
 
 pub fn Span.failed(self) -> Int { @rows.sum(row => row.failed) }
@@ -47,7 +71,7 @@ pub fn Span.part_hours(self) -> F64 {
     before = row.hours()
   }
 
-  total
+  total + F64(@outlasting) * (@to - before)
 }
 
 // A failure may have come at any time since the last one was found. This takes it to be at once.
@@ -61,29 +85,39 @@ fn Span.least_part_hours(self) -> F64 {
   hours
 }
 
-// Adds up the hazard that each part meets while it's on test in this span.
-pub fn Span.expected(self, curve: Curve) -> F64 {
+// The failures that came in this span, and the number that the curve expects, which is the hazard
+// that the parts met here. The curve is trusted to say when in its range a part failed.
+pub fn Span.under(self, curve: Curve) -> (F64, F64) {
+  shares = @ranges.map(range => range.under(curve, @from, @to))
+  (
+    F64(@singles()) + shares.sum(share => share.0),
+    @expected_outside_ranges(curve) + shares.sum(share => share.1),
+  )
+}
+
+fn Span.singles(self) -> Int { @rows.sum(row => row.singles()) }
+
+// Adds up the hazard that each part meets while it's on test in this span, if it isn't in one of
+// the span's ranges.
+fn Span.expected_outside_ranges(self, curve: Curve) -> F64 {
   var total = 0.0, before = curve.hazard(@from), last_failure = @from
+  var ranged = @ranges.sum(range => range.parts)
   for row in @rows {
     now = curve.hazard(row.hours())
     total += if row.failed_since(last_failure) is some(since) {
       start = curve.hazard(since)
-      F64(row.at_risk - row.failed) * (now - before)
-        + F64(row.failed) * (start - before + hazard_until_failure(now - start))
+      F64(row.at_risk - ranged - row.singles()) * (now - before)
+        + F64(row.singles()) * (start - before + hazard_until_failure(now - start))
     } else {
-      F64(row.at_risk) * (now - before)
+      F64(row.at_risk - ranged) * (now - before)
     }
 
     before = now
+    ranged -= row.failed - row.singles()
     if row.failed > 0 { last_failure = row.hours() }
   }
 
-  total
-}
-
-// How much of the hazard between two inspections is met, on average, by a part that fails there.
-fn hazard_until_failure(hazard: F64) -> F64 {
-  if hazard < 1e-6 { hazard / 2.0 } else { 1.0 - hazard / hazard.expm1() }
+  total + F64(@outlasting - ranged) * (curve.hazard(@to) - before)
 }
 
 pub fn Span.rate(self) -> F64 { F64(@failed()) / @part_hours() }
@@ -102,10 +136,10 @@ fn poisson_limit(count: F64, deviations: F64) -> F64 {
 // Finds the run of neighboring spans where the curve is furthest from the records, if that's
 // further than chance would explain.
 pub fn worst_mismatch(spans: [Span], curve: Curve) -> Mismatch? {
-  counts = spans.map(span => (span.failed(), span.expected(curve)))
+  counts = spans.map(span => span.under(curve))
   var worst: Mismatch? = none, worst_score = mismatch_score
   for first in 0..spans.size {
-    var run = Mismatch { from: spans[first].from, to: 0.0, failed: 0, expected: 0.0 }
+    var run = Mismatch { from: spans[first].from, to: 0.0, failed: 0.0, expected: 0.0 }
     for last in first..spans.size {
       run.to = spans[last].to
       run.failed += counts[last].0
@@ -120,9 +154,9 @@ pub fn worst_mismatch(spans: [Span], curve: Curve) -> Mismatch? {
 fn Mismatch.score(self) -> F64 { deviance(@failed, @expected).sqrt() }
 
 // The Poisson deviance, whose square root reads as a number of standard deviations.
-fn deviance(failed: Int, expected: F64) -> F64 {
-  surprise = if failed == 0 { 0.0 } else { F64(failed) * (F64(failed) / expected).ln() }
-  max(2.0 * (surprise - F64(failed) + expected), 0.0)
+fn deviance(failed: F64, expected: F64) -> F64 {
+  surprise = if failed == 0.0 { 0.0 } else { failed * (failed / expected).ln() }
+  max(2.0 * (surprise - failed + expected), 0.0)
 }
 
 data Exposure { failed: Int, hours: F64 }
@@ -173,7 +207,7 @@ pub fn shows_rise_again(rows: [Row]) -> Bool {
 fn is_higher(these: [RateBounds], those: [RateBounds]) -> Bool {
   (high, low) = (total(these.map(it => it.lowest)), total(those.map(it => it.highest)))
   rate = F64(high.failed + low.failed) / (high.hours + low.hours)
-  gap = deviance(high.failed, rate * high.hours) + deviance(low.failed, rate * low.hours)
+  gap = deviance(F64(high.failed), rate * high.hours) + deviance(F64(low.failed), rate * low.hours)
   F64(high.failed) > rate * high.hours and gap.sqrt() > change_score
 }
 

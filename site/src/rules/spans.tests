@@ -1,7 +1,8 @@
+import random
 import ./curve { Cause, RandomFailures }
-import ./records { Record, in_hours }
+import ./records { Hours, Record, in_hours, tally }
 import ./life_table { tabulate }
-import ./samples { agree, bathtub, found_since, only, rows_of }
+import ./samples { agree, bathtub, found_since, likely_curve, only, rows_of, two_lots }
 
 fn steady(per_million_hours: F64) -> Curve {
   Curve { ..only(Cause.random), random: RandomFailures { per_million_hours } }
@@ -37,7 +38,7 @@ fn hazard_met(records: [Record], record: Record) -> F64 {
 
 test "a curve that leaves just the survivors at an inspection expects just its failures" {
   spans = split(rows_of("1000 F 800\n1000 S 200"), 1)
-  expect agree(spans[0].expected(steady(5.0.ln() * 1000.0)), 800.0)
+  expect agree(spans[0].under(steady(5.0.ln() * 1000.0)).1, 800.0)
   expect worst_mismatch(spans, steady(5.0.ln() * 2000.0)) is not none
 }
 
@@ -48,7 +49,7 @@ test "each part is exposed for its own test and no longer" (records: List<Record
     records.sum(it => F64(it.parts) * in_hours(it.age)),
   )
   expect agree(
-    spans.sum(span => span.expected(bathtub)),
+    spans.sum(span => span.under(bathtub).1),
     records.sum(it => F64(it.parts) * hazard_met(records, it)),
   )
 }
@@ -57,10 +58,10 @@ test "a mismatch says where it is, and which way" {
   // That's about ten failures in each million hours, but for the batch that failed at 10 hours.
   spans = split(rows_of("10 F 30\n1000 F 10\n2000 F 10\n2000 S 950"), 1)
   early = worst_mismatch(spans, steady(10.0)) else panic("30 failures went unnoticed")
-  expect (early.from, early.to, early.failed) == (0.0, 10.0, 30) and agree(early.expected, 0.1)
+  expect (early.from, early.to, early.failed) == (0.0, 10.0, 30.0) and agree(early.expected, 0.1)
 
   late = worst_mismatch(spans, steady(3000.0)) else panic("the high rate went unnoticed")
-  expect (late.from, late.to, late.failed) == (10.0, 2000.0, 20) and late.expected > 5000.0
+  expect (late.from, late.to, late.failed) == (10.0, 2000.0, 20.0) and late.expected > 5000.0
 }
 
 test "a fair curve has no mismatch, and a curve with no failures at all has one" {
@@ -101,4 +102,78 @@ test "a rise has to follow a fall, and is held to the same standard" {
 test "a rise counts though it stops far short of the first hours' rate, or doesn't last" {
   fall = "1 F 900\n10 F 500\n100 F 300\n1000 F 5\n"
   expect shows_rise_again(rows_of("{fall}2000 F 50\n{each(2000, 1_000_000)} S 10000"))
+}
+
+test "a span ends where the next failures' range starts, unless they may have come sooner" {
+  ends = ["500-1000 F 2", "500-1000 F 2\n1000 F", "0-1000 F\n500-1000 F 2", "20-1000 F"].map(
+    late => {
+      split(rows_of("20-24 F 3\n300 S 5\n700 S\n{late}\n1001 S 200"), 1).map(span => span.to)
+    }
+  )
+
+  expect ends == [
+    [20.0, 24.0, 500.0, 1000.0, 1001.0],
+    [20.0, 24.0, 1000.0, 1001.0],
+    [20.0, 24.0, 500.0, 1000.0, 1001.0],
+    [20.0, 24.0, 1000.0, 1001.0],
+  ]
+}
+
+// Records of all kinds, with so few ages that they often tie or overlap.
+fn overlapping(edit rng: random.Rng) -> List<Record> {
+  ages: List<Hours> = [0, 24, 30, 48, 168, 500, 600, 1000, 20_000, 60_000]
+  List.filled_by(1 + rng.below(12), _ => {
+    (end, kind) = (1 + rng.below(ages.size - 1), rng.below(4))
+    Record {
+      age: ages[end],
+      ending: if kind == 0 { :survived } else { :failed },
+      parts: 1 + rng.below(100),
+      since: if kind > 1 { ages[rng.below(end)] } else { none },
+    }
+  })
+}
+
+test "whatever the curve, each failure is counted once, and never outside its range" (
+  seed: u32,
+  any_curve: Curve,
+) {
+  var rng = random.new(seed)
+  records = overlapping(edit rng)
+  spans = split(tabulate(records), 1 + rng.below(3) * 40)
+  failures = records.filter(it => it.ending == :failed)
+  for curve in [any_curve, likely_curve(edit rng)] {
+    var counted = 0.0
+    for span in spans {
+      (failed, expected) = span.under(curve)
+      counted += failed
+      surely = failures.filter(it => in_hours(it.age) <= span.to).sum(it => it.parts)
+      perhaps = failures.filter(it => in_hours(it.since else it.age - 0.001) < span.to)
+      expect F64(surely) - 1e-6 <= counted <= F64(perhaps.sum(it => it.parts)) + 1e-6
+      expect failed >= 0.0 and expected >= 0.0
+    }
+
+    expect counted.is_near(F64(tally(records).failed), 1e-6)
+  }
+}
+
+test "however its range is cut into spans, a part meets the same hazard in all" (seed: u32) {
+  var rng = random.new(seed)
+  records = overlapping(edit rng)
+  expect agree(
+    split(tabulate(records), 1).sum(span => span.under(bathtub).1),
+    records.sum(it => F64(it.parts) * hazard_met(records, it)),
+  )
+}
+
+test "the verdict doesn't take a lot that was read less often to have failed later" {
+  spans = split(rows_of(two_lots), 1)
+  expect worst_mismatch(spans, steady(1000.0)) is none
+  expect worst_mismatch(spans, steady(each(800.0, 1250.0))) is not none
+}
+
+test "a curve with the right total is too low where the ranges crowd, even beside a wide one" {
+  wide = each("", "0-1000 F 3\n")
+  spans = split(rows_of("{wide}900-1000 F 50\n1000 S 950"), 1)
+  late = worst_mismatch(spans, steady(52.0)) else panic("the quiet hours went unnoticed")
+  expect (late.from, late.to) == (900.0, 1000.0) and late.failed.is_near(50.0, 0.3)
 }
