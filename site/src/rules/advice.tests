@@ -4,6 +4,7 @@ import ./burn_in { Factory, Plan }
 import ./fit { fit }
 import ./samples { bathtub, factory, only, rows_of }
 import ./simulation { Rack, simulate_test }
+import ./spans { shows_fall }
 
 // At these prices, even faint early failures in a fit earn a burn-in.
 const eager = Factory {
@@ -81,6 +82,56 @@ test "a rate that never falls gets no burn-in, whatever its shape, parts and ins
   set_time_limit(120s)
   var rng = random.new(seed)
   expect not gets_burn_in(inspected(edit rng))
+}
+
+// A rate that holds or rises in steps, and lots that were each read at their own times and taken
+// off at their own last readout. The failures are those to expect, or with `by_chance` are drawn.
+fn lots_read_apart(edit rng: random.Rng, by_chance: Bool) -> Text {
+  base = 10.0.pow(-6.0 + rng.float() * 3.5)
+  steps = List.filled_by(rng.below(3), _ => (1000.0 * rng.float(), base * 8.0 * rng.float()))
+  var lines = List<Text>()
+  for _ in 0..1 + rng.below(4) {
+    var working = if by_chance { 20 + rng.below(300) } else { 10.pow(1 + rng.below(6)) }
+    var from = 0.0
+    for to in [12.0, 24.0, 48.0, 96.0, 168.0, 250.0, 500.0, 750.0, 1000.0, 2000.0] {
+      if rng.below(2) == 0 { continue }
+      hazard = base * (to - from) + steps.sum(((at, more)) => more * max(to - max(from, at), 0.0))
+      chance = -(-hazard).expm1()
+      failed = if by_chance {
+        List.filled_by(working, _ => rng.float()).count(it => it < chance)
+      } else {
+        (F64(working) * chance).round().to_int_clamped()
+      }
+
+      if failed > 0 { lines.push("{from}-{to} F {failed}") }
+      (working, from) = (working - failed, to)
+      if rng.below(8) == 0 { break }
+    }
+
+    if working > 0 and from > 0.0 { lines.push("{from} S {working}") }
+  }
+
+  lines.join("\n")
+}
+
+test "readouts of a rate that never falls get no burn-in, however their ranges overlap" (
+  seed: u32,
+) {
+  set_time_limit(120s)
+  var rng = random.new(seed)
+  expect not gets_burn_in(lots_read_apart(edit rng, by_chance: false))
+
+  // The check has to hold by itself, since it's all that stops a fit from patching a poor curve.
+  for _ in 0..20 {
+    expect not shows_fall(rows_of(lots_read_apart(edit rng, by_chance: false)))
+  }
+}
+
+test "chance misleads a fit to such readouts at most once in a hundred" {
+  set_time_limit(120s)
+  var rng = random.new(1)
+  samples = List.filled_by(500, _ => lots_read_apart(edit rng, by_chance: true))
+  expect samples.count(text => gets_burn_in(text)) <= 5
 }
 
 // Lives whose rate never falls. Only the first two are of a kind that the curve can take exactly.

@@ -1,7 +1,7 @@
 // Finds the curve under which the records are likeliest. A cause is only kept if it explains enough
 // to pay for its settings, so noise in the records doesn't turn into a case for burn-in.
 import ./curve { Cause, Curve, EarlyFailures, RandomFailures, WearOut, million }
-import ./life_table { Row }
+import ./life_table { Row, ranges_in }
 import ./ranges { Range }
 import ./records { Ending }
 import ./setting { Setting }
@@ -95,7 +95,7 @@ fn evidence_in(rows: [Row]) -> Evidence {
     every range in row.ranges { result.failed.any(pool => identical(pool, pool_of(range))) }
   }
 
-  ranged = rows.flat_map(row => row.ranges.map(pool_of))
+  ranged = ranges_in(rows).map(pool_of)
   Evidence { failed: pooled(rows, :failed) + ranged, survived: pooled(rows, :survived) }
 }
 

@@ -3,7 +3,7 @@ import ./burn_in { Plan }
 import ./life_table { tabulate }
 import ./reading { read_records }
 import ./records { Ending, Hours, Record, in_hours, tally }
-import ./samples { agree, bathtub, factory, found_since, likely_curve, only, rows_of }
+import ./samples { agree, bathtub, factory, found_since, likely_curve, only, rows_of, two_lots }
 import ./simulation { Rack, simulate_test }
 import ./spans
 
@@ -252,11 +252,16 @@ test "tests of weak parts are seldom given wear-out, unless the parts do wear ou
 // 30 of 100 by 1,000 hours is a rate of -ln(0.7) / 1000. Taken to have failed then, they'd
 // give 300.
 test "failures in a range are only taken to have come somewhere in it" {
-  (text, least, most) =
-    each(("500-1000 F 2\n1001 S 217", 8.9, 9.4), ("0-1000 F 30\n1000 S 70", 357.0, 357.0))
+  (text, least, most) = each(
+    ("500-1000 F 2\n1001 S 217", 8.9, 9.4),
+    ("0-1000 F 30\n1000 S 70", 357.0, 357.0),
+    (two_lots, 990.0, 1010.0),
+  )
 
   curve = fitted(text)
   expect causes(curve) == [:random] and least <= curve.random.per_million_hours <= most
+  expect spans.worst_mismatch(spans.split(rows_of(text), 1), curve) is none
+  expect Plan(curve, factory).advice == :never_falls
 }
 
 test "readouts of parts that wear out give back their life and shape" {

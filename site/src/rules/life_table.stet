@@ -23,6 +23,8 @@ pub fn Row.hours(self) -> F64 { in_hours(@age) }
 // The failures that were given a single age, and not a range.
 pub fn Row.singles(self) -> Int { @failed - @ranges.sum(it => it.parts) }
 
+pub fn ranges_in(rows: [Row]) -> List<Range> { rows.flat_map(row => row.ranges) }
+
 // Singles at just the age when survivors were taken off were found then, at an inspection. This
 // gives the age after which they came, or none for failures whose own age is taken as exact.
 // `previous` is the age of the last row before with any failure, or 0.

@@ -11,8 +11,19 @@ pub fn Range.to(self) -> F64 { in_hours(@age) }
 
 pub fn Range.overlaps(self, from: F64, to: F64) -> Bool { @from() < to and from < @to() }
 
+pub fn Range.lies_in(self, from: F64, to: F64) -> Bool { from <= @from() and @to() <= to }
+
+pub fn Range.covers(self, from: F64, to: F64) -> Bool { @from() <= from and to <= @to() }
+
 // The ages that a range has in common with a span that it overlaps.
 fn Range.within(self, from: F64, to: F64) -> (F64, F64) { (max(@from(), from), min(@to(), to)) }
+
+// The part-hours that the life table gives these parts in a span that they overlap, and that they
+// may not have lived.
+pub fn Range.doubtful_hours(self, from: F64, to: F64) -> F64 {
+  (low, high) = @within(from, to)
+  F64(@parts) * (high - low)
+}
 
 // What the curve makes of these parts in a span that they overlap: how many of them failed there,
 // and the hazard that they met there.

@@ -1,7 +1,7 @@
 // Cuts the life table into spans of age. Within a span, the records give a failure rate, and a
 // curve gives a number of failures to expect.
 import ./curve { Curve }
-import ./life_table { Row }
+import ./life_table { Row, ranges_in }
 import ./ranges { Range, hazard_until_failure }
 
 // A span ends at least this many times later than it starts, or than the last span that ended at a
@@ -29,7 +29,7 @@ pub data Mismatch { from: F64, to: F64, failed: F64, expected: F64 }
 pub fn split(rows: [Row], least_failures: Int) -> List<Span> {
   claim result.flat_map(span => span.rows) == rows
 
-  ranges = rows.flat_map(row => row.ranges)
+  ranges = ranges_in(rows)
   var spans = List<Span>(), start: Size = 0, from = 0.0, failed = 0
   var last_failure = 0.0, least_end = 0.0
   for index, row in rows {
@@ -74,15 +74,16 @@ pub fn Span.part_hours(self) -> F64 {
   total + F64(@outlasting) * (@to - before)
 }
 
-// A failure may have come at any time since the last one was found. This takes it to be at once.
+// A failure may have come at any time in its range, or if it has none, since the last one was
+// found. This takes it to be at once.
 fn Span.least_part_hours(self) -> F64 {
   var hours = @part_hours(), last_failure = @from
   for row in @rows {
-    hours -= F64(row.failed) * (row.hours() - last_failure)
+    hours -= F64(row.singles()) * (row.hours() - last_failure)
     if row.failed > 0 { last_failure = row.hours() }
   }
 
-  hours
+  hours - @ranges.sum(range => range.doubtful_hours(@from, @to))
 }
 
 // The failures that came in this span, and the number that the curve expects, which is the hazard
@@ -161,25 +162,36 @@ fn deviance(failed: F64, expected: F64) -> F64 {
 
 data Exposure { failed: Int, hours: F64 }
 
-// Failures are put as late as they could be for `lowest`, and as early for `highest`.
-data RateBounds { lowest: Exposure, highest: Exposure }
+// Failures are put as late as they could be for `most_hours`, and as early for `least_hours`.
+data Bounds {
+  from: F64,
+  to: F64,
+  singles: Int,
+  most_hours: F64,
+  least_hours: F64,
+  first_survivor: F64?,
+}
 
-fn rate_bounds(rows: [Row]) -> List<RateBounds> {
-  split(rows, 1).map(span => RateBounds {
-    lowest: Exposure { failed: span.failed(), hours: span.part_hours() },
-    highest: Exposure { failed: span.failed(), hours: span.least_part_hours() },
+fn bounds_of(rows: [Row]) -> List<Bounds> {
+  split(rows, 1).map(span => Bounds {
+    from: span.from,
+    to: span.to,
+    singles: span.singles(),
+    most_hours: span.part_hours(),
+    least_hours: span.least_part_hours(),
+    first_survivor: span.rows.first_where(row => row.survived > 0)?.hours(),
   })
 }
 
 // Whether the records' rate up to some age is higher than in a stretch just after it, by more than
 // chance.
-pub fn shows_fall(rows: [Row]) -> Bool { first_fall(rate_bounds(rows)) is not none }
+pub fn shows_fall(rows: [Row]) -> Bool { first_fall(bounds_of(rows), ranges_in(rows)) is not none }
 
 // Where the first stretch to show a fall starts and ends.
-fn first_fall(spans: [RateBounds]) -> (Size, Size)? {
+fn first_fall(spans: [Bounds], ranges: [Range]) -> (Size, Size)? {
   for end in 2..=spans.size {
     for start in 1..end {
-      if is_higher(spans[..start], spans[start..end]) { return (start, end) }
+      if is_higher(spans[..start], spans[start..end], ranges) { return (start, end) }
     }
   }
 
@@ -189,12 +201,12 @@ fn first_fall(spans: [RateBounds]) -> (Size, Size)? {
 // Whether the rate, once it has fallen, is higher in some stretch than in one just before it, by
 // more than chance. A climb on the way to the first fall doesn't count.
 pub fn shows_rise_again(rows: [Row]) -> Bool {
-  spans = rate_bounds(rows)
-  (fall_start, fall_end) = first_fall(spans) else return false
+  (spans, ranges) = (bounds_of(rows), ranges_in(rows))
+  (fall_start, fall_end) = first_fall(spans, ranges) else return false
   for cut in fall_end..spans.size {
     for start in fall_start..cut {
       for end in cut + 1..=spans.size {
-        if is_higher(spans[cut..end], spans[start..cut]) { return true }
+        if is_higher(spans[cut..end], spans[start..cut], ranges) { return true }
       }
     }
   }
@@ -204,13 +216,43 @@ pub fn shows_rise_again(rows: [Row]) -> Bool {
 
 // The one rate is taken at its lowest and the other at its highest, so that finding failures late
 // at an inspection can't pass for a change.
-fn is_higher(these: [RateBounds], those: [RateBounds]) -> Bool {
-  (high, low) = (total(these.map(it => it.lowest)), total(those.map(it => it.highest)))
+fn is_higher(these: [Bounds], those: [Bounds], ranges: [Range]) -> Bool {
+  (high, low) = (at_lowest(these, ranges), at_highest(those, these, ranges))
   rate = F64(high.failed + low.failed) / (high.hours + low.hours)
   gap = deviance(F64(high.failed), rate * high.hours) + deviance(F64(low.failed), rate * low.hours)
   F64(high.failed) > rate * high.hours and gap.sqrt() > change_score
 }
 
-fn total(exposures: [Exposure]) -> Exposure {
-  Exposure { failed: exposures.sum(it => it.failed), hours: exposures.sum(it => it.hours) }
+fn ages_of(stretch: [Bounds]) -> (F64, F64) { (stretch[0].from, stretch[stretch.size - 1].to) }
+
+// Counts only the failures that must have come in a stretch.
+fn at_lowest(stretch: [Bounds], ranges: [Range]) -> Exposure {
+  (from, to) = ages_of(stretch)
+  ranged = ranges.sum(it => if it.lies_in(from, to) { it.parts } else { 0 })
+  Exposure {
+    failed: stretch.sum(it => it.singles) + ranged,
+    hours: stretch.sum(it => it.most_hours),
+  }
+}
+
+// Counts all that may have come in a stretch, except in a range that covers its neighbor too. That
+// says nothing of which has the higher rate, and a large lot that was seldom read would drown out
+// the rest. But if survivors left meanwhile, that lot may be all that stayed on test, so it counts.
+fn at_highest(stretch: [Bounds], neighbor: [Bounds], ranges: [Range]) -> Exposure {
+  ((from, to), beside) = (ages_of(stretch), ages_of(neighbor))
+  (start, end) = (min(from, beside.0), max(to, beside.1))
+  some_left = stretch.any(it => it.loses_survivors_before(end))
+    or neighbor.any(it => it.loses_survivors_before(end))
+  ranged = ranges.sum(it => {
+    if it.overlaps(from, to) and (some_left or not it.covers(start, end)) { it.parts } else { 0 }
+  })
+
+  Exposure {
+    failed: stretch.sum(it => it.singles) + ranged,
+    hours: stretch.sum(it => it.least_hours),
+  }
+}
+
+fn Bounds.loses_survivors_before(self, age: F64) -> Bool {
+  @first_survivor is some(it) and it < age
 }

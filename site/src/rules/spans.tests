@@ -177,3 +177,32 @@ test "a curve with the right total is too low where the ranges crowd, even besid
   late = worst_mismatch(spans, steady(52.0)) else panic("the quiet hours went unnoticed")
   expect (late.from, late.to) == (900.0, 1000.0) and late.failed.is_near(50.0, 0.3)
 }
+
+test "a range shows a change only if it would wherever in it the parts failed" {
+  expect shows_fall(rows_of("{each(0, 20)}-24 F 12\n1000 S 219"))
+  expect not shows_fall(rows_of(two_lots))
+
+  // These may all have failed after the first 24 hours.
+  expect not shows_fall(rows_of("0-24 F\n0-900 F 30\n1000 S 200"))
+
+  // And these just after the fall, or just before the rate seems to rise.
+  fall = "0-1 F 20\n1-1000 F\n"
+  expect shows_rise_again(rows_of("{fall}1000-2000 F 11\n2000 S 10000"))
+  expect not shows_rise_again(rows_of("{fall}900-2000 F 11\n2000 S 10000"))
+}
+
+test "the quiet hours before a range count toward a fall, and toward a rise" {
+  rows = rows_of("0-24 F 4\n500-1000 F 100\n1000 S 200")
+  expect shows_fall(rows) and shows_rise_again(rows)
+}
+
+test "a large lot that was read only at the end hides neither a fall nor a rise" {
+  watched = "0-24 F 12\n24-48 F 2\n168-500 F 2\n500-750 F 15\n750-1000 F 50\n1000 S 150"
+  rows = rows_of("{watched}\n0-1000 F 810\n1000 S 1500")
+  expect shows_fall(rows) and shows_rise_again(rows)
+}
+
+// Both lots lose a steady 1,000 per million hours.
+test "the end of the lot that was read often isn't taken for a fall" {
+  expect not shows_fall(rows_of("0-24 F 237\n24 S 9763\n0-1000 F 6321\n1000 S 3679"))
+}
