@@ -25,3 +25,14 @@ test "each wall has its own color, and a cause that's off has no dots" {
   tab.click("Wear-out")
   expect tab.count(css(".grip.wear_out")) == 0
 }
+
+// That's 50 failures, in the 500 hours of 50 survivors and half as many of the others.
+test "the records' rate has failures inside their range, and none before it" {
+  tab = open_tab("/")
+  use_records(tab, "500-1000 F 50\n1000 S 50")
+  chart = axes(tab, "#rate-chart", :cube_root, :logarithmic)
+  expect tab.count(css("path.observed")) == 2
+  line = corners(tab, "path.observed:has(+ .curve)")
+  expect passes(line, chart.pixel(600.0, 1333.0)) and not passes(line, chart.pixel(400.0, 1333.0))
+  expect tab.count(css("path[d*=NaN], path[d*=nan], path[d*=inf]")) == 0
+}

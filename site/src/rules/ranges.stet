@@ -25,6 +25,14 @@ pub fn Range.doubtful_hours(self, from: F64, to: F64) -> F64 {
   F64(@parts) * (high - low)
 }
 
+// If these parts failed evenly over their range: how many failed in a span that they overlap, and
+// how many of its doubtful hours they didn't live.
+pub fn Range.spread_evenly(self, from: F64, to: F64) -> (F64, F64) {
+  (low, high) = @within(from, to)
+  (before, after) = (@even_share_by(low), @even_share_by(high))
+  (F64(@parts) * (after - before), @doubtful_hours(from, to) * (before + after) / 2.0)
+}
+
 // What the curve makes of these parts in a span that they overlap: how many of them failed there,
 // and the hazard that they met there.
 pub fn Range.under(self, curve: Curve, from: F64, to: F64) -> (F64, F64) {

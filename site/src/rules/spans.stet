@@ -62,8 +62,6 @@ fn span_of(from: F64, to: F64, rows: [Row], outlasting: Int, ranges: [Range]) ->
   Span { from, to, rows, outlasting, ranges: ranges.filter(it => it.overlaps(from, to)) }
 }
 
-pub fn Span.failed(self) -> Int { @rows.sum(row => row.failed) }
-
 pub fn Span.part_hours(self) -> F64 {
   var total = 0.0, before = @from
   for row in @rows {
@@ -121,13 +119,25 @@ fn Span.expected_outside_ranges(self, curve: Curve) -> F64 {
   total + F64(@outlasting - ranged) * (curve.hazard(@to) - before)
 }
 
-pub fn Span.rate(self) -> F64 { F64(@failed()) / @part_hours() }
+// The failures and the part-hours for the rate that's drawn. It mustn't move with the curve, so a
+// range's parts are taken to have failed evenly over it.
+fn Span.observed(self) -> (F64, F64) {
+  shares = @ranges.map(range => range.spread_evenly(@from, @to))
+  (F64(@singles()) + shares.sum(share => share.0), @part_hours() - shares.sum(share => share.1))
+}
+
+pub fn Span.rate(self) -> F64 {
+  (failed, hours) = @observed()
+  failed / hours
+}
 
 // The rate's 95% confidence limits, by Byar's approximation to those of a Poisson count.
 pub fn Span.rate_limits(self) -> (F64, F64) {
-  failed = F64(@failed())
-  low = if failed == 0.0 { 0.0 } else { poisson_limit(failed, -1.96) }
-  (low / @part_hours(), poisson_limit(failed + 1.0, 1.96) / @part_hours())
+  (failed, hours) = @observed()
+
+  // The approximation goes below zero for a small share of one failure.
+  low = if failed < 1.0 { 0.0 } else { poisson_limit(failed, -1.96) }
+  (low / hours, poisson_limit(failed + 1.0, 1.96) / hours)
 }
 
 fn poisson_limit(count: F64, deviations: F64) -> F64 {

@@ -10,7 +10,7 @@ fn steady(per_million_hours: F64) -> Curve {
 
 test "a survivor adds its hours to a span, and no failure" {
   spans = split(rows_of("10\n15+ 2\n20\n100\n400+"), 2)
-  expect spans.map(span => (span.from, span.to, span.failed()))
+  expect spans.map(span => (span.from, span.to, span.singles()))
     == [(0.0, 20.0, 2), (20.0, 400.0, 1)]
   expect spans.map(span => span.part_hours()) == [10.0 + 2.0 * 15.0 + 3.0 * 20.0, 80.0 + 380.0]
   expect spans[0].rate() == 0.02
@@ -205,4 +205,27 @@ test "a large lot that was read only at the end hides neither a fall nor a rise"
 // Both lots lose a steady 1,000 per million hours.
 test "the end of the lot that was read often isn't taken for a fall" {
   expect not shows_fall(rows_of("0-24 F 237\n24 S 9763\n0-1000 F 6321\n1000 S 3679"))
+}
+
+test "the rate that's drawn has each range's parts fail evenly over it" (seed: u32) {
+  var rng = random.new(seed)
+  records = overlapping(edit rng)
+  spans = split(tabulate(records), 1 + rng.below(3) * 40)
+  expect agree(spans.sum(span => span.observed().0), F64(tally(records).failed))
+  expect agree(
+    spans.sum(span => span.observed().1),
+    records.sum(it => F64(it.parts) * in_hours(it.age + (it.since else it.age)) / 2.0),
+  )
+
+  for span in spans {
+    (low, high) = span.rate_limits()
+    expect 0.0 <= low <= span.rate() < high
+    has_failures = records.any(it => {
+      it.ending == :failed
+        and span.from < in_hours(it.age)
+        and in_hours(it.since else it.age - 0.001) < span.to
+    })
+
+    expect (span.rate() > 0.0) == has_failures
+  }
 }
