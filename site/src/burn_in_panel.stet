@@ -149,6 +149,11 @@ view RecordsCaveats() {
   if state.mismatch is not none {
     <Caveat>"These figures come from your curve, which doesn't agree with the records."</Caveat>
   }
+  if state.first_readout is some(age) and state.advised.hours > 0 {
+    <Caveat>
+      "The first failures came at some time in the first {figures.hours(age)} of use. An earlier readout would make this advice surer."
+    </Caveat>
+  }
   if @warranty_end > state.longest_test {
     <Caveat>
       "The records end at {figures.hours(state.longest_test)}, before the warranty does. Returns after that are the curve's guess."

@@ -131,3 +131,16 @@ test "Escape drops a slide, even if the pointer moves again before it's let go" 
   tab.press_in(slider, "right")
   expect tab.texts(css(".length output")) == ["9 h"]
 }
+
+test "an earlier readout is asked for only where a burn-in rests on a range from 0" {
+  note = "The first failures came at some time in the first 600 h of use. An earlier readout would make this advice surer."
+  tab = open_tab("/")
+  use_records(tab, "0-600 F 12\n30000 S 219")
+  expect tab.texts(css(".caveat")) == [note]
+  enter(tab, "Cost of a return", "0")
+  expect tab.texts(css(".caveat")) == []
+
+  tab.click("Undo")
+  use_records(tab, "100-600 F 12\n30000 S 219")
+  expect tab.has_text(css(".advice"), "Burn in for") and tab.texts(css(".caveat")) == []
+}

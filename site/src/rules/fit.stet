@@ -1,9 +1,9 @@
 // Finds the curve under which the records are likeliest. A cause is only kept if it explains enough
 // to pay for its settings, so noise in the records doesn't turn into a case for burn-in.
 import ./curve { Cause, Curve, EarlyFailures, RandomFailures, WearOut, million }
-import ./life_table { Row, ranges_in }
+import ./life_table { Row, ranges_in, unwatched_until }
 import ./ranges { Range }
-import ./records { Ending }
+import ./records { Ending, in_hours }
 import ./setting { Setting }
 import ./simplex
 import ./spans { shows_fall, shows_rise_again }
@@ -24,7 +24,7 @@ const mixes: List<List<Cause>> = [
 // Parts whose tests ended in the same way, at about this age. With `since`, they were found at an
 // inspection, and failed somewhere between that age and this one.
 data Pool { age: F64, parts: Int, since: F64? = none }
-data Evidence { failed: List<Pool>, survived: List<Pool> }
+data Evidence { failed: List<Pool>, survived: List<Pool>, least_early_life: F64 }
 data Candidate { curve: Curve, misfit: F64 }
 
 // Records with no failures favor no curve at all, and the answer for them is none.
@@ -37,6 +37,22 @@ pub fn fit(rows: [Row]) -> Curve? {
   // Nor do records whose rate falls and never rises again get any wear-out.
   claim if result is some(curve) and shows_fall(rows) and not shows_rise_again(rows) {
     not curve.wear_out.is_on
+  }
+
+  var curve = try likeliest(rows)
+  for each in Setting.all {
+    setting.set_rounded(edit curve, each, setting.get(curve, each))
+  }
+
+  curve
+}
+
+// The fit, before its settings are rounded.
+fn likeliest(rows: [Row]) -> Curve? {
+  // Nothing shows how soon failures in a range from 0 came, and too short a burn-in costs more than
+  // too long a one.
+  claim if result is some(curve) and unwatched_until(rows) is some(end) {
+    curve.early.life >= in_hours(end) / 4.0
   }
 
   evidence = evidence_in(rows)
@@ -56,13 +72,7 @@ pub fn fit(rows: [Row]) -> Curve? {
   }
 
   best = try candidates.min_by(it => it.misfit + in_use(it.curve).sum(each => evidence.price(each)))
-
-  var curve = copy best.curve
-  for each in Setting.all {
-    setting.set_rounded(edit curve, each, setting.get(curve, each))
-  }
-
-  curve
+  best.curve
 }
 
 // The curve that takes the place of `before` when new records are fitted.
@@ -96,7 +106,11 @@ fn evidence_in(rows: [Row]) -> Evidence {
   }
 
   ranged = ranges_in(rows).map(pool_of)
-  Evidence { failed: pooled(rows, :failed) + ranged, survived: pooled(rows, :survived) }
+  Evidence {
+    failed: pooled(rows, :failed) + ranged,
+    survived: pooled(rows, :survived),
+    least_early_life: if unwatched_until(rows) is some(end) { in_hours(end) / 4.0 } else { 0.0 },
+  }
 }
 
 fn pool_of(range: Range) -> Pool {
@@ -204,14 +218,21 @@ fn improve(start: Curve, evidence: Evidence) -> Candidate {
 
   settings = in_use(start)
   logarithms = settings.map(it => setting.get(start, it).ln())
-  best = simplex.minimize(logarithms, -0.4, point => evidence.misfit(moved(start, settings, point)))
-  Candidate { curve: moved(start, settings, best.point), misfit: best.cost }
+  best = simplex.minimize(logarithms, -0.4, point => {
+    evidence.misfit(moved(start, settings, point, evidence.least_early_life))
+  })
+
+  Candidate {
+    curve: moved(start, settings, best.point, evidence.least_early_life),
+    misfit: best.cost,
+  }
 }
 
-fn moved(start: Curve, settings: [Setting], logarithms: [F64]) -> Curve {
+fn moved(start: Curve, settings: [Setting], logarithms: [F64], least_early_life: F64) -> Curve {
   claim result.has_causes_of(start)
 
   var curve = start
   for index, each in settings { setting.set(edit curve, each, logarithms[index].exp()) }
+  if curve.early.life < least_early_life { curve.early.life = least_early_life }
   curve
 }

@@ -281,3 +281,23 @@ test "ranges that are too narrow to matter give the fit that their ages do" {
     expect by_ranges.hazard(age).is_near(by_ages.hazard(age), by_ages.hazard(age) * 0.02)
   }
 }
+
+test "weak parts that were all found at the first readout get a quarter of its age" {
+  expect 150.0 <= fitted("0-600 F 12\n25000 S 219").early.life <= 175.0
+
+  // One failure that was seen sooner lifts that limit.
+  expect fitted("5 F\n0-600 F 11\n25000 S 219").early.life < 100.0
+}
+
+// The records are the failures to expect of 100,000 parts.
+test "weak parts that outlive the first readout get their own life" {
+  var lines = List<Text>(), from = 0.0
+  for to in [24.0, 48.0, 168.0, 500.0, 1000.0, 5000.0] {
+    failed = 1e5 * (bathtub.survival(from) - bathtub.survival(to))
+    lines.push("{from}-{to} F {failed.to_fixed(0)}")
+    from = to
+  }
+
+  curve = fitted("{lines.join("\n")}\n5000 S {(1e5 * bathtub.survival(5000.0)).to_fixed(0)}")
+  expect curve.early.life.is_near(100.0, 3.0) and curve.early.percent.is_near(10.0, 0.2)
+}

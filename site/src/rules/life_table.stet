@@ -25,6 +25,12 @@ pub fn Row.singles(self) -> Int { @failed - @ranges.sum(it => it.parts) }
 
 pub fn ranges_in(rows: [Row]) -> List<Range> { rows.flat_map(row => row.ranges) }
 
+// If any of the table's first failures are in a range from 0, this is that range's end.
+pub fn unwatched_until(rows: [Row]) -> Age? {
+  first = try rows.first_where(row => row.failed > 0)
+  if first.ranges.any(range => range.since == 0) { first.age } else { none }
+}
+
 // Singles at just the age when survivors were taken off were found then, at an inspection. This
 // gives the age after which they came, or none for failures whose own age is taken as exact.
 // `previous` is the age of the last row before with any failure, or 0.

@@ -1,3 +1,5 @@
+import ./samples { rows_of }
+
 test "a survivor is at risk until its test ends, even if another part fails at that moment" {
   rows = tabulate([
     Record { age: 30, ending: :failed },
@@ -32,4 +34,19 @@ test "parts in a range are at risk up to its end and fail there, and equal range
     Row { age: 100, at_risk: 13, failed: 0, survived: 5 },
     Row { age: 168, at_risk: 8, failed: 8, survived: 0, ranges },
   ]
+}
+
+test "the first failures are unwatched only if some of them are in a range from 0" {
+  for (text, end) in [
+    ("0-24 F 12\n1000 S 219", some(24.0)),
+    ("5 S\n0-168 F 9\n0-24 F", 24.0),
+    ("24 F\n12-24 F\n0-24 F", 24.0),
+    ("5 F\n0-24 F 12", none),
+    ("24-48 F\n0-168 F 9", none),
+    ("1-24 F 12", none),
+    ("24 F 12\n24 S 219", none),
+    ("1000 S 231", none),
+  ] {
+    expect unwatched_until(rows_of(text)).map(in_hours) == end
+  }
 }

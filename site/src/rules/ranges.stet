@@ -40,8 +40,10 @@ pub fn Range.under(self, curve: Curve, from: F64, to: F64) -> (F64, F64) {
   (entering, leaving) = (@working_at(curve, low), @working_at(curve, high))
   failing = max(entering - leaving, 0.0)
   hazard = curve.hazard(high) - curve.hazard(low)
-  met =
-    curve.hazard(low) - curve.hazard(from) + failing * hazard_until_failure(hazard) + leaving * hazard
+  met = curve.hazard(low)
+    - curve.hazard(from)
+    + failing * hazard_until_failure(hazard)
+    + leaving * hazard
   (F64(@parts) * failing, F64(@parts) * met)
 }
 
