@@ -1,5 +1,5 @@
 // The facts about the factory and the warranty that the costs depend on.
-import ./field { Limits, NumberField }
+import ./field { Limits, NumberField, acceleration_limits }
 import ./rules/burn_in { Factory }
 import ./state
 
@@ -16,7 +16,7 @@ table Fact     | label: Str                | unit: Str         | tip: Str {
 table limits_of(fact: Fact) -> Limits {
   :warranty                    => Limits { low: 1.0, high: 1e6, is_whole: true }
   :shipped                     => Limits { low: 1000.0, high: 1e8, is_whole: true }
-  :acceleration                => Limits { low: 1.0, high: 1e4 }
+  :acceleration                => acceleration_limits
   :oven_limit                  => Limits { low: 1.0, high: 1000.0, is_whole: true }
   :oven_price                  => Limits { low: 0.0, high: 1e4 }
   :part_price or :return_price => Limits { low: 0.0, high: 1e7 }

@@ -5,28 +5,41 @@ import ./rules/reading { without_thousands_commas }
 
 pub data Limits { low: F64, high: F64, is_whole: Bool = false }
 
+pub const acceleration_limits = Limits { low: 1.0, high: 1e4 }
+
 pub view NumberField(label: Str, unit: Str, tip: Str, number: F64, limits: Limits, on.enter: F64) {
   fn enter(text: Str) {
     if limits.read(text) is some(entered) { return on.enter(entered) }
     toasts.show("{label}: enter {limits.describe()}.", kind: :warning)
   }
 
+  <Labeled label={label} unit={unit} tip={tip}>
+    <input
+      inputmode="decimal"
+      autocomplete="off"
+      data-tip={tip}
+      value={figures.exact(number)}
+      on.change={enter(value)}
+    />
+  </Labeled>
+}
+
+// A number in a form. It stays as it's typed, so that the form can't be sent with an older one.
+pub view DraftField(label: Str, unit: Str, edit text: Text) {
+  <Labeled label={label} unit={unit}><input autocomplete="off" value={edit @text}/></Labeled>
+}
+
+view Labeled(label: Str, unit: Str, tip: Str? = none, children: view()) {
   <label class="number-field" data-tip={tip}>
     <span>{label}</span>
     <span class="input">
-      <input
-        inputmode="decimal"
-        autocomplete="off"
-        data-tip={tip}
-        value={figures.exact(number)}
-        on.change={enter(value)}
-      />
+      children()
       if not unit.is_empty() { <span aria-hidden="true">{unit}</span> }
     </span>
   </label>
 }
 
-fn Limits.read(self, text: Str) -> F64? {
+pub fn Limits.read(self, text: Str) -> F64? {
   number = try without_thousands_commas(text.trim()).to_float()
   if @low <= number <= @high and (not @is_whole or number == number.round()) {
     number
@@ -35,7 +48,7 @@ fn Limits.read(self, text: Str) -> F64? {
   }
 }
 
-fn Limits.describe(self) -> Text {
+pub fn Limits.describe(self) -> Text {
   "a {if @is_whole { "whole " } else { "" }}number from {figures.exact(@low)} to {figures.exact(@high)}"
 }
 

@@ -82,6 +82,13 @@ pub fn pull(tab: BrowserTab, grip: Str, age: F64, rate: F64) {
 
 pub fn is_about(text: Str, wanted: F64) -> Bool { number(text).is_near(wanted, wanted * 0.03) }
 
+pub fn use_hot_records(tab: BrowserTab, text: Str, acceleration: Str) {
+  tab.click("Paste your records")
+  tab.paste("Lifetimes", text)
+  tab.type("The test aged parts", acceleration)
+  tab.click("Use these records")
+}
+
 pub fn use_records(tab: BrowserTab, text: Str) {
   tab.click("Paste your records")
   tab.paste("Lifetimes", text)

@@ -2,15 +2,28 @@
 import icons { Icon }
 import widgets/dialog
 import widgets/menus
+import ./figures
 import ./records_dialog { Draft, RecordsDialog }
 import ./rules/examples { Example }
 import ./state
 
 pub view RecordsBar() {
   var draft: Draft? = none
+  live acceleration = figures.exact(state.study.test_acceleration)
+
+  fn edit_records() {
+    @draft = Draft {
+      title: state.study.title,
+      records: state.study.records,
+      acceleration: @acceleration,
+    }
+  }
 
   <section class="records-bar" aria-label="Records in use">
     <h2>{state.study.title}</h2>
+    if state.study.test_acceleration != 1.0 {
+      <span class="badge">"Aged {@acceleration}× faster"</span>
+    }
     if state.needs_mending {
       <p class="mending worse" role="status">
         "These records need mending. Press Edit to see which lines."
@@ -19,10 +32,7 @@ pub view RecordsBar() {
       <Counts/>
     }
     <div class="row">
-      <button
-        class="ghost"
-        on.click={@draft = Draft { title: state.study.title, records: state.study.records }}
-      >
+      <button class="ghost" on.click={edit_records()}>
         <Icon name={icons.pencil}/>"Edit"
       </button>
       <ExampleMenu/>

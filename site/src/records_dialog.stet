@@ -3,6 +3,7 @@ import router
 import uploads
 import extra/code_view
 import widgets/dialog
+import ./field { DraftField, acceleration_limits }
 import ./rules/fit { refit }
 import ./rules/life_table { tabulate }
 import ./rules/reading { Reading, read_records }
@@ -11,15 +12,17 @@ import ./state
 
 const problems_listed = 3
 
-pub data Draft { title: Text = "", records: Text = "" }
+pub data Draft { title: Text = "", records: Text = "", acceleration: Text = "1" }
 
 // A click outside doesn't close this dialog, since that would lose what's been typed.
 pub view RecordsDialog(start: Draft, on.close) {
   var draft = start
   var refits = true
   var notice = ""
-  live reading = read_records(@draft.records)
-  live is_usable = @reading.problems.is_empty() and not @reading.records.is_empty()
+  live acceleration = acceleration_limits.read(@draft.acceleration)
+  live reading = read_records(@draft.records, acceleration: @acceleration else 1.0)
+  live is_usable =
+    @acceleration is not none and @reading.problems.is_empty() and not @reading.records.is_empty()
   live is_changed = @draft != start
 
   task guard_draft {
@@ -63,9 +66,11 @@ pub view RecordsDialog(start: Draft, on.close) {
 
   fn use_records() {
     if not @is_usable { return }
+    factor = @acceleration else return
     state.change(study => {
       study.title = if @draft.title.is_blank() { "Your records" } else { @draft.title.trim() }
       study.records = copy @draft.records
+      study.test_acceleration = factor
       if @refits { study.curve = refit(study.curve, tabulate(@reading.records)) }
     })
 
@@ -79,9 +84,12 @@ pub view RecordsDialog(start: Draft, on.close) {
   >
     <form on.submit={use_records()}>
       <h2>"Test records"</h2>
-      <label>
-        "Name" <input placeholder="Your records" maxlength="60" value={edit @draft.title}/>
-      </label>
+      <div class="records-facts">
+        <label>
+          "Name" <input placeholder="Your records" maxlength="60" value={edit @draft.title}/>
+        </label>
+        <DraftField label="The test aged parts" unit="× faster" text={edit @draft.acceleration}/>
+      </div>
       <div class="records-entry" on.keydown.escape={leave_field(event)}>
         <div>
           <uploads.DropZone on.files={if value.first() is some(file) { open_file(file) }}>
@@ -95,7 +103,13 @@ pub view RecordsDialog(start: Draft, on.close) {
           </uploads.DropZone>
           <div class="findings" role="status">
             if not @notice.is_empty() { <p class="worse">{@notice}</p> }
-            <Findings reading={@reading}/>
+            if @acceleration is none {
+              <p class="worse">
+                <strong>"The test aged parts: "</strong>"Enter {acceleration_limits.describe()}."
+              </p>
+            } else {
+              <Findings reading={@reading}/>
+            }
           </div>
         </div>
         <Help>
@@ -122,7 +136,7 @@ pub view RecordsDialog(start: Draft, on.close) {
 view Help(children: view()) {
   <div class="records-help">
     <p>
-      "Put an age on each line, in hours of normal use. If the test ran hot, multiply its hours up first."
+      "Put an age on each line, in the test's own hours. If it ran hot, say above how much faster it aged the parts, and each age is multiplied by that."
     </p>
     <dl>
       <dt><code>"120 F"</code></dt><dd>"failed at 120 hours"</dd>

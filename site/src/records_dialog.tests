@@ -349,6 +349,7 @@ test "records can be typed and used with only a keyboard" {
 
 const controls: List<Text> = [
   "Name",
+  "The test aged parts",
   "Lifetimes",
   "Open a file",
   "Fit the curve to them",
@@ -360,7 +361,8 @@ test "wherever Escape is pressed, and however often, what's typed stays until it
   set_time_limit(120s)
   tab = open_tab("/")
   tab.click("Edit")
-  (field, text) = each(("Lifetimes", "10 F\n20 S"), ("Name", "Relays"))
+  (field, text) =
+    each(("Lifetimes", "10 F\n20 S"), ("Name", "Relays"), ("The test aged parts", "25"))
   tab.type(field, text)
   for control in controls {
     for presses in 1..=4 {

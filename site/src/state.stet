@@ -29,10 +29,11 @@ pub live can_redo = @history.can_redo()
 // These stand between the study and the slower formulas, which then only run when their part
 // changes.
 live records_text = @study.records
+live test_acceleration = @study.test_acceleration
 pub live curve = @study.curve
 pub live factory = @study.factory
 
-live reading = read_records(@records_text)
+live reading = read_records(@records_text, acceleration: @test_acceleration)
 
 // A study that was saved earlier may have text that's now refused, and then it has no records.
 pub live needs_mending = not @reading.problems.is_empty()

@@ -1,8 +1,9 @@
 /* The number fields, for the curve and for the factory. */
 
-.number-field {
+.number-field { min-width: 0 }
+
+.panel .number-field {
   gap: 0.15rem;
-  min-width: 0;
   color: var(--muted-foreground);
   font-size: 0.8rem;
   font-weight: 400;

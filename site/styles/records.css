@@ -43,6 +43,13 @@
 .records-dialog footer { align-items: center }
 .records-dialog footer label { margin-inline-end: auto }
 
+.records-facts {
+  display: grid;
+  grid-template-columns: repeat(auto-fit, minmax(min(16rem, 100%), 1fr));
+  align-items: end;
+  gap: 0.75rem 1rem;
+}
+
 .records-entry {
   --code-min-height: 16rem;
   --code-max-height: 16rem;

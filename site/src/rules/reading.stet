@@ -1,10 +1,13 @@
 // Reads pasted test records. Each line has an age in hours, and may go on with how the test ended
 // and how many parts ended that way: "120", "120 F", "5000+" or "5000, S, 40". Failures may have a
-// range in place of an age: "24-168 F 2".
+// range in place of an age: "24-168 F 2". If the test ran hot, the records have its hours
+// multiplied up.
 //
 // A line that could mean two things is a problem and not a guess, since a wrong guess could count a
 // surviving part as a failure.
+import ./burn_in { Acceleration }
 import ./columns { Heading, cells_of, is_separator }
+import ./heat { hours_of_use }
 import ./proofs/bytes
 import ./records { Age, Ending, Hours, PartCount, Record }
 
@@ -12,6 +15,7 @@ pub table Fault   | explanation: Str {
   not_an_age      | "Begin the line with an age in hours, such as 1200 or 0.5."
   missing_age     | "This looks like a part with no age. Give its age in hours, or if it's a heading, take it out. For a part that was dead on arrival, give the time of the first check."
   age_range       | "An age has to be from 0.001 to 100,000,000 hours. For a part that was dead on arrival, give the time of the first check."
+  heated_too_far  | "Multiplied by the test's factor, this age passes 100,000,000 hours."
   not_a_range     | "A range is two ages joined by a hyphen, with no spaces, as in 24-168."
   range_order     | "A range's first age has to be less than its second, as in 0-24."
   unfailed_range  | "A range is for parts that failed in it, so write F after it. For parts that were still working, give just the age at which their test ended."
@@ -60,7 +64,7 @@ type Line { number: Size, text: Text, fields: List<Field> }
 data Ages { since: Hours? = none, age: Age }
 
 // What the text as a whole says about how to read each of its lines.
-data Style { heading: Heading?, needs_endings: Bool }
+data Style { heading: Heading?, needs_endings: Bool, acceleration: Acceleration }
 
 // A line with only these on it is blank.
 const separators = ascii_set(" \t\n\r\u{c},;\"")
@@ -100,7 +104,7 @@ spec fn marks_with_plus(line: [u8]) -> Bool {
   }
 }
 
-pub fn read_records(text: Str) -> Reading {
+pub fn read_records(text: Str, acceleration: Acceleration = 1.0) -> Reading {
   spec written = record_lines(text)
 
   // Unless a line is pointed out, each line gives one record.
@@ -114,19 +118,19 @@ pub fn read_records(text: Str) -> Reading {
   lines = filled_lines(text)
   has_remark = with_plain_breaks(text).split('\n').list().any(line => without_remark(line) != line)
   if lines.is_empty() or not lines[0].is_heading() {
-    return read_lines(lines, style_of(lines, none, has_remark))
+    return read_lines(lines, style_of(lines, none, has_remark, acceleration))
   }
 
   (top, rest) = (lines[0], lines[1..])
   if top.is_part_without_age() {
-    problems = read_lines(rest, style_of(rest, none, has_remark)).problems
+    problems = read_lines(rest, style_of(rest, none, has_remark, acceleration)).problems
     return Reading { problems: [Problem { line: top.number, fault: :missing_age }] + problems }
   }
 
   // With nothing under it, a heading is judged by its own first title.
   heading = Heading(top.text)
   is_headed = heads_ages(heading, if rest.is_empty() { lines[..1] } else { rest })
-  reading = read_lines(rest, style_of(rest, heading, has_remark))
+  reading = read_lines(rest, style_of(rest, heading, has_remark, acceleration))
 
   // The lines' own faults come first, since a new title wouldn't mend days, or a wrong order.
   if reading.problems.is_empty() and not is_headed {
@@ -142,8 +146,13 @@ fn heads_ages(heading: Heading, lines: [Line]) -> Bool {
 }
 
 // A remark may be all that says that a part survived, on its own line or on any other.
-fn style_of(lines: [Line], take heading: Heading?, has_remark: Bool) -> Style {
-  Style { needs_endings: has_remark or needs_endings(lines, heading), heading }
+fn style_of(
+  lines: [Line],
+  take heading: Heading?,
+  has_remark: Bool,
+  acceleration: Acceleration,
+) -> Style {
+  Style { needs_endings: has_remark or needs_endings(lines, heading), heading, acceleration }
 }
 
 // Whether anything in a text suggests that an age by itself might not be a failure's. Ages that are
@@ -342,14 +351,14 @@ spec fn count_field(fields: [Field], style: Style) -> Field? {
 }
 
 // A line as the help shows it: an age and F or S, or a range and F, and perhaps a number of parts.
-spec fn is_plain(line: Line) -> Bool {
+spec fn is_plain(line: Line, style: Style) -> Bool {
   fields = line.fields
   2 <= fields.size <= 3
     and not line.text.has('+')
     and not line.text.has('#')
     and not line.has_cut_number()
     and not fields[0].text.ends_with("+")
-    and read_ages(fields[0].text) returns ages
+    and read_ages(fields[0].text, style.acceleration) returns ages
     and (fields[1].text == "f" or (fields[1].text == "s" and ages.since is none))
     and (fields.size == 2
       or (parsed_int(fields[2].text) is some(parts) and 1 <= parts <= 1_000_000_000))
@@ -381,7 +390,7 @@ fn read_record(line: Line, style: Style) -> Record {
   }
 
   // A reader that refused everything would meet the claims above.
-  claim if style.heading is none and is_plain(line) {
+  claim if style.heading is none and is_plain(line, style) {
     succeeds and (result.ending == :failed) == (line.fields[1].text == "f")
   }
 
@@ -395,7 +404,7 @@ fn read_record(line: Line, style: Style) -> Record {
     if heading.has_parts_for_ages(first.column) { fail Fault.column_order }
   }
 
-  Ages { since, age } = read_ages(first.text.trim_suffix("+"))
+  Ages { since, age } = read_ages(first.text.trim_suffix("+"), style.acceleration)
   if style.heading is some(heading) and line.may_be_readout(heading) { fail Fault.readout }
   if line.has_spaced_range() { fail Fault.not_a_range }
   if since is not none and not line.is_marked_failed(style) { fail Fault.unfailed_range }
@@ -444,17 +453,17 @@ fn read_survivor(age: Age, rest: [Field], style: Style) -> Record {
   Record { age, ending: :survived, parts }
 }
 
-fn read_ages(field: Str) -> Ages {
+fn read_ages(field: Str, acceleration: Acceleration) -> Ages {
   claim if succeeds { not field.has('s') }
 
   // to_float refuses an S too, but the prover can't reliably show that.
   if field.has('s') { fail Fault.not_an_age }
-  if field.to_float() is some(hours) { return Ages { age: age_of(hours) } }
+  if field.to_float() is some(hours) { return Ages { age: age_of(hours, acceleration) } }
 
   (first, second) = cut_range(field) else fail Fault.not_an_age
   start = without_thousands_commas(first).to_float() else fail Fault.not_a_range
   end = without_thousands_commas(second).to_float() else fail Fault.not_a_range
-  (since, age) = (rounded(start), age_of(end))
+  (since, age) = (in_use(start, acceleration), age_of(end, acceleration))
   if start < 0.0 { fail Fault.age_range }
   if since >= age { fail Fault.range_order }
   Ages { since, age }
@@ -470,10 +479,16 @@ fn cut_range(field: Str) -> (Str, Str)? {
   none
 }
 
-fn age_of(hours: F64) -> Age { Age.of(rounded(hours)) else fail Fault.age_range }
+fn age_of(hours: F64, acceleration: Acceleration) -> Age {
+  used = in_use(hours, acceleration)
+  if used > 100_000_000 and acceleration > 1.0 { fail Fault.heated_too_far }
+  Age.of(used) else fail Fault.age_range
+}
 
-fn rounded(hours: F64) -> Hours {
-  Hours.units((hours * 1000.0).round().to_int() else fail Fault.age_range)
+// The hours are only rounded once they've been multiplied.
+fn in_use(hours: F64, acceleration: Acceleration) -> Hours {
+  thousandths = (hours_of_use(hours, acceleration) * 1000.0).round()
+  Hours.units(thousandths.to_int() else fail Fault.age_range)
 }
 
 fn ending_named(field: Field, style: Style) -> Ending? {
