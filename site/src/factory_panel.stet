@@ -2,6 +2,7 @@
 import ./field { Limits, NumberField, acceleration_limits }
 import ./rules/burn_in { Factory }
 import ./state
+import ./temperatures_dialog { TemperaturesButton, TemperaturesDialog, WorkedOut }
 
 table Fact     | label: Str                | unit: Str         | tip: Str {
   warranty     | "Warranty"                | "h of use"        | "A year of running day and night is 8,760 hours."
@@ -23,21 +24,49 @@ table limits_of(fact: Fact) -> Limits {
 }
 
 pub view FactoryPanel() {
+  var is_working_out = false
+
   <section class="panel" id="factory">
     <header><h2>"Your factory"</h2></header>
     <div class="factory-fields">
       for fact in Fact.all {
-        <NumberField
-          label={fact.label}
-          unit={fact.unit}
-          tip={fact.tip}
-          number={fact.get(state.factory)}
-          limits={limits_of(fact)}
-          on.enter={state.change(study => fact.set(edit study.factory, value))}
-        />
+        if fact == :acceleration {
+          <div class="heat-field">
+            <FactField fact={fact}/>
+            <TemperaturesButton place="the oven" on.open={@is_working_out = true}/>
+          </div>
+        } else {
+          <FactField fact={fact}/>
+        }
       }
     </div>
   </section>
+  if @is_working_out {
+    <TemperaturesDialog
+      place="the oven"
+      known={state.study.aging}
+      on.fill={fill_acceleration(value)}
+      on.close={@is_working_out = false}
+    />
+  }
+}
+
+fn fill_acceleration(worked_out: WorkedOut) {
+  state.change(study => {
+    study.factory.acceleration = worked_out.acceleration
+    study.aging = worked_out.aging
+  })
+}
+
+view FactField(fact: Fact) {
+  <NumberField
+    label={fact.label}
+    unit={fact.unit}
+    tip={fact.tip}
+    number={fact.get(state.factory)}
+    limits={limits_of(fact)}
+    on.enter={state.change(study => fact.set(edit study.factory, value))}
+  />
 }
 
 fn Fact.get(self, factory: Factory) -> F64 {

@@ -39,8 +39,12 @@ view Labeled(label: Str, unit: Str, tip: Str? = none, children: view()) {
   </label>
 }
 
+pub fn read_number(text: Str) -> F64? {
+  without_thousands_commas(text.trim().replace("−", "-")).to_float()
+}
+
 pub fn Limits.read(self, text: Str) -> F64? {
-  number = try without_thousands_commas(text.trim()).to_float()
+  number = try read_number(text)
   if @low <= number <= @high and (not @is_whole or number == number.round()) {
     number
   } else {

@@ -4,21 +4,31 @@ import uploads
 import extra/code_view
 import widgets/dialog
 import ./field { DraftField, acceleration_limits }
+import ./figures
 import ./rules/fit { refit }
+import ./rules/heat { Aging }
 import ./rules/life_table { tabulate }
 import ./rules/reading { Reading, read_records }
 import ./rules/records { tally }
 import ./state
+import ./temperatures_dialog { TemperaturesButton, TemperaturesDialog, WorkedOut }
 
 const problems_listed = 3
 
-pub data Draft { title: Text = "", records: Text = "", acceleration: Text = "1" }
+// There's only `aging` once the factor has been worked out from temperatures.
+pub data Draft {
+  title: Text = "",
+  records: Text = "",
+  acceleration: Text = "1",
+  aging: Aging? = none,
+}
 
 // A click outside doesn't close this dialog, since that would lose what's been typed.
 pub view RecordsDialog(start: Draft, on.close) {
   var draft = start
   var refits = true
   var notice = ""
+  var is_working_out = false
   live acceleration = acceleration_limits.read(@draft.acceleration)
   live reading = read_records(@draft.records, acceleration: @acceleration else 1.0)
   live is_usable =
@@ -64,6 +74,11 @@ pub view RecordsDialog(start: Draft, on.close) {
     @draft.records = text else return
   }
 
+  fn fill_acceleration(worked_out: WorkedOut) {
+    @draft.acceleration = figures.exact(worked_out.acceleration)
+    @draft.aging = worked_out.aging
+  }
+
   fn use_records() {
     if not @is_usable { return }
     factor = @acceleration else return
@@ -71,6 +86,7 @@ pub view RecordsDialog(start: Draft, on.close) {
       study.title = if @draft.title.is_blank() { "Your records" } else { @draft.title.trim() }
       study.records = copy @draft.records
       study.test_acceleration = factor
+      if @draft.aging is not none { study.aging = @draft.aging }
       if @refits { study.curve = refit(study.curve, tabulate(@reading.records)) }
     })
 
@@ -88,7 +104,10 @@ pub view RecordsDialog(start: Draft, on.close) {
         <label>
           "Name" <input placeholder="Your records" maxlength="60" value={edit @draft.title}/>
         </label>
-        <DraftField label="The test aged parts" unit="× faster" text={edit @draft.acceleration}/>
+        <div class="heat-field">
+          <DraftField label="The test aged parts" unit="× faster" text={edit @draft.acceleration}/>
+          <TemperaturesButton place="the test" on.open={@is_working_out = true}/>
+        </div>
       </div>
       <div class="records-entry" on.keydown.escape={leave_field(event)}>
         <div>
@@ -131,6 +150,14 @@ pub view RecordsDialog(start: Draft, on.close) {
       </footer>
     </form>
   </dialog.AlertDialog>
+  if @is_working_out {
+    <TemperaturesDialog
+      place="the test"
+      known={if @draft.aging is none { state.study.aging } else { @draft.aging }}
+      on.fill={fill_acceleration(value)}
+      on.close={@is_working_out = false}
+    />
+  }
 }
 
 view Help(children: view()) {

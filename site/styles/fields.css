@@ -22,6 +22,13 @@
   gap: 0.75rem;
 }
 
+.heat-field { display: flex; flex-wrap: wrap; align-items: end; gap: 0.25rem 0.75rem }
+.heat-field .number-field { flex: 1 1 9.5rem }
+.heat-field button { flex: 1 1 9.5rem }
+.factory-fields .heat-field { grid-column: 1 / -1 }
+
+.temperatures-dialog [role=status] { min-height: 2lh; margin: 0 }
+
 .number-field .input > span { white-space: nowrap }
 
 .causes { display: flex; flex-wrap: wrap; gap: 0.75rem 1.25rem }

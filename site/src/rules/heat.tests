@@ -51,3 +51,27 @@ test "a line is refused if the factor takes it past 100,000,000 hours" {
   expect problems.map(it => (it.line, it.fault))
     == [(1, Fault.heated_too_far), (3, :heated_too_far)]
 }
+
+fn factor(use_celsius: F64, hot_celsius: F64, activation_energy: F64) -> F64 {
+  Aging { use_celsius, activation_energy }.acceleration_at(hot_celsius)
+}
+
+// Unrounded, as worked out in Python, the last three are 1,041.7, 10,003.7 and 0.99992.
+test "temperatures give a factor of three digits, which is judged as if it were typed" {
+  expect factor(55.0, 105.0, 0.7) == 26.4 and factor(55.0, 125.0, 0.7) == 77.6
+  expect factor(55.0, 55.0, 0.7) == 1.0 and factor(55.0, 55.0, 1e308) == 1.0
+  expect factor(-40.0, 85.0, 0.4) == 1040.0
+  expect factor(55.0, 125.0, 1.48145) == 10_000.0 and factor(55.0, 54.999, 0.7) == 1.0
+}
+
+test "temperatures that can't be, or that give a factor outside the limits, are refused" {
+  expect factor(55.0, 40.0, 0.7) fails Refusal.too_slow
+  expect factor(55.0, -273.0, 0.7) fails Refusal.too_slow
+  expect factor(25.0, 200.0, 1.1) fails Refusal.too_fast
+  expect factor(-273.0, 200.0, 1.1) fails Refusal.too_fast
+  expect factor(55.0, 105.0, 0.0) fails Refusal.no_energy
+  expect factor(105.0, 55.0, -0.7) fails Refusal.no_energy
+  expect factor(-274.0, 105.0, 0.7) fails Refusal.too_cold
+  expect factor(-273.15, -273.15, 0.7) fails Refusal.too_cold
+  expect factor(55.0, -1e9, 0.1) fails Refusal.too_cold
+}

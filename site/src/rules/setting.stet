@@ -1,5 +1,6 @@
 // The six numbers that shape a curve, as one list, for code that moves them about.
 import ./curve { Cause, Curve }
+import ./digits { to_three_digits }
 
 pub table Setting | cause: Cause | low: F64 | high: F64 {
   weak_percent    | :early       | 1e-6     | 90.0
@@ -41,10 +42,7 @@ pub fn set(edit curve: Curve, setting: Setting, wanted: F64) {
 pub fn set_rounded(edit curve: Curve, setting: Setting, wanted: F64) {
   claim curve.has_causes_of(old curve)
 
-  value = wanted.clamp(setting.low, setting.high)
-  exponent = value.log10().floor().to_int() else return
-  digits = (value / 10.0.powi(exponent - 2)).round().to_int() else return
-  set(edit curve, setting, F64.from_decimal(digits, exponent - 2))
+  set(edit curve, setting, to_three_digits(wanted.clamp(setting.low, setting.high)))
 }
 
 test "any number leaves a setting in its range, and the others alone" (

@@ -2,6 +2,7 @@
 import json { Json }
 import ./burn_in { Acceleration, Factory }
 import ./curve { Curve }
+import ./heat { Aging }
 
 // The records are kept as they were pasted, comments and all, so that they can be edited again.
 // They're in the test's own hours, each of which counts as `test_acceleration` hours of normal use.
@@ -12,4 +13,7 @@ pub data Study is Json {
   curve: Curve,
   factory: Factory,
   burn_in_hours: Size,
+
+  // What was last used to work out a factor from temperatures.
+  aging: Aging? = none,
 }
