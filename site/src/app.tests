@@ -47,7 +47,9 @@ test "the page still works if nothing can be saved" {
 test "every example fits a phone and a small laptop" {
   tab = open_tab("/")
   tab.resize(each(340, 1024), 800)
-  for example in ["Laser diodes", "Sensor chips", "Cooling fans", "Power supplies"] {
+  for example in [
+    "Laser diodes", "Sensor chips", "Cooling fans", "Motor drives", "Power supplies",
+  ] {
     tab.click("Examples")
     tab.click(example)
     expect not tab.overflows_horizontally(css("html"))
@@ -64,7 +66,15 @@ test "odd records still give six panels with real numbers in them" {
   tab = open_tab("/")
   use_records(
     tab,
-    each("0.001", "100000000 F 1000000000", "7 F 50", "0.001 F\n100000000 S 1000000000"),
+    each(
+      "0.001",
+      "100000000 F 1000000000",
+      "7 F 50",
+      "0.001 F\n100000000 S 1000000000",
+      "0-0.001 F",
+      "0-100000000 F 1000000000",
+      "0-0.001 F 9\n99999999.999-100000000 F 1000000000",
+    ),
   )
   tab.hover("Move the burn-in along the curve")
   tab.pointer_down()

@@ -127,3 +127,18 @@ test "a study that was saved before tests had a factor opens with a factor of 1"
   tab.click("Edit")
   expect tab.value(factor) == "1"
 }
+
+test "the fifth example has ranges and heat, and the first takes its factor away again" {
+  tab = open_tab("/")
+  tab.click("Examples")
+  tab.click("Motor drives")
+  expect tab.texts(css(".records-bar .badge")) == ["Aged 40× faster"]
+  expect column(tab, 1).last() == "40,000" and tab.has_text(css(".agreement"), "agrees")
+  tab.click("Edit")
+  expect tab.value("Lifetimes").starts_with("0-12 F") and tab.value(factor) == "40"
+  tab.click("Cancel")
+
+  tab.click("Examples")
+  tab.click("Power supplies")
+  expect tab.count(css(".records-bar .badge")) == 0 and column(tab, 1)[0] == "1"
+}

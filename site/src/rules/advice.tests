@@ -1,9 +1,10 @@
 // Goes the whole way from pasted records, through the fit, to the advice.
 import random
 import ./burn_in { Factory, Plan }
+import ./examples { Example }
 import ./fit { fit }
 import ./samples { bathtub, factory, only, rows_of }
-import ./simulation { Rack, simulate_test }
+import ./simulation { HotTest, Rack, simulate_readouts, simulate_test }
 import ./spans { shows_fall }
 
 // At these prices, even faint early failures in a fit earn a burn-in.
@@ -187,4 +188,20 @@ test "records with weak parts in them do get a burn-in, at ordinary prices too" 
   text = simulate_test(bathtub, [Rack { parts: 200, hours: 45_000 }], each(0..10))
   curve = fit(rows_of(text)) else panic("the records have failures")
   expect gets_burn_in(text) and Plan(curve, factory).advice.hours() > 0
+}
+
+test "readouts of hot power supplies get advice that costs little more than the cheapest" {
+  set_time_limit(120s)
+  study = Example.power_supplies.study()
+  hot = HotTest { parts: 231, readouts: [24, 48, 168, 500, 1000], acceleration: 25.0 }
+  advised = List
+    .filled_by(100, seed => {
+      rows = rows_of(simulate_readouts(study.curve, hot, seed), acceleration: 25.0)
+      Plan(fit(rows) else panic("the records have failures"), study.factory).advice.hours()
+    })
+    .sorted()
+
+  truth = Plan(study.curve, study.factory)
+  waste = advised.sum(hours => truth.after(hours).bill.total() - truth.after(35).bill.total())
+  expect 30 <= advised[49] and advised[50] <= 48 and waste / 100 < 10_000
 }

@@ -1,7 +1,7 @@
 // Studies to start from. Each one's records are simulated from the curve that it starts with.
 import ./burn_in { Factory }
 import ./curve { Curve, EarlyFailures, RandomFailures, WearOut }
-import ./simulation { Rack, simulate_test }
+import ./simulation { HotTest, Rack, simulate_readouts, simulate_test }
 import ./study { Study }
 
 pub table Example | title: Str       | lesson: Str {
@@ -9,21 +9,30 @@ pub table Example | title: Str       | lesson: Str {
   laser_diodes    | "Laser diodes"   | "A short life, which burn-in eats into"
   sensor_chips    | "Sensor chips"   | "A short test that nearly all survive"
   cooling_fans    | "Cooling fans"   | "Nothing but wear-out"
+  motor_drives    | "Motor drives"   | "A hot test, checked at readouts"
 }
 
-data Recipe { curve: Curve, racks: List<Rack>, factory: Factory, seed: Int }
+type Trial = watched(List<Rack>) | read_out(HotTest)
+data Recipe { curve: Curve, trial: Trial, factory: Factory, seed: Int }
 
 pub fn Example.study(self) -> Study {
-  Recipe { curve, racks, factory, seed } = match self {
+  Recipe { curve, trial, factory, seed } = match self {
     :power_supplies => power_supplies()
     :laser_diodes => laser_diodes()
     :sensor_chips => sensor_chips()
     :cooling_fans => cooling_fans()
+    :motor_drives => motor_drives()
+  }
+
+  (records, test_acceleration) = match trial {
+    :watched(racks) => (simulate_test(curve, racks, seed), 1.0)
+    :read_out(hot) => (simulate_readouts(curve, hot, seed), hot.acceleration)
   }
 
   Study {
     title: "{@title} (simulated)",
-    records: simulate_test(curve, racks, seed),
+    records,
+    test_acceleration,
     curve,
     factory,
     burn_in_hours: 8,
@@ -53,7 +62,7 @@ fn power_supplies() -> Recipe {
     Rack { parts: 250, hours: 36_000 },
     Rack { parts: 150, hours: 72_000 },
   ]
-  Recipe { curve: usual_curve, racks, factory: usual_factory, seed: 6 }
+  Recipe { curve: usual_curve, trial: :watched(racks), factory: usual_factory, seed: 6 }
 }
 
 fn laser_diodes() -> Recipe {
@@ -71,7 +80,7 @@ fn laser_diodes() -> Recipe {
     return_price: 900.0,
   }
 
-  Recipe { curve, racks, factory, seed: 0 }
+  Recipe { curve, trial: :watched(racks), factory, seed: 0 }
 }
 
 fn sensor_chips() -> Recipe {
@@ -87,7 +96,7 @@ fn sensor_chips() -> Recipe {
     return_price: 150.0,
   }
 
-  Recipe { curve, racks, factory, seed: 1 }
+  Recipe { curve, trial: :watched(racks), factory, seed: 1 }
 }
 
 fn cooling_fans() -> Recipe {
@@ -97,5 +106,18 @@ fn cooling_fans() -> Recipe {
   curve.switch(:random, false)
   racks = [Rack { parts: 40, hours: 25_000 }, Rack { parts: 80, hours: 60_000 }]
   factory = Factory { ..usual_factory, oven_price: 0.01, part_price: 12.0, return_price: 90.0 }
-  Recipe { curve, racks, factory, seed: 1 }
+  Recipe { curve, trial: :watched(racks), factory, seed: 1 }
+}
+
+// The test ran hotter than the oven does.
+fn motor_drives() -> Recipe {
+  curve = Curve {
+    early: EarlyFailures { percent: 7.0, life: 900.0, shape: 0.7 },
+    random: RandomFailures { per_million_hours: 2.0 },
+    wear_out: WearOut { life: 55_000.0, shape: 4.5 },
+  }
+
+  hot = HotTest { parts: 600, readouts: [12, 24, 48, 168, 500, 750, 1000], acceleration: 40.0 }
+  factory = Factory { ..usual_factory, part_price: 90.0, return_price: 700.0 }
+  Recipe { curve, trial: :read_out(hot), factory, seed: 1 }
 }

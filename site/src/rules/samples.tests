@@ -1,6 +1,6 @@
 // Values that several files' tests share.
 import random
-import ./burn_in { Factory }
+import ./burn_in { Acceleration, Factory }
 import ./curve { Cause, Curve, EarlyFailures, RandomFailures, WearOut }
 import ./life_table { Row, tabulate }
 import ./reading { read_records }
@@ -32,8 +32,8 @@ pub fn only(cause: Cause) -> Curve {
   curve
 }
 
-pub fn rows_of(text: Str) -> List<Row> {
-  reading = read_records(text)
+pub fn rows_of(text: Str, acceleration: Acceleration = 1.0) -> List<Row> {
+  reading = read_records(text, acceleration: acceleration)
   if not reading.problems.is_empty() { panic("the test's records can't be read") }
   tabulate(reading.records)
 }

@@ -1,5 +1,6 @@
 // Makes up the records of a life test, for parts that follow a known curve.
 import random
+import ./burn_in { Acceleration }
 import ./curve { Curve }
 
 // Some parts that were put on test together, and taken off after `hours`.
@@ -28,6 +29,23 @@ pub fn simulate_test(curve: Curve, racks: [Rack], seed: Int) -> Text {
 
   lines.sort_by(line => line.0)
   lines.map(line => line.1).join("\n")
+}
+
+// Some parts that were aged `acceleration` times faster, and only checked at these readouts.
+pub data HotTest { parts: Size, readouts: List<Int>, acceleration: Acceleration }
+
+// The records are in the test's own hours.
+pub fn simulate_readouts(curve: Curve, hot: HotTest, seed: Int) -> Text {
+  var rng = random.new(seed), lines = List<Text>(), working: Int = hot.parts, before = 0
+  for readout in hot.readouts {
+    chance = curve.failing(F64(before) * hot.acceleration, F64(readout) * hot.acceleration)
+    failed = List.filled_by(working, _ => rng.float()).count(draw => draw < chance)
+    if failed > 0 { lines.push("{before}-{readout} F {failed}") }
+    (working, before) = (working - failed, readout)
+  }
+
+  if working > 0 { lines.push("{before} S {working}") }
+  lines.join("\n")
 }
 
 fn age_at_hazard(curve: Curve, hazard: F64, latest: F64) -> F64 {
