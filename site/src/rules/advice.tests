@@ -194,9 +194,10 @@ test "readouts of hot power supplies get advice that costs little more than the 
   set_time_limit(120s)
   study = Example.power_supplies.study()
   hot = HotTest { parts: 231, readouts: [24, 48, 168, 500, 1000], acceleration: 25.0 }
+  first_seed = each(0, 100, 200)
   advised = List
     .filled_by(100, seed => {
-      rows = rows_of(simulate_readouts(study.curve, hot, seed), acceleration: 25.0)
+      rows = rows_of(simulate_readouts(study.curve, hot, first_seed + seed), acceleration: 25.0)
       Plan(fit(rows) else panic("the records have failures"), study.factory).advice.hours()
     })
     .sorted()

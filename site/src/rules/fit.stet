@@ -11,6 +11,12 @@ import ./spans { shows_fall, shows_rise_again }
 // Tests that ended within this ratio of each other are pooled, which bounds the work on long lists.
 const pool_width = 1.02
 
+// Wear-out that's all in the last range fits a little better for every step toward a sheer wall,
+// which would have every part dead just after the test. So with ranges, a search counts this much
+// misfit for each step of the wear shape's logarithm. That's too little to move a shape that the
+// records show.
+const steepness_price = 0.25
+
 const mixes: List<List<Cause>> = [
   [:random],
   [:wear_out],
@@ -24,7 +30,7 @@ const mixes: List<List<Cause>> = [
 // Parts whose tests ended in the same way, at about this age. With `since`, they were found at an
 // inspection, and failed somewhere between that age and this one.
 data Pool { age: F64, parts: Int, since: F64? = none }
-data Evidence { failed: List<Pool>, survived: List<Pool>, least_early_life: F64 }
+data Evidence { failed: List<Pool>, survived: List<Pool>, least_early_life: F64, has_ranges: Bool }
 data Candidate { curve: Curve, misfit: F64 }
 
 // Records with no failures favor no curve at all, and the answer for them is none.
@@ -110,6 +116,7 @@ fn evidence_in(rows: [Row]) -> Evidence {
     failed: pooled(rows, :failed) + ranged,
     survived: pooled(rows, :survived),
     least_early_life: if unwatched_until(rows) is some(end) { in_hours(end) / 4.0 } else { 0.0 },
+    has_ranges: not ranged.is_empty(),
   }
 }
 
@@ -163,6 +170,14 @@ fn Pool.surprise(self, curve: Curve) -> F64 {
 // long a burn-in.
 fn Evidence.price(self, each: Setting) -> F64 {
   if each.cause == :random { 0.25 } else { max(@failures().ln() / 2.0, 1.5) }
+}
+
+fn Evidence.steepness(self, curve: Curve) -> F64 {
+  if @has_ranges and curve.wear_out.is_on {
+    steepness_price * curve.wear_out.shape.ln()
+  } else {
+    0.0
+  }
 }
 
 fn in_use(curve: Curve) -> List<Setting> { Setting.all.filter(it => curve.has(it.cause)) }
@@ -219,13 +234,13 @@ fn improve(start: Curve, evidence: Evidence) -> Candidate {
   settings = in_use(start)
   logarithms = settings.map(it => setting.get(start, it).ln())
   best = simplex.minimize(logarithms, -0.4, point => {
-    evidence.misfit(moved(start, settings, point, evidence.least_early_life))
+    curve = moved(start, settings, point, evidence.least_early_life)
+    evidence.misfit(curve) + evidence.steepness(curve)
   })
 
-  Candidate {
-    curve: moved(start, settings, best.point, evidence.least_early_life),
-    misfit: best.cost,
-  }
+  curve = moved(start, settings, best.point, evidence.least_early_life)
+
+  Candidate { misfit: best.cost - evidence.steepness(curve), curve }
 }
 
 fn moved(start: Curve, settings: [Setting], logarithms: [F64], least_early_life: F64) -> Curve {

@@ -301,3 +301,16 @@ test "weak parts that outlive the first readout get their own life" {
   curve = fitted("{lines.join("\n")}\n5000 S {(1e5 * bathtub.survival(5000.0)).to_fixed(0)}")
   expect curve.early.life.is_near(100.0, 3.0) and curve.early.percent.is_near(10.0, 0.2)
 }
+
+// The first has 10 of its 217 good parts fail in the last range. A shape of 30 would fail three
+// times as many more in the next 5% of its hours.
+test "wear-out that's all in the last range isn't taken for a sheer wall" {
+  curve = fitted(each("0-600 F 14\n12500-25000 F 10\n25000 S 207", "12500-25000 F 50\n25000 S 167"))
+  expect curve.has(:wear_out) and 4.0 <= curve.wear_out.shape <= 12.0
+}
+
+// The records are the failures to expect of 100 parts with a life of 1,000 hours and a shape of 20.
+test "a steep wall that the ranges do show is kept" {
+  curve = fitted("800-850 F 4\n850-900 F 8\n900-950 F 18\n950-1000 F 33\n1000-1050 F 30\n1050 S 7")
+  expect curve.wear_out.life.is_near(1000.0, 5.0) and curve.wear_out.shape.is_near(20.0, 1.0)
+}
