@@ -162,29 +162,39 @@ pub view RecordsDialog(start: Draft, on.close) {
 
 view Help(children: view()) {
   <div class="records-help">
-    <p>
-      "Put an age on each line, in the test's own hours. If it ran hot, say above how much faster it aged the parts, and each age is multiplied by that."
-    </p>
+    <p>"Put an age on each line, in the test's own hours."</p>
     <dl>
       <dt><code>"120 F"</code></dt><dd>"failed at 120 hours"</dd>
+      <dt><code>"24-168 F"</code></dt><dd>"worked at 24 hours, and had failed by 168"</dd>
       <dt><code>"5000 S"</code></dt><dd>"still working when its test ended at 5,000"</dd>
       <dt><code>"5000 S 40"</code></dt><dd>"40 parts like that"</dd>
     </dl>
+    <p>
+      "If the test ran hot, say above how much faster it aged the parts. At 25×, its 24 hours count as 600 hours of use."
+    </p>
     <p>"Columns from a spreadsheet work too, as does a plain list with a + after each survivor."</p>
-    <p>"A # and a space begin a remark, which is ignored. Every age then needs its F, S or +."</p>
-    <ul aria-label="Limits">
-      <li>"With no heading, the columns are taken as age, F or S, and parts."</li>
-      <li>
-        "An age alone is a failure. A heading has to call the ages Hours, Time or Age. One such as Good hours won't make them survivors."
-      </li>
-      <li>"Write decimals with a point. Beside a tab, 1,500 is 1500."</li>
-      <li>
-        "Failures that only share an age are taken as exact, which can hide weak parts. A fit can also miss slight wear-out."
-      </li>
-      <li>
-        "A paste or an example replaces the records in use. Undo brings them back, but only until a reload."
-      </li>
-    </ul>
+    <details>
+      <summary>"Limits"</summary>
+      <ul aria-label="Limits">
+        <li>"With no heading, the columns are taken as age, F or S, and parts."</li>
+        <li>
+          "An age alone is a failure. A heading has to call the ages Hours, Time or Age. One such as Good hours won't make them survivors."
+        </li>
+        <li>
+          "A # and a space begin a remark, which is ignored. Every age then needs its F, S or +."
+        </li>
+        <li>"Write decimals with a point. Beside a tab, 1,500 is 1500."</li>
+        <li>
+          "A range has no spaces, and may start at 0. The life table has its parts fail at its end, which flatters survival between readouts."
+        </li>
+        <li>
+          "Failures that only share an age are taken as exact, which can hide weak parts, so give them a range. A fit can also miss slight wear-out, or a change inside a wide range."
+        </li>
+        <li>
+          "A paste or an example replaces the records in use. Undo brings them back, but only until a reload."
+        </li>
+      </ul>
+    </details>
     children()
   </div>
 }

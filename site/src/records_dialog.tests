@@ -28,9 +28,15 @@ test "pasted records are counted, fitted and kept, and Undo brings the last ones
   expect counts(tab) == ["800", "211", "589"] and tab.value("Weak parts") == "6"
 }
 
-test "the help gives the limits of what's read" {
+test "the help explains ranges and heat, and gives the limits of what's read when it's asked" {
   tab = open_tab("/")
   tab.click("Paste your records")
+  expect tab.is_visible("worked at 24 hours, and had failed by 168")
+  expect tab.has_text(css(".records-help"), "At 25×, its 24 hours count as 600 hours of use.")
+  expect not tab.screen().contains("With no heading")
+
+  tab.click("Limits")
+  expect tab.screen().contains("With no heading")
   for limit in [
     "With no heading, the columns are taken as age, F or S, and parts.",
     "An age alone is a failure.",
@@ -38,7 +44,8 @@ test "the help gives the limits of what's read" {
     "A heading has to call the ages Hours",
     "Write decimals with a point.",
     "Failures that only share an age are taken as exact",
-    "A fit can also miss slight wear-out.",
+    "A fit can also miss slight wear-out, or a change inside a wide range.",
+    "flatters survival between readouts",
     "Undo brings them back, but only until a reload.",
   ] {
     expect tab.has_text(css(".records-help"), limit)

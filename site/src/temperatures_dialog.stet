@@ -11,12 +11,7 @@ pub data WorkedOut { acceleration: Acceleration, aging: Aging }
 type Answer = incomplete | refused(Text) | found(WorkedOut)
 
 pub view TemperaturesButton(place: Str, on.open) {
-  <button
-    type="button"
-    class="ghost"
-    aria-label="From temperatures, for {place}"
-    on.click={on.open()}
-  >
+  <button type="button" aria-label="From temperatures, for {place}" on.click={on.open()}>
     <Icon name={icons.thermometer}/>"From temperatures"
   </button>
 }

@@ -72,6 +72,7 @@
 }
 
 .records-help dl { display: grid; grid-template-columns: auto 1fr; gap: 0.3rem 0.75rem }
+.records-help details { justify-self: stretch }
 .records-help ul { padding-inline-start: 1.1rem }
 .records-help :is(p, dl, dt, dd, ul, li), .findings p { margin: 0 }
 .findings { min-height: 2lh; margin-block-start: 0.75rem; font-size: 0.9rem }
