@@ -108,6 +108,15 @@ test "ten thousand lines are all counted, and the curve can still be dragged" {
   expect tab.has_text(css(".agreement"), "Too high")
 }
 
+test "ten thousand different ranges are all counted and fitted" {
+  set_time_limit(120s)
+  tab = open_tab("/")
+  lines = List.filled_by(10_000, index => "{index * 7}-{index * 7 + 1 + index % 50} F")
+  use_records(tab, "{lines.join("\n")}\n71000 S 990000")
+  expect tab.texts(css(".tally strong")) == ["1,000,000", "10,000", "990,000"]
+  expect tab.has_text(css(".agreement"), "agrees") and tab.value("Per million hours") == "0.142"
+}
+
 test "random use never breaks the page" {
   set_time_limit(120s)
   open_tab("/").run_random_steps(80)

@@ -17,6 +17,9 @@ const pool_width = 1.02
 // records show.
 const steepness_price = 0.25
 
+// With more ranges than this, the long search is made on a sketch of them.
+const most_ranges = 200
+
 const mixes: List<List<Cause>> = [
   [:random],
   [:wear_out],
@@ -30,7 +33,7 @@ const mixes: List<List<Cause>> = [
 // Parts whose tests ended in the same way, at about this age. With `since`, they were found at an
 // inspection, and failed somewhere between that age and this one.
 data Pool { age: F64, parts: Int, since: F64? = none }
-data Evidence { failed: List<Pool>, survived: List<Pool>, least_early_life: F64, has_ranges: Bool }
+data Evidence { failed: List<Pool>, survived: List<Pool>, least_early_life: F64, ranges: Size }
 data Candidate { curve: Curve, misfit: F64 }
 
 // Records with no failures favor no curve at all, and the answer for them is none.
@@ -70,15 +73,17 @@ fn likeliest(rows: [Row]) -> Curve? {
 
   // In the same way, a steep wall would explain a few failures that were found late in a test.
   stays_low = falls and not shows_rise_again(rows)
+  needs_sketch = evidence.ranges > most_ranges
+  searched = if needs_sketch { evidence.sketch() } else { copy evidence }
   var candidates = List<Candidate>()
   for causes in mixes {
     if causes.has(:early) and not falls { continue }
     if causes.has(:wear_out) and stays_low { continue }
-    candidates.push(best_with(causes, evidence))
+    candidates.push(best_with(causes, searched))
   }
 
   best = try candidates.min_by(it => it.misfit + in_use(it.curve).sum(each => evidence.price(each)))
-  best.curve
+  if needs_sketch { improve(best.curve, evidence).curve } else { best.curve }
 }
 
 // The curve that takes the place of `before` when new records are fitted.
@@ -116,7 +121,7 @@ fn evidence_in(rows: [Row]) -> Evidence {
     failed: pooled(rows, :failed) + ranged,
     survived: pooled(rows, :survived),
     least_early_life: if unwatched_until(rows) is some(end) { in_hours(end) / 4.0 } else { 0.0 },
-    has_ranges: not ranged.is_empty(),
+    ranges: ranged.size,
   }
 }
 
@@ -147,6 +152,30 @@ fn pooled(rows: [Row], ending: Ending) -> List<Pool> {
   pools
 }
 
+// Pools the ranges that have about the same end and the same width on a logarithmic scale. That
+// blurs them, so it's only good for choosing the causes, and for where to start the last search.
+fn Evidence.sketch(self) -> Evidence {
+  var alike = Map<(Int, Int), List<Pool>>()
+  for pool in @failed {
+    since = pool.since else continue
+    (end, width) = (pool.age.ln() * 20.0, (pool.age / since).ln().ln() * 4.0)
+    alike.get_or_insert((end.floor().to_int_clamped(), width.floor().to_int_clamped()), [])
+      .push(pool)
+  }
+
+  ranged = alike.map((_, pools) => {
+    parts = pools.sum(pool => pool.parts)
+    age = pools.sum(pool => F64(pool.parts) * pool.age) / F64(parts)
+    Pool {
+      age,
+      parts,
+      since: pools.sum(pool => F64(pool.parts) * (pool.since else 0.0)) / F64(parts),
+    }
+  })
+
+  Evidence { ..self, failed: @failed.filter(pool => pool.since is none) + ranged }
+}
+
 fn Evidence.failures(self) -> F64 { F64(@failed.sum(pool => pool.parts)) }
 
 // The negative logarithm of the likelihood. Every part had to last as long as it did, but only a
@@ -173,7 +202,7 @@ fn Evidence.price(self, each: Setting) -> F64 {
 }
 
 fn Evidence.steepness(self, curve: Curve) -> F64 {
-  if @has_ranges and curve.wear_out.is_on {
+  if @ranges > 0 and curve.wear_out.is_on {
     steepness_price * curve.wear_out.shape.ln()
   } else {
     0.0

@@ -314,3 +314,26 @@ test "a steep wall that the ranges do show is kept" {
   curve = fitted("800-850 F 4\n850-900 F 8\n900-950 F 18\n950-1000 F 33\n1000-1050 F 30\n1050 S 7")
   expect curve.wear_out.life.is_near(1000.0, 5.0) and curve.wear_out.shape.is_near(20.0, 1.0)
 }
+
+// Each part was read at its own times, so that no two ranges are the same.
+test "a sketch of many ranges leads to the fit that a search of them all finds" {
+  set_time_limit(120s)
+  gap = each(0.01, 0.5)
+  var rng = random.new(1)
+  exact = read_records(simulate_test(bathtub, [Rack { parts: 300, hours: 45_000 }], 1)).records
+  rows = tabulate(exact.map(it => {
+    if it.ending == :survived { return it }
+    (before, after) = (1.0 - gap * rng.float(), 1.0 + gap * rng.float())
+    Record {
+      ..it,
+      since: Hours.units((F64(it.age.units) * before).floor().to_int_clamped()),
+      age: Hours.units((F64(it.age.units) * after).ceil().to_int_clamped()),
+    }
+  }))
+
+  evidence = evidence_in(rows)
+  expect evidence.ranges > most_ranges and evidence.sketch().failures() == evidence.failures()
+  curve = likeliest(rows) else panic("some have failed")
+  expect causes(curve) == Cause.all
+  expect evidence.misfit(curve).is_near(best_with(Cause.all, evidence).misfit, 0.01)
+}
