@@ -247,14 +247,16 @@ fn at_lowest(stretch: [Bounds], ranges: [Range]) -> Exposure {
 
 // Counts all that may have come in a stretch, except in a range that covers its neighbor too. That
 // says nothing of which has the higher rate, and a large lot that was seldom read would drown out
-// the rest. But if survivors left meanwhile, that lot may be all that stayed on test, so it counts.
+// the rest. But if survivors left meanwhile, that lot may be all that stayed on test, which would
+// pass for a fall. So then it counts in the later stretch.
 fn at_highest(stretch: [Bounds], neighbor: [Bounds], ranges: [Range]) -> Exposure {
   ((from, to), beside) = (ages_of(stretch), ages_of(neighbor))
   (start, end) = (min(from, beside.0), max(to, beside.1))
   some_left = stretch.any(it => it.loses_survivors_before(end))
     or neighbor.any(it => it.loses_survivors_before(end))
+  counts_all = some_left and from > start
   ranged = ranges.sum(it => {
-    if it.overlaps(from, to) and (some_left or not it.covers(start, end)) { it.parts } else { 0 }
+    if it.overlaps(from, to) and (counts_all or not it.covers(start, end)) { it.parts } else { 0 }
   })
 
   Exposure {

@@ -200,6 +200,9 @@ test "a large lot that was read only at the end hides neither a fall nor a rise"
   watched = "0-24 F 12\n24-48 F 2\n168-500 F 2\n500-750 F 15\n750-1000 F 50\n1000 S 150"
   rows = rows_of("{watched}\n0-1000 F 810\n1000 S 1500")
   expect shows_fall(rows) and shows_rise_again(rows)
+
+  // A third lot that ends halfway doesn't hide the rise either.
+  expect shows_rise_again(rows_of("{watched}\n0-1000 F 81\n1000 S 150\n0-24 F 12\n500 S 219"))
 }
 
 // Both lots lose a steady 1,000 per million hours.
@@ -228,4 +231,28 @@ test "the rate that's drawn has each range's parts fail evenly over it" (seed: u
 
     expect (span.rate() > 0.0) == has_failures
   }
+}
+
+// The failures to expect of a rate that falls in steps, in lots that were each read at their own
+// times and taken off at their own last readout.
+test "a rate that only falls shows no rise, however its lots' ranges overlap" (seed: u32) {
+  var rng = random.new(seed), lines = List<Text>()
+  floor = 10.0.pow(-6.0 + rng.float() * 3.0)
+  steps = List.filled_by(3, _ => (1000.0.pow(rng.float()), floor * 30.0 * rng.float()))
+  for _ in 0..1 + rng.below(4) {
+    var working = 10.0.pow(3.0 + 3.0 * rng.float()).round(), from = 0.0
+    for to in [12.0, 24.0, 48.0, 96.0, 168.0, 250.0, 500.0, 750.0, 1000.0, 2000.0] {
+      if rng.below(2) == 0 { continue }
+      hazard =
+        floor * (to - from) + steps.sum(((end, more)) => more * max(min(to, end) - from, 0.0))
+      failed = (working * -(-hazard).expm1()).round()
+      if failed > 0.0 { lines.push("{from}-{to} F {failed.to_fixed(0)}") }
+      (working, from) = (working - failed, to)
+      if rng.below(8) == 0 { break }
+    }
+
+    if working > 0.0 and from > 0.0 { lines.push("{from} S {working.to_fixed(0)}") }
+  }
+
+  expect not shows_rise_again(rows_of(lines.join("\n")))
 }
