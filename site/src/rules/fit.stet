@@ -1,6 +1,6 @@
 // Finds the curve under which the records are likeliest. A cause is only kept if it explains enough
 // to pay for its settings, so noise in the records doesn't turn into a case for burn-in.
-import ./curve { Cause, Curve, EarlyFailures, RandomFailures, WearOut, million }
+import ./curve { Cause, Curve, EarlyFailures, Life, RandomFailures, WearOut, million }
 import ./life_table { Row, ranges_in, unwatched_until }
 import ./ranges { Range }
 import ./records { Ending, in_hours }
@@ -33,7 +33,7 @@ const mixes: List<List<Cause>> = [
 // Parts whose tests ended in the same way, at about this age. With `since`, they were found at an
 // inspection, and failed somewhere between that age and this one.
 data Pool { age: F64, parts: Int, since: F64? = none }
-data Evidence { failed: List<Pool>, survived: List<Pool>, least_early_life: F64, ranges: Size }
+data Evidence { failed: List<Pool>, survived: List<Pool>, least_early_life: Life, ranges: Size }
 data Candidate { curve: Curve, misfit: F64 }
 
 // Records with no failures favor no curve at all, and the answer for them is none.
@@ -77,6 +77,8 @@ fn likeliest(rows: [Row]) -> Curve? {
   searched = if needs_sketch { evidence.sketch() } else { copy evidence }
   var candidates = List<Candidate>()
   for causes in mixes {
+    invariant every it in candidates { it.curve.early.life >= searched.least_early_life }
+
     if causes.has(:early) and not falls { continue }
     if causes.has(:wear_out) and stays_low { continue }
     candidates.push(best_with(causes, searched))
@@ -120,7 +122,7 @@ fn evidence_in(rows: [Row]) -> Evidence {
   Evidence {
     failed: pooled(rows, :failed) + ranged,
     survived: pooled(rows, :survived),
-    least_early_life: if unwatched_until(rows) is some(end) { in_hours(end) / 4.0 } else { 0.0 },
+    least_early_life: max(in_hours(unwatched_until(rows) else 0) / 4.0, Setting.early_life.low),
     ranges: ranged.size,
   }
 }
@@ -131,6 +133,10 @@ fn pool_of(range: Range) -> Pool {
 
 // The parts that have a single age.
 fn pooled(rows: [Row], ending: Ending) -> List<Pool> {
+  claim every pool in result { pool.parts > 0 }
+  claim if ending == :failed { result.sum(it => it.parts) == rows.sum(row => row.singles()) }
+  claim if ending == :survived { result.sum(it => it.parts) == rows.sum(row => row.survived) }
+
   var pools = List<Pool>(), pool_end = 0.0, previous = 0.0
   for row in rows {
     (age, parts) = (row.hours(), if ending == :failed { row.singles() } else { row.survived })
@@ -216,6 +222,7 @@ fn in_use(curve: Curve) -> List<Setting> { Setting.all.filter(it => curve.has(it
 fn best_with(causes: [Cause], evidence: Evidence) -> Candidate {
   claim result.curve.early.is_on == causes.has(:early)
   claim result.curve.wear_out.is_on == causes.has(:wear_out)
+  claim result.curve.early.life >= evidence.least_early_life
 
   candidates = [(0.3, 2.5), (0.05, 7.0), (0.6, 5.0)].map(((early_reach, wear_shape)) => {
     var start = first_guess(evidence, early_reach, wear_shape)
@@ -259,6 +266,7 @@ fn first_guess(evidence: Evidence, early_reach: F64, wear_shape: F64) -> Curve {
 // The search is over the settings' logarithms, so that a step means as much to each of them.
 fn improve(start: Curve, evidence: Evidence) -> Candidate {
   claim result.curve.has_causes_of(start)
+  claim result.curve.early.life >= evidence.least_early_life
 
   settings = in_use(start)
   logarithms = settings.map(it => setting.get(start, it).ln())
@@ -272,11 +280,12 @@ fn improve(start: Curve, evidence: Evidence) -> Candidate {
   Candidate { misfit: best.cost - evidence.steepness(curve), curve }
 }
 
-fn moved(start: Curve, settings: [Setting], logarithms: [F64], least_early_life: F64) -> Curve {
+fn moved(start: Curve, settings: [Setting], logarithms: [F64], least_early_life: Life) -> Curve {
   claim result.has_causes_of(start)
+  claim result.early.life >= least_early_life
 
   var curve = start
   for index, each in settings { setting.set(edit curve, each, logarithms[index].exp()) }
-  if curve.early.life < least_early_life { curve.early.life = least_early_life }
+  curve.early.life = max(curve.early.life, least_early_life)
   curve
 }

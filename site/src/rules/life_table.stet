@@ -7,23 +7,30 @@ import ./records { Age, Ending, Hours, Record, in_hours }
 const least_gap = 1.02
 
 // `at_risk` counts the parts that were on test up to this age, including those in this row. Parts
-// that failed in a range are listed at its end, so `ranges` has some or all of those that `failed`.
+// that failed in a range are listed at its end, so `failed` includes the `ranged` parts, which are
+// those in `ranges`.
 pub type Row {
   pub readonly age: Age,
   pub readonly at_risk: Int,
   pub readonly failed: Int,
   pub readonly survived: Int,
+  pub readonly ranged: Int = 0,
   pub readonly ranges: List<Range> = [],
 }
   claim @failed >= 0 and @survived >= 0 and @failed + @survived <= @at_risk
-  claim 0 <= @ranges.sum(it => it.parts) <= @failed
+  claim 0 <= @ranged <= @failed and @ranged == @ranges.sum(it => it.parts)
+  claim every range in @ranges { range.age == @age }
 
 pub fn Row.hours(self) -> F64 { in_hours(@age) }
 
 // The failures that were given a single age, and not a range.
-pub fn Row.singles(self) -> Int { @failed - @ranges.sum(it => it.parts) }
+pub fn Row.singles(self) -> Int { @failed - @ranged }
 
-pub fn ranges_in(rows: [Row]) -> List<Range> { rows.flat_map(row => row.ranges) }
+pub fn ranges_in(rows: [Row]) -> List<Range> {
+  claim result.sum(it => it.parts) == rows.sum(row => row.ranged)
+
+  rows.flat_map(row => row.ranges)
+}
 
 // If any of the table's first failures are in a range from 0, this is that range's end.
 pub fn unwatched_until(rows: [Row]) -> Age? {
@@ -56,6 +63,10 @@ pub spec fn failing_between(records: [Record], since: Hours, age: Age) -> Int {
   records.sum(it => if it.age == age and it.since == since { it.parts } else { 0 })
 }
 
+spec fn starting_at(ranges: [Range], since: Hours) -> Int {
+  ranges.sum(it => if it.since == since { it.parts } else { 0 })
+}
+
 pub fn tabulate(records: [Record]) -> List<Row> {
   claim every i in 1..result.size { result[i - 1].age < result[i].age }
 
@@ -69,8 +80,7 @@ pub fn tabulate(records: [Record]) -> List<Row> {
   // A row keeps the ranges that end at its age, each with just the parts that failed in it.
   claim every row in result {
     every since: Hours {
-      row.ranges.sum(it => if it.since == since and it.age == row.age { it.parts } else { 0 })
-        == failing_between(records, since, row.age)
+      starting_at(row.ranges, since) == failing_between(records, since, row.age)
     }
   }
 
@@ -97,6 +107,12 @@ pub fn tabulate(records: [Record]) -> List<Row> {
     invariant every row in rows { row.at_risk == reaching(sorted, row.age) }
     invariant every row in rows { row.failed == ending_at(sorted[..at], row.age, :failed) }
     invariant every row in rows { row.survived == ending_at(sorted[..at], row.age, :survived) }
+    invariant every row in rows {
+      every since: Hours {
+        starting_at(row.ranges, since) == failing_between(sorted[..at], since, row.age)
+      }
+    }
+
     invariant rows.sum(row => row.failed) == sorted[..at].sum(it => it.parts_that(:failed))
     invariant rows.sum(row => row.survived) == sorted[..at].sum(it => it.parts_that(:survived))
 
@@ -105,23 +121,36 @@ pub fn tabulate(records: [Record]) -> List<Row> {
       rows.push(Row { age: record.age, at_risk: on_test, failed: 0, survived: 0 })
     }
 
-    edit row = rows[rows.size - 1]
-    row.failed += record.parts_that(:failed)
-    row.survived += record.parts_that(:survived)
-    if record.since is some(since) { add_range(edit row.ranges, since, record) }
+    rows[rows.size - 1].add(record)
     on_test -= record.parts
   }
 
   rows
 }
 
-// Equal ranges come together, and are kept as one, so a line for each part costs no more to fit.
-fn add_range(edit ranges: List<Range>, since: Hours, record: Record) {
-  if ranges.is_empty() or ranges[ranges.size - 1].since != since {
-    ranges.push(Range { since, age: record.age, parts: 0 })
+fn Row.add(edit self, record: Record) {
+  proved require record.age == @age and @failed + @survived + record.parts <= @at_risk
+
+  claim @age == old @age and @at_risk == old @at_risk
+  claim @failed == old @failed + record.parts_that(:failed)
+  claim @survived == old @survived + record.parts_that(:survived)
+  claim every since: Hours {
+    starting_at(@ranges, since)
+      == starting_at(old @ranges, since) + if record.since == since { record.parts } else { 0 }
   }
 
-  ranges[ranges.size - 1].parts += record.parts
+  @failed += record.parts_that(:failed)
+  @survived += record.parts_that(:survived)
+
+  start = record.since else return
+  @ranged += record.parts
+
+  // Equal ranges come together, and are kept as one, so a line for each part costs no more to fit.
+  if @ranges.last()?.since == start {
+    @ranges[@ranges.size - 1].parts += record.parts
+  } else {
+    @ranges.push(Range { since: start, age: @age, parts: record.parts })
+  }
 }
 
 // When a row is begun, the parts at risk are those not yet counted, and none has ended at its age.
@@ -133,6 +162,7 @@ proof fn first_of_its_age(sorted: [Record], at: Size) {
   claim reaching(sorted, sorted[at].age) == sorted[at..].sum(it => it.parts)
   claim ending_at(sorted[..at], sorted[at].age, :failed) == 0
   claim ending_at(sorted[..at], sorted[at].age, :survived) == 0
+  claim every since: Hours { failing_between(sorted[..at], since, sorted[at].age) == 0 }
 
   // None of the earlier records reaches this age, and all of the rest do.
   prove reaching(sorted[..at], sorted[at].age) == 0

@@ -32,7 +32,7 @@ test "parts in a range are at risk up to its end and fail there, and equal range
   ]
   expect rows == [
     Row { age: 100, at_risk: 13, failed: 0, survived: 5 },
-    Row { age: 168, at_risk: 8, failed: 8, survived: 0, ranges },
+    Row { age: 168, at_risk: 8, failed: 8, survived: 0, ranged: 7, ranges },
   ]
 }
 

@@ -3,7 +3,7 @@ import ./curve { Curve }
 import ./records { Age, Hours, in_hours }
 
 // These parts were working at the age `since`, and had failed by `age`.
-pub data Range { since: Hours, age: Age, parts: Int }
+pub data Range { since: Hours, age: Age, parts: Int } where 0 <= since < age and parts >= 1
 
 pub fn Range.from(self) -> F64 { in_hours(@since) }
 

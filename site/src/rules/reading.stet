@@ -378,6 +378,14 @@ fn read_record(line: Line, style: Style) -> Record {
       }
   }
 
+  // A record has the ages of its line's first field, and a range is always a failure.
+  claim if succeeds {
+    read_ages(line.fields[0].text.trim_suffix("+"), style.acceleration) returns ages
+      and result.age == ages.age
+      and result.since == ages.since
+      and (ages.since is none or result.ending == :failed)
+  }
+
   // A line is one part unless it gives their number, and a heading has to say that it's that.
   claim if succeeds { line.fields.size <= 3 }
   claim if succeeds {

@@ -112,7 +112,7 @@ fn Span.expected_outside_ranges(self, curve: Curve) -> F64 {
     }
 
     before = now
-    ranged -= row.failed - row.singles()
+    ranged -= row.ranged
     if row.failed > 0 { last_failure = row.hours() }
   }
 
