@@ -469,7 +469,7 @@ fn read_ages(field: Str, acceleration: Acceleration) -> Ages {
   if field.to_float() is some(hours) { return Ages { age: age_of(hours, acceleration) } }
 
   (first, second) = cut_range(field) else fail Fault.not_an_age
-  start = without_thousands_commas(first).to_float() else fail Fault.not_a_range
+  start = without_thousands_commas(first).to_float() else fail Fault.not_an_age
   end = without_thousands_commas(second).to_float() else fail Fault.not_a_range
   (since, age) = (in_use(start, acceleration), age_of(end, acceleration))
   if start < 0.0 { fail Fault.age_range }

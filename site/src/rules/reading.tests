@@ -359,7 +359,8 @@ test "a range is refused unless it's two ages in order, and is marked as failed"
     ("24 -168 F", :unknown_ending),
     ("24- 168 F", :not_a_range),
     ("24- F", :not_a_range),
-    ("–24 F", :not_a_range),
+    ("–24 F", :not_an_age),
+    ("rack-2 F", :not_an_age),
     ("2027-01-09 F", :not_a_range),
     ("1–2–3 F", :not_a_range),
     ("24-+168 F", :stray_plus),
@@ -369,7 +370,7 @@ test "a range is refused unless it's two ages in order, and is marked as failed"
     ("0 F", :age_range),
     ("0-0 F", :age_range),
     ("0-100000001 F", :age_range),
-    ("nan-24 F", :not_a_range),
+    ("nan-24 F", :not_an_age),
   ] {
     expect (line, faults(line)) == (line, [(1, fault)])
   }
@@ -388,5 +389,5 @@ test "a range is under the same rules for headings, commas and counts as an age 
   expect read_records("1,000-1,500\tF\n999.5–1,000.5\tF\t1,200")
     == only([ranged(1000, 1500), ranged(999.5, 1000.5, 1200)])
   expect faults("0-1,5\tF\n0,5-24\tF\n0-1,500;F\n0-1,500 F")
-    == [(1, :not_a_range), (2, :not_a_range), (3, :decimal_comma), (4, :unknown_ending)]
+    == [(1, :not_a_range), (2, :not_an_age), (3, :decimal_comma), (4, :unknown_ending)]
 }
