@@ -115,7 +115,13 @@ fn evidence_in(rows: [Row]) -> Evidence {
 
   // Ranges aren't pooled with anything, which could move a failure outside its own.
   claim every row in rows {
-    every range in row.ranges { result.failed.any(pool => identical(pool, pool_of(range))) }
+    every range in row.ranges {
+      result.failed.any(pool => {
+        pool.parts == range.parts
+          and identical(pool.since, some(in_hours(range.since)))
+          and identical(pool.age, in_hours(range.age))
+      })
+    }
   }
 
   ranged = ranges_in(rows).map(pool_of)
