@@ -4,8 +4,7 @@ import ./curve { Curve }
 import ./life_table { Row, ranges_in }
 import ./ranges { Range, hazard_until_failure }
 
-// A span ends at least this many times later than it starts, or than the last span that ended at a
-// failure does. That keeps the spans few.
+// A span ends at least this many times later than it starts, which keeps the spans few.
 const least_stretch = 1.4
 
 // A gap of this many standard deviations is a mismatch. It's more than the usual 2, since the worst
@@ -25,7 +24,7 @@ pub data Mismatch { from: F64, to: F64, failed: F64, expected: F64 }
 
 // Each span but the last has at least `least_failures`, and ends at a failure. That also suits a
 // test whose failures were only found at a few inspections. But if the next failures are in a range
-// that starts later, a span may end there too, even with none.
+// that starts later, a span may end before it too, even with none.
 pub fn split(rows: [Row], least_failures: Int) -> List<Span> {
   claim result.flat_map(span => span.rows) == rows
 
@@ -36,11 +35,13 @@ pub fn split(rows: [Row], least_failures: Int) -> List<Span> {
     invariant spans.flat_map(span => span.rows) == rows[..start]
 
     for range in row.ranges {
-      is_later = range.from() >= last_failure and range.from() > from * least_stretch
+      // If a narrow range had a span to itself, any failure there would seem unlikely.
+      cut = min(range.from(), range.to() / least_stretch)
+      is_later = cut >= last_failure and cut > from * least_stretch
       if is_later and row.singles() == 0 and (failed == 0 or failed >= least_failures) {
-        end = start + rows[start..index].count(it => it.age <= range.since)
-        spans.push(span_of(from, range.from(), rows[start..end], rows[end].at_risk, ranges))
-        (start, from, failed) = (end, range.from(), 0)
+        end = start + rows[start..index].count(it => it.hours() <= cut)
+        spans.push(span_of(from, cut, rows[start..end], rows[end].at_risk, ranges))
+        (start, from, failed) = (end, cut, 0)
       }
     }
 

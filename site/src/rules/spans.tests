@@ -107,15 +107,15 @@ test "a rise counts though it stops far short of the first hours' rate, or doesn
 test "a span ends where the next failures' range starts, unless they may have come sooner" {
   ends = ["500-1000 F 2", "500-1000 F 2\n1000 F", "0-1000 F\n500-1000 F 2", "20-1000 F"].map(
     late => {
-      split(rows_of("20-24 F 3\n300 S 5\n700 S\n{late}\n1001 S 200"), 1).map(span => span.to)
+      split(rows_of("12-24 F 3\n300 S 5\n700 S\n{late}\n1001 S 200"), 1).map(span => span.to)
     }
   )
 
   expect ends == [
-    [20.0, 24.0, 500.0, 1000.0, 1001.0],
-    [20.0, 24.0, 1000.0, 1001.0],
-    [20.0, 24.0, 500.0, 1000.0, 1001.0],
-    [20.0, 24.0, 1000.0, 1001.0],
+    [12.0, 24.0, 500.0, 1000.0, 1001.0],
+    [12.0, 24.0, 1000.0, 1001.0],
+    [12.0, 24.0, 500.0, 1000.0, 1001.0],
+    [12.0, 24.0, 1000.0, 1001.0],
   ]
 }
 
@@ -171,11 +171,11 @@ test "the verdict doesn't take a lot that was read less often to have failed lat
   expect worst_mismatch(spans, steady(each(800.0, 1250.0))) is not none
 }
 
-test "a curve with the right total is too low where the ranges crowd, even beside a wide one" {
-  wide = each("", "0-1000 F 3\n")
+test "a curve with the right total is too high before the ranges, even beside a wide one" {
+  (wide, share) = each(("", 0.0), ("0-1000 F 3\n", 2.16))
   spans = split(rows_of("{wide}900-1000 F 50\n1000 S 950"), 1)
-  late = worst_mismatch(spans, steady(52.0)) else panic("the quiet hours went unnoticed")
-  expect (late.from, late.to) == (900.0, 1000.0) and late.failed.is_near(50.0, 0.3)
+  quiet = worst_mismatch(spans, steady(52.0)) else panic("the quiet hours went unnoticed")
+  expect (quiet.from, quiet.to) == (0.0, 1000.0 / 1.4) and quiet.failed.is_near(share, 0.01)
 }
 
 test "a range shows a change only if it would wherever in it the parts failed" {
@@ -255,4 +255,11 @@ test "a rate that only falls shows no rise, however its lots' ranges overlap" (s
   }
 
   expect not shows_rise_again(rows_of(lines.join("\n")))
+}
+
+// A span of just that hour would have one failure, where a fair curve expects next to none.
+test "a failure isn't a mismatch or a rise for having been found within the hour" {
+  rows = rows_of("999-1000 F\n8999-9000 F\n29999-30000 F\n40000 S 97")
+  expect worst_mismatch(split(rows, 1), steady(0.75)) is none
+  expect not shows_rise_again(rows_of("0-1 F 20\n999-1000 F\n29999-30000 F\n40000 S 97"))
 }
