@@ -76,7 +76,9 @@ test "odd records still give six panels with real numbers in them" {
       "0-0.001 F 9\n99999999.999-100000000 F 1000000000",
     ),
   )
-  tab.hover("Move the burn-in along the curve")
+
+  // This takes the dot by its lower left, since the early failures' dot may overlap its middle.
+  tab.point_at("Move the burn-in along the curve", 12.0, 24.0)
   tab.pointer_down()
   tab.point_at(css("#rate-chart"), 300.0, 100.0)
   tab.pointer_up()
