@@ -9,18 +9,26 @@ table Fact     | label: Str                | unit: Str         | tip: Str {
   shipped      | "Parts shipped"           | ""                | "Each part that's scrapped is made up by another."
   acceleration | "Heat ages a part"        | "× faster"        | "An hour in the oven counts as this many hours of normal use."
   oven_limit   | "Longest burn-in"         | "h"               | "The cheapest length is sought up to this one."
+  required     | "Required burn-in"        | "h"               | "The least time in the oven that a contract demands, or 0 for none."
   oven_price   | "Cost of the oven"        | "$ per part-hour" | "Power, racks and labor, for one part for one hour."
   part_price   | "Cost of a scrapped part" | "$"               | "What's lost when a part fails in the oven."
   return_price | "Cost of a return"        | "$"               | "Include the replacement, the shipping and the lost goodwill."
 }
 
-table limits_of(fact: Fact) -> Limits {
-  :warranty                    => Limits { low: 1.0, high: 1e6, is_whole: true }
-  :shipped                     => Limits { low: 1000.0, high: 1e8, is_whole: true }
-  :acceleration                => acceleration_limits
-  :oven_limit                  => Limits { low: 1.0, high: 1000.0, is_whole: true }
-  :oven_price                  => Limits { low: 0.0, high: 1e4 }
-  :part_price or :return_price => Limits { low: 0.0, high: 1e7 }
+const clash = "The required burn-in can't exceed the longest burn-in."
+
+fn limits_of(fact: Fact, factory: Factory) -> Limits {
+  (required, longest) = (F64(factory.required_hours), F64(factory.oven_limit))
+  match fact {
+    :warranty => Limits { low: 1.0, high: 1e6, is_whole: true }
+    :shipped => Limits { low: 1000.0, high: 1e8, is_whole: true }
+    :acceleration => acceleration_limits
+    :oven_limit if required == 0.0 => Limits { low: 1.0, high: 1000.0, is_whole: true }
+    :oven_limit => Limits { low: required, high: 1000.0, is_whole: true, reason: clash }
+    :required => Limits { low: 0.0, high: longest, is_whole: true, reason: clash }
+    :oven_price => Limits { low: 0.0, high: 1e4 }
+    :part_price | :return_price => Limits { low: 0.0, high: 1e7 }
+  }
 }
 
 pub view FactoryPanel() {
@@ -64,7 +72,7 @@ view FactField(fact: Fact) {
     unit={fact.unit}
     tip={fact.tip}
     number={fact.get(state.factory)}
-    limits={limits_of(fact)}
+    limits={limits_of(fact, state.factory)}
     on.enter={state.change(study => fact.set(edit study.factory, value))}
   />
 }
@@ -75,6 +83,7 @@ fn Fact.get(self, factory: Factory) -> F64 {
     :shipped => F64(factory.shipped)
     :acceleration => factory.acceleration
     :oven_limit => F64(factory.oven_limit)
+    :required => F64(factory.required_hours)
     :oven_price => factory.oven_price
     :part_price => factory.part_price
     :return_price => factory.return_price
@@ -87,6 +96,7 @@ fn Fact.set(self, edit factory: Factory, number: F64) {
     :shipped => factory.shipped = number.to_int_clamped()
     :acceleration => factory.acceleration = number
     :oven_limit => factory.oven_limit = number.to_int_clamped()
+    :required => factory.required_hours = number.to_int_clamped()
     :oven_price => factory.oven_price = number
     :part_price => factory.part_price = number
     :return_price => factory.return_price = number
@@ -95,7 +105,7 @@ fn Fact.set(self, edit factory: Factory, number: F64) {
 
 test "a factory can hold all that its fields accept" (before: Factory, fact: Fact) {
   var factory = before
-  for number in [limits_of(fact).low, limits_of(fact).high] {
+  for number in [limits_of(fact, before).low, limits_of(fact, before).high] {
     fact.set(edit factory, number)
     expect fact.get(factory) == number
   }

@@ -3,14 +3,15 @@ import widgets/toasts
 import ./figures
 import ./rules/reading { without_thousands_commas }
 
-pub data Limits { low: F64, high: F64, is_whole: Bool = false }
+// `reason` is a sentence that explains a limit which comes from another field.
+pub data Limits { low: F64, high: F64, is_whole: Bool = false, reason: Text = "" }
 
 pub const acceleration_limits = Limits { low: 1.0, high: 1e4 }
 
 pub view NumberField(label: Str, unit: Str, tip: Str, number: F64, limits: Limits, on.enter: F64) {
   fn enter(text: Str) {
     if limits.read(text) is some(entered) { return on.enter(entered) }
-    toasts.show("{label}: enter {limits.describe()}.", kind: :warning)
+    toasts.show("{label}: enter {limits.describe()}. {limits.reason}".trim(), kind: :warning)
   }
 
   <Labeled label={label} unit={unit} tip={tip}>

@@ -10,21 +10,24 @@ part proofs/burn_in
 pub type WarrantyHours = Int where 1 <= it <= 1_000_000
 pub type Acceleration = F64 where 1.0 <= it <= 10_000.0
 pub type OvenLimit = Int where 1 <= it <= 1000
+pub type RequiredHours = Int where 0 <= it <= 1000
 pub type Batch = Int where 1000 <= it <= 100_000_000
 pub type Price = F64 where 0.0 <= it <= 1e7
 pub type HourlyPrice = F64 where 0.0 <= it <= 1e4
 pub type Dollars = Int where 0 <= it <= 1_000_000_000_000_000_000
 
-// An hour in the oven ages a part as much as `acceleration` hours of normal use.
+// An hour in the oven ages a part as much as `acceleration` hours of normal use. A customer
+// demands at least `required_hours` there.
 pub data Factory is Json {
   warranty_hours: WarrantyHours,
   acceleration: Acceleration,
   oven_limit: OvenLimit,
+  required_hours: RequiredHours = 0,
   shipped: Batch,
   oven_price: HourlyPrice,
   part_price: Price,
   return_price: Price,
-}
+} where required_hours <= oven_limit
 
 pub data Bill { oven: Dollars, scrap: Dollars, returns: Dollars }
 

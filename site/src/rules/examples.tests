@@ -26,3 +26,4 @@ test "only the fans get no burn-in" {
 }
 
 expect Example.all.map(it => it.study().test_acceleration) == [1.0, 1.0, 1.0, 1.0, 40.0]
+expect Example.all.all(it => it.study().factory.required_hours == 0)
