@@ -28,10 +28,9 @@ pub view BurnInPanel() {
 }
 
 view Advice() {
-  live hours = state.advised.hours
-  live saving = state.untreated.bill.total() - state.advised.bill.total()
+  live cheapest = state.plan.advice.cheapest()
 
-  <div class="advice">
+  <div class="advice" class.is-unmet={@cheapest is none}>
     <p role="status">
       match state.plan.advice {
         :never_falls => {
@@ -42,16 +41,58 @@ view Advice() {
           <strong>"Burn-in doesn't pay"</strong>
           "No length that's on offer saves more than it costs."
         }
-        :burn_in(_) => {
-          <strong>"Burn in for {@hours.with_noun("hour", "hours")}"</strong>
-          "That's {figures.dollars(@saving)} cheaper than no burn-in."
+        :burn_in(hours) => {
+          <strong>"Burn in for {in_words(hours)}"</strong>
+          <Price hours={hours}/>
+        }
+        :only_required(hours) => {
+          <strong>"Only the requirement calls for {in_words(hours)}"</strong>
+          <Price hours={hours}/>
+          if state.curve.never_falls() {
+            " The failure rate never falls, so the oven can't prevent a return."
+          } else {
+            " A burn-in of this length saves nothing on returns."
+          }
+        }
+        :cannot_be_met => {
+          <strong>"The requirement can't be met"</strong>
+          "A burn-in of {in_words(state.factory.required_hours)} or more would scrap over 99% of the parts."
         }
       }
     </p>
-    <button class="small" disabled={state.chosen.hours == @hours} on.click={choose(@hours)}>
+    <button
+      class="small"
+      disabled={@cheapest is none or @cheapest == state.chosen.hours}
+      on.click={if @cheapest is some(hours) { choose(hours) }}
+    >
       "Go to the cheapest"
     </button>
   </div>
+}
+
+// Compares the cheapest length with no burn-in, and with the cheapest if nothing were required.
+view Price(hours: Size) {
+  live total = state.plan.after(hours).bill.total()
+  live saving = state.untreated.bill.total() - @total
+  live unrequired = state.plan.after(state.plan.unrequired)
+  live added = @total - @unrequired.bill.total()
+
+  if @saving == 0 {
+    "That costs the same as no burn-in."
+  } else {
+    side = if @saving > 0 { "cheaper" } else { "dearer" }
+    "That's {figures.dollars(@saving.abs())} {side} than no burn-in."
+  }
+  if @added > 0 {
+    " The requirement costs {figures.dollars(@added)}."
+    " Without it, the cheapest would be {in_words(@unrequired.hours)}."
+  } else if state.factory.required_hours > 0 {
+    " The requirement adds no cost."
+  }
+}
+
+fn in_words(hours: Size) -> Text {
+  if hours == 0 { "no burn-in" } else { hours.with_noun("hour", "hours") }
 }
 
 fn choose(hours: Size) { state.change(study => study.burn_in_hours = hours) }
@@ -139,7 +180,7 @@ fn compared(change: Int, size: Str, word_for_less: Str) -> Text {
 }
 
 view RecordsCaveats() {
-  live warranty_end = state.advised.age + F64(state.factory.warranty_hours)
+  live warranty_end = (state.cheapest?.age else 0.0) + F64(state.factory.warranty_hours)
 
   if state.tally.failed == 0 {
     <Caveat>
@@ -149,7 +190,7 @@ view RecordsCaveats() {
   if state.mismatch is not none {
     <Caveat>"These figures come from your curve, which doesn't agree with the records."</Caveat>
   }
-  if state.first_readout is some(age) and state.advised.hours > 0 {
+  if state.first_readout is some(age) and state.plan.advice is :burn_in(_) {
     <Caveat>
       "The first failures came at some time in the first {figures.hours(age)} of use. An earlier readout would make this advice surer."
     </Caveat>
@@ -166,7 +207,7 @@ view OvenCaveats() {
     <Caveat>
       "More than {state.plan.longest()} h in the oven would scrap over 99% of the parts."
     </Caveat>
-  } else if state.advised.hours == state.factory.oven_limit {
+  } else if state.plan.unrequired == state.factory.oven_limit {
     <Caveat>"The cheapest is the longest that you allow. A longer burn-in might save more."</Caveat>
   }
 }

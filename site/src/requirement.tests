@@ -1,16 +1,134 @@
-// Takes a customer's required burn-in the whole way through the page. The figures are the owner's.
+// Takes a customer's required burn-in the whole way through the page.
+// The figures for the first example are the owner's.
 import test_tabs { BrowserTab, css, open_tab }
-import ./page_helpers { enter }
+import ./page_helpers { axes, enter, use_records }
 
 with test_tabs
 
 const required = "Required burn-in"
 const longest = "Longest burn-in"
+const slider = "Time in the oven"
+const go = "Go to the cheapest"
 
 fn requiring(hours: Str) -> BrowserTab {
   tab = open_tab("/")
   enter(tab, required, hours)
   tab
+}
+
+fn advice(tab: BrowserTab) -> Text { tab.texts(css(".advice p"))[0] }
+
+fn marks(tab: BrowserTab) -> List<Text> { tab.texts(css(".cheapest text")) }
+
+fn caveats(tab: BrowserTab) -> List<Text> { tab.texts(css(".caveat")) }
+
+test "the advice, the mark and the button follow a requirement, and the slider doesn't" {
+  tab = requiring("48")
+  expect advice(tab)
+    == "Burn in for 48 hours That's $164,458 cheaper than no burn-in. The requirement costs $3,602. Without it, the cheapest would be 35 hours."
+  expect marks(tab) == ["Cheapest: 48 h"] and tab.value(slider) == "8"
+  mark = (tab.attribute(css(".cheapest circle"), "cx") else "").to_float() else 0.0
+  expect mark.is_near(axes(tab, "#cost-chart").x.pixel(48.0), 0.1)
+
+  tab.click(go)
+  expect tab.value(slider) == "48" and tab.is_disabled(go)
+  expect tab.texts(css(".effects .figure")) == ["616", "1,200 h", "725", "$376,266"]
+}
+
+test "a requirement adds no cost until it passes the cheapest length" {
+  tab = open_tab("/")
+  for hours in ["24", "35"] {
+    enter(tab, required, hours)
+    expect advice(tab)
+      == "Burn in for 35 hours That's $168,060 cheaper than no burn-in. The requirement adds no cost."
+  }
+
+  enter(tab, required, "36")
+  expect advice(tab)
+    == "Burn in for 36 hours That's $168,032 cheaper than no burn-in. The requirement costs $28. Without it, the cheapest would be 35 hours."
+
+  enter(tab, required, "48")
+  enter(tab, "Heat ages a part", "10")
+  expect advice(tab)
+    == "Burn in for 62 hours That's $144,892 cheaper than no burn-in. The requirement adds no cost."
+}
+
+test "a required burn-in that doesn't pay is dearer than none" {
+  tab = open_tab("/")
+  enter(tab, "Cost of a return", "40")
+  enter(tab, required, "48")
+  expect advice(tab)
+    == "Burn in for 48 hours That's $31,057 dearer than no burn-in. The requirement costs $31,057. Without it, the cheapest would be no burn-in."
+  enter(tab, required, "0")
+  expect advice(tab) == "Burn-in doesn't pay No length that's on offer saves more than it costs."
+}
+
+// The figures for 24 hours are those of the test in burn_in_panel.tests that has no requirement.
+test "where the rate only rises, a required burn-in is marked and priced, but not recommended" {
+  tab = requiring("24")
+  tab.click("Early failures")
+  expect advice(tab)
+    == "Only the requirement calls for 24 hours That's $22,993 dearer than no burn-in. The requirement costs $22,993. Without it, the cheapest would be no burn-in. The failure rate never falls, so the oven can't prevent a return."
+  expect marks(tab) == ["Cheapest: 24 h"]
+  tab.click(go)
+  expect tab.value(slider) == "24"
+}
+
+test "nor is one recommended that saves nothing on returns" {
+  tab = requiring("48")
+  for price in ["Cost of the oven", "Cost of a scrapped part", "Cost of a return"] {
+    enter(tab, price, "0")
+  }
+
+  expect advice(tab)
+    == "Only the requirement calls for 48 hours That costs the same as no burn-in. The requirement adds no cost. A burn-in of this length saves nothing on returns."
+}
+
+test "a longer burn-in might save more only if the limit would be cheapest anyway" {
+  tab = requiring("168")
+  expect advice(tab)
+    == "Burn in for 168 hours That's $44,080 cheaper than no burn-in. The requirement costs $123,980. Without it, the cheapest would be 35 hours."
+  expect not tab.has_text(css("#burn-in"), "might save more")
+
+  enter(tab, required, "20")
+  enter(tab, longest, "20")
+  expect caveats(tab)
+    == ["The cheapest is the longest that you allow. A longer burn-in might save more."]
+}
+
+test "a requirement that would scrap nearly everything can't be met" {
+  tab = requiring("100")
+  enter(tab, "Heat ages a part", "1,000")
+  expect advice(tab)
+    == "The requirement can't be met A burn-in of 100 hours or more would scrap over 99% of the parts."
+  expect caveats(tab) == ["More than 94 h in the oven would scrap over 99% of the parts."]
+  expect tab.count(css(".cheapest")) == 0 and tab.is_disabled(go)
+
+  enter(tab, required, "94")
+  expect marks(tab) == ["Cheapest: 94 h"] and not tab.is_disabled(go)
+}
+
+// 48 hours age a part by 1,200, so its warranty ends at 27,480.
+test "the records have to cover the required burn-in as well as the warranty" {
+  (hours, is_short) = each((27_400, true), (27_500, false))
+  tab = requiring("48")
+  use_records(tab, "{hours} S 5")
+  expect tab.has_text(css(".caveat"), "before the warranty does") == is_short
+}
+
+test "a requirement outlasts a reload and a paste, and an example takes it away until Undo" {
+  tab = requiring("48")
+  tab.reload()
+  expect tab.value(required) == "48"
+  use_records(tab, "0-600 F 12\n25000 S 219")
+  expect tab.value(required) == "48" and advice(tab).starts_with("Burn in for 48 hours")
+
+  tab.click("Examples")
+  tab.click("Motor drives")
+  tab.click("Replace")
+  expect tab.value(required) == "0" and advice(tab).starts_with("Burn in for 54 hours")
+  tab.click("Undo")
+  expect tab.value(required) == "48"
 }
 
 test "the requirement can't pass the longest burn-in, from either field" {

@@ -52,7 +52,7 @@ pub live mismatch = spans.worst_mismatch(@judged_spans, @curve)
 pub live plan = Plan(@curve, @factory)
 pub live untreated = @plan.after(0)
 pub live chosen = @plan.after(@study.burn_in_hours)
-pub live advised = @plan.after(@plan.advice.hours())
+pub live cheapest = @plan.advice.cheapest().map(hours => copy @plan.after(hours))
 pub live untreated_periods = by_period(@curve, @factory, 0.0)
 pub live chosen_periods = by_period(@curve, @factory, @chosen.age)
 

@@ -13,6 +13,8 @@
 
 .advice strong { display: block; color: var(--saved); font-size: 1.15rem }
 .advice p { font-size: 0.875rem; line-height: 1.35 }
+.advice.is-unmet { background: color-mix(in srgb, var(--caution) 11%, transparent) }
+.advice.is-unmet strong { color: var(--caution) }
 .advice button { flex: none; border: 1px solid var(--border); background: var(--card) }
 
 .caveat { display: flex; gap: 0.5em; color: var(--caution); font-size: 0.85rem; line-height: 1.35 }

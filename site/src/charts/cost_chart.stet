@@ -26,7 +26,7 @@ pub view CostChart() {
       <Layers plot={@plot} plan={state.plan}/>
       view overlay() {
         <path class="chosen" d="M{@chosen.x},{@chosen.y} V{@plot.bottom()}"/>
-        <Cheapest plot={@plot} outcome={state.advised}/>
+        if state.cheapest is some(cheapest) { <Cheapest plot={@plot} outcome={cheapest}/> }
       }
     </Chart>
     <Grip

@@ -34,15 +34,31 @@ pub data Bill { oven: Dollars, scrap: Dollars, returns: Dollars }
 // The parts ship at `age`. `scrapped` and `returned` are the numbers of parts to expect.
 pub data Outcome { hours: Size, age: F64, scrapped: F64, returned: F64, bill: Bill }
 
-pub type Advice = never_falls | does_not_pay | burn_in(hours: Size)
+// The first two are for no burn-in, and so never come with a requirement. `only_required` is the
+// cheapest length that meets one, where it would be of no use otherwise and so isn't recommended.
+pub type Advice =
+  | never_falls
+  | does_not_pay
+  | burn_in(hours: Size)
+  | only_required(hours: Size)
+  | cannot_be_met
 
 // A burn-in that leaves a smaller share of the parts than this isn't offered.
 const least_yield = 0.01
 
 pub fn Bill.total(self) -> Int { @oven + @scrap + @returns }
 
+// How much burn-in is recommended.
 pub fn Advice.hours(self) -> Size {
   if self is :burn_in(hours) { hours } else { 0 }
+}
+
+// The length to mark, whether or not it's recommended.
+pub table Advice.cheapest(self) -> Size? {
+  :never_falls or :does_not_pay => 0
+  :burn_in(hours)               => hours
+  :only_required(hours)         => hours
+  :cannot_be_met                => none
 }
 
 pub fn Factory.age_after(self, hours: Size) -> F64 { F64(hours) * @acceleration }
@@ -64,15 +80,28 @@ spec fn bill_for_returns(factory: Factory, chance: F64) -> Int? {
   (F64(factory.shipped) * chance * factory.return_price).round().to_int()
 }
 
-// There's an outcome for each whole hour, starting with no burn-in.
-pub type Plan { pub readonly outcomes: List<Outcome>, pub readonly advice: Advice }
-  claim @advice.hours() < @outcomes.size
+spec fn is_cheapest(totals: [Int], least: Int, hours: Int) -> Bool {
+  0 <= least <= hours < totals.size
+    and (every other in least..totals.size { totals[hours] <= totals[other] })
+    and (every shorter in least..hours { totals[hours] < totals[shorter] })
+}
+
+// There's an outcome for each whole hour, starting with no burn-in. `unrequired` is the length that
+// would be cheapest with no requirement.
+pub type Plan {
+  pub readonly outcomes: List<Outcome>,
+  pub readonly advice: Advice,
+  pub readonly unrequired: Size,
+}
+  claim @advice.hours() < @outcomes.size and @unrequired < @outcomes.size
+  claim if @advice.cheapest() is some(hours) { hours < @outcomes.size }
   claim every hours, outcome in @outcomes { outcome.hours == hours }
 
 pub fn Plan.new(curve: Curve, factory: Factory) -> Plan {
   spec totals = result.outcomes.map(it => it.bill.oven + it.bill.scrap + it.bill.returns)
   spec advised = result.advice.hours()
   spec longest = result.outcomes.size - 1
+  spec required = factory.required_hours
 
   // Every whole hour up to the oven's limit is on offer, until one would scrap over 99%.
   claim longest <= factory.oven_limit
@@ -92,9 +121,36 @@ pub fn Plan.new(curve: Curve, factory: Factory) -> Plan {
   claim advised == 0
     or chance_of_return(curve, factory, advised) < chance_of_return(curve, factory, 0)
 
-  // If the rate falls, the advice is the cheapest length, and the shortest of any that tie.
-  claim curve.never_falls() or every total in totals { totals[advised] <= total }
-  claim every shorter in 0..advised { totals[advised] < totals[shorter] }
+  // Nobody is told to break their contract, even by being told not to burn in.
+  claim match result.advice {
+    :never_falls | :does_not_pay => required == 0
+    :burn_in(hours) => hours >= required and hours > 0
+    :only_required(hours) => hours >= required and required > 0
+    :cannot_be_met => required > longest
+  }
+
+  // The mark is on the cheapest length that meets the requirement, and the shortest of any that
+  // tie. If the rate never falls, that's the shortest that meets it.
+  claim if result.advice.cheapest() is some(marked) {
+    if curve.never_falls() { marked == required } else { is_cheapest(totals, required, marked) }
+  }
+
+  claim if curve.never_falls() {
+    result.unrequired == 0
+  } else {
+    is_cheapest(totals, 0, result.unrequired)
+  }
+
+  claim if required == 0 {
+    advised == result.unrequired and result.advice.cheapest() == advised
+  }
+
+  // The marked length is advised whenever the rate falls and it saves anything on returns.
+  claim if result.advice.cheapest() is some(marked)
+      and not curve.never_falls()
+      and result.outcomes[marked].bill.returns < result.outcomes[0].bill.returns {
+    advised == marked
+  }
 
   // Nobody is told to pay for a burn-in that doesn't cut what they pay for returns.
   claim advised == 0 or result.outcomes[advised].bill.returns < result.outcomes[0].bill.returns
@@ -105,21 +161,26 @@ pub fn Plan.new(curve: Curve, factory: Factory) -> Plan {
     outcomes.push(with_burn_in(curve, factory, hours))
   }
 
-  best = cheapest(outcomes)
+  // The bills would say the same of a rate that never falls, but for rounding in their last digit.
+  unrequired = if curve.never_falls() { 0 } else { cheapest(outcomes, 0) }
+  least = factory.required_hours
+  if least >= outcomes.size { return Plan { outcomes, advice: :cannot_be_met, unrequired } }
+
+  best = if curve.never_falls() { least } else { cheapest(outcomes, least) }
   spec chance = chance_of_return(curve, factory, best)
   prove bill_for_returns(factory, chance) == outcomes[best].bill.returns
   proof lower_bill_takes_lower_chance(factory, chance, chance_of_return(curve, factory, 0))
 
-  // The bills would say the same of a rate that never falls, but for rounding in their last digit.
-  advice: Advice = if curve.never_falls() {
-    :never_falls
-  } else if best == 0 {
-    :does_not_pay
-  } else {
+  saves_on_returns = outcomes[best].bill.returns < outcomes[0].bill.returns
+  advice: Advice = if best == 0 {
+    if curve.never_falls() { :never_falls } else { :does_not_pay }
+  } else if saves_on_returns and not curve.never_falls() {
     :burn_in(best)
+  } else {
+    :only_required(best)
   }
 
-  Plan { outcomes, advice }
+  Plan { outcomes, advice, unrequired }
 }
 
 pub fn Plan.longest(self) -> Size {
@@ -136,18 +197,21 @@ pub fn Plan.after(self, hours: Size) -> read Outcome {
   @outcomes[min(hours, @longest())]
 }
 
-fn cheapest(outcomes: [Outcome]) -> Size {
-  require not outcomes.is_empty()
+fn cheapest(outcomes: [Outcome], least: Size) -> Size {
+  require least < outcomes.size
 
-  claim result < outcomes.size
-  claim every outcome in outcomes { outcomes[result].bill.total() <= outcome.bill.total() }
-  claim every shorter in 0..result {
+  claim least <= result < outcomes.size
+  claim every other in least..outcomes.size {
+    outcomes[result].bill.total() <= outcomes[other].bill.total()
+  }
+
+  claim every shorter in least..result {
     outcomes[result].bill.total() < outcomes[shorter].bill.total()
   }
 
-  var best: Size = 0
-  for hours, outcome in outcomes {
-    if outcome.bill.total() < outcomes[best].bill.total() { best = hours }
+  var best = least
+  for hours in least..outcomes.size {
+    if outcomes[hours].bill.total() < outcomes[best].bill.total() { best = hours }
   }
 
   best

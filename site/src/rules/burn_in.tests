@@ -26,6 +26,21 @@ test "even a free oven and free parts don't earn a burn-in without early failure
   expect Plan(only(:early), free).advice == :burn_in(200)
 }
 
+fn requiring(hours: RequiredHours) -> Factory { Factory { ..factory, required_hours: hours } }
+
+test "the cheapest is sought from the requirement up, and the shorter wins a tie" {
+  expect [39, 40, 41, 200].map(hours => Plan(bathtub, requiring(hours)).advice)
+    == [:burn_in(40), :burn_in(40), :burn_in(41), :burn_in(200)]
+
+  free = Factory { ..requiring(48), oven_price: 0.0, part_price: 0.0, return_price: 0.0 }
+  expect Plan(bathtub, free).advice == :only_required(48)
+}
+
+test "a required burn-in is marked but not recommended if the rate never falls" {
+  curve = only(each(:wear_out, :random))
+  expect Plan(curve, requiring(48)).advice == :only_required(48)
+}
+
 // The advice is held to this rule directly. This checks that the bills don't disagree with it.
 test "if the rate never falls, burn-in prevents no returns and saves nothing" (
   any_curve: Curve,
@@ -65,6 +80,7 @@ test "early failures that wear-out hides get no burn-in, even if it's free" {
   expect not ever_falls(probing_ages(curve).map(age => curve.rate(age)))
   expect Plan(curve, Factory { ..factory, oven_price: 0.0, part_price: 0.0 }).advice
     == :does_not_pay
+  expect Plan(curve, requiring(48)).advice == :only_required(48)
 }
 
 test "any settings give figures that could be true" (curve: Curve, any_factory: Factory) {
@@ -79,6 +95,12 @@ test "lengths that would scrap over 99% of the parts aren't offered" {
   // At 1,000 hours of age for each hour, 58 hours leave 1.2% of the parts, and 59 leave 0.9%.
   plan = Plan(only(:wear_out), Factory { ..factory, acceleration: 1000.0 })
   expect plan.longest() == 58 and plan.after(200).hours == 58
+}
+
+test "a requirement can be met up to the last length on offer" {
+  (hours, marked) = each((58, some(58)), (59, none))
+  plan = Plan(only(:wear_out), Factory { ..requiring(hours), acceleration: 1000.0 })
+  expect plan.advice.cheapest() == marked
 }
 
 test "the dearest settings still fit in a bill" {

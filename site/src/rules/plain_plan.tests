@@ -69,6 +69,23 @@ test "every length's scrap, returns and bill are those of a plain working" (seed
   expect plain.all(other => advised.total() <= other.total() + 3.01)
 }
 
+test "a requirement changes no figure, and gets the cheapest of a plain working that meets it" (
+  seed: u32,
+) {
+  var rng = random.new(seed)
+  (curve, free) = (likely_curve(edit rng), likely_factory(edit rng))
+  required = rng.below(free.oven_limit + 1)
+  factory = Factory { ..free, required_hours: required }
+  (plan, free_plan) = (Plan(curve, factory), Plan(curve, free))
+  expect plan.outcomes == free_plan.outcomes and plan.unrequired == free_plan.advice.hours()
+
+  plain = plain_plan(curve, factory)
+  expect (plan.advice == :cannot_be_met) == (required >= plain.size)
+  marked = plan.advice.cheapest() else return
+  expect marked >= required
+  expect plain[required..].all(other => plain[marked].total() <= other.total() + 3.01)
+}
+
 test "the likely settings lead to every kind of advice, and to lengths that are cut short" {
   var rng = random.new(1), burned_in = 0, unpaid = 0, rising = 0, cut_short = 0
   for _ in 0..100 {
@@ -78,6 +95,7 @@ test "the likely settings lead to every kind of advice, and to lengths that are 
       :burn_in(_) => burned_in += 1
       :does_not_pay => unpaid += 1
       :never_falls => rising += 1
+      :only_required(_) | :cannot_be_met => panic("nothing was required")
     }
 
     if plan.longest() < factory.oven_limit { cut_short += 1 }
