@@ -13,6 +13,7 @@ pub view BurnInPanel() {
     </header>
     <Advice/>
     <LengthSlider/>
+    if state.factory.required_hours > 0 { <Compliance/> }
     <Effects/>
     <CauseBars/>
     <CostChart/>
@@ -134,6 +135,22 @@ view LengthSlider() {
     />
     <output for="length">"{state.chosen.hours.with_commas()} h"</output>
   </div>
+}
+
+// This has a line either way, so that the chart below holds still while its dot is dragged.
+view Compliance() {
+  live required = state.factory.required_hours.with_commas()
+  live is_short = state.chosen.hours < state.factory.required_hours
+
+  <p class="compliance" class.is-off={@is_short} role="status">
+    if @is_short {
+      <Icon name={icons.triangle_alert}/>
+      "Short of the {@required} h requirement."
+    } else {
+      <Icon name={icons.circle_check}/>
+      "Meets the {@required} h requirement."
+    }
+  </p>
 }
 
 view Effects() {

@@ -1,7 +1,7 @@
 // Takes a customer's required burn-in the whole way through the page.
 // The figures for the first example are the owner's.
 import test_tabs { BrowserTab, css, open_tab }
-import ./page_helpers { axes, enter, use_records }
+import ./page_helpers { axes, corners, enter, use_records }
 
 with test_tabs
 
@@ -22,17 +22,52 @@ fn marks(tab: BrowserTab) -> List<Text> { tab.texts(css(".cheapest text")) }
 
 fn caveats(tab: BrowserTab) -> List<Text> { tab.texts(css(".caveat")) }
 
+fn compliance(tab: BrowserTab) -> List<Text> { tab.texts(css(".compliance")) }
+
+fn is_shaded_up_to(tab: BrowserTab, hours: F64) -> Bool {
+  scale = axes(tab, "#cost-chart").x
+  edges = corners(tab, "path.shortfall").map(corner => corner.x)
+  edges[0].is_near(scale.pixel(0.0), 0.1) and edges[1].is_near(scale.pixel(hours), 0.1)
+}
+
 test "the advice, the mark and the button follow a requirement, and the slider doesn't" {
   tab = requiring("48")
   expect advice(tab)
     == "Burn in for 48 hours That's $164,458 cheaper than no burn-in. The requirement costs $3,602. Without it, the cheapest would be 35 hours."
   expect marks(tab) == ["Cheapest: 48 h"] and tab.value(slider) == "8"
+  expect compliance(tab) == ["Short of the 48 h requirement."]
   mark = (tab.attribute(css(".cheapest circle"), "cx") else "").to_float() else 0.0
   expect mark.is_near(axes(tab, "#cost-chart").x.pixel(48.0), 0.1)
 
   tab.click(go)
   expect tab.value(slider) == "48" and tab.is_disabled(go)
   expect tab.texts(css(".effects .figure")) == ["616", "1,200 h", "725", "$376,266"]
+}
+
+test "a length that falls short is shaded, and can be chosen, with its usual figures" {
+  tab = requiring("48")
+  tab.type(slider, "24")
+  figures = tab.texts(css(".effects .figure"))
+  expect figures == ["536", "600 h", "762", "$376,901"] and is_shaded_up_to(tab, 48.0)
+  for (hours, said) in [
+    ("47", "Short of"), ("48", "Meets"), ("0", "Short of"), ("24", "Short of"),
+  ] {
+    tab.type(slider, hours)
+    expect compliance(tab) == ["{said} the 48 h requirement."]
+  }
+
+  enter(tab, required, "0")
+  expect tab.texts(css(".effects .figure")) == figures
+  expect tab.count(css(".compliance, .shortfall")) == 0
+}
+
+test "the cost chart holds still as the length passes the requirement, even on a phone" {
+  tab = requiring("48")
+  tab.resize(each(340, 1280), 800)
+  gap = tab.bounding_box(css(".effects")).y - tab.bounding_box(slider).y
+  tab.type(slider, "48")
+  expect (tab.bounding_box(css(".effects")).y - tab.bounding_box(slider).y).is_near(gap, 0.5)
+  expect not tab.overflows_horizontally(css(".panel"))
 }
 
 test "a requirement adds no cost until it passes the cheapest length" {
@@ -103,6 +138,7 @@ test "a requirement that would scrap nearly everything can't be met" {
     == "The requirement can't be met A burn-in of 100 hours or more would scrap over 99% of the parts."
   expect caveats(tab) == ["More than 94 h in the oven would scrap over 99% of the parts."]
   expect tab.count(css(".cheapest")) == 0 and tab.is_disabled(go)
+  expect is_shaded_up_to(tab, 94.0)
 
   enter(tab, required, "94")
   expect marks(tab) == ["Cheapest: 94 h"] and not tab.is_disabled(go)

@@ -28,6 +28,7 @@
 .chart .stage.warranty { fill: light-dark(#3d5360, #b4c6d1) }
 .chart .stage text { fill: var(--card); font-weight: 650 }
 .chart .stage.oven text { fill: #2b1c00 }
+.chart .shortfall { fill: var(--caution); opacity: 0.16 }
 .chart .chosen { stroke: var(--oven); stroke-width: 2 }
 .chart .cheapest path { stroke: var(--saved); stroke-width: 1.5; stroke-dasharray: 4 3 }
 .chart .cheapest circle { fill: var(--saved) }
@@ -94,6 +95,7 @@ main:has(.grip.is-held) [role="tooltip"] { display: none }
 }
 
 .swatch.layer { opacity: 0.55 }
+.swatch.shortfall { background: var(--caution); opacity: 0.22 }
 .swatch.curve { width: 1.3em; height: 3px; background: var(--foreground) }
 .swatch.before { width: 1.1em; height: 2px; background: var(--foreground) }
 .swatch.survivors { width: 2px; height: 1em; background: var(--records) }

@@ -55,7 +55,7 @@
 .effects .note { min-height: 2lh }
 .effects .figure { font-size: 1.3rem; font-weight: 650; letter-spacing: -0.02em }
 
-.agreement {
+.agreement, .compliance {
   display: flex;
   align-items: center;
   gap: 0.5em;
@@ -64,8 +64,8 @@
   font-weight: 500;
 }
 
-.agreement.is-off { color: var(--caution) }
-.agreement svg { flex: none }
+:is(.agreement, .compliance).is-off { color: var(--caution) }
+:is(.agreement, .compliance) svg { flex: none }
 
 .readout {
   display: grid;

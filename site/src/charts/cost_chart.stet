@@ -14,6 +14,7 @@ pub view CostChart() {
     Plot(@width, height, Axis { high: F64(max(state.plan.longest(), 1)) }, cost_axis(state.plan))
   live chosen = @plot.pixel_within(total_of(state.chosen))
   live bill = state.chosen.bill
+  live required = state.factory.required_hours
 
   <Measured id="cost-chart" width={edit @width}>
     <Chart
@@ -24,6 +25,7 @@ pub view CostChart() {
       y_unit={:dollars}
     >
       <Layers plot={@plot} plan={state.plan}/>
+      if @required > 0 { <Shortfall plot={@plot} required={@required}/> }
       view overlay() {
         <path class="chosen" d="M{@chosen.x},{@chosen.y} V{@plot.bottom()}"/>
         if state.cheapest is some(cheapest) { <Cheapest plot={@plot} outcome={cheapest}/> }
@@ -41,7 +43,14 @@ pub view CostChart() {
     <Key mark="layer returns">"Returns {figures.dollars(@bill.returns)}"</Key>
     <Key mark="layer scrap">"Scrap {figures.dollars(@bill.scrap)}"</Key>
     <Key mark="layer oven">"Oven time {figures.dollars(@bill.oven)}"</Key>
+    if @required > 0 { <Key mark="shortfall">"Short of the requirement"</Key> }
   </ul>
+}
+
+view Shortfall(plot: Plot, required: Size) {
+  live corner = Point { x: min(F64(required), plot.x.high), y: plot.y.high }
+
+  <path class="shortfall" d={plot.box(Point { x: 0.0, y: 0.0 }, @corner)}/>
 }
 
 view Layers(plot: Plot, plan: Plan) {
