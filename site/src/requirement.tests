@@ -1,7 +1,8 @@
 // Takes a customer's required burn-in the whole way through the page.
 // The figures for the first example are the owner's.
 import test_tabs { BrowserTab, css, open_tab }
-import ./page_helpers { axes, corners, enter, use_records }
+import ./page_helpers { axes, corners, enter, passes, use_records }
+import ./charts/plot { Point }
 
 with test_tabs
 
@@ -20,6 +21,14 @@ fn advice(tab: BrowserTab) -> Text { tab.texts(css(".advice p"))[0] }
 
 fn marks(tab: BrowserTab) -> List<Text> { tab.texts(css(".cheapest text")) }
 
+fn mark(tab: BrowserTab) -> Point {
+  pixels = ["cx", "cy"].map(name => {
+    (tab.attribute(css(".cheapest circle"), name) else "").to_float() else panic("there's no mark")
+  })
+
+  Point { x: pixels[0], y: pixels[1] }
+}
+
 fn caveats(tab: BrowserTab) -> List<Text> { tab.texts(css(".caveat")) }
 
 fn compliance(tab: BrowserTab) -> List<Text> { tab.texts(css(".compliance")) }
@@ -36,8 +45,7 @@ test "the advice, the mark and the button follow a requirement, and the slider d
     == "Burn in for 48 hours That's $164,458 cheaper than no burn-in. The requirement costs $3,602. Without it, the cheapest would be 35 hours."
   expect marks(tab) == ["Cheapest: 48 h"] and tab.value(slider) == "8"
   expect compliance(tab) == ["Short of the 48 h requirement."]
-  mark = (tab.attribute(css(".cheapest circle"), "cx") else "").to_float() else 0.0
-  expect mark.is_near(axes(tab, "#cost-chart").x.pixel(48.0), 0.1)
+  expect mark(tab).x.is_near(axes(tab, "#cost-chart").x.pixel(48.0), 0.1)
 
   tab.click(go)
   expect tab.value(slider) == "48" and tab.is_disabled(go)
@@ -142,6 +150,12 @@ test "a requirement that would scrap nearly everything can't be met" {
 
   enter(tab, required, "94")
   expect marks(tab) == ["Cheapest: 94 h"] and not tab.is_disabled(go)
+}
+
+test "the mark stays on the line of costs, however dear the requirement is" {
+  tab = requiring("48")
+  enter(tab, "Heat ages a part", "1,000")
+  expect passes(corners(tab, "#cost-chart path.curve"), mark(tab))
 }
 
 // 48 hours age a part by 1,200, so its warranty ends at 27,480.

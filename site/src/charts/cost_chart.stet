@@ -84,8 +84,11 @@ fn costs(plan: Plan, part_of: fn(Bill) -> Int) -> List<Point> {
   plan.outcomes.map(it => Point { x: F64(it.hours), y: F64(part_of(it.bill)) })
 }
 
-// A ruinous burn-in runs off the top, so that the dip around the cheapest can still be seen.
+// A ruinous burn-in runs off the top, so that the dip around the cheapest can still be seen. A
+// requirement can make the cheapest ruinous too, and then there's just room for it.
 fn cost_axis(plan: Plan) -> Axis {
   dearest = F64(plan.outcomes.map(it => it.bill.total()).max() else 0)
-  Axis { high: max(min(dearest, F64(plan.after(0).bill.total()) * 2.5), 10.0) * 1.08 }
+  marked = plan.advice.cheapest().map(hours => F64(plan.after(hours).bill.total())) else 0.0
+  room = max(F64(plan.after(0).bill.total()) * 2.5, marked)
+  Axis { high: max(min(dearest, room), 10.0) * 1.08 }
 }
