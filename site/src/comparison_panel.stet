@@ -12,6 +12,11 @@ pub view ComparisonPanel() {
       <p class="muted">"There's nothing to compare until the records are mended."</p>
     } else {
       <SurvivalChart/>
+      if state.rows.any(row => row.ranged > 0) {
+        <small class="muted">
+          "Where the records have ranges, their survival only steps down at readouts. In between it's too high, so a good curve can look too low."
+        </small>
+      }
     }
   </section>
 }

@@ -60,3 +60,17 @@ test "the verdict says when its count has a share of a wider range" {
   expect tab.texts(css(".agreement"))
     == ["Too low from 0 to 24 h: {failed} failed, and the curve expects under 1."]
 }
+
+test "only records with a range get the note that their survival steps down at readouts" {
+  (panel, note) = (css("#comparison"), "their survival only steps down at readouts.")
+  tab = open_tab("/")
+  expect not tab.has_text(panel, note)
+  tab.click("Examples")
+  tab.click("Motor drives")
+  expect tab.has_text(panel, note) and tab.texts(css("#comparison dd"))[1..3] == ["85.1%", "88.8%"]
+
+  use_records(tab, "5 F\n100-600 F 2\n1000 S 9")
+  expect tab.has_text(panel, note)
+  use_records(tab, "5 F\n600 F 2\n600 S 9")
+  expect not tab.has_text(panel, note)
+}
