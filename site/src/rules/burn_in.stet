@@ -131,10 +131,12 @@ pub fn Plan.new(curve: Curve, factory: Factory) -> Plan {
 
   // The mark is on the cheapest length that meets the requirement, and the shortest of any that
   // tie. If the rate never falls, that's the shortest that meets it.
+  claim (result.advice.cheapest() is none) == (required > longest)
   claim if result.advice.cheapest() is some(marked) {
     if curve.never_falls() { marked == required } else { is_cheapest(totals, required, marked) }
   }
 
+  // What would be cheapest with no requirement is just what's advised and marked with none.
   claim if curve.never_falls() {
     result.unrequired == 0
   } else {

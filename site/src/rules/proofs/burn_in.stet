@@ -24,3 +24,11 @@ proof fn scaling_keeps_order(scale: F64, a: F64, b: F64) {
   claim if scale * a < scale * b { a < b }
   claim if a * scale < b * scale { a < b }
 }
+
+// A requirement changes neither which lengths are on offer, nor any one length's figures.
+pub proof fn requirement_changes_no_figures(curve: Curve, factory: Factory) {
+  spec free = Factory { ..factory, required_hours: 0 }
+  claim if Plan.new(curve, factory) returns plan {
+    if Plan.new(curve, free) returns free_plan { identical(plan.outcomes, free_plan.outcomes) }
+  }
+}
