@@ -1,0 +1,70 @@
+# Reviews
+
+## 2027-01-09, at 3c4765b
+
+I drove the built page in Chromium with odd pastes, lots that were read at different times, two tabs,
+full storage, the largest prices, 100,000 lines and 50,000 lines with ranges (under 10 seconds). On
+60 random curves, factories and requirements, the mark and the dollar differences matched a separate
+working. Of 360 simulated tests of a rising rate, in six kinds of readout, none got early failures.
+
+Below, ` / ` is a new line, and each case starts from the first example, with "Fit the curve to them"
+left on.
+
+### Bugs, worst first
+
+1. **The page says that a curve agrees with records that rule it out, and advises no burn-in.**
+   - Input: `0-48 F 12 / 48 S 188 / 0-1000 F 228 / 1000 S 1772`, aged 25× faster. That's one lot read
+     at 48 hours and a larger one read at 1,000, with the failures to expect of the first example's
+     curve, under which 35 hours saves $168,060.
+   - Right: the weak parts are found, or at least the page says that the curve disagrees. The fitted
+     curve expects 1.2 failures in the first lot, and 12 failed, a chance of under one in ten million.
+     README.md admits that the fit can miss this, but says that the page then usually disagrees.
+   - Seen: a steady rate, "The curve agrees with the records, to within chance" and "Don't burn in.
+     The failure rate never falls". The only warning is that the records end before the warranty.
+     Of 40 random draws of these two lots, all missed the weak parts, and 39 were said to agree.
+
+2. **With overlapping ranges the records' survival is too low, and the page says that it's too high.**
+   - Input: `0-48 F 500 / 48 S 9500 / 0-1000 F 60 / 1000 S 940`, and a warranty of 1,000.
+   - Right: 94% at 1,000 hours, since 940 of the only 1,000 parts that were tested that long still
+     worked. If the life table's rule has to stand, the page should say that it can be too low.
+   - Seen: "Your curve 94%" beside "The records 89.7%", and 89.7% in the life table. The note under the
+     chart says only that between readouts the records are "too high, so a good curve can look too
+     low". So a right curve looks too high, at a readout. `0-500 F 500 / 500 S 500 / 0-1000 F 75 /
+     1000 S 25` gives 13.6% for 25%.
+
+3. **Undo doesn't always bring back replaced records, though the page promises that it will.**
+   - Input: paste `120 F / 500 S 9`, choose Motor drives, and press Replace. Then either (a) hold the
+     right arrow on the slider up to 168 hours, and the left one back to 54, or (b) press "Go to the
+     cheapest" in a second tab. Undo as far as it goes, with no reload.
+   - Right: the pasted records come back. The question says "Undo brings your records back, but only
+     until this page is closed or reloaded", and README.md that "every change can be undone".
+   - Seen: in (a), Undo stops after 200 steps, at Motor drives and 82 hours. In (b), it's disabled in
+     the first tab, and the second only undoes its own click. The records are gone.
+
+4. **The first click on "Go to the cheapest" is lost after typing a requirement.**
+   - Input: in a window 1,280 or 1,400 pixels wide, type 48 in "Required burn-in". Without pressing
+     Enter, click the middle of "Go to the cheapest".
+   - Right: the slider goes to 48, as in the ticket's first case, and as it does at 1,920 pixels.
+   - Seen: the advice becomes 48 hours, the button moves out from under the pointer, and the slider
+     stays at 8. A second click works.
+
+### For the owner to decide
+
+These follow README.md's rules or limits, but could hurt someone.
+
+- **Should one early failure lift the caution about a range from 0?** `0-600 F 12 / 25000 S 219` gets
+  27 hours. Add `5 F` and it gets 2 hours, "$227,174 cheaper", with no note about an earlier readout,
+  though nothing more is known of the twelve. Under the first example's curve, 2 hours saves $63,967.
+- **Should one late failure be fitted as a wall of wear-out?** `990 F / 1000 S 230` gives 10,000
+  returns of 10,000 shipped, where `900 F / 1000 S 230` gives about 1,080. The page says only that
+  returns after the test are the curve's guess. README.md's limits don't mention this.
+- **Should one or two readouts get firm advice?** At 25×, `0-48 F 12 / 48 S 188` gets "Don't burn in.
+  The failure rate never falls", which one readout can't show. With the second lot of bug 1 read at 48
+  hours too (`0-48 F 116 / 48-1000 F 112 / 1000 S 1772`), it gets 168 hours, where 35 is cheapest.
+- **Should failures that share an age get a warning?** At 25×, `168 F 10 / 500 F 1 / 1000 F 1 /
+  1000 S 219` gets 103 hours and saves $15,734. Written as ranges, it gets 37 and saves $122,069.
+- **Should these pastes be refused?** Each is read without a warning.
+  - `Time (K Hours),Status / 1.2,F` is 1.2 hours, and `1.500;F` is 1.5, where thousands may be meant.
+  - `120+,240` is 240 survivors, where a survivor and a failure may be meant.
+  - `Good hours / 100 / 200` is two failures, and so is `Hours,Good / 120, / 500,`.
+  - `Hours,Failed / 24,0 / 168,1 / 500,0 / 1000,1` is four parts, where it may be four readouts.
