@@ -68,3 +68,76 @@ These follow README.md's rules or limits, but could hurt someone.
   - `120+,240` is 240 survivors, where a survivor and a failure may be meant.
   - `Good hours / 100 / 200` is two failures, and so is `Hours,Good / 120, / 500,`.
   - `Hours,Failed / 24,0 / 168,1 / 500,0 / 1000,1` is four parts, where it may be four readouts.
+
+## 2027-01-09, second review, at 467b906
+
+The code is as it was in the review above, whose findings I don't repeat. I drove the built page in
+Chromium, and these showed nothing wrong:
+
+- About 1,100 random pastes with extreme ages and counts, for errors and NaN, and some 50 odd
+  headings and lines, apart from the last question below.
+- Files with a byte order mark, bare CRs, UTF-16 or Latin-1, and odd temperatures.
+- Returns by cause on 60 random curves, against a separate working (within 11 parts of 10,000).
+- The arrow keys on each curve's dots, Ctrl+Z behind a dialog, sorting the life table, going Back to
+  the page after another tab's paste, a phone's width, and drags over 20,000 records.
+
+I also fitted about 2,200 simulated tests of known curves, with exact ages, ranges or both. Of the 473
+that had failures but no weak parts, one got a burn-in. The second question below came from these.
+
+As above, ` / ` is a new line, and each case starts from the first example, with the fit left on.
+
+### Bugs, worst first
+
+1. **Weak parts that fail close together are missed, and the page says that the curve agrees.**
+   - Input: `20 F / 24 F 15 / 2000 S 215`, aged 25× faster. That's one lot, in which 16 parts failed
+     in the first day and none in the other 1,976 hours.
+   - Right: a burn-in, or at least a warning that the curve disagrees. The fitted curve expects 0.2
+     failures by 24 hours, and 16 came. `24 F 16 / 2000 S 215` gets 78 hours, "$223,283 cheaper".
+   - Seen: a steady rate, "The curve agrees with the records, to within chance" and "Don't burn in.
+     The failure rate never falls", with no caution at all. The chart beside it draws the records'
+     early rate nearly 80 times as high as the curve.
+   - README.md's limits don't cover it, since it needs no second lot and no shared age. At 25×, these
+     get the same two sentences: `48-72 F 1 / 72-96 F 15 / 2000 S 215`, and
+     `18 F / 19 F / 20 F / 21 F / 22 F / 23 F / 24 F / 25 F / 2000 S 92`. So did 22 of 40 random tests
+     of 231 parts, with 5% weak ones whose lives were 20 hours with a spread of 10%. With a spread of
+     20%, 1 of 40 did.
+
+2. **The right arrow can shorten the burn-in.**
+   - Input: paste `1 F / 2 F / 3 F / 8 F / 20 F / 168 S 200`, and move the slider to 168 hours. Focus
+     the oven's dot on the failure rate chart, and press the right arrow.
+   - Right: it stays at 168. The dot's tip says "Right for a longer burn-in".
+   - Seen: the burn-in drops to 80 hours, and the right arrow won't take it any higher.
+
+3. **A curve that's far too high is called too low.** This takes an extreme curve.
+   - Input: set "Wear shape" to 15, and drag the wear-out life's dot to the chart's left edge. Or
+     type a shape of 30 and a life of 20.
+   - Right: "Too high", as with a shape of 4 and a life of 65. The curve has every part dead within
+     hours.
+   - Seen: "Too low from 7,094 to 10,155 h: 5 failed, and the curve expects under 1", while the curve's
+     survival reads 0%. The typed curve gets the same for 59,683 to 72,000 h.
+
+### For the owner to decide
+
+These follow README.md's rules or limits, but could hurt someone.
+
+- **Should readouts that are written as single ages be able to get a burn-in for a rising rate?**
+  README.md warns only that they can hide weak parts, but with two lots they can invent them. At 25×
+  and a warranty of 8,760, take `48 F 42 / 1000 F 856 / 1000 S 1102 / 48 F 4 / 168 F 12 / 500 F 33 /
+  1000 F 41 / 1000 S 110`. Those are the failures to expect of a Weibull of shape 1.1 and life 40,000,
+  whose rate only rises. The page says that the curve agrees, and "Burn in for 47 hours", $18,801
+  cheaper, with no caution. It would really cost about $59,000 more. Written as ranges, it gets none.
+- **Should the least life for weak parts stand where the records rule it out?** At 25×,
+  `0-168 F 120 / 1000 S 1880` gets 102 hours. Let three of the survivors fail later (`168-500 F 1 /
+  500-1000 F 2 / 1000 S 1877`), and it gets 41, with an early shape of 0.2. So the rule no longer
+  guards against a short burn-in. The page does say that its own fit disagrees with the records, but
+  "Fit to the records" only answers "This is already the fitted curve".
+- **Should "Burn-in doesn't pay" carry the note about an earlier readout?** At 25× and $75 a return,
+  `0-168 F 12 / 2000 S 219` gets it with no caution, though it rests on the life that the fit assumes.
+  If the same twelve were found at 24 hours, 10 hours would save $8,407.
+- **Should renaming the records refit the curve?** Set "Weak parts" to 9, press Edit, change only the
+  name and press Enter. "Fit the curve to them" starts ticked, so the curve that was shaped by hand is
+  replaced, and the advice goes from 43 hours to 37. Undo brings it back.
+- **Should the survival's 95% range have no width until the first failure?** `30000 S 5` draws it as
+  exactly 100%, though five survivors would allow about 50%.
+- **Should a table of passes at each readout be refused?** `Hours,Status,Qty / 24,Pass,231 /
+  168,Pass,230 / 168,Fail,1 / 500,Pass,230 / 1000,Pass,230` is read as 922 parts, where 231 may be meant.
