@@ -1,5 +1,5 @@
-import test_tabs { css, open_tab }
-import ./page_helpers { axes, corners, enter, passes, use_records }
+import test_tabs { BrowserTab, css, open_tab }
+import ./page_helpers { axes, corners, enter, passes, use_hot_records, use_records }
 
 with test_tabs
 
@@ -59,6 +59,22 @@ test "the verdict says when its count has a share of a wider range" {
   enter(tab, "Per million hours", "10")
   expect tab.texts(css(".agreement"))
     == ["Too low from 0 to 24 h: {failed} failed, and the curve expects under 1."]
+}
+
+fn make_steady(tab: BrowserTab, per_million_hours: Str) {
+  for (cause, is_on) in [("Early failures", false), ("Random failures", true), ("Wear-out", false)] {
+    if tab.is_checked(cause) != is_on { tab.click(cause) }
+  }
+
+  enter(tab, "Per million hours", per_million_hours)
+}
+
+test "a steady curve is too low for failures that all came on the first day" {
+  tab = open_tab("/")
+  use_hot_records(tab, "20 F\n24 F 15\n2000 S 215", "25")
+  make_steady(tab, "1.49")
+  expect tab.texts(css(".agreement"))
+    == ["Too low from 0 to 600 h: 16 failed, and the curve expects under 1."]
 }
 
 test "only records with a range get the note that their survival steps down at readouts" {

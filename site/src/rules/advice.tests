@@ -206,3 +206,18 @@ test "readouts of hot power supplies get advice that costs little more than the 
   waste = advised.sum(hours => truth.after(hours).bill.total() - truth.after(35).bill.total())
   expect 30 <= advised[49] and advised[50] <= 48 and waste / 100 < 10_000
 }
+
+test "weak parts that fail close together, or are read hours apart, get their burn-in" {
+  later = "168-500 F 5\n500-1000 F 11\n1000 S 208"
+  (text, percent, least, most) = each(
+    ("20 F\n24 F 15\n2000 S 215", 7.0, 60, 100),
+    ("18 F\n19 F\n20 F\n21 F\n22 F\n23 F\n24 F\n25 F\n2000 S 92", 8.0, 60, 100),
+    ("48-72 F 1\n72-96 F 15\n2000 S 215", 7.0, 96, 168),
+    ("0-24 F 3\n0-25 F 1\n0-22 F 3\n{later}", 3.0, 10, 40),
+    ("0-25 F 7\n{later}", 3.0, 16, 16),
+  )
+
+  curve = fit(rows_of(text, acceleration: 25.0)) else panic("the records have failures")
+  expect curve.early.is_on and curve.early.percent.round() == percent
+  expect least <= Plan(curve, Example.power_supplies.study().factory).advice.hours() <= most
+}
