@@ -1,11 +1,12 @@
 // Goes the whole way from pasted records, through the fit, to the advice.
 import random
 import ./burn_in { Factory, Plan }
+import ./curve { Curve, RandomFailures, million }
 import ./examples { Example }
 import ./fit { fit }
 import ./samples { bathtub, factory, only, rows_of }
 import ./simulation { HotTest, Rack, simulate_readouts, simulate_test }
-import ./spans { shows_fall }
+import ./spans { shows_fall, split, worst_mismatch }
 
 // At these prices, even faint early failures in a fit earn a burn-in.
 const eager = Factory {
@@ -220,4 +221,36 @@ test "weak parts that fail close together, or are read hours apart, get their bu
   curve = fit(rows_of(text, acceleration: 25.0)) else panic("the records have failures")
   expect curve.early.is_on and curve.early.percent.round() == percent
   expect least <= Plan(curve, Example.power_supplies.study().factory).advice.hours() <= most
+}
+
+// From 6 to 25 of some 200 parts fail young, within anything from 1% of one age to three times it.
+// They have exact ages, or narrow ranges, or are in lots that were each first read at their own
+// time. Up to two more fail later, in a test that's at least 30 times as long as they lasted.
+fn weak_cluster(edit rng: random.Rng) -> Text {
+  (start, width) = (100.0.pow(rng.float()), 0.01 * 200.0.pow(rng.float()))
+  end = start * (1.0 + width) * (30.0 + 100.0 * rng.float())
+  since = [none, some(0.0), some(0.98)][rng.below(3)]
+  weak = List.filled_by(6 + rng.below(20), _ => start * (1.0 + width * rng.float()))
+  later = List.filled_by(rng.below(3), _ => end * (0.2 + 0.7 * rng.float()))
+  lines = weak.map(age => {
+    range_start = since.map(share => "{(age * share).to_fixed(3)}-") else ""
+    "{range_start}{age.to_fixed(3)} F"
+  })
+
+  (lines + later.map(age => "{age.to_fixed(3)} F") + ["{end.to_fixed(3)} S 200"]).join("\n")
+}
+
+test "however close together weak parts fail, they're found, and a steady curve is too low" (
+  seed: u32,
+) {
+  set_time_limit(120s)
+  var rng = random.new(seed)
+  text = weak_cluster(edit rng)
+  expect gets_burn_in(text)
+
+  rows = rows_of(text)
+  hours = rows.sum(row => F64(row.failed + row.survived) * row.hours())
+  rate = RandomFailures { per_million_hours: F64(rows.sum(row => row.failed)) / hours * million }
+  mismatch = worst_mismatch(split(rows, 1), Curve { ..only(:random), random: rate })
+  expect mismatch is some(it) and it.failed > it.expected
 }
