@@ -62,7 +62,9 @@ test "the verdict says when its count has a share of a wider range" {
 }
 
 fn make_steady(tab: BrowserTab, per_million_hours: Str) {
-  for (cause, is_on) in [("Early failures", false), ("Random failures", true), ("Wear-out", false)] {
+  for (cause, is_on) in [
+    ("Early failures", false), ("Random failures", true), ("Wear-out", false),
+  ] {
     if tab.is_checked(cause) != is_on { tab.click(cause) }
   }
 

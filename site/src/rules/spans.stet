@@ -4,7 +4,8 @@ import ./curve { Curve }
 import ./life_table { Row, ranges_in }
 import ./ranges { Range, hazard_until_failure }
 
-// A span ends at least this many times later than it starts, which keeps the spans few.
+// A span ends at least this many times later than it starts, which keeps the spans few. Only one
+// that's between two readouts, and has a quiet stretch after it, can be narrower.
 const least_stretch = 1.4
 
 // A gap of this many standard deviations is a mismatch. It's more than the usual 2, since the worst
@@ -24,7 +25,8 @@ pub data Mismatch { from: F64, to: F64, failed: F64, expected: F64 }
 
 // Each span but the last has at least `least_failures`, and ends at a failure. That also suits a
 // test whose failures were only found at a few inspections. But if the next failures are in a range
-// that starts later, a span may end before it too, even with none.
+// that starts later, a span may end before it too, even with none. A span that has enough failures
+// never runs on into a quiet stretch, which would thin them out until they looked steady.
 pub fn split(rows: [Row], least_failures: Int) -> List<Span> {
   claim result.flat_map(span => span.rows) == rows
 
@@ -47,8 +49,18 @@ pub fn split(rows: [Row], least_failures: Int) -> List<Span> {
 
     failed += row.failed
     if row.failed > 0 { last_failure = row.hours() }
-    is_full = row.failed > 0 and failed >= least_failures and row.hours() >= least_end
-    if is_full or index == rows.size - 1 {
+    is_full = row.failed > 0 and failed >= least_failures
+    is_wide = row.hours() >= least_end
+    ends_here = is_full and (is_wide or is_quiet_after(row, rows[index + 1..]))
+
+    // A span that's narrow only because its failures came close together would make them seem
+    // unlikely, so it joins the one before.
+    if ends_here and not is_wide and row.ranges.all(it => it.from() > from) {
+      before = spans.pop() else panic("the first span is wide")
+      (start, from) = (start - before.rows.size, before.from)
+    }
+
+    if ends_here or index == rows.size - 1 {
       outlasting = row.at_risk - row.failed - row.survived
       spans.push(span_of(from, row.hours(), rows[start..index + 1], outlasting, ranges))
       (start, from, failed) = (index + 1, row.hours(), 0)
@@ -57,6 +69,12 @@ pub fn split(rows: [Row], least_failures: Int) -> List<Span> {
   }
 
   spans
+}
+
+// Whether the test goes on long enough after a row, with no failure, for that to be a span.
+fn is_quiet_after(row: Row, later: [Row]) -> Bool {
+  next = later.first_where(it => it.failed > 0) else later.last() else return false
+  next.hours() >= row.hours() * least_stretch
 }
 
 fn span_of(from: F64, to: F64, rows: [Row], outlasting: Int, ranges: [Range]) -> Span {

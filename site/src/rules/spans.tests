@@ -119,6 +119,18 @@ test "a span ends where the next failures' range starts, unless they may have co
   ]
 }
 
+test "failures that are followed by a quiet stretch end a span, however soon they came" {
+  (failures, ends) = each(
+    ("20 F\n24 F 15", [24.0, 2000.0]),
+    ("10 F\n20 F\n24 F 15", [10.0, 24.0, 2000.0]),
+    ("20 F\n24 F 15\n30 F", [20.0, 30.0, 2000.0]),
+    ("0-20 F\n20-24 F 15", [20.0, 24.0, 2000.0]),
+    ("0-20 F\n23-24 F 15", [24.0, 2000.0]),
+  )
+
+  expect split(rows_of("{failures}\n2000 S 215"), 1).map(span => span.to) == ends
+}
+
 // Records of all kinds, with so few ages that they often tie or overlap.
 fn overlapping(edit rng: random.Rng) -> List<Record> {
   ages: List<Hours> = [0, 24, 30, 48, 168, 500, 600, 1000, 20_000, 60_000]
