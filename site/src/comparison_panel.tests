@@ -79,6 +79,24 @@ test "a steady curve is too low for failures that all came on the first day" {
     == ["Too low from 0 to 600 h: 16 failed, and the curve expects under 1."]
 }
 
+test "a small lot that was read early can rule out a curve that a large one allows" {
+  text = "0-48 F 12\n48 S 188\n0-1000 F 228\n1000 S 1772"
+  tab = open_tab("/")
+  tab.click("Paste your records")
+  tab.paste("Lifetimes", text)
+  tab.type("The test aged parts", "25")
+  tab.click("Fit the curve to them")
+  tab.click("Use these records")
+  expect tab.has_text(css(".agreement"), "agrees") and tab.value("Weak parts") == "6"
+
+  make_steady(tab, "5.07")
+  expect tab.texts(css(".agreement"))
+    == ["Too low from 0 to 1,200 h: 12 failed, and the curve expects 1."]
+
+  use_hot_records(tab, "0-48 F 1\n48 S 199\n0-1000 F 228\n1000 S 1772", "25")
+  expect tab.has_text(css(".agreement"), "agrees") and tab.has_text(css(".advice"), "Don't burn in")
+}
+
 test "only records with a range get the note that their survival steps down at readouts" {
   (panel, note) = (css("#comparison"), "their survival only steps down at readouts.")
   tab = open_tab("/")

@@ -25,5 +25,8 @@ test "only the fans get no burn-in" {
   expect plans.map(plan => plan.advice.hours() > 0) == [true, true, true, false, true]
 }
 
+expect Example.all.map(it => Plan(it.study().curve, it.study().factory).advice.hours())
+  == [35, 13, 11, 0, 54]
+
 expect Example.all.map(it => it.study().test_acceleration) == [1.0, 1.0, 1.0, 1.0, 40.0]
 expect Example.all.all(it => it.study().factory.required_hours == 0)
