@@ -3,6 +3,7 @@ import ./curve { Cause, RandomFailures }
 import ./records { Hours, Record, in_hours, tally }
 import ./life_table { tabulate }
 import ./samples { agree, bathtub, found_since, likely_curve, only, rows_of, two_lots }
+import ./simulation { HotTest, Rack, simulate_readouts, simulate_test }
 
 fn steady(per_million_hours: F64) -> Curve {
   Curve { ..only(Cause.random), random: RandomFailures { per_million_hours } }
@@ -274,4 +275,78 @@ test "a failure isn't a mismatch or a rise for having been found within the hour
   rows = rows_of("999-1000 F\n8999-9000 F\n29999-30000 F\n40000 S 97")
   expect worst_mismatch(split(rows, 1), steady(0.75)) is none
   expect not shows_rise_again(rows_of("0-1 F 20\n999-1000 F\n29999-30000 F\n40000 S 97"))
+}
+
+// The failures to expect of a lot at each of its readouts, in the test's own hours at 25×.
+fn expected_at(curve: Curve, parts: Int, readouts: [Int]) -> List<Int> {
+  alive = ([0] + readouts).map(at => (F64(parts) * curve.survival(F64(at) * 25.0)).round())
+  List.filled_by(readouts.size, index => (alive[index] - alive[index + 1]).to_int_clamped())
+}
+
+fn lot_text(parts: Int, readouts: [Int], failed: [Int]) -> Text {
+  var text = "", from = 0
+  for index, to in readouts {
+    if failed[index] > 0 { text.add("{from}-{to} F {failed[index]}\n") }
+    from = to
+  }
+
+  "{text}{from} S {parts - failed.sum()}\n"
+}
+
+// The large lots have just the failures that the curve expects, so they can't be what rules it out.
+test "a curve that one lot rules out is still ruled out beside larger lots that were read later" (
+  seed: u32,
+) {
+  var rng = random.new(seed)
+  curve = likely_curve(edit rng)
+  if not 0.01 < curve.hazard(12_500.0) or curve.hazard(100_000.0) > 3.0 { return }
+
+  // At one readout, the watched lot has far more failures than the curve expects, or none.
+  readouts = [24, 48, 168].filter(_ => rng.below(2) == 0) + [500]
+  (parts, odd) = (500 + rng.below(1000), rng.below(readouts.size))
+  var failed = expected_at(curve, parts, readouts)
+  is_too_high = failed[odd] >= 15
+  failed[odd] = if is_too_high { 0 } else { 12 + 3 * failed[odd] }
+
+  var text = lot_text(parts, readouts, failed)
+  for end in [1000, 2000, 4000] {
+    size = 1000 * 10.pow(rng.below(5))
+    if end == 1000 or rng.below(2) == 0 {
+      text.add(lot_text(size, [end], expected_at(curve, size, [end])))
+    }
+  }
+
+  found = worst_mismatch(split(rows_of(text, acceleration: 25.0), 1), curve)
+  expect found is some(it)
+    and (it.expected > it.failed) == is_too_high
+    and it.from < F64(readouts[odd]) * 25.0 <= it.to
+}
+
+// Up to four lots of any size. Each is read at its own times, or has its exact ages.
+fn drawn_lots(edit rng: random.Rng, curve: Curve) -> Text {
+  lots = List.filled_by(1 + rng.below(4), _ => {
+    (parts, seed) = ([20, 200, 5000][rng.below(3)], rng.below(1_000_000))
+    readouts = [22, 24, 25, 48, 168, 500, 750].filter(_ => rng.below(3) == 0)
+      + [[800, 1000, 2000][rng.below(3)]]
+    kept = readouts[..1 + rng.below(readouts.size)]
+    if parts < 5000 and rng.below(3) == 0 {
+      simulate_test(curve, [Rack { parts, hours: kept[kept.size - 1] * 25 }], seed)
+    } else {
+      hot = HotTest { parts, readouts: kept.map(at => at * 25), acceleration: 1.0 }
+      simulate_readouts(curve, hot, seed)
+    }
+  })
+
+  lots.join("\n")
+}
+
+test "the curve that a test was drawn from agrees with it at least 95 times in 100" {
+  set_time_limit(120s)
+  var rng = random.new(each(0..3))
+  disagreeing = List.filled_by(200, _ => {
+    curve = if rng.below(2) == 0 { bathtub } else { likely_curve(edit rng) }
+    worst_mismatch(split(rows_of(drawn_lots(edit rng, curve)), 1), curve) is not none
+  })
+
+  expect disagreeing.count(it => it) <= 10
 }
