@@ -46,7 +46,7 @@ pub live longest_test = @rows.last()?.hours() else 0.0
 
 // A span that's drawn needs enough failures for its rate to mean something.
 pub live drawn_spans = spans.split(@rows, (@tally.failed / 16).clamp(2, 50))
-live judged_spans = spans.split(@rows, 1)
+live judged_spans = spans.judged(@rows)
 pub live mismatch = spans.worst_mismatch(@judged_spans, @curve)
 
 pub live plan = Plan(@curve, @factory)

@@ -6,7 +6,7 @@ import ./examples { Example }
 import ./fit { fit }
 import ./samples { bathtub, factory, only, rows_of }
 import ./simulation { HotTest, Rack, simulate_readouts, simulate_test }
-import ./spans { shows_fall, split, worst_mismatch }
+import ./spans { judged, shows_fall, worst_mismatch }
 
 // At these prices, even faint early failures in a fit earn a burn-in.
 const eager = Factory {
@@ -251,6 +251,6 @@ test "however close together weak parts fail, they're found, and a steady curve 
   rows = rows_of(text)
   hours = rows.sum(row => F64(row.failed + row.survived) * row.hours())
   rate = RandomFailures { per_million_hours: F64(rows.sum(row => row.failed)) / hours * million }
-  mismatch = worst_mismatch(split(rows, 1), Curve { ..only(:random), random: rate })
+  mismatch = worst_mismatch(judged(rows), Curve { ..only(:random), random: rate })
   expect mismatch is some(it) and it.failed > it.expected
 }

@@ -16,7 +16,7 @@ test "every example has all its parts" {
 test "an example's records match its curve, and a fit finds the same causes" {
   study = Example.all[each(0..5)].study()
   rows = rows_of(study.records, acceleration: study.test_acceleration)
-  expect spans.worst_mismatch(spans.split(rows, 1), study.curve) is none
+  expect spans.worst_mismatch(spans.judged(rows), study.curve) is none
   expect fit(rows).map(causes) == causes(study.curve)
 }
 

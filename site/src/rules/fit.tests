@@ -73,7 +73,7 @@ test "the early failures aren't stretched to stand in for a floor" {
 
 test "a fitted curve isn't called a mismatch" {
   text = simulate_test(bathtub, [Rack { parts: 300, hours: 45_000 }], each(0..8))
-  expect spans.worst_mismatch(spans.split(rows_of(text), 1), fitted(text)) is none
+  expect spans.worst_mismatch(spans.judged(rows_of(text)), fitted(text)) is none
 }
 
 test "there's a fit exactly when something failed" (a: Record, b: Record, c: Record) {
@@ -260,7 +260,7 @@ test "failures in a range are only taken to have come somewhere in it" {
 
   curve = fitted(text)
   expect causes(curve) == [:random] and least <= curve.random.per_million_hours <= most
-  expect spans.worst_mismatch(spans.split(rows_of(text), 1), curve) is none
+  expect spans.worst_mismatch(spans.judged(rows_of(text)), curve) is none
   expect Plan(curve, factory).advice == :never_falls
 }
 

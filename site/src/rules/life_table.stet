@@ -26,6 +26,9 @@ pub fn Row.hours(self) -> F64 { in_hours(@age) }
 // The failures that were given a single age, and not a range.
 pub fn Row.singles(self) -> Int { @failed - @ranged }
 
+// The parts that are in later rows.
+pub fn Row.outlasting(self) -> Int { @at_risk - @failed - @survived }
+
 pub fn ranges_in(rows: [Row]) -> List<Range> {
   claim result.sum(it => it.parts) == rows.sum(row => row.ranged)
 

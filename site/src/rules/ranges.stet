@@ -15,6 +15,10 @@ pub fn Range.lies_in(self, from: F64, to: F64) -> Bool { from <= @from() and @to
 
 pub fn Range.covers(self, from: F64, to: F64) -> Bool { @from() <= from and to <= @to() }
 
+pub fn Range.crosses(self, from: F64, to: F64) -> Bool {
+  @overlaps(from, to) and not @lies_in(from, to)
+}
+
 // The ages that a range has in common with a span that it overlaps.
 fn Range.within(self, from: F64, to: F64) -> (F64, F64) { (max(@from(), from), min(@to(), to)) }
 
@@ -23,6 +27,13 @@ fn Range.within(self, from: F64, to: F64) -> (F64, F64) { (max(@from(), from), m
 pub fn Range.doubtful_hours(self, from: F64, to: F64) -> F64 {
   (low, high) = @within(from, to)
   F64(@parts) * (high - low)
+}
+
+// The curve's hazard over the ages that a range has in common with a span, if there are any.
+pub fn Range.hazard_in(self, curve: Curve, from: F64, to: F64) -> F64 {
+  if not @overlaps(from, to) { return 0.0 }
+  (low, high) = @within(from, to)
+  curve.hazard(high) - curve.hazard(low)
 }
 
 // If these parts failed evenly over their range: how many failed in a span that they overlap, and

@@ -1,8 +1,10 @@
 // Cuts the life table into spans of age. Within a span, the records give a failure rate, and a
 // curve gives a number of failures to expect.
-import ./curve { Curve }
+import ./curve { Curve, RandomFailures }
 import ./life_table { Row, ranges_in }
+import ./lots { Crossing, Lots, Stretch, least_exposure }
 import ./ranges { Range, hazard_until_failure }
+import ./setting { Setting }
 
 // A span ends at least this many times later than it starts, which keeps the spans few. Only one
 // that's between two readouts, and has a quiet stretch after it, can be narrower.
@@ -15,12 +17,15 @@ const mismatch_score = 3.5
 // A change in the records' own rate of this many standard deviations is a fall or a rise.
 const change_score = 3.0
 
+// Only this many ranges are told apart as lots, which bounds the work on long lists.
+const most_crossings = 50
+
 // A span leaves out the age `from` and includes the age `to`. The `outlasting` parts are those in
 // later rows. `ranges` has each range that overlaps it, whichever row that's in.
 pub data Span { from: F64, to: F64, rows: List<Row>, outlasting: Int, ranges: List<Range> }
 
-// A range that reaches outside these ages counts as the curve shares it out, so `failed` may not be
-// a whole number.
+// A range that reaches outside these ages may count as the curve shares it out, so `failed` may not
+// be a whole number.
 pub data Mismatch { from: F64, to: F64, failed: F64, expected: F64 }
 
 // Each span but the last has at least `least_failures`, and ends at a failure. That also suits a
@@ -61,8 +66,7 @@ pub fn split(rows: [Row], least_failures: Int) -> List<Span> {
     }
 
     if ends_here or index == rows.size - 1 {
-      outlasting = row.at_risk - row.failed - row.survived
-      spans.push(span_of(from, row.hours(), rows[start..index + 1], outlasting, ranges))
+      spans.push(span_of(from, row.hours(), rows[start..index + 1], row.outlasting(), ranges))
       (start, from, failed) = (index + 1, row.hours(), 0)
       least_end = from * least_stretch
     }
@@ -75,6 +79,33 @@ pub fn split(rows: [Row], least_failures: Int) -> List<Span> {
 fn is_quiet_after(row: Row, later: [Row]) -> Bool {
   next = later.first_where(it => it.failed > 0) else later.last() else return false
   next.hours() >= row.hours() * least_stretch
+}
+
+// The spans in which a curve is judged.
+pub fn judged(rows: [Row]) -> List<Span> {
+  claim result.flat_map(span => span.rows) == rows
+
+  split(rows, 1).flat_map(span => span.cut_where_lots_end())
+}
+
+// A lot that was taken off with no failure also tests a curve, inside another lot's range. A
+// failure with a single age may have come before such a cut, so its span stays whole.
+fn Span.cut_where_lots_end(self) -> List<Span> {
+  claim result.flat_map(span => span.rows) == @rows
+
+  if @singles() > 0 or @ranges.is_empty() { return [self] }
+  var spans = List<Span>(), start: Size = 0, from = @from
+  for index, row in @rows {
+    invariant spans.flat_map(span => span.rows) == @rows[..start]
+
+    if row.survived > 0 and from * least_stretch <= row.hours() <= @to / least_stretch {
+      spans.push(span_of(from, row.hours(), @rows[start..index + 1], row.outlasting(), @ranges))
+      (start, from) = (index + 1, row.hours())
+    }
+  }
+
+  spans.push(span_of(from, @to, @rows[start..], @outlasting, @ranges))
+  spans
 }
 
 fn span_of(from: F64, to: F64, rows: [Row], outlasting: Int, ranges: [Range]) -> Span {
@@ -164,21 +195,86 @@ fn poisson_limit(count: F64, deviations: F64) -> F64 {
 }
 
 // Finds the run of neighboring spans where the curve is furthest from the records, if that's
-// further than chance would explain.
+// further than chance would explain. A range that's shared out as the curve would always agrees
+// with the curve's shape, so if there's no such run, this looks again without those ranges' lots.
 pub fn worst_mismatch(spans: [Span], curve: Curve) -> Mismatch? {
-  counts = spans.map(span => span.under(curve))
-  var worst: Mismatch? = none, worst_score = mismatch_score
-  for first in 0..spans.size {
-    var run = Mismatch { from: spans[first].from, to: 0.0, failed: 0.0, expected: 0.0 }
-    for last in first..spans.size {
-      run.to = spans[last].to
-      run.failed += counts[last].0
-      run.expected += counts[last].1
-      if run.score() > worst_score { (worst, worst_score) = (run, run.score()) }
+  worst_of(runs_of(counts_of(spans, curve))) else worst_of(runs_as_read(spans, with_floor(curve)))
+}
+
+// A lot's failures can only be moved to ages where the curve has some, however few.
+fn with_floor(curve: Curve) -> Curve {
+  if curve.random.is_on { return curve }
+  Curve { ..curve, random: RandomFailures { per_million_hours: Setting.random_rate.low } }
+}
+
+fn counts_of(spans: [Span], curve: Curve) -> List<Mismatch> {
+  spans.map(span => {
+    (failed, expected) = span.under(curve)
+    Mismatch { from: span.from, to: span.to, failed, expected }
+  })
+}
+
+fn worst_of(runs: [Mismatch]) -> Mismatch? {
+  runs.filter(run => run.score() > mismatch_score).max_by(run => run.score())
+}
+
+fn runs_of(counts: [Mismatch]) -> List<Mismatch> {
+  var runs = List<Mismatch>()
+  for first in 0..counts.size {
+    var run = Mismatch { from: counts[first].from, to: 0.0, failed: 0.0, expected: 0.0 }
+    for next in counts[first..] {
+      run.to = next.to
+      run.failed += next.failed
+      run.expected += next.expected
+      runs.push(run)
     }
   }
 
-  worst
+  runs
+}
+
+// Each run, with only the lots that were read at its ends.
+fn runs_as_read(spans: [Span], curve: Curve) -> List<Mismatch> {
+  wide = largest(spans.flat_map(span => {
+    span.ranges.filter(it => it.from() < span.from and it.to() <= span.to)
+  }))
+
+  if wide.is_empty() { return [] }
+  counts = counts_of(spans, curve)
+  lots = Lots {
+    stretches: counts.map(count => {
+      rest = count.without(wide, List.filled(wide.size, 0.0), curve)
+      Stretch { failed: rest.failed, exposure: rest.expected }
+    }),
+    crossings: wide.map(range => Crossing {
+      parts: range.parts,
+      exposures: spans.map(span => range.hazard_in(curve, span.from, span.to)),
+    }),
+  }
+
+  rates = lots.likeliest_rates()
+  survivors = lots.crossings.map(it => it.survivors(rates))
+  runs_of(counts).map(run => run.without(wide, survivors, curve))
+}
+
+fn largest(take ranges: List<Range>) -> List<Range> {
+  ranges.sort_by(range => -range.parts)
+  ranges.truncate(most_crossings)
+  ranges
+}
+
+// Takes out each range that crosses an end of this run, along with so many of its lot's survivors.
+fn Mismatch.without(self, ranges: [Range], survivors: [F64], curve: Curve) -> Mismatch {
+  var failed = @failed, expected = @expected
+  for index, range in ranges {
+    if not range.crosses(@from, @to) { continue }
+    (share, met) = range.under(curve, max(range.from(), @from), @to)
+    failed -= share
+    expected -= met + survivors[index] * range.hazard_in(curve, @from, @to)
+  }
+
+  // Where no lot is left, the differences come out a hair to either side of zero.
+  Mismatch { ..self, failed: max(failed, 0.0), expected: max(expected, least_exposure) }
 }
 
 fn Mismatch.score(self) -> F64 { deviance(@failed, @expected).sqrt() }

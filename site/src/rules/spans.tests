@@ -1,5 +1,5 @@
 import random
-import ./curve { Cause, RandomFailures }
+import ./curve { Cause, EarlyFailures, RandomFailures }
 import ./records { Hours, Record, in_hours, tally }
 import ./life_table { tabulate }
 import ./samples { agree, bathtub, found_since, likely_curve, only, rows_of, two_lots }
@@ -273,7 +273,7 @@ test "a rate that only falls shows no rise, however its lots' ranges overlap" (s
 // A span of just that hour would have one failure, where a fair curve expects next to none.
 test "a failure isn't a mismatch or a rise for having been found within the hour" {
   rows = rows_of("999-1000 F\n8999-9000 F\n29999-30000 F\n40000 S 97")
-  expect worst_mismatch(split(rows, 1), steady(0.75)) is none
+  expect worst_mismatch(judged(rows), steady(0.75)) is none
   expect not shows_rise_again(rows_of("0-1 F 20\n999-1000 F\n29999-30000 F\n40000 S 97"))
 }
 
@@ -308,6 +308,10 @@ test "a curve that one lot rules out is still ruled out beside larger lots that 
   is_too_high = failed[odd] >= 15
   failed[odd] = if is_too_high { 0 } else { 12 + 3 * failed[odd] }
 
+  // No curve lets it lose more than the lots that ran longer. Such records could as well be from a
+  // larger lot, whose survivors stayed on test with theirs.
+  if F64(failed.sum()) / F64(parts) > curve.failing(0.0, 25_000.0) { return }
+
   var text = lot_text(parts, readouts, failed)
   for end in [1000, 2000, 4000] {
     size = 1000 * 10.pow(rng.below(5))
@@ -316,10 +320,17 @@ test "a curve that one lot rules out is still ruled out beside larger lots that 
     }
   }
 
-  found = worst_mismatch(split(rows_of(text, acceleration: 25.0), 1), curve)
+  found = worst_mismatch(judged(rows_of(text, acceleration: 25.0)), curve)
   expect found is some(it)
     and (it.expected > it.failed) == is_too_high
     and it.from < F64(readouts[odd]) * 25.0 <= it.to
+}
+
+test "a lot with no failures rules out a curve that has none at later ages" {
+  curve = Curve { ..only(:early), early: EarlyFailures { percent: 6.5, life: 9.5, shape: 0.5 } }
+  found = worst_mismatch(judged(rows_of("12500 S 1177\n0-25000 F 653\n25000 S 9347")), curve)
+  expect found is some(it)
+    and (it.to, it.failed.round(), it.expected.round()) == (12_500.0, 0.0, 79.0)
 }
 
 // Up to four lots of any size. Each is read at its own times, or has its exact ages.
@@ -345,7 +356,7 @@ test "the curve that a test was drawn from agrees with it at least 95 times in 1
   var rng = random.new(each(0..3))
   disagreeing = List.filled_by(200, _ => {
     curve = if rng.below(2) == 0 { bathtub } else { likely_curve(edit rng) }
-    worst_mismatch(split(rows_of(drawn_lots(edit rng, curve)), 1), curve) is not none
+    worst_mismatch(judged(rows_of(drawn_lots(edit rng, curve))), curve) is not none
   })
 
   expect disagreeing.count(it => it) <= 10
