@@ -223,6 +223,28 @@ test "weak parts that fail close together, or are read hours apart, get their bu
   expect least <= Plan(curve, Example.power_supplies.study().factory).advice.hours() <= most
 }
 
+test "weak parts that only a small lot's early readout shows get a burn-in, or a warning" {
+  set_time_limit(120s)
+  study = Example.power_supplies.study()
+  var burned_in = 0, warned = 0
+  for seed in 0..100 {
+    lots = [(200, 48), (2000, 1000)].map(((parts, readout)) => {
+      hot = HotTest { parts, readouts: [readout], acceleration: 25.0 }
+      simulate_readouts(study.curve, hot, seed + parts)
+    })
+
+    rows = rows_of(lots.join("\n"), acceleration: 25.0)
+    curve = fit(rows) else panic("the records have failures")
+    if Plan(curve, study.factory).advice.hours() > 0 {
+      burned_in += 1
+    } else if worst_mismatch(judged(rows), curve) is not none {
+      warned += 1
+    }
+  }
+
+  expect burned_in >= 80 and burned_in + warned >= 90
+}
+
 // From 6 to 25 of some 200 parts fail young, within anything from 1% of one age to three times it.
 // They have exact ages, or narrow ranges, or are in lots that were each first read at their own
 // time. Up to two more fail later, in a test that's at least 30 times as long as they lasted.

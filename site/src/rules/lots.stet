@@ -43,6 +43,28 @@ pub fn Lots.likeliest_rates(self) -> List<F64> {
   rates
 }
 
+// The deviance of one rate for all the stretches, against a rate for each.
+pub fn Lots.unevenness(self) -> F64 {
+  whole = Stretch {
+    failed: @stretches.sum(it => it.failed),
+    exposure: @stretches.sum(it => it.exposure),
+  }
+
+  crossings = @crossings.map(it => Crossing { ..it, exposures: [it.exposures.sum(each => each)] })
+  2.0 * (Lots { stretches: [whole], crossings }.least_misfit() - @least_misfit())
+}
+
+// The negative logarithm of the likelihood, at the likeliest rates.
+fn Lots.least_misfit(self) -> F64 {
+  rates = @likeliest_rates()
+  var total = @crossings.sum(it => F64(it.parts) * (it.survivors(rates) / F64(it.parts)).log1p())
+  for index, stretch in @stretches {
+    total += rates[index] * stretch.exposure - stretch.failed * rates[index].ln()
+  }
+
+  total
+}
+
 // The unknowns are the rates' changes, each as a share of its rate. An equation has the curvatures
 // of the likelihood's logarithm, and last its slope.
 fn Lots.newton_equations(self, rates: [F64]) -> List<List<F64>> {

@@ -320,6 +320,10 @@ fn first_fall(spans: [Bounds], ranges: [Range]) -> (Size, Size)? {
     }
   }
 
+  for cut in 1..spans.size {
+    if is_higher_across_lots(spans[..cut], spans[cut..], ranges) { return (cut, cut + 1) }
+  }
+
   none
 }
 
@@ -329,6 +333,7 @@ pub fn shows_rise_again(rows: [Row]) -> Bool {
   (spans, ranges) = (bounds_of(rows), ranges_in(rows))
   (fall_start, fall_end) = first_fall(spans, ranges) else return false
   for cut in fall_end..spans.size {
+    if is_higher_across_lots(spans[cut..], spans[..cut], ranges) { return true }
     for start in fall_start..cut {
       for end in cut + 1..=spans.size {
         if is_higher(spans[cut..end], spans[start..cut], ranges) { return true }
@@ -346,6 +351,43 @@ fn is_higher(these: [Bounds], those: [Bounds], ranges: [Range]) -> Bool {
   rate = F64(high.failed + low.failed) / (high.hours + low.hours)
   gap = deviance(F64(high.failed), rate * high.hours) + deviance(F64(low.failed), rate * low.hours)
   F64(high.failed) > rate * high.hours and gap.sqrt() > change_score
+}
+
+// Once one lot has left the test, the others' wide ranges can hide any change from `is_higher`. But
+// that lot shows the rate up to its last readout, and the others' totals then show the rest. That's
+// only fair if the two stretches make up the whole test. Other failures go where they'd show least.
+fn is_higher_across_lots(these: [Bounds], those: [Bounds], ranges: [Range]) -> Bool {
+  ((from, to), beside) = (ages_of(these), ages_of(those))
+  some_left = (these + those).any(it => it.loses_survivors_before(max(to, beside.1)))
+  if not some_left { return false }
+
+  wide = largest(ranges.filter(it => it.crosses(from, to)))
+  if wide.is_empty() { return false }
+
+  high = at_lowest(these, ranges)
+  failed = these.sum(it => it.singles) + those.sum(it => it.singles) + ranges.sum(it => it.parts)
+  mean_rate = F64(failed) / (high.hours + those.sum(it => it.most_hours))
+  lots = Lots {
+    stretches: [
+      Stretch {
+        failed: F64(high.failed),
+        exposure: mean_rate * (high.hours - wide.sum(it => it.doubtful_hours(from, to))),
+      },
+      Stretch {
+        failed: F64(failed - high.failed - wide.sum(it => it.parts)),
+        exposure: mean_rate * those.sum(it => it.least_hours),
+      },
+    ],
+    crossings: wide.map(range => Crossing {
+      parts: range.parts,
+      exposures: [(from, to), beside].map(
+        ((start, end)) => mean_rate * range.doubtful_hours(start, end) / F64(range.parts)
+      ),
+    }),
+  }
+
+  rates = lots.likeliest_rates()
+  rates[0] > rates[1] and lots.unevenness().sqrt() > change_score
 }
 
 fn ages_of(stretch: [Bounds]) -> (F64, F64) { (stretch[0].from, stretch[stretch.size - 1].to) }

@@ -218,6 +218,18 @@ test "a large lot that was read only at the end hides neither a fall nor a rise"
   expect shows_rise_again(rows_of("{watched}\n0-1000 F 81\n1000 S 150\n0-24 F 12\n500 S 219"))
 }
 
+test "lots that were each read once can show a fall, and a rise after it" {
+  (first, last) = ("0-48 F 12\n48 S 188", "0-1000 F 228\n1000 S 1772")
+  expect shows_fall(rows_of("{first}\n{last}")) and not shows_rise_again(rows_of("{first}\n{last}"))
+
+  // The second lot's rate gives the first 1.2 failures. 5 is 2.6 standard deviations, and 6 is 3.1.
+  expect shows_fall(rows_of("0-48 F 6\n48 S 194\n{last}"))
+  expect not shows_fall(rows_of("0-48 F 5\n48 S 195\n{last}"))
+
+  worn = rows_of("0-48 F 120\n48 S 1880\n0-500 F 160\n500 S 1840\n0-1000 F 900\n1000 S 1100")
+  expect shows_fall(worn) and shows_rise_again(worn)
+}
+
 // Both lots lose a steady 1,000 per million hours.
 test "the end of the lot that was read often isn't taken for a fall" {
   expect not shows_fall(rows_of("0-24 F 237\n24 S 9763\n0-1000 F 6321\n1000 S 3679"))
