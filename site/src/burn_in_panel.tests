@@ -1,5 +1,5 @@
 import test_tabs { BrowserTab, css, open_tab }
-import ./page_helpers { axes, corners, enter, passes, use_records }
+import ./page_helpers { axes, corners, enter, passes, use_hot_records, use_records }
 
 with test_tabs
 
@@ -143,4 +143,50 @@ test "an earlier readout is asked for only where a burn-in rests on a range from
   tab.click("Undo")
   use_records(tab, "100-600 F 12\n30000 S 219")
   expect tab.has_text(css(".advice"), "Burn in for") and tab.texts(css(".caveat")) == []
+}
+
+fn warns_of_shared_ages(tab: BrowserTab) -> Bool {
+  tab.texts(css(".advice + .caveat")) == [
+    "Several failures share a single age. Those ages are taken as exact, so this advice can be wrong if they were readouts. Write a readout as a range from the one before, as in 24-48 F 3.",
+  ]
+}
+
+// Both lots have the failures to expect of a rate that only rises.
+test "readouts that are written as single ages get a caution, and as ranges get no burn-in" {
+  tab = open_tab("/")
+  enter(tab, "Warranty", "8760")
+  use_hot_records(
+    tab,
+    "48 F 42\n1000 F 856\n1000 S 1102\n48 F 4\n168 F 12\n500 F 33\n1000 F 41\n1000 S 110",
+    "25",
+  )
+  expect warns_of_shared_ages(tab)
+
+  use_hot_records(
+    tab,
+    "0-48 F 42\n48-1000 F 856\n1000 S 1102\n"
+      + "0-48 F 4\n48-168 F 12\n168-500 F 33\n500-1000 F 41\n1000 S 110",
+    "25",
+  )
+  expect not warns_of_shared_ages(tab) and advice(tab).starts_with("Don't burn in")
+}
+
+test "the caution takes three failures at one age, which are a tenth of them all" {
+  tab = open_tab("/")
+  for example in [
+    "Laser diodes", "Sensor chips", "Cooling fans", "Motor drives", "Power supplies",
+  ] {
+    tab.click("Examples")
+    tab.click(example)
+    expect not warns_of_shared_ages(tab)
+  }
+
+  for (text, warns) in [
+    ("24 F\n24 F 2\n100-500 F 27\n1000 S 200", true),
+    ("24 F\n24 F 2\n100-500 F 28\n1000 S 200", false),
+    ("24 F 2\n500 F\n1000 S 228", false),
+  ] {
+    use_hot_records(tab, text, "25")
+    expect warns_of_shared_ages(tab) == warns
+  }
 }
