@@ -1,3 +1,4 @@
+import random
 import test_tabs { BrowserTab, css, open_tab }
 import ./page_helpers { axes, corners, enter, passes, use_hot_records, use_records }
 
@@ -189,4 +190,40 @@ test "the caution takes three failures at one age, which are a tenth of them all
     use_hot_records(tab, text, "25")
     expect warns_of_shared_ages(tab) == warns
   }
+}
+
+// There are so few ages that single ages, ranges' ends and survivors often share one.
+test "whatever the advice, it has the caution just when enough failures share a single age" {
+  set_time_limit(120s)
+  var rng = random.new(1), cautions = 0, advices = Set<Text>()
+  tab = open_tab("/")
+  for round in 0..16 {
+    lines = List.filled_by(2 + rng.below(5), _ => {
+      kind = ["F", "F", "S", "range"][rng.below(4)]
+      ([24, 48, 1000][rng.below(3)], kind, 1 + rng.below(if kind == "F" { 3 } else { 30 }))
+    })
+
+    text = lines.map(((age, kind, parts)) => {
+      if kind == "range" { "0-{age} F {parts}" } else { "{age} {kind} {parts}" }
+    })
+
+    use_records(tab, "{text.join("\n")}\n30000 S 200")
+    if rng.below(2) == 0 { tab.click("Early failures") }
+    enter(tab, "Required burn-in", if round % 3 == 0 { "5" } else { "0" })
+
+    failures = lines.sum(((_, kind, parts)) => if kind == "S" { 0 } else { parts })
+    is_due = [24, 48, 1000].any(shared => {
+      sharing =
+        lines.sum(((age, kind, parts)) => if kind == "F" and age == shared { parts } else { 0 })
+      sharing >= 3 and F64(sharing) >= F64(failures) / 10.0
+    })
+
+    expect warns_of_shared_ages(tab) == is_due
+    if is_due {
+      cautions += 1
+      advices.add(advice(tab).first_bytes(5))
+    }
+  }
+
+  expect 4 <= cautions <= 12 and advices.size >= 3
 }
