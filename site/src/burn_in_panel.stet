@@ -12,6 +12,11 @@ pub view BurnInPanel() {
       <small class="muted">"For {state.factory.shipped.with_commas()} parts shipped"</small>
     </header>
     <Advice/>
+    if state.has_shared_age {
+      <Caveat>
+        "Several failures share a single age. Those ages are taken as exact, so this advice can be wrong if they were readouts. Write a readout as a range from the one before, as in 24-48 F 3."
+      </Caveat>
+    }
     <LengthSlider/>
     if state.factory.required_hours > 0 { <Compliance/> }
     <Effects/>

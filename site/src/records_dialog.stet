@@ -188,7 +188,7 @@ view Help(children: view()) {
           "A range has no spaces, and may start at 0. The life table has its parts fail at its end, which flatters survival between readouts."
         </li>
         <li>
-          "Failures that only share an age are taken as exact, which can hide weak parts, so give them a range. A fit can also miss slight wear-out, or a change inside a wide range."
+          "Failures that only share an age are taken as exact, which can hide weak parts or invent them, so give them a range. A fit can also miss slight wear-out, or a change inside a wide range."
         </li>
         <li>
           "A paste or an example replaces the records in use. Undo brings them back, but only until a reload."

@@ -43,7 +43,7 @@ test "the help explains ranges and heat, and gives the limits of what's read whe
     "A # and a space begin a remark, which is ignored",
     "A heading has to call the ages Hours",
     "Write decimals with a point.",
-    "Failures that only share an age are taken as exact",
+    "Failures that only share an age are taken as exact, which can hide weak parts or invent them",
     "A fit can also miss slight wear-out, or a change inside a wide range.",
     "flatters survival between readouts",
     "Undo brings them back, but only until a reload.",

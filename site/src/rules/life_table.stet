@@ -41,6 +41,12 @@ pub fn unwatched_until(rows: [Row]) -> Age? {
   if first.ranges.any(range => range.since == 0) { first.age } else { none }
 }
 
+// Whether so many failures share a single age that it may have been a readout.
+pub fn has_shared_age(rows: [Row]) -> Bool {
+  failures = rows.sum(row => row.failed)
+  rows.any(row => row.singles() >= 3 and row.singles() * 10 >= failures)
+}
+
 // Singles at just the age when survivors were taken off were found then, at an inspection. This
 // gives the age after which they came, or none for failures whose own age is taken as exact.
 // `previous` is the age of the last row before with any failure, or 0.
