@@ -1,6 +1,6 @@
 import json
 import test_tabs { BrowserTab, css, open_tab }
-import ./page_helpers { enter }
+import ./page_helpers { enter, use_records }
 import ./rules/study { Study }
 
 with test_tabs
@@ -67,4 +67,35 @@ test "nothing on the page depends on the readable lines of records that need men
     save_records(tab, records)
     expect tab.screen() == screen and tab.attribute(css("#rate-chart path.curve"), "d") == curve
   }
+}
+
+fn choose_motor_drives(tab: BrowserTab) {
+  tab.click("Examples")
+  tab.click("Motor drives")
+}
+
+test "Undo brings back the records that an example replaced, after an arrow key has been held" {
+  set_time_limit(120s)
+  tab = open_tab("/")
+  use_records(tab, "120 F\n500 S 9")
+  choose_motor_drives(tab)
+  tab.click("Replace")
+  tab.type("Time in the oven", "54")
+  tab.focus("Time in the oven")
+  for (key, hours) in [("right", "168"), ("left", "54")] {
+    for _ in 0..114 { tab.press(key) }
+    expect tab.value("Time in the oven") == hours
+  }
+
+  for _ in 0..114 * 2 + 2 { tab.press("ctrl+z") }
+  expect tab.texts(css(".tally strong")) == ["10", "1", "9"]
+}
+
+test "the question before an example replaces the records says all that ends Undo" {
+  tab = open_tab("/")
+  use_records(tab, "120 F\n500 S 9")
+  choose_motor_drives(tab)
+  expect tab.is_visible(
+    "Undo brings your records back, but only until this page is closed or reloaded, or you change something in another tab."
+  )
 }
