@@ -17,7 +17,7 @@ import ./rules/survival
 data Gesture { study: Study, frame: Frame }
 
 var gesture: Gesture? = none
-var history = undo.History<Study>.new(max_steps: 200)
+var history = new_history()
 
 live saved =
   storage.slot("study", Example.power_supplies.study(), on.outside_change: forget_steps())
@@ -58,6 +58,8 @@ pub live untreated_periods = by_period(@curve, @factory, 0.0)
 pub live chosen_periods = by_period(@curve, @factory, @chosen.age)
 
 pub live frame = @gesture?.frame else Frame.around(@drawn_spans, @curve, @factory)
+
+fn new_history() -> undo.History<Study> { undo.History<Study>.new(max_steps: 200) }
 
 // Makes one step that can be undone.
 pub fn change(make_change: fn(edit Study)) {
