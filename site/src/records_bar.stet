@@ -74,7 +74,7 @@ action open_example(example: Example) {
   is_own = Example.all.all(it => it.study().records != state.study.records)
   if is_own {
     question = "Replace “{state.study.title}” with an example?"
-    detail = "Undo brings your records back, but only until this page is closed or reloaded."
+    detail = "Undo brings your records back, but only until this page is closed or reloaded, or you change something in another tab."
     if not await dialog.confirm(question, detail: detail, accept: "Replace") { return }
   }
 

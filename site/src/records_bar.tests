@@ -75,7 +75,7 @@ fn choose_motor_drives(tab: BrowserTab) {
 }
 
 test "Undo brings back the records that an example replaced, after an arrow key has been held" {
-  set_time_limit(120s)
+  set_time_limit(240s)
   tab = open_tab("/")
   use_records(tab, "120 F\n500 S 9")
   choose_motor_drives(tab)

@@ -191,7 +191,7 @@ view Help(children: view()) {
           "Failures that only share an age are taken as exact, which can hide weak parts or invent them, so give them a range. A fit can also miss slight wear-out, or a change inside a wide range."
         </li>
         <li>
-          "A paste or an example replaces the records in use. Undo brings them back, but only until a reload."
+          "A paste or an example replaces the records in use. Undo brings them back, but only until this page is closed or reloaded, or you change something in another tab."
         </li>
       </ul>
     </details>

@@ -59,7 +59,8 @@ pub live chosen_periods = by_period(@curve, @factory, @chosen.age)
 
 pub live frame = @gesture?.frame else Frame.around(@drawn_spans, @curve, @factory)
 
-fn new_history() -> undo.History<Study> { undo.History<Study>.new(max_steps: 200) }
+// No step is ever forgotten, since the oldest may hold the only copy of someone's records.
+fn new_history() -> undo.History<Study> { undo.History<Study>.new(max_steps: Size.largest()) }
 
 // Makes one step that can be undone.
 pub fn change(make_change: fn(edit Study)) {
