@@ -110,3 +110,22 @@ test "only records with a range get the note that their survival steps down at r
   use_records(tab, "5 F\n600 F 2\n600 S 9")
   expect not tab.has_text(panel, note)
 }
+
+const flattering = "Where the records have ranges, their survival only steps down at readouts. In between it's too high, so a good curve can look too low."
+const too_low = "Here a range runs past other failures, so their survival can also be too low, even at a readout, and a good curve can look too high."
+
+fn notes(tab: BrowserTab) -> List<Text> { tab.texts(css("#comparison > small")) }
+
+// Of the only 1,000 parts that were tested for 1,000 hours, 94% still worked.
+test "the note says that the records' survival can be too low, if a range runs past a failure" {
+  tab = open_tab("/")
+  expect notes(tab) == []
+  tab.click("Examples")
+  tab.click("Motor drives")
+  expect notes(tab) == [flattering]
+
+  enter(tab, "Warranty", "1000")
+  use_records(tab, "0-48 F 500\n48 S 9500\n0-1000 F 60\n1000 S 940")
+  expect tab.texts(css("#comparison dd"))[1..3] == ["94%", "89.7%"]
+  expect notes(tab) == ["{flattering} {too_low}"]
+}
