@@ -1,3 +1,4 @@
+import random
 import test_tabs { BrowserTab, css, open_tab }
 import ./page_helpers { axes, corners, enter, passes, use_hot_records, use_records }
 
@@ -128,4 +129,37 @@ test "the note says that the records' survival can be too low, if a range runs p
   use_records(tab, "0-48 F 500\n48 S 9500\n0-1000 F 60\n1000 S 940")
   expect tab.texts(css("#comparison dd"))[1..3] == ["94%", "89.7%"]
   expect notes(tab) == ["{flattering} {too_low}"]
+}
+
+// Every lot has lost just 1% by 24 hours, 5% by 48, 8% by 168 and 10% by 1,000, whenever it's read.
+test "whenever the records' survival is below the truth, the note says that it can be" {
+  set_time_limit(120s)
+  var rng = random.new(1), understated = 0, plain = 0
+  tab = open_tab("/")
+  enter(tab, "Warranty", "1000")
+  for _ in 0..16 {
+    var text = ""
+    for lot in 0..1 + rng.below(3) {
+      hundreds = 1 + rng.below(100)
+      var from = 0, lost = 0
+      for (to, percent) in [(24, 1), (48, 5), (168, 8), (1000, 10)] {
+        if rng.below(2) == 0 and to < 1000 { continue }
+        text.add("{from}-{to} F {(percent - lost) * hundreds}\n")
+        (from, lost) = (to, percent)
+        if lot > 0 and rng.below(2) == 0 { break }
+      }
+
+      text.add("{from} S {(100 - lost) * hundreds}\n")
+    }
+
+    use_records(tab, text)
+    shown = tab.texts(css("#comparison dd"))[2].trim_suffix("%").to_float() else panic("no share")
+    if notes(tab) == [flattering] { plain += 1 }
+    if shown < 90.0 {
+      understated += 1
+      expect notes(tab) == ["{flattering} {too_low}"]
+    }
+  }
+
+  expect understated >= 3 and plain >= 3
 }
