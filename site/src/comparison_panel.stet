@@ -15,6 +15,9 @@ pub view ComparisonPanel() {
       if state.rows.any(row => row.ranged > 0) {
         <small class="muted">
           "Where the records have ranges, their survival only steps down at readouts. In between it's too high, so a good curve can look too low."
+          if state.has_range_past_failure {
+            " Here a range runs past other failures, so their survival can also be too low, even at a readout, and a good curve can look too high."
+          }
         </small>
       }
     }

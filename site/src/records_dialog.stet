@@ -185,7 +185,7 @@ view Help(children: view()) {
         </li>
         <li>"Write decimals with a point. Beside a tab, 1,500 is 1500."</li>
         <li>
-          "A range has no spaces, and may start at 0. The life table has its parts fail at its end, which flatters survival between readouts."
+          "A range has no spaces, and may start at 0. The life table has its parts fail at its end, which flatters survival between readouts. If it runs past other failures, survival can also be too low."
         </li>
         <li>
           "Failures that only share an age are taken as exact, which can hide weak parts or invent them, so give them a range. A fit can also miss slight wear-out, or a change inside a wide range."

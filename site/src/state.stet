@@ -43,6 +43,7 @@ pub live rows = tabulate(@test_records)
 pub live steps = survival.estimate(@rows)
 pub live first_readout = unwatched_until(@rows).map(records.in_hours)
 pub live has_shared_age = life_table.has_shared_age(@rows)
+pub live has_range_past_failure = life_table.has_range_past_failure(@rows)
 pub live longest_test = @rows.last()?.hours() else 0.0
 
 // A span that's drawn needs enough failures for its rate to mean something.

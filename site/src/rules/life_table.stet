@@ -41,6 +41,42 @@ pub fn unwatched_until(rows: [Row]) -> Age? {
   if first.ranges.any(range => range.since == 0) { first.age } else { none }
 }
 
+// The table has such a range's parts at risk when those others failed, though they may have been
+// dead, and then has them all fail among fewer parts. That can make the records' survival too low.
+pub fn has_range_past_failure(rows: [Row]) -> Bool {
+  spec is_in_order = every j in 0..rows.size {
+    every i in 0..j { rows[i].age < rows[j].age }
+  }
+
+  claim if is_in_order {
+    result == any row in rows {
+      any range in row.ranges {
+        any other in rows { other.failed > 0 and range.since < other.age < range.age }
+      }
+    }
+  }
+
+  var last_failure: Hours = 0
+  for at, row in rows {
+    invariant if is_in_order {
+      every i in 0..at { rows[i].failed == 0 or rows[i].age <= last_failure }
+    }
+
+    invariant if is_in_order {
+      every j in 0..at {
+        every range in rows[j].ranges {
+          every i in 0..j { rows[i].failed == 0 or rows[i].age <= range.since }
+        }
+      }
+    }
+
+    if row.ranges.any(range => range.since < last_failure) { return true }
+    if row.failed > 0 { last_failure = row.age }
+  }
+
+  false
+}
+
 // Whether so many failures share a single age that it may have been a readout.
 pub fn has_shared_age(rows: [Row]) -> Bool {
   failures = rows.sum(row => row.failed)
