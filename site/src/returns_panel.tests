@@ -1,5 +1,5 @@
 import test_tabs { css, open_tab }
-import ./page_helpers { axes, corners, passes }
+import ./page_helpers { axes, corners, enter, passes }
 
 with test_tabs
 
@@ -42,4 +42,15 @@ test "no burn-in prevents nothing, and no failures leave nothing to return" {
 
   for cause in ["Early failures", "Random failures", "Wear-out"] { tab.click(cause) }
   expect tab.texts(css(".by-cause .counts")) == ["0 → 0", "0 → 0", "0 → 0"]
+}
+
+test "returns are put down to the right cause when wear-out is steep" {
+  tab = open_tab("/")
+  enter(tab, "Wear-out life", "5000")
+  enter(tab, "Wear shape", "8")
+  enter(tab, "Warranty", "87600")
+  enter(tab, "Parts shipped", "1000000")
+  tab.type("Time in the oven", "0")
+  expect tab.texts(css(".by-cause .counts"))
+    == ["59,880 → 59,880", "6,645 → 6,645", "933,475 → 933,475"]
 }
