@@ -1,5 +1,7 @@
+import random
 import ./burn_in { Plan }
 import ./examples { Example }
+import ./samples { likely_curve }
 
 // The figures come from a far finer integration, in Python.
 test "returns by cause and by period, without burn-in and after it" {
@@ -34,4 +36,44 @@ test "the periods hold all the returns that were billed, and none of a cause tha
 test "rounding doesn't invent returns of a cause that has none" {
   expect by_cause([Period { from: 0.0, to: 1.0, returned: [0.0, 0.3, 0.4] }], 1) == [0, 0, 1]
   expect by_cause([Period { from: 0.0, to: 1.0, returned: [0.6, 0.7, 0.0] }], 1) == [1, 0, 0]
+}
+
+// Adds up a cause's rate over the parts that are still working, by Simpson's rule in the logarithm
+// of age. It has none of the real working's slices or shares.
+fn plain_returns(curve: Curve, factory: Factory, age: F64, cause: Cause) -> F64 {
+  (from, steps) = (max(age, 1e-60), 40_000)
+  step = ((age + F64(factory.warranty_hours)) / from).ln() / F64(steps)
+  total = List
+    .filled_by(steps + 1, at => {
+      now = from * (step * F64(at)).exp()
+      weight = if at == 0 or at == steps { 1.0 } else { F64(2 + 2 * (at % 2)) }
+      weight * now * curve.rate_of(cause, now) * curve.survival(now)
+    })
+    .sum(it => it)
+
+  F64(factory.shipped) * total * step / 3.0 / curve.survival(age)
+}
+
+test "each cause's returns are right to two parts or 0.01%, whichever is more" (
+  any_curve: Curve,
+  any_factory: Factory,
+  hours: u8,
+  seed: u32,
+) {
+  set_time_limit(120s)
+  var rng = random.new(seed)
+  curve = if rng.below(2) == 0 { any_curve } else { likely_curve(edit rng) }
+  factory = if rng.below(2) == 0 {
+    any_factory
+  } else {
+    Factory { ..any_factory, shipped: 100_000_000, warranty_hours: 1 + rng.below(1_000_000) }
+  }
+
+  outcome = copy Plan(curve, factory).after(if rng.below(2) == 0 { 0 } else { hours })
+  periods = by_period(curve, factory, outcome.age)
+  counts = by_cause(periods, outcome.returned.round().to_int_clamped())
+  for index, cause in Cause.all {
+    plain = plain_returns(curve, factory, outcome.age, cause)
+    expect F64(counts[index]).is_near(plain, max(2.0, plain * 1e-4))
+  }
 }
