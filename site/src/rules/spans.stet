@@ -198,7 +198,8 @@ fn poisson_limit(count: F64, deviations: F64) -> F64 {
 // further than chance would explain. A range that's shared out as the curve would always agrees
 // with the curve's shape, so if there's no such run, this looks again without those ranges' lots.
 pub fn worst_mismatch(spans: [Span], curve: Curve) -> Mismatch? {
-  worst_of(runs_of(counts_of(spans, curve))) else worst_of(runs_as_read(spans, with_floor(curve)))
+  counts = counts_of(spans, curve)
+  worst_of(runs_of(counts)) else worst_of(runs_as_read(spans, curve, counts))
 }
 
 // A lot's failures can only be moved to ages where the curve has some, however few.
@@ -234,13 +235,14 @@ fn runs_of(counts: [Mismatch]) -> List<Mismatch> {
 }
 
 // Each run, with only the lots that were read at its ends.
-fn runs_as_read(spans: [Span], curve: Curve) -> List<Mismatch> {
+fn runs_as_read(spans: [Span], given: Curve, given_counts: List<Mismatch>) -> List<Mismatch> {
   wide = largest(spans.flat_map(span => {
     span.ranges.filter(it => it.from() < span.from and it.to() <= span.to)
   }))
 
   if wide.is_empty() { return [] }
-  counts = counts_of(spans, curve)
+  curve = with_floor(given)
+  counts = if curve == given { given_counts } else { counts_of(spans, curve) }
   lots = Lots {
     stretches: counts.map(count => {
       rest = count.without(wide, List.filled(wide.size, 0.0), curve)
