@@ -191,6 +191,9 @@ view Help(children: view()) {
           "Failures that only share an age are taken as exact, which can hide weak parts or invent them, so give them a range. A fit can also miss slight wear-out, or a change inside a wide range."
         </li>
         <li>
+          "Lots are taken to be alike. Two readouts can show weak parts, but not how long they last."
+        </li>
+        <li>
           "A paste or an example replaces the records in use. Undo brings them back, but only until this page is closed or reloaded, or you change something in another tab."
         </li>
       </ul>

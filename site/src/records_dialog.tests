@@ -46,6 +46,8 @@ test "the help explains ranges and heat, and gives the limits of what's read whe
     "Failures that only share an age are taken as exact, which can hide weak parts or invent them",
     "A fit can also miss slight wear-out, or a change inside a wide range.",
     "flatters survival between readouts",
+    "If it runs past other failures, survival can also be too low.",
+    "Lots are taken to be alike. Two readouts can show weak parts, but not how long they last.",
     "Undo brings them back, but only until this page is closed or reloaded, or you change something in another tab.",
   ] {
     expect tab.has_text(css(".records-help"), limit)

@@ -195,8 +195,8 @@ fn poisson_limit(count: F64, deviations: F64) -> F64 {
 }
 
 // Finds the run of neighboring spans where the curve is furthest from the records, if that's
-// further than chance would explain. A range that's shared out as the curve would always agrees
-// with the curve's shape, so if there's no such run, this looks again without those ranges' lots.
+// further than chance would explain. A wide range is shared out by the curve, and so always agrees
+// with its shape. So if there's no such run, this looks again without those ranges' lots.
 pub fn worst_mismatch(spans: [Span], curve: Curve) -> Mismatch? {
   counts = counts_of(spans, curve)
   worst_of(runs_of(counts)) else worst_of(runs_as_read(spans, curve, counts))
