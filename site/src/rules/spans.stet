@@ -11,8 +11,9 @@ import ./setting { Setting }
 const least_stretch = 1.4
 
 // A gap of this many standard deviations is a mismatch. It's more than the usual 2, since the worst
-// of many overlapping spans is what's judged.
-const mismatch_score = 3.5
+// of many overlapping spans is what's judged, and the right curve has to pass 95 times in 100 even
+// in a large test with exact ages, which has the most spans.
+const mismatch_score = 3.6
 
 // A change in the records' own rate of this many standard deviations is a fall or a rise.
 const change_score = 3.0

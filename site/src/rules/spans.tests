@@ -373,3 +373,13 @@ test "the curve that a test was drawn from agrees with it at least 95 times in 1
 
   expect disagreeing.count(it => it) <= 10
 }
+
+test "so does the curve of a large test with exact ages, which has the most spans to get wrong" {
+  set_time_limit(120s)
+  disagreeing = List.filled_by(500, seed => {
+    text = simulate_test(bathtub, [Rack { parts: 1500, hours: 60_000 }], seed)
+    worst_mismatch(judged(rows_of(text)), bathtub) is not none
+  })
+
+  expect disagreeing.count(it => it) <= 25
+}
