@@ -28,6 +28,14 @@ test "changes can be undone and redone, and outlast a reload" {
   expect tab.value("Weak parts") == "9" and tab.is_checked("Wear-out")
 }
 
+test "a change after Undo leaves nothing to redo" {
+  tab = open_tab("/")
+  enter(tab, "Weak parts", "9")
+  tab.click("Undo")
+  enter(tab, "Wear shape", "5")
+  expect tab.is_disabled("Redo") and tab.value("Weak parts") == "6"
+}
+
 test "two tabs share the study, and neither can undo the other's work" {
   (first, second) = (open_tab("/"), open_tab("/"))
   enter(first, "Weak parts", "9")

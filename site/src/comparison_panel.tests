@@ -98,6 +98,21 @@ test "a small lot that was read early can rule out a curve that a large one allo
   expect tab.has_text(css(".agreement"), "agrees") and tab.has_text(css(".advice"), "Don't burn in")
 }
 
+test "it still can beside more large lots than are told apart" {
+  large = List.filled_by(50, lot => "0-{976 + lot} F 228\n{976 + lot} S 1772")
+  tab = open_tab("/")
+  tab.click("Paste your records")
+  tab.paste("Lifetimes", "0-48 F 12\n48 S 188\n{large.join("\n")}")
+  tab.type("The test aged parts", "25")
+  tab.click("Fit the curve to them")
+  tab.click("Use these records")
+  expect tab.texts(css(".tally strong")) == ["100,200", "11,412", "88,788"]
+
+  make_steady(tab, "4.85")
+  expect tab.texts(css(".agreement"))
+    == ["Too low from 0 to 1,200 h: 12 failed, and the curve expects 1."]
+}
+
 test "only records with a range get the note that their survival steps down at readouts" {
   (panel, note) = (css("#comparison"), "their survival only steps down at readouts.")
   tab = open_tab("/")

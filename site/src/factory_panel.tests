@@ -37,6 +37,15 @@ test "the page says when the oven's limit or the records' end holds the advice b
   ]
 }
 
+test "the longest burn-in can be a single hour" {
+  tab = open_tab("/")
+  enter(tab, "Longest burn-in", "1")
+  expect tab.texts(css(".advice p"))
+    == ["Burn in for 1 hour That's $43,521 cheaper than no burn-in."]
+  expect tab.texts(css(".effects .figure")) == ["125", "25 h", "1,093", "$497,203"]
+  expect tab.texts(css("#returns header small")) == ["After 1 h in the oven"]
+}
+
 test "a price below zero is refused, and a price of zero is not" {
   tab = open_tab("/")
   enter(tab, "Cost of a return", "-5")

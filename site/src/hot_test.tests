@@ -49,6 +49,21 @@ test "readouts of a hot test give the table, curve and advice that their hours o
   expect answers(tab) == hot and tab.count(css(".records-bar .badge")) == 0
 }
 
+test "README.md's example runs as shown" {
+  tab = open_tab("/")
+  use_hot_records(
+    tab,
+    "0-24 F 11\n24-48 F 2\n48-168 F 1\n168-500 F 2\n500-1000 F 6\n1000 S 209",
+    "25",
+  )
+  expect tab.texts(css(".tally strong")) == ["231", "22", "209"]
+  expect tab.texts(css(".advice p"))
+    == ["Burn in for 44 hours That's $182,062 cheaper than no burn-in."]
+
+  tab.click("Go to the cheapest")
+  expect tab.texts(css(".effects .figure")) == ["583", "1,100 h", "463", "$254,876"]
+}
+
 test "weak parts that were all gone by the first readout get a cautious life, until one is typed" {
   tab = open_tab("/")
   use_hot_records(tab, "0-24 F 12\n1000 S 219", "25")
@@ -68,6 +83,18 @@ test "a hot test's readouts can show both walls of the tub" {
   )
   expect tab.is_checked("Early failures") and tab.is_checked("Wear-out")
   expect 28_000.0 <= setting(tab, "Wear-out life") <= 32_000.0
+}
+
+test "so can three lots that were each read once" {
+  tab = open_tab("/")
+  use_hot_records(
+    tab,
+    "0-48 F 120\n48 S 1880\n0-500 F 160\n500 S 1840\n0-1000 F 900\n1000 S 1100",
+    "25",
+  )
+  expect tab.is_checked("Early failures") and tab.is_checked("Wear-out")
+  expect not tab.is_checked("Random failures") and tab.has_text(css(".agreement"), "agrees")
+  expect advised_hours(tab) == 3
 }
 
 test "the test's factor is kept and undone with its records, and leaves the oven's alone" {

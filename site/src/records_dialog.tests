@@ -69,6 +69,23 @@ test "records with a bad line can't be used until it's mended" {
   expect counts(tab) == ["2", "1", "1"]
 }
 
+test "the first three bad lines are pointed out, and the rest are counted" {
+  tab = open_tab("/")
+  tab.click("Paste your records")
+  tab.paste("Lifetimes", "1 a\n2 b\n3 c\n4 d")
+  expect findings(tab).map(it => Text(it.cut(':').0))
+    == ["Line 1", "Line 2", "Line 3", "And 1 more line."]
+}
+
+test "records with no name, or a name of only spaces, are titled Your records" {
+  tab = open_tab("/")
+  tab.click("Paste your records")
+  tab.paste("Lifetimes", "10 F\n20 S")
+  tab.type("Name", each("", "   "))
+  tab.click("Use these records")
+  expect tab.texts(css(".records-bar h2")) == ["Your records"]
+}
+
 const column_order = "The heading doesn't fit this line. The columns have to be put in this order: the age in hours, F or S, and the number of parts, headed Parts."
 
 test "a column that isn't a number of parts is refused, and the study stays as it was" {

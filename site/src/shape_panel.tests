@@ -56,3 +56,17 @@ test "a fit mends a bad curve, and a second fit adds no step" {
   tab.click("Undo")
   expect tab.value("Wear-out life") == "500"
 }
+
+test "a fit says which causes it has left out" {
+  tab = open_tab("/")
+  tab.click("Paste your records")
+  tab.paste("Lifetimes", "100 F\n350 F\n600 F\n900 F\n1000 S 8")
+  tab.click("Fit the curve to them")
+  tab.click("Use these records")
+  tab.click("Fit to the records")
+  expect tab.value("Per million hours") == "402"
+  expect tab.is_visible(
+    "The records show too little sign of early failures or wear-out, so the fit has none."
+  )
+  expect tab.texts(css(".effects > div"))[1] == "Life used up 200 h but nothing wears out"
+}

@@ -45,6 +45,15 @@ test "temperatures fill one field alone, and the other is offered the same part"
   expect tab.value("Heat ages a part") == "26.4"
 }
 
+test "the dialog asks for all three numbers, and for a point in any decimals" {
+  tab = open_tab("/")
+  tab.click(for_oven)
+  type_all(tab, "55", "125", "")
+  expect tab.is_visible("Give all three, and Arrhenius's law gives the factor.")
+  tab.type("Activation energy", "0,7")
+  expect tab.is_visible("Each has to be a number, with a point for any decimals, as in 0.7.")
+}
+
 test "temperatures that are refused leave the field as it was, and aren't remembered" {
   (button, field, before) =
     each((for_oven, "Heat ages a part", "25"), (for_test, "The test aged parts", "1"))
