@@ -1,6 +1,7 @@
 // How much of age and of failure rate the charts show. Rates here are per million hours.
 import ../rules/burn_in { Factory }
 import ../rules/curve { Curve, million }
+import ../rules/drawn_rate
 import ../rules/spans { Span }
 import ./plot { Axis }
 import ./scale { round_up }
@@ -15,7 +16,7 @@ pub fn Frame.around(spans: [Span], curve: Curve, factory: Factory) -> Frame {
   // A warranty that's far longer than the test is cut short, or it would squeeze the records flat.
   ages.push(min(warranty_end, ages.last().map(longest => longest * 8.0) else warranty_end))
 
-  var rates = spans.map(span => span.rate()).filter(rate => rate > 0.0)
+  var rates = spans.map(span => drawn_rate.rate(span)).filter(rate => rate > 0.0)
   if curve.random.is_on { rates.push(curve.random.per_million_hours / million) }
   for (is_on, life) in [
     (curve.early.is_on, curve.early.life),

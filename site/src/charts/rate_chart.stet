@@ -1,5 +1,6 @@
 // The bathtub itself: failure rate against age, over the rates that the records show.
 import ../rules/curve { Cause, Curve, million }
+import ../rules/drawn_rate
 import ../rules/spans { Span }
 import ../state
 import ./chart { Chart, Key, Measured }
@@ -60,8 +61,8 @@ view Layers(plot: Plot, curve: Curve) {
 }
 
 view ObservedRate(plot: Plot, span: Span) {
-  live limits = span.rate_limits()
-  live rate = span.rate() * million
+  live limits = drawn_rate.limits(span)
+  live rate = drawn_rate.rate(span) * million
 
   <path
     class="observed-range"

@@ -4,7 +4,7 @@ import ./burn_in { Acceleration, Factory }
 import ./curve { Cause, Curve, EarlyFailures, RandomFailures, WearOut }
 import ./life_table { Row, tabulate }
 import ./reading { read_records }
-import ./records { Record, in_hours }
+import ./records { Hours, Record, in_hours }
 
 pub const bathtub = Curve {
   early: EarlyFailures { percent: 10.0, life: 100.0, shape: 0.5 },
@@ -107,4 +107,18 @@ pub fn likely_factory(edit rng: random.Rng) -> Factory {
 // A number that's spread evenly on a logarithmic scale.
 fn spread(edit rng: random.Rng, low: F64, high: F64) -> F64 {
   min(low * (high / low).pow(rng.float()), high)
+}
+
+// Records of all kinds, with so few ages that they often tie or overlap.
+pub fn overlapping(edit rng: random.Rng) -> List<Record> {
+  ages: List<Hours> = [0, 24, 30, 48, 168, 500, 600, 1000, 20_000, 60_000]
+  List.filled_by(1 + rng.below(12), _ => {
+    (end, kind) = (1 + rng.below(ages.size - 1), rng.below(4))
+    Record {
+      age: ages[end],
+      ending: if kind == 0 { :survived } else { :failed },
+      parts: 1 + rng.below(100),
+      since: if kind > 1 { ages[rng.below(end)] } else { none },
+    }
+  })
 }

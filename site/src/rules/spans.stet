@@ -145,7 +145,7 @@ pub fn Span.under(self, curve: Curve) -> (F64, F64) {
   )
 }
 
-fn Span.singles(self) -> Int { @rows.sum(row => row.singles()) }
+pub fn Span.singles(self) -> Int { @rows.sum(row => row.singles()) }
 
 // Adds up the hazard that each part meets while it's on test in this span, if it isn't in one of
 // the span's ranges.
@@ -168,31 +168,6 @@ fn Span.expected_outside_ranges(self, curve: Curve) -> F64 {
   }
 
   total + F64(@outlasting - ranged) * (curve.hazard(@to) - before)
-}
-
-// The failures and the part-hours for the rate that's drawn. It mustn't move with the curve, so a
-// range's parts are taken to have failed evenly over it.
-fn Span.observed(self) -> (F64, F64) {
-  shares = @ranges.map(range => range.spread_evenly(@from, @to))
-  (F64(@singles()) + shares.sum(share => share.0), @part_hours() - shares.sum(share => share.1))
-}
-
-pub fn Span.rate(self) -> F64 {
-  (failed, hours) = @observed()
-  failed / hours
-}
-
-// The rate's 95% confidence limits, by Byar's approximation to those of a Poisson count.
-pub fn Span.rate_limits(self) -> (F64, F64) {
-  (failed, hours) = @observed()
-
-  // The approximation goes below zero for a small share of one failure.
-  low = if failed < 1.0 { 0.0 } else { poisson_limit(failed, -1.96) }
-  (low / hours, poisson_limit(failed + 1.0, 1.96) / hours)
-}
-
-fn poisson_limit(count: F64, deviations: F64) -> F64 {
-  count * (1.0 - 1.0 / (9.0 * count) + deviations / (3.0 * count.sqrt())).powi(3)
 }
 
 // Finds the run of neighboring spans where the curve is furthest from the records, if that's

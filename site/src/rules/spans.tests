@@ -1,8 +1,8 @@
 import random
 import ./curve { Cause, EarlyFailures, RandomFailures }
-import ./records { Hours, Record, in_hours, tally }
+import ./records { Record, in_hours, tally }
 import ./life_table { tabulate }
-import ./samples { agree, bathtub, found_since, likely_curve, only, rows_of, two_lots }
+import ./samples { agree, bathtub, found_since, likely_curve, only, overlapping, rows_of, two_lots }
 import ./simulation { HotTest, Rack, simulate_readouts, simulate_test }
 
 fn steady(per_million_hours: F64) -> Curve {
@@ -14,15 +14,6 @@ test "a survivor adds its hours to a span, and no failure" {
   expect spans.map(span => (span.from, span.to, span.singles()))
     == [(0.0, 20.0, 2), (20.0, 400.0, 1)]
   expect spans.map(span => span.part_hours()) == [10.0 + 2.0 * 15.0 + 3.0 * 20.0, 80.0 + 380.0]
-  expect spans[0].rate() == 0.02
-}
-
-test "the limits of a rate are close to the exact ones" {
-  (low, high) = split(rows_of("100 F 10"), 1)[0].rate_limits()
-  expect low.is_near(0.004795, 0.00002) and high.is_near(0.01839, 0.00002)
-
-  (zero, at_most) = split(rows_of("100 S 10"), 1)[0].rate_limits()
-  expect zero == 0.0 and at_most.is_near(0.003689, 0.00003)
 }
 
 // Between two inspections, the hazard that a failure meets is exponential, and cut off at the
@@ -132,20 +123,6 @@ test "failures that are followed by a quiet stretch end a span, however soon the
   expect split(rows_of("{failures}\n2000 S 215"), 1).map(span => span.to) == ends
 }
 
-// Records of all kinds, with so few ages that they often tie or overlap.
-fn overlapping(edit rng: random.Rng) -> List<Record> {
-  ages: List<Hours> = [0, 24, 30, 48, 168, 500, 600, 1000, 20_000, 60_000]
-  List.filled_by(1 + rng.below(12), _ => {
-    (end, kind) = (1 + rng.below(ages.size - 1), rng.below(4))
-    Record {
-      age: ages[end],
-      ending: if kind == 0 { :survived } else { :failed },
-      parts: 1 + rng.below(100),
-      since: if kind > 1 { ages[rng.below(end)] } else { none },
-    }
-  })
-}
-
 test "whatever the curve, each failure is counted once, and never outside its range" (
   seed: u32,
   any_curve: Curve,
@@ -233,29 +210,6 @@ test "lots that were each read once can show a fall, and a rise after it" {
 // Both lots lose a steady 1,000 per million hours.
 test "the end of the lot that was read often isn't taken for a fall" {
   expect not shows_fall(rows_of("0-24 F 237\n24 S 9763\n0-1000 F 6321\n1000 S 3679"))
-}
-
-test "the rate that's drawn has each range's parts fail evenly over it" (seed: u32) {
-  var rng = random.new(seed)
-  records = overlapping(edit rng)
-  spans = split(tabulate(records), 1 + rng.below(3) * 40)
-  expect agree(spans.sum(span => span.observed().0), F64(tally(records).failed))
-  expect agree(
-    spans.sum(span => span.observed().1),
-    records.sum(it => F64(it.parts) * in_hours(it.age + (it.since else it.age)) / 2.0),
-  )
-
-  for span in spans {
-    (low, high) = span.rate_limits()
-    expect 0.0 <= low <= span.rate() < high
-    has_failures = records.any(it => {
-      it.ending == :failed
-        and span.from < in_hours(it.age)
-        and in_hours(it.since else it.age - 0.001) < span.to
-    })
-
-    expect (span.rate() > 0.0) == has_failures
-  }
 }
 
 // The failures to expect of a rate that falls in steps, in lots that were each read at their own
