@@ -6,7 +6,8 @@ import ./examples { Example }
 import ./fit { fit }
 import ./samples { bathtub, factory, only, rows_of }
 import ./simulation { HotTest, Rack, simulate_readouts, simulate_test }
-import ./spans { judged, shows_fall, worst_mismatch }
+import ./spans { judged, worst_mismatch }
+import ./trend { shows_fall }
 
 // At these prices, even faint early failures in a fit earn a burn-in.
 const eager = Factory {

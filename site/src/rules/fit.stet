@@ -6,7 +6,7 @@ import ./ranges { Range }
 import ./records { Ending, in_hours }
 import ./setting { Setting }
 import ./simplex
-import ./spans { shows_fall, shows_rise_again }
+import ./trend { shows_fall, shows_rise_again }
 
 // Tests that ended within this ratio of each other are pooled, which bounds the work on long lists.
 const pool_width = 1.02

@@ -2,6 +2,7 @@
 // next, and the records don't say which lot a survivor was in. This gives each stretch the rate
 // under which the records are likeliest. A large lot that was seldom read then only settles what
 // those rates add up to, and can't drown out the parts that were read in between.
+import ./ranges { Range }
 
 // Each stretch gets this much more of each, which keeps its rate above zero, and finite.
 const least_failed = 0.01
@@ -9,6 +10,9 @@ pub const least_exposure = 1e-9
 
 const tolerance = 1e-9
 const most_steps = 200
+
+// Only this many ranges are told apart as lots, which bounds the work on long lists.
+const most_crossings = 50
 
 // An exposure is the number of failures to expect at a rate of 1.
 pub data Stretch { failed: F64, exposure: F64 }
@@ -18,6 +22,12 @@ pub data Crossing { parts: Int, exposures: List<F64> }
 
 // The stretches leave out the crossings' parts, from where their ranges start.
 pub data Lots { stretches: List<Stretch>, crossings: List<Crossing> }
+
+pub fn largest(take ranges: List<Range>) -> List<Range> {
+  ranges.sort_by(range => -range.parts)
+  ranges.truncate(most_crossings)
+  ranges
+}
 
 fn Crossing.hazards(self, rates: [F64]) -> List<F64> {
   List.filled_by(rates.size, index => rates[index] * @exposures[index])
