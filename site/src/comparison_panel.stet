@@ -2,7 +2,7 @@
 import icons { Icon }
 import ./charts/survival_chart { SurvivalChart }
 import ./figures
-import ./rules/spans { Mismatch }
+import ./rules/verdict { Mismatch }
 import ./state
 
 pub view ComparisonPanel() {

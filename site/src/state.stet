@@ -11,6 +11,7 @@ import ./rules/returns { by_period }
 import ./rules/spans
 import ./rules/study { Study }
 import ./rules/survival
+import ./rules/verdict
 
 // A drag shows its changes as it goes, and is saved as one step when it ends. The axes hold still
 // meanwhile, so that what's held stays under the pointer.
@@ -49,7 +50,7 @@ pub live longest_test = @rows.last()?.hours() else 0.0
 // A span that's drawn needs enough failures for its rate to mean something.
 pub live drawn_spans = spans.split(@rows, (@tally.failed / 16).clamp(2, 50))
 live judged_spans = spans.judged(@rows)
-pub live mismatch = spans.worst_mismatch(@judged_spans, @curve)
+pub live mismatch = verdict.worst_mismatch(@judged_spans, @curve)
 
 pub live plan = Plan(@curve, @factory)
 pub live untreated = @plan.after(0)

@@ -6,8 +6,9 @@ import ./examples { Example }
 import ./fit { fit }
 import ./samples { bathtub, factory, only, rows_of }
 import ./simulation { HotTest, Rack, simulate_readouts, simulate_test }
-import ./spans { judged, worst_mismatch }
+import ./spans { judged }
 import ./trend { shows_fall }
+import ./verdict { worst_mismatch }
 
 // At these prices, even faint early failures in a fit earn a burn-in.
 const eager = Factory {

@@ -5,6 +5,7 @@ import ./reading { read_records }
 import ./records { tally }
 import ./samples { rows_of }
 import ./spans
+import ./verdict
 
 fn causes(curve: Curve) -> List<Cause> { Cause.all.filter(cause => curve.has(cause)) }
 
@@ -16,7 +17,7 @@ test "every example has all its parts" {
 test "an example's records match its curve, and a fit finds the same causes" {
   study = Example.all[each(0..5)].study()
   rows = rows_of(study.records, acceleration: study.test_acceleration)
-  expect spans.worst_mismatch(spans.judged(rows), study.curve) is none
+  expect verdict.worst_mismatch(spans.judged(rows), study.curve) is none
   expect fit(rows).map(causes) == causes(study.curve)
 }
 
