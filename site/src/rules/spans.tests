@@ -43,3 +43,9 @@ test "failures that are followed by a quiet stretch end a span, however soon the
 
   expect split(rows_of("{failures}\n2000 S 215"), 1).map(span => span.to) == ends
 }
+
+// In floats, 27 / 1.4 * 1.4 is a hair over 27.
+test "a narrow range gets a wide span, which ends with it" {
+  expect split(rows_of("26-27 F\n28 F\n38 F\n1000 S 99"), 1).map(span => span.to)
+    == [27.0 / 1.4, 27.0, 38.0, 1000.0]
+}
