@@ -2,7 +2,7 @@
 import icons { Icon }
 import ./charts/survival_chart { SurvivalChart }
 import ./figures
-import ./rules/verdict { Mismatch }
+import ./rules/stretch { Stretch }
 import ./state
 
 pub view ComparisonPanel() {
@@ -36,7 +36,7 @@ pub view Agreement() {
   </p>
 }
 
-fn describe(mismatch: Mismatch) -> Text {
+fn describe(mismatch: Stretch) -> Text {
   side = if mismatch.expected > mismatch.failed { "high" } else { "low" }
   ages = "{figures.amount(mismatch.from)} to {figures.hours(mismatch.to)}"
 

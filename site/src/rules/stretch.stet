@@ -1,4 +1,8 @@
-// Weighs the failures that came in a stretch of age against the number that some rate expects.
+// Weighs the failures that came between two ages against the number that some rate expects.
+
+// The number expected is the hazard that the parts met there. A range that reaches outside these
+// ages may be shared out, so `failed` may not be a whole number.
+pub data Stretch { from: F64, to: F64, failed: F64, expected: F64 }
 
 // The Poisson deviance, whose square root reads as a number of standard deviations.
 pub fn deviance(failed: F64, expected: F64) -> F64 {

@@ -1,17 +1,19 @@
 // Checks whether the records' own rate falls with age, and whether it then rises again. These
 // checks use no curve, and decide which causes a fit may have.
 import ./life_table { Row, ranges_in }
-import ./lots { Crossing, Lots, Stretch, largest }
+import ./lots { Lots, largest }
 import ./ranges { Range }
 import ./spans { Span, split }
-import ./stretch { deviance }
+import ./stretch { Stretch, deviance }
 
 // A change in the records' own rate of this many standard deviations is a fall or a rise.
 const change_score = 3.0
 
-data Exposure { failed: Int, hours: F64 }
+// A run of neighboring spans has the rate `failed / hours`.
+data Rate { failed: Int, hours: F64 }
 
-// Failures are put as late as they could be for `most_hours`, and as early for `least_hours`.
+// What's certain of one span. Failures are put as late as they could be for `most_hours`, and as
+// early for `least_hours`.
 data Bounds {
   from: F64,
   to: F64,
@@ -44,11 +46,11 @@ fn least_part_hours(span: Span) -> F64 {
   hours - span.ranges.sum(range => range.doubtful_hours(span.from, span.to))
 }
 
-// Whether the records' rate up to some age is higher than in a stretch just after it, by more than
-// chance.
+// Whether the records' rate up to some age is higher than in a run of spans just after it, by more
+// than chance.
 pub fn shows_fall(rows: [Row]) -> Bool { first_fall(bounds_of(rows), ranges_in(rows)) is not none }
 
-// Where the first stretch to show a fall starts and ends.
+// Where the first run to show a fall starts and ends.
 fn first_fall(spans: [Bounds], ranges: [Range]) -> (Size, Size)? {
   for end in 2..=spans.size {
     for start in 1..end {
@@ -63,8 +65,8 @@ fn first_fall(spans: [Bounds], ranges: [Range]) -> (Size, Size)? {
   none
 }
 
-// Whether the rate, once it has fallen, is higher in some stretch than in one just before it, by
-// more than chance. A climb on the way to the first fall doesn't count.
+// Whether the rate, once it has fallen, is higher in some run than in one just before it, by more
+// than chance. A climb on the way to the first fall doesn't count.
 pub fn shows_rise_again(rows: [Row]) -> Bool {
   (spans, ranges) = (bounds_of(rows), ranges_in(rows))
   (fall_start, fall_end) = first_fall(spans, ranges) else return false
@@ -91,73 +93,76 @@ fn is_higher(these: [Bounds], those: [Bounds], ranges: [Range]) -> Bool {
 
 // Once one lot has left the test, the others' wide ranges can hide any change from `is_higher`. But
 // that lot shows the rate up to its last readout, and the others' totals then show the rest. That's
-// only fair if the two stretches make up the whole test. Other failures go where they'd show least.
+// only fair if the two runs make up the whole test.
 fn is_higher_across_lots(these: [Bounds], those: [Bounds], ranges: [Range]) -> Bool {
   ((from, to), beside) = (ages_of(these), ages_of(those))
-  some_left = (these + those).any(it => it.loses_survivors_before(max(to, beside.1)))
-  if not some_left { return false }
+  if not loses_survivors_before(max(to, beside.1), these, those) { return false }
 
-  wide = largest(ranges.filter(it => it.crosses(from, to)))
-  if wide.is_empty() { return false }
+  crossing = largest(ranges.filter(it => it.crosses(from, to)))
+  if crossing.is_empty() { return false }
 
-  high = at_lowest(these, ranges)
+  lots = lots_in(these, those, ranges, crossing)
+  scales = lots.likeliest_scales()
+  scales[0] > scales[1] and lots.unevenness().sqrt() > change_score
+}
+
+// Makes a stretch of each run, and leaves the `crossing` ranges to be shared between them. Other
+// failures go where they'd do least to show that `these` have the higher rate.
+fn lots_in(these: [Bounds], those: [Bounds], ranges: [Range], crossing: [Range]) -> Lots {
+  ((from, to), beside) = (ages_of(these), ages_of(those))
+  surely = at_lowest(these, ranges)
   failed = these.sum(it => it.singles) + those.sum(it => it.singles) + ranges.sum(it => it.parts)
-  mean_rate = F64(failed) / (high.hours + those.sum(it => it.most_hours))
-  lots = Lots {
-    stretches: [
-      Stretch {
-        failed: F64(high.failed),
-        exposure: mean_rate * (high.hours - wide.sum(it => it.doubtful_hours(from, to))),
-      },
-      Stretch {
-        failed: F64(failed - high.failed - wide.sum(it => it.parts)),
-        exposure: mean_rate * those.sum(it => it.least_hours),
-      },
-    ],
-    crossings: wide.map(range => Crossing {
-      parts: range.parts,
-      exposures: [(from, to), beside].map(
-        ((start, end)) => mean_rate * range.doubtful_hours(start, end) / F64(range.parts)
-      ),
-    }),
+
+  // Both stretches expect the same rate, so that their scales can be compared. The search starts
+  // from that rate, and the whole test's mean is near the answer.
+  mean_rate = F64(failed) / (surely.hours + those.sum(it => it.most_hours))
+  high = Stretch {
+    from,
+    to,
+    failed: F64(surely.failed),
+    expected: mean_rate * (surely.hours - crossing.sum(it => it.doubtful_hours(from, to))),
   }
 
-  rates = lots.likeliest_rates()
-  rates[0] > rates[1] and lots.unevenness().sqrt() > change_score
+  // The least hours already leave out those that are in any range.
+  low = Stretch {
+    from: beside.0,
+    to: beside.1,
+    failed: F64(failed - surely.failed - crossing.sum(it => it.parts)),
+    expected: mean_rate * those.sum(it => it.least_hours),
+  }
+
+  Lots([high, low], crossing, (range, stretch) => {
+    mean_rate * range.doubtful_hours(stretch.from, stretch.to) / F64(range.parts)
+  })
 }
 
-fn ages_of(stretch: [Bounds]) -> (F64, F64) { (stretch[0].from, stretch[stretch.size - 1].to) }
+fn ages_of(run: [Bounds]) -> (F64, F64) { (run[0].from, run[run.size - 1].to) }
 
-// Counts only the failures that must have come in a stretch.
-fn at_lowest(stretch: [Bounds], ranges: [Range]) -> Exposure {
-  (from, to) = ages_of(stretch)
+// Counts only the failures that must have come in a run.
+fn at_lowest(run: [Bounds], ranges: [Range]) -> Rate {
+  (from, to) = ages_of(run)
   ranged = ranges.sum(it => if it.lies_in(from, to) { it.parts } else { 0 })
-  Exposure {
-    failed: stretch.sum(it => it.singles) + ranged,
-    hours: stretch.sum(it => it.most_hours),
-  }
+  Rate { failed: run.sum(it => it.singles) + ranged, hours: run.sum(it => it.most_hours) }
 }
 
-// Counts all that may have come in a stretch, except in a range that covers its neighbor too. That
+// Counts all that may have come in a run, except in a range that covers its neighbor too. That
 // says nothing of which has the higher rate, and a large lot that was seldom read would drown out
 // the rest. But if survivors left meanwhile, that lot may be all that stayed on test, which would
-// pass for a fall. So then it counts in the later stretch.
-fn at_highest(stretch: [Bounds], neighbor: [Bounds], ranges: [Range]) -> Exposure {
-  ((from, to), beside) = (ages_of(stretch), ages_of(neighbor))
+// pass for a fall. So then it counts in the later run.
+fn at_highest(run: [Bounds], neighbor: [Bounds], ranges: [Range]) -> Rate {
+  ((from, to), beside) = (ages_of(run), ages_of(neighbor))
   (start, end) = (min(from, beside.0), max(to, beside.1))
-  some_left = stretch.any(it => it.loses_survivors_before(end))
-    or neighbor.any(it => it.loses_survivors_before(end))
-  counts_all = some_left and from > start
+  counts_all = from > start and loses_survivors_before(end, run, neighbor)
   ranged = ranges.sum(it => {
     if it.overlaps(from, to) and (counts_all or not it.covers(start, end)) { it.parts } else { 0 }
   })
 
-  Exposure {
-    failed: stretch.sum(it => it.singles) + ranged,
-    hours: stretch.sum(it => it.least_hours),
-  }
+  Rate { failed: run.sum(it => it.singles) + ranged, hours: run.sum(it => it.least_hours) }
 }
 
-fn Bounds.loses_survivors_before(self, age: F64) -> Bool {
-  @first_survivor is some(it) and it < age
+// Whether any survivors left the test before this age, in either of two runs.
+fn loses_survivors_before(age: F64, these: [Bounds], those: [Bounds]) -> Bool {
+  these.any(it => it.has_survivor_before(age)) or those.any(it => it.has_survivor_before(age))
 }
+
+fn Bounds.has_survivor_before(self, age: F64) -> Bool { @first_survivor is some(it) and it < age }

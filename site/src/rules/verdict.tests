@@ -24,13 +24,13 @@ fn hazard_met(records: [Record], record: Record) -> F64 {
 
 test "a curve that leaves just the survivors at an inspection expects just its failures" {
   spans = split(rows_of("1000 F 800\n1000 S 200"), 1)
-  expect agree(under(spans[0], steady(5.0.ln() * 1000.0)).1, 800.0)
+  expect agree(compare(spans[0], steady(5.0.ln() * 1000.0)).expected, 800.0)
   expect worst_mismatch(spans, steady(5.0.ln() * 2000.0)) is not none
 }
 
 test "each part meets the curve's hazard for its own test and no longer" (records: List<Record>) {
   expect agree(
-    split(tabulate(records), 1).sum(span => under(span, bathtub).1),
+    split(tabulate(records), 1).sum(span => compare(span, bathtub).expected),
     records.sum(it => F64(it.parts) * hazard_met(records, it)),
   )
 }
@@ -66,7 +66,7 @@ test "whatever the curve, each failure is counted once, and never outside its ra
   for curve in [any_curve, likely_curve(edit rng)] {
     var counted = 0.0
     for span in spans {
-      (failed, expected) = under(span, curve)
+      Stretch { failed, expected, .. } = compare(span, curve)
       counted += failed
       surely = failures.filter(it => in_hours(it.age) <= span.to).sum(it => it.parts)
       perhaps = failures.filter(it => in_hours(it.since else it.age - 0.001) < span.to)
@@ -82,7 +82,7 @@ test "however its range is cut into spans, a part meets the same hazard in all" 
   var rng = random.new(seed)
   records = overlapping(edit rng)
   expect agree(
-    split(tabulate(records), 1).sum(span => under(span, bathtub).1),
+    split(tabulate(records), 1).sum(span => compare(span, bathtub).expected),
     records.sum(it => F64(it.parts) * hazard_met(records, it)),
   )
 }
