@@ -4,11 +4,9 @@ import ./burn_in { Factory, Plan }
 import ./curve { Curve, RandomFailures, million }
 import ./examples { Example }
 import ./fit { fit }
-import ./samples { bathtub, factory, only, rows_of }
+import ./samples { bathtub, factory, mismatch_in, only, rows_of }
 import ./simulation { HotTest, Rack, simulate_readouts, simulate_test }
-import ./spans { judged }
 import ./trend { shows_fall }
-import ./verdict { worst_mismatch }
 
 // At these prices, even faint early failures in a fit earn a burn-in.
 const eager = Factory {
@@ -239,7 +237,7 @@ test "weak parts that only a small lot's early readout shows get a burn-in, or a
     curve = fit(rows) else panic("the records have failures")
     if Plan(curve, study.factory).advice.hours() > 0 {
       burned_in += 1
-    } else if worst_mismatch(judged(rows), curve) is not none {
+    } else if mismatch_in(rows, curve) is not none {
       warned += 1
     }
   }
@@ -275,6 +273,6 @@ test "however close together weak parts fail, they're found, and a steady curve 
   rows = rows_of(text)
   hours = rows.sum(row => F64(row.failed + row.survived) * row.hours())
   rate = RandomFailures { per_million_hours: F64(rows.sum(row => row.failed)) / hours * million }
-  mismatch = worst_mismatch(judged(rows), Curve { ..only(:random), random: rate })
+  mismatch = mismatch_in(rows, Curve { ..only(:random), random: rate })
   expect mismatch is some(it) and it.failed > it.expected
 }

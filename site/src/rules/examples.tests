@@ -3,9 +3,7 @@ import ./curve { Cause }
 import ./fit { fit }
 import ./reading { read_records }
 import ./records { tally }
-import ./samples { rows_of }
-import ./spans
-import ./verdict
+import ./samples { mismatch_in, rows_of }
 
 fn causes(curve: Curve) -> List<Cause> { Cause.all.filter(cause => curve.has(cause)) }
 
@@ -17,7 +15,7 @@ test "every example has all its parts" {
 test "an example's records match its curve, and a fit finds the same causes" {
   study = Example.all[each(0..5)].study()
   rows = rows_of(study.records, acceleration: study.test_acceleration)
-  expect verdict.worst_mismatch(spans.judged(rows), study.curve) is none
+  expect mismatch_in(rows, study.curve) is none
   expect fit(rows).map(causes) == causes(study.curve)
 }
 

@@ -3,10 +3,10 @@ import ./burn_in { Plan }
 import ./life_table { tabulate }
 import ./reading { read_records }
 import ./records { Ending, Hours, Record, in_hours, tally }
-import ./samples { agree, bathtub, factory, found_since, likely_curve, only, rows_of, two_lots }
+import ./samples {
+  agree, bathtub, factory, found_since, likely_curve, mismatch_in, only, rows_of, two_lots,
+}
 import ./simulation { Rack, simulate_test }
-import ./spans
-import ./verdict
 
 fn fitted(text: Str) -> Curve { fit(rows_of(text)) else panic("the records have failures") }
 
@@ -74,7 +74,7 @@ test "the early failures aren't stretched to stand in for a floor" {
 
 test "a fitted curve isn't called a mismatch" {
   text = simulate_test(bathtub, [Rack { parts: 300, hours: 45_000 }], each(0..8))
-  expect verdict.worst_mismatch(spans.judged(rows_of(text)), fitted(text)) is none
+  expect mismatch_in(rows_of(text), fitted(text)) is none
 }
 
 test "there's a fit exactly when something failed" (a: Record, b: Record, c: Record) {
@@ -261,7 +261,7 @@ test "failures in a range are only taken to have come somewhere in it" {
 
   curve = fitted(text)
   expect causes(curve) == [:random] and least <= curve.random.per_million_hours <= most
-  expect verdict.worst_mismatch(spans.judged(rows_of(text)), curve) is none
+  expect mismatch_in(rows_of(text), curve) is none
   expect Plan(curve, factory).advice == :never_falls
 }
 

@@ -5,6 +5,9 @@ import ./curve { Cause, Curve, EarlyFailures, RandomFailures, WearOut }
 import ./life_table { Row, tabulate }
 import ./reading { read_records }
 import ./records { Hours, Record, in_hours }
+import ./spans { judged }
+import ./stretch { Stretch }
+import ./verdict { worst_mismatch }
 
 pub const bathtub = Curve {
   early: EarlyFailures { percent: 10.0, life: 100.0, shape: 0.5 },
@@ -37,6 +40,9 @@ pub fn rows_of(text: Str, acceleration: Acceleration = 1.0) -> List<Row> {
   if not reading.problems.is_empty() { panic("the test's records can't be read") }
   tabulate(reading.records)
 }
+
+// The mismatch that the page would report, if any.
+pub fn mismatch_in(rows: [Row], curve: Curve) -> Stretch? { worst_mismatch(judged(rows), curve) }
 
 // The README's rule for a failure that's in a range, or was found at an inspection: the age after
 // which it came.

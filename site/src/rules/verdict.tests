@@ -2,7 +2,9 @@ import random
 import ./curve { Cause, EarlyFailures }
 import ./life_table { tabulate }
 import ./records { Record, in_hours, tally }
-import ./samples { agree, bathtub, found_since, likely_curve, only, overlapping, rows_of, two_lots }
+import ./samples {
+  agree, bathtub, found_since, likely_curve, mismatch_in, only, overlapping, rows_of, two_lots,
+}
 import ./simulation { HotTest, Rack, simulate_readouts, simulate_test }
 import ./spans { judged, split }
 
@@ -23,9 +25,9 @@ fn hazard_met(records: [Record], record: Record) -> F64 {
 }
 
 test "a curve that leaves just the survivors at an inspection expects just its failures" {
-  spans = split(rows_of("1000 F 800\n1000 S 200"), 1)
-  expect agree(compare(spans[0], steady(5.0.ln() * 1000.0)).expected, 800.0)
-  expect worst_mismatch(spans, steady(5.0.ln() * 2000.0)) is not none
+  rows = rows_of("1000 F 800\n1000 S 200")
+  expect agree(compare(judged(rows)[0], steady(5.0.ln() * 1000.0)).expected, 800.0)
+  expect mismatch_in(rows, steady(5.0.ln() * 2000.0)) is not none
 }
 
 test "each part meets the curve's hazard for its own test and no longer" (records: List<Record>) {
@@ -37,22 +39,22 @@ test "each part meets the curve's hazard for its own test and no longer" (record
 
 test "a mismatch says where it is, and which way" {
   // That's about ten failures in each million hours, but for the batch that failed at 10 hours.
-  spans = split(rows_of("10 F 30\n1000 F 10\n2000 F 10\n2000 S 950"), 1)
-  early = worst_mismatch(spans, steady(10.0)) else panic("30 failures went unnoticed")
+  rows = rows_of("10 F 30\n1000 F 10\n2000 F 10\n2000 S 950")
+  early = mismatch_in(rows, steady(10.0)) else panic("30 failures went unnoticed")
   expect (early.from, early.to, early.failed) == (0.0, 10.0, 30.0) and agree(early.expected, 0.1)
 
-  late = worst_mismatch(spans, steady(3000.0)) else panic("the high rate went unnoticed")
+  late = mismatch_in(rows, steady(3000.0)) else panic("the high rate went unnoticed")
   expect (late.from, late.to, late.failed) == (10.0, 2000.0, 20.0) and late.expected > 5000.0
 }
 
 test "a fair curve has no mismatch, and a curve with no failures at all has one" {
-  spans = split(rows_of("1000 F 8\n2000 F 13\n2000 S 979"), 1)
-  expect worst_mismatch(spans, steady(10.0)) is none
-  expect worst_mismatch([], bathtub) is none
+  rows = rows_of("1000 F 8\n2000 F 13\n2000 S 979")
+  expect mismatch_in(rows, steady(10.0)) is none
+  expect mismatch_in([], bathtub) is none
 
   var nothing = steady(10.0)
   nothing.switch(:random, false)
-  expect worst_mismatch(spans, nothing) is not none
+  expect mismatch_in(rows, nothing) is not none
 }
 
 test "whatever the curve, each failure is counted once, and never outside its range" (
@@ -88,22 +90,22 @@ test "however its range is cut into spans, a part meets the same hazard in all" 
 }
 
 test "the verdict doesn't take a lot that was read less often to have failed later" {
-  spans = split(rows_of(two_lots), 1)
-  expect worst_mismatch(spans, steady(1000.0)) is none
-  expect worst_mismatch(spans, steady(each(800.0, 1250.0))) is not none
+  rows = rows_of(two_lots)
+  expect mismatch_in(rows, steady(1000.0)) is none
+  expect mismatch_in(rows, steady(each(800.0, 1250.0))) is not none
 }
 
 test "a curve with the right total is too high before the ranges, even beside a wide one" {
   (wide, share) = each(("", 0.0), ("0-1000 F 3\n", 2.16))
-  spans = split(rows_of("{wide}900-1000 F 50\n1000 S 950"), 1)
-  quiet = worst_mismatch(spans, steady(52.0)) else panic("the quiet hours went unnoticed")
+  rows = rows_of("{wide}900-1000 F 50\n1000 S 950")
+  quiet = mismatch_in(rows, steady(52.0)) else panic("the quiet hours went unnoticed")
   expect (quiet.from, quiet.to) == (0.0, 1000.0 / 1.4) and quiet.failed.is_near(share, 0.01)
 }
 
 // A span of just that hour would have one failure, where a fair curve expects next to none.
 test "a failure isn't a mismatch for having been found within the hour" {
   rows = rows_of("999-1000 F\n8999-9000 F\n29999-30000 F\n40000 S 97")
-  expect worst_mismatch(judged(rows), steady(0.75)) is none
+  expect mismatch_in(rows, steady(0.75)) is none
 }
 
 // The failures to expect of a lot at each of its readouts, in the test's own hours at 25×.
@@ -149,7 +151,7 @@ test "a curve that one lot rules out is still ruled out beside larger lots that 
     }
   }
 
-  found = worst_mismatch(judged(rows_of(text, acceleration: 25.0)), curve)
+  found = mismatch_in(rows_of(text, acceleration: 25.0), curve)
   expect found is some(it)
     and (it.expected > it.failed) == is_too_high
     and it.from < F64(readouts[odd]) * 25.0 <= it.to
@@ -157,7 +159,7 @@ test "a curve that one lot rules out is still ruled out beside larger lots that 
 
 test "a lot with no failures rules out a curve that has none at later ages" {
   curve = Curve { ..only(:early), early: EarlyFailures { percent: 6.5, life: 9.5, shape: 0.5 } }
-  found = worst_mismatch(judged(rows_of("12500 S 1177\n0-25000 F 653\n25000 S 9347")), curve)
+  found = mismatch_in(rows_of("12500 S 1177\n0-25000 F 653\n25000 S 9347"), curve)
   expect found is some(it)
     and (it.to, it.failed.round(), it.expected.round()) == (12_500.0, 0.0, 79.0)
 }
@@ -185,7 +187,7 @@ test "the curve that a test was drawn from agrees with it at least 95 times in 1
   var rng = random.new(each(0..3))
   disagreeing = List.filled_by(200, _ => {
     curve = if rng.below(2) == 0 { bathtub } else { likely_curve(edit rng) }
-    worst_mismatch(judged(rows_of(drawn_lots(edit rng, curve))), curve) is not none
+    mismatch_in(rows_of(drawn_lots(edit rng, curve)), curve) is not none
   })
 
   expect disagreeing.count(it => it) <= 10
@@ -195,7 +197,7 @@ test "so does the curve of a large test with exact ages, which has the most span
   set_time_limit(120s)
   disagreeing = List.filled_by(500, seed => {
     text = simulate_test(bathtub, [Rack { parts: 1500, hours: 60_000 }], seed)
-    worst_mismatch(judged(rows_of(text)), bathtub) is not none
+    mismatch_in(rows_of(text), bathtub) is not none
   })
 
   expect disagreeing.count(it => it) <= 25
