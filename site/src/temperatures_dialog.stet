@@ -3,8 +3,7 @@ import icons { Icon }
 import widgets/dialog
 import ./field { DraftField, read_number }
 import ./figures
-import ./rules/burn_in { Acceleration }
-import ./rules/heat { Aging }
+import ./rules/heat { Acceleration, Aging }
 
 pub data WorkedOut { acceleration: Acceleration, aging: Aging }
 

@@ -4,11 +4,11 @@
 // made up by another. Counted by parts built, burning every part to death would look like a saving.
 import json { Json }
 import ./curve { Curve }
+import ./heat { Acceleration }
 
 part proofs/burn_in
 
 pub type WarrantyHours = Int where 1 <= it <= 1_000_000
-pub type Acceleration = F64 where 1.0 <= it <= 10_000.0
 pub type OvenLimit = Int where 1 <= it <= 1000
 pub type RequiredHours = Int where 0 <= it <= 1000
 pub type Batch = Int where 1000 <= it <= 100_000_000

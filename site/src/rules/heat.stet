@@ -1,12 +1,14 @@
 // Heat ages a part faster than normal use does, by one factor.
 import json { Json }
-import ./burn_in { Acceleration }
 import ./digits { to_three_digits }
 
 const absolute_zero = -273.15
 
 // Boltzmann's constant, in eV per kelvin.
 const boltzmann = 0.00008617333
+
+// A hot hour ages a part as much as this many hours of normal use.
+pub type Acceleration = F64 where 1.0 <= it <= 10_000.0
 
 // The facts about a part that are the same for the oven and for the test. The energy is in eV.
 pub data Aging is Json { use_celsius: F64, activation_energy: F64 }

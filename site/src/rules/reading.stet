@@ -5,9 +5,8 @@
 //
 // A line that could mean two things is a problem and not a guess, since a wrong guess could count a
 // surviving part as a failure.
-import ./burn_in { Acceleration }
 import ./columns { Heading, cells_of, is_separator }
-import ./heat { hours_of_use }
+import ./heat { Acceleration, hours_of_use }
 import ./proofs/bytes
 import ./records { Age, Ending, Hours, PartCount, Record }
 

@@ -1,6 +1,6 @@
 // Values that several files' tests share.
 import random
-import ./burn_in { Acceleration, Factory }
+import ./burn_in { Factory }
 import ./curve { Cause, Curve, EarlyFailures, RandomFailures, WearOut }
 import ./life_table { Row, tabulate }
 import ./reading { read_records }
@@ -8,6 +8,7 @@ import ./records { Hours, Record, in_hours }
 import ./spans { judged }
 import ./stretch { Stretch }
 import ./verdict { worst_mismatch }
+import ./heat { Acceleration }
 
 pub const bathtub = Curve {
   early: EarlyFailures { percent: 10.0, life: 100.0, shape: 0.5 },

@@ -1,7 +1,7 @@
 // Makes up the records of a life test, for parts that follow a known curve.
 import random
-import ./burn_in { Acceleration }
 import ./curve { Curve }
+import ./heat { Acceleration }
 
 // Some parts that were put on test together, and taken off after `hours`.
 pub data Rack { parts: Size, hours: Int }

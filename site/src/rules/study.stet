@@ -1,8 +1,8 @@
 // A study is all that a person has entered or chosen. Everything else is worked out from it.
 import json { Json }
-import ./burn_in { Acceleration, Factory }
+import ./burn_in { Factory }
 import ./curve { Curve }
-import ./heat { Aging }
+import ./heat { Acceleration, Aging }
 
 // The records are kept as they were pasted, comments and all, so that they can be edited again.
 // They're in the test's own hours, each of which counts as `test_acceleration` hours of normal use.
