@@ -1,7 +1,7 @@
 // A labeled number with its unit. An entry that's refused is explained, and the old number returns.
 import widgets/toasts
 import ./figures
-import ./rules/reading { without_thousands_commas }
+import ./rules/thousands { without_thousands_commas }
 
 // `reason` is a sentence that explains a limit which comes from another field.
 pub data Limits { low: F64, high: F64, is_whole: Bool = false, reason: Text = "" }

@@ -1,4 +1,5 @@
 import random
+import ./samples { spellings }
 
 fn failed(age: Age, parts: PartCount = 1) -> Record { Record { age, ending: :failed, parts } }
 
@@ -287,38 +288,6 @@ test "a title with no word for hours has to be just Time or Age" {
   }
 
   expect faults("Hours,Serial\n120+\n,4712+") == [(1, :unheaded_ages)]
-}
-
-// Every text of up to this many of the pieces.
-fn spellings(pieces: [Text], most: Int) -> List<Text> {
-  var all = List<Text>(), latest: List<Text> = [""]
-  for _ in 0..most {
-    latest = latest.flat_map(start => pieces.map(piece => start + piece))
-    all.extend(latest)
-  }
-
-  all
-}
-
-// Whether a number's commas are just where the page itself would write them.
-fn has_thousands_commas(number: Str) -> Bool {
-  unsigned = number.trim_prefix("+").trim_prefix("-")
-  (whole, fraction) = unsigned.cut('.')
-  whole.replace(",", "").to_int()?.with_commas() == whole and not (fraction?.has(',') else false)
-}
-
-test "a number with commas is only read if they group its thousands" {
-  for text in spellings(["0", "1", "25", "500", ",", ".", "e", "+", "-"], 5) {
-    if not text.has(',') { continue }
-    if without_thousands_commas(text).to_float() is some(number) {
-      expect has_thousands_commas(text) and text.replace(",", "").to_float() == number
-    }
-  }
-}
-
-test "a number that the page writes with commas is read back" (whole: u32) {
-  fraction = each("", ".", ".25", "+")
-  expect without_thousands_commas("{Int(whole).with_commas()}{fraction}") == "{whole}{fraction}"
 }
 
 test "between tabs or semicolons, a comma never cuts a number in two" {

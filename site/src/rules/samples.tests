@@ -129,3 +129,14 @@ pub fn overlapping(edit rng: random.Rng) -> List<Record> {
     }
   })
 }
+
+// Every text of up to this many of the pieces.
+pub fn spellings(pieces: [Text], most: Int) -> List<Text> {
+  var all = List<Text>(), latest: List<Text> = [""]
+  for _ in 0..most {
+    latest = latest.flat_map(start => pieces.map(piece => start + piece))
+    all.extend(latest)
+  }
+
+  all
+}
