@@ -5,9 +5,10 @@
 //
 // A line that could mean two things is a problem and not a guess, since a wrong guess could count a
 // surviving part as a failure.
-import ./columns { Heading, cells_of, is_separator }
 import ./heat { Acceleration, hours_of_use }
-import ./proofs/bytes
+import ./reading/columns { Heading }
+import ./reading/lines { Field, Line, filled_lines, with_plain_breaks, without_remark }
+import ./reading/text_spec { marks_survivor, marks_with_plus, record_lines }
 import ./records { Age, Ending, Hours, PartCount, Record }
 import ./thousands { without_thousands_commas }
 
@@ -54,55 +55,11 @@ const survived_words: List<Text> = [
 // What's written where a part's age isn't known.
 const no_age: List<Text> = ["doa", "dead on arrival", "n/a", "na", "nan", "-", "?", "unknown"]
 
-// Columns count from 0.
-data Field { text: Text, column: Size }
-
-type Line { number: Size, text: Text, fields: List<Field> }
-  claim loses_nothing_of(@text, @fields)
-
 // What a line's first field gives. Only a range has `since`.
 data Ages { since: Hours? = none, age: Age }
 
 // What the text as a whole says about how to read each of its lines.
 data Style { heading: Heading?, needs_endings: Bool, acceleration: Acceleration }
-
-// A line with only these on it is blank.
-const separators = ascii_set(" \t\n\r\u{c},;\"")
-
-spec fn is_filled(line: [u8]) -> Bool { line.any(byte => not is_separator(byte)) }
-
-// A line's first # begins a remark if a space follows it, or nothing does.
-spec fn outside_remark(line: [u8]) -> [u8] {
-  at = line.find('#') else return line
-  if at + 1 == line.size or line[at + 1] == ' ' { line[..at] } else { line }
-}
-
-// Every line of a text, without its remark.
-spec fn written_lines(text: Str) -> List<List<u8>> {
-  plain = text.bytes.replace("\u{feff}", "").replace("\r\n", "\n").replace("\r", "\n")
-  plain.parts('\n').map(line => outside_remark(line))
-}
-
-// The lines that each have to give a record. A first line with no digits and no # is a heading.
-spec fn record_lines(text: Str) -> List<List<u8>> {
-  filled = written_lines(text).filter(is_filled)
-  if filled.size > 0 and not filled[0].any(byte => byte is '0'..='9' | '#') {
-    filled[1..]
-  } else {
-    filled
-  }
-}
-
-// Whether a line has an S anywhere on it, or a + that isn't an exponent's, as in 1.2E+03.
-spec fn marks_survivor(line: [u8]) -> Bool {
-  line.has('s') or line.has('S') or marks_with_plus(line)
-}
-
-spec fn marks_with_plus(line: [u8]) -> Bool {
-  any at in 0..line.size {
-    line[at] == '+' and (at == 0 or line[at - 1] is not 'e' | 'E')
-  }
-}
 
 pub fn read_records(text: Str, acceleration: Acceleration = 1.0) -> Reading {
   spec written = record_lines(text)
@@ -117,12 +74,12 @@ pub fn read_records(text: Str, acceleration: Acceleration = 1.0) -> Reading {
 
   lines = filled_lines(text)
   has_remark = with_plain_breaks(text).split('\n').list().any(line => without_remark(line) != line)
-  if lines.is_empty() or not lines[0].is_heading() {
+  if lines.is_empty() or not is_heading(lines[0]) {
     return read_lines(lines, style_of(lines, none, has_remark, acceleration))
   }
 
   (top, rest) = (lines[0], lines[1..])
-  if top.is_part_without_age() {
+  if is_part_without_age(top) {
     problems = read_lines(rest, style_of(rest, none, has_remark, acceleration)).problems
     return Reading { problems: [Problem { line: top.number, fault: :missing_age }] + problems }
   }
@@ -158,9 +115,9 @@ fn style_of(
 // Whether anything in a text suggests that an age by itself might not be a failure's. Ages that are
 // set apart in two columns are of two kinds, whatever the columns are called.
 fn needs_endings(lines: [Line], heading: Heading?) -> Bool {
-  if lines.any(line => line.marks_failure()) { return true }
+  if lines.any(line => marks_failure(line)) { return true }
 
-  columns = lines.filter_map(line => line.lone_age_column())
+  columns = lines.filter_map(line => lone_age_column(line))
   column = columns.first() else return false
   columns.any(other => other != column)
     or (heading is some(it) and (it.names_survivors() or it.has_failures_beside(column)))
@@ -193,114 +150,34 @@ fn read_lines(lines: [Line], style: Style) -> Reading {
   if problems.is_empty() { Reading { records } } else { Reading { problems } }
 }
 
-fn filled_lines(text: Str) -> List<Line> {
-  claim result.map(line => line.text.bytes) == written_lines(text).filter(is_filled)
-  claim every line in result {
-    1 <= line.number <= written_lines(text).size
-      and line.text == written_lines(text)[line.number - 1]
-  }
-
-  plain = with_plain_breaks(text)
-  var lines = List<Line>()
-  for index, line in plain.split('\n').list() {
-    invariant lines.map(it => it.text.bytes) == written_lines(text)[..index].filter(is_filled)
-
-    written = without_remark(line)
-    prove written == written_lines(text)[index]
-    if written.bytes.any(byte => not separators.has(byte)) {
-      lines.push(Line { number: index + 1, text: written, fields: fields_of(written) })
-    }
-  }
-
-  lines
+fn is_heading(line: Line) -> Bool {
+  not line.text.bytes.any(byte => byte.is_digit() or byte == '#')
 }
-
-fn with_plain_breaks(text: Str) -> Text {
-  text.replace("\u{feff}", "").replace("\r\n", "\n").replace("\r", "\n")
-}
-
-// Any other # stays on its line, which is then pointed out.
-fn without_remark(line: Str) -> Str {
-  claim result == outside_remark(line)
-
-  (before, some(after)) = line.cut('#') else return line
-  if after.is_empty() or after.starts_with(" ") { before } else { line }
-}
-
-// A spreadsheet puts tabs between its cells, and only there can a comma be part of a number.
-fn fields_of(line: Str) -> List<Field> {
-  claim loses_nothing_of(line, result)
-
-  has_tabs = line.has('\t')
-  cells = cells_of(line.lower_ascii())
-  var fields = List<Field>()
-  for column, cell in cells {
-    invariant every done in cells[..column] {
-      every byte in done.bytes { is_separator(byte) or is_in_fields(byte, fields) }
-    }
-
-    spaced = if has_tabs { cell } else { cell.replace(",", " ") }
-    proof bytes.words_keep(spaced)
-    for word in spaced.words() {
-      invariant every byte in cell.bytes {
-        is_separator(byte)
-          or is_in_fields(byte, fields)
-          or _rest.remaining().any(it => it.has(byte))
-      }
-
-      text = if has_tabs { without_thousands_commas(word) } else { Text(word) }
-      fields.push(Field { text, column })
-    }
-  }
-
-  fields
-}
-
-spec fn loses_nothing_of(line: [u8], fields: [Field]) -> Bool {
-  every byte in line {
-    is_separator(byte) or is_in_fields(byte.lower_ascii(), fields)
-  }
-}
-
-spec fn is_in_fields(byte: u8, fields: [Field]) -> Bool {
-  fields.any(field => field.text.bytes.has(byte))
-}
-
-// With no tabs, a line is cut at its commas. Between semicolons, even "1,500" may be a fraction.
-fn Line.has_cut_number(self) -> Bool {
-  if @text.has('\t') or not @text.has(';') { return false }
-  for at in 2..@text.size {
-    if @text[at - 2].is_digit() and @text[at - 1] == ',' and @text[at].is_digit() { return true }
-  }
-
-  false
-}
-
-fn Line.is_heading(self) -> Bool { not @text.bytes.any(byte => byte.is_digit() or byte == '#') }
 
 // Whether a line with no digits is a record and not a heading, as "DOA,F" is. "F,S" is two titles,
 // and an F by itself is one.
-fn Line.is_part_without_age(self) -> Bool {
-  words = @fields.map(field => field.text)
+fn is_part_without_age(line: Line) -> Bool {
+  words = line.fields.map(field => field.text)
   (before, last) = (words[..words.size - 1], words[words.size - 1])
-  is_marked = last is "f" | "s" and @fields[before.size].column > 0 and not before.any(is_ending)
+  is_marked =
+    last is "f" | "s" and line.fields[before.size].column > 0 and not before.any(is_ending)
   is_marked or no_age.has((if is_ending(last) { before } else { words[..] }).join(" "))
 }
 
 fn is_ending(word: Text) -> Bool { failed_words.has(word) or survived_words.has(word) }
 
-fn Line.marks_failure(self) -> Bool {
-  @fields.get(1) is some(field) and (field.text == "1" or failed_words.has(field.text))
+fn marks_failure(line: Line) -> Bool {
+  line.fields.get(1) is some(field) and (field.text == "1" or failed_words.has(field.text))
 }
 
-fn Line.lone_age_column(self) -> Size? {
-  [field] = @fields else return none
+fn lone_age_column(line: Line) -> Size? {
+  [field] = line.fields else return none
   if field.text.ends_with("+") { none } else { field.column }
 }
 
 // A table of readouts gives the failures that each one found, and the parts that were on test.
-fn Line.may_be_readout(self, heading: Heading) -> Bool {
-  [_, failed, parts] = @fields else return false
+fn may_be_readout(line: Line, heading: Heading) -> Bool {
+  [_, failed, parts] = line.fields else return false
   failed.text is "1" | "0"
     and heading.may_count_failures(failed.column)
     and heading.counts_parts(parts.column)
@@ -388,9 +265,9 @@ fn read_record(line: Line, style: Style) -> Record {
   }
 
   Ages { since, age } = read_ages(first.text.trim_suffix("+"), style.acceleration)
-  if style.heading is some(heading) and line.may_be_readout(heading) { fail Fault.readout }
-  if line.has_spaced_range() { fail Fault.not_a_range }
-  if since is not none and not line.is_marked_failed(style) { fail Fault.unfailed_range }
+  if style.heading is some(heading) and may_be_readout(line, heading) { fail Fault.readout }
+  if has_spaced_range(line) { fail Fault.not_a_range }
+  if since is not none and not is_marked_failed(line, style) { fail Fault.unfailed_range }
   if first.text.ends_with("+") { return read_survivor(age, fields[1..], style) }
   record = match fields[1..] {
     [] if style.needs_endings => fail Fault.missing_ending
@@ -408,13 +285,15 @@ fn read_record(line: Line, style: Style) -> Record {
   record
 }
 
-fn Line.has_spaced_range(self) -> Bool {
-  @fields.size > 2 and @fields[1].text is "-" | "–" and @text.contains(" {@fields[1].text} ")
+fn has_spaced_range(line: Line) -> Bool {
+  line.fields.size > 2
+    and line.fields[1].text is "-" | "–"
+    and line.text.contains(" {line.fields[1].text} ")
 }
 
-fn Line.is_marked_failed(self, style: Style) -> Bool {
-  not @fields[0].text.ends_with("+")
-    and @fields.get(1) is some(field)
+fn is_marked_failed(line: Line, style: Style) -> Bool {
+  not line.fields[0].text.ends_with("+")
+    and line.fields.get(1) is some(field)
     and read_ending(field, style) == :failed
 }
 

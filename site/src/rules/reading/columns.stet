@@ -1,6 +1,7 @@
 // Finds the columns in a pasted line, and what a heading says that each one holds.
 import unicode
-import ./proofs/bytes
+import ../proofs/bytes
+import ./text_spec { is_separator, loses_nothing }
 
 const count_titles: List<Text> = [
   "parts", "count", "qty", "quantity", "number", "number of parts", "n",
@@ -34,17 +35,6 @@ const survivor_words: List<Text> = ["ok", "pass"]
 const denials: List<Text> = ["no", "not", "non", "never", "without", "free", "didn"]
 
 const not_letters = ascii_set_where(c => c is not 'a'..='z')
-
-pub spec fn is_separator(byte: u8) -> Bool {
-  byte is ' ' | '\t' | '\n' | '\r' | 0x0c | ',' | ';' | '"'
-}
-
-// Whether all that's written on a line is in one of these cells.
-spec fn loses_nothing(line: [u8], cells: [Text]) -> Bool {
-  every byte in line {
-    is_separator(byte) or cells.any(cell => cell.bytes.has(byte))
-  }
-}
 
 // A blank cell is kept, so that those after it stay under their own titles. Quotes around a whole
 // line don't make it one cell.
