@@ -1,5 +1,6 @@
 import random
-import ./reading { Fault, read_records }
+import ./reading { read_records }
+import ./reading/faults { Fault }
 import ./records { Record, in_hours }
 
 // Each number is kept as a whole number of its last digit, so the products here are exact.

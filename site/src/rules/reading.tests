@@ -1,4 +1,5 @@
 import random
+import ./records { Age, Hours, PartCount }
 import ./samples { spellings }
 
 fn failed(age: Age, parts: PartCount = 1) -> Record { Record { age, ending: :failed, parts } }
