@@ -5,10 +5,12 @@
 //
 // A line that could mean two things is a problem and not a guess, since a wrong guess could count a
 // surviving part as a failure.
+//
+// This file has what depends on the text as a whole. The steps below it are in reading/.
 import ./heat { Acceleration }
 import ./reading/columns { Heading }
 import ./reading/faults { Fault }
-import ./reading/lines { Line, filled_lines, with_plain_breaks, without_remark }
+import ./reading/lines { Line, Paste, cut_up }
 import ./reading/one_line { Style, failed_words, read_record, survived_words }
 import ./reading/text_spec { marks_survivor, record_lines }
 import ./records { Record }
@@ -37,44 +39,45 @@ pub fn read_records(text: Str, acceleration: Acceleration = 1.0) -> Reading {
     i < written.size and (record.ending == :survived or not marks_survivor(written[i]))
   }
 
-  lines = filled_lines(text)
-  has_remark = with_plain_breaks(text).split('\n').list().any(line => without_remark(line) != line)
-  if lines.is_empty() or not is_heading(lines[0]) {
-    return read_lines(lines, style_of(lines, none, has_remark, acceleration))
+  Paste { lines, has_remark } = cut_up(text)
+
+  // A top line with no digits gives no record. It's the heading, unless it's a part with no age.
+  has_top = not lines.is_empty() and has_only_words(lines[0])
+  body = lines[if has_top { 1 } else { 0 }..]
+  heading = if has_top and not is_part_without_age(lines[0]) {
+    Heading(lines[0].text)
+  } else {
+    none
   }
 
-  (top, rest) = (lines[0], lines[1..])
-  if is_part_without_age(top) {
-    problems = read_lines(rest, style_of(rest, none, has_remark, acceleration)).problems
-    return Reading { problems: [Problem { line: top.number, fault: :missing_age }] + problems }
-  }
-
-  // With nothing under it, a heading is judged by its own first title.
-  heading = Heading(top.text)
-  is_headed = heads_ages(heading, if rest.is_empty() { lines[..1] } else { rest })
-  reading = read_lines(rest, style_of(rest, heading, has_remark, acceleration))
-
-  // The lines' own faults come first, since a new title wouldn't mend days, or a wrong order.
-  if reading.problems.is_empty() and not is_headed {
-    return Reading { problems: [Problem { line: top.number, fault: :unheaded_ages }] }
+  // A remark may be all that says that a part survived, on its own line or on any other.
+  style = Style { needs_endings: has_remark or needs_endings(body, heading), heading, acceleration }
+  reading = read_lines(body, style)
+  if has_top and top_fault(lines, style.heading, reading) is some(fault) {
+    return Reading { problems: [Problem { line: lines[0].number, fault }] + reading.problems }
   }
 
   reading
 }
 
+// What's wrong with a top line that gives no record, once the lines below it have been read.
+fn top_fault(lines: [Line], heading: Heading?, below: Reading) -> Fault? {
+  titles = heading else return :missing_age
+
+  // The lines' own faults come first, since a new title wouldn't mend days, or a wrong order.
+  if not below.problems.is_empty() { return none }
+
+  // With nothing under it, a heading is judged by its own first title.
+  if heads_ages(titles, if lines.size == 1 { lines } else { lines[1..] }) {
+    none
+  } else {
+    :unheaded_ages
+  }
+}
+
 // Whether each line's first field is under a title for ages.
 fn heads_ages(heading: Heading, lines: [Line]) -> Bool {
   Set.of(lines.map(line => line.fields[0].column)).all(column => heading.has_ages(column))
-}
-
-// A remark may be all that says that a part survived, on its own line or on any other.
-fn style_of(
-  lines: [Line],
-  take heading: Heading?,
-  has_remark: Bool,
-  acceleration: Acceleration,
-) -> Style {
-  Style { needs_endings: has_remark or needs_endings(lines, heading), heading, acceleration }
 }
 
 // Whether anything in a text suggests that an age by itself might not be a failure's. Ages that are
@@ -115,7 +118,8 @@ fn read_lines(lines: [Line], style: Style) -> Reading {
   if problems.is_empty() { Reading { records } } else { Reading { problems } }
 }
 
-fn is_heading(line: Line) -> Bool {
+// A # that's left on a line could hide a part, so that line is read, and then refused.
+fn has_only_words(line: Line) -> Bool {
   not line.text.bytes.any(byte => byte.is_digit() or byte == '#')
 }
 

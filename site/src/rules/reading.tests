@@ -176,6 +176,23 @@ test "each bad line is reported by its number" {
   ]
 }
 
+test "a line with several faults gets the message of the first that's checked" {
+  for (heading, line, fault) in [
+    ("Days;State", "1,5;F #N/A", Fault.stray_hash),
+    ("Days;State", "1,5;F", :decimal_comma),
+    ("Days,State", "soon,F", :not_hours),
+    ("Qty,State", "soon,F", :column_order),
+    ("Hours,Failed,Parts", "0,1,231", :age_range),
+    ("Hours,Failed,Parts", "0-24,0,231", :readout),
+    ("", "24 - 168 S", :not_a_range),
+    ("", "24-168 S 0", :unfailed_range),
+    ("", "120 maybe 0", :unknown_ending),
+    ("", "+120 F 0", :not_a_count),
+  ] {
+    expect (line, faults("{heading}\n{line}")) == (line, [(2, fault)])
+  }
+}
+
 test "a first line with a slip in it isn't skipped as a heading" {
   expect faults("l20 F\n300 S") == [(1, :not_an_age)]
 }

@@ -20,34 +20,38 @@ pub type Line {
 }
   claim loses_nothing_of(@text, @fields)
 
-pub fn filled_lines(text: Str) -> List<Line> {
-  claim result.map(line => line.text.bytes) == written_lines(text).filter(is_filled)
-  claim every line in result {
+// `lines` leaves out those that are blank or have only a remark.
+pub data Paste { lines: List<Line>, has_remark: Bool }
+
+pub fn cut_up(text: Str) -> Paste {
+  claim result.lines.map(line => line.text.bytes) == written_lines(text).filter(is_filled)
+  claim every line in result.lines {
     1 <= line.number <= written_lines(text).size
       and line.text == written_lines(text)[line.number - 1]
   }
 
   plain = with_plain_breaks(text)
-  var lines = List<Line>()
+  var lines = List<Line>(), has_remark = false
   for index, line in plain.split('\n').list() {
     invariant lines.map(it => it.text.bytes) == written_lines(text)[..index].filter(is_filled)
 
     written = without_remark(line)
     prove written == written_lines(text)[index]
+    if written.size < line.size { has_remark = true }
     if written.bytes.any(byte => not separators.has(byte)) {
       lines.push(Line { number: index + 1, text: written, fields: fields_of(written) })
     }
   }
 
-  lines
+  Paste { lines, has_remark }
 }
 
-pub fn with_plain_breaks(text: Str) -> Text {
+fn with_plain_breaks(text: Str) -> Text {
   text.replace("\u{feff}", "").replace("\r\n", "\n").replace("\r", "\n")
 }
 
 // Any other # stays on its line, which is then pointed out.
-pub fn without_remark(line: Str) -> Str {
+fn without_remark(line: Str) -> Str {
   claim result == outside_remark(line)
 
   (before, some(after)) = line.cut('#') else return line

@@ -18,6 +18,8 @@ pub const survived_words: List<Text> = [
 // What the text as a whole says about how to read each of its lines.
 pub data Style { heading: Heading?, needs_endings: Bool, acceleration: Acceleration }
 
+// A line gets just one message, so where it has several faults, the order of these refusals picks
+// it. Each comes before those that it would make misleading.
 pub fn read_record(line: Line, style: Style) -> Record {
   spec second = line.fields.get(1)
   claim if succeeds and marks_survivor(line.text) { result.ending == :survived }
@@ -56,9 +58,11 @@ pub fn read_record(line: Line, style: Style) -> Record {
     succeeds and (result.ending == :failed) == (line.fields[1].text == "f")
   }
 
+  // With either of these, the fields may not be the ones that were meant.
   if line.text.has('#') { fail Fault.stray_hash }
   if line.has_cut_number() { fail Fault.decimal_comma }
 
+  // If the first column isn't hours, there's no use in mending the number that's in it.
   fields = line.fields
   first = fields[0]
   if style.heading is some(heading) {
@@ -67,9 +71,13 @@ pub fn read_record(line: Line, style: Style) -> Record {
   }
 
   Ages { since, age } = read_ages(first.text.trim_suffix("+"), style.acceleration)
+
+  // These say what the line seems to be, where the checks below would blame just one field.
   if style.heading is some(heading) and may_be_readout(line, heading) { fail Fault.readout }
   if has_spaced_range(line) { fail Fault.not_a_range }
   if since is not none and not is_marked_failed(line, style) { fail Fault.unfailed_range }
+
+  // The rest of the fields are read from left to right.
   if first.text.ends_with("+") { return read_survivor(age, fields[1..], style) }
   record = match fields[1..] {
     [] if style.needs_endings => fail Fault.missing_ending
@@ -82,7 +90,8 @@ pub fn read_record(line: Line, style: Style) -> Record {
     }
   }
 
-  // To a number a + is only a sign, but whoever wrote it may have meant a survivor.
+  // To a number a + is only a sign, but whoever wrote it may have meant a survivor. This comes
+  // last, since a + does no harm on a survivor's line.
   if record.ending == :failed and has_plus_mark(line.text) { fail Fault.stray_plus }
   record
 }
