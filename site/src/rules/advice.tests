@@ -4,6 +4,7 @@ import ./burn_in { Factory, Plan }
 import ./curve { Curve, RandomFailures, million }
 import ./examples { Example }
 import ./fit { fit }
+import ./readouts { TestLot, some_readouts }
 import ./samples { bathtub, factory, mismatch_in, only, rows_of }
 import ./simulation { HotTest, Rack, simulate_readouts, simulate_test }
 import ./trend { shows_fall }
@@ -57,25 +58,19 @@ test "records in which failures only come faster get no burn-in" (seed: u32) {
 // The failures to expect of a rate that holds or rises from each inspection to the next. Some
 // schedules are sparse, and some so dense that the ages are as good as exact.
 fn inspected(edit rng: random.Rng) -> Text {
-  parts = 10.0.pow(1.0 + rng.float() * 6.0).round()
-  (checks, stretch) = [(5, 9.0), (10, 2.0), (80, 0.1)][rng.below(3)]
-  var lines = List<Text>(), working = parts, hazard = 0.0, age = 0.0
+  parts = 10.0.pow(1.0 + rng.float() * 6.0).round().to_int_clamped()
+  (checks, growth) = [(5, 9.0), (10, 2.0), (80, 0.1)][rng.below(3)]
+  var readouts = List<F64>(), hazards = List<F64>(), age = 0.0, hazard = 0.0
   var gap = 24.0, rate = 10.0.pow(-7.0 + rng.float() * 3.5)
   for _ in 0..2 + rng.below(checks) {
-    age += gap
-    hazard += rate * gap
-    left = (parts * (-hazard).exp()).round()
-    if left < working {
-      lines.push("{age.to_fixed(3)} F {(working - left).to_fixed(0)}")
-    }
-
-    working = left
-    gap *= 1.0 + stretch * rng.float()
+    (age, hazard) = (age + gap, hazard + rate * gap)
+    readouts.push(age)
+    hazards.push(hazard)
+    gap *= 1.0 + growth * rng.float()
     if rng.below(checks) < 2 { rate *= 1.0 + 5.0 * rng.float() }
   }
 
-  if working > 0.0 { lines.push("{age.to_fixed(3)} S {working.to_fixed(0)}") }
-  lines.join("\n")
+  TestLot { parts, readouts, notation: :single_ages }.typical_text(it => hazards[it.index])
 }
 
 test "a rate that never falls gets no burn-in, whatever its shape, parts and inspections" (
@@ -91,29 +86,16 @@ test "a rate that never falls gets no burn-in, whatever its shape, parts and ins
 fn lots_read_apart(edit rng: random.Rng, by_chance: Bool) -> Text {
   base = 10.0.pow(-6.0 + rng.float() * 3.5)
   steps = List.filled_by(rng.below(3), _ => (1000.0 * rng.float(), base * 8.0 * rng.float()))
-  var lines = List<Text>()
-  for _ in 0..1 + rng.below(4) {
-    var working = if by_chance { 20 + rng.below(300) } else { 10.pow(1 + rng.below(6)) }
-    var from = 0.0
-    for to in [12.0, 24.0, 48.0, 96.0, 168.0, 250.0, 500.0, 750.0, 1000.0, 2000.0] {
-      if rng.below(2) == 0 { continue }
-      hazard = base * (to - from) + steps.sum(((at, more)) => more * max(to - max(from, at), 0.0))
-      chance = -(-hazard).expm1()
-      failed = if by_chance {
-        List.filled_by(working, _ => rng.float()).count(it => it < chance)
-      } else {
-        (F64(working) * chance).round().to_int_clamped()
-      }
+  lots = List.filled_by(1 + rng.below(4), _ => {
+    parts = if by_chance { 20 + rng.below(300) } else { 10.pow(1 + rng.below(6)) }
+    TestLot { parts, readouts: some_readouts(edit rng) }.text(it => {
+      hazard = base * (it.to - it.from)
+        + steps.sum(((at, more)) => more * max(it.to - max(it.from, at), 0.0))
+      if by_chance { it.drawn(hazard, edit rng) } else { it.expected(hazard) }
+    })
+  })
 
-      if failed > 0 { lines.push("{from}-{to} F {failed}") }
-      (working, from) = (working - failed, to)
-      if rng.below(8) == 0 { break }
-    }
-
-    if working > 0 and from > 0.0 { lines.push("{from} S {working}") }
-  }
-
-  lines.join("\n")
+  lots.join("\n")
 }
 
 test "readouts of a rate that never falls get no burn-in, however their ranges overlap" (

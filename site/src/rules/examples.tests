@@ -1,11 +1,8 @@
 import ./burn_in { Plan }
-import ./curve { Cause }
 import ./fit { fit }
 import ./reading { read_records }
 import ./records { tally }
-import ./samples { mismatch_in, rows_of }
-
-fn causes(curve: Curve) -> List<Cause> { Cause.all.filter(cause => curve.has(cause)) }
+import ./samples { causes, mismatch_in, rows_of }
 
 test "every example has all its parts" {
   expect Example.all.map(it => tally(read_records(it.study().records).records).parts())

@@ -2,15 +2,14 @@ import random
 import ./burn_in { Plan }
 import ./life_table { tabulate }
 import ./reading { read_records }
+import ./readouts { TestLot }
 import ./records { Ending, Hours, Record, in_hours, tally }
 import ./samples {
-  agree, bathtub, factory, found_since, likely_curve, mismatch_in, only, rows_of, two_lots,
+  agree, bathtub, causes, factory, found_since, likely_curve, mismatch_in, only, rows_of, two_lots,
 }
 import ./simulation { Rack, simulate_test }
 
 fn fitted(text: Str) -> Curve { fit(rows_of(text)) else panic("the records have failures") }
-
-fn causes(curve: Curve) -> List<Cause> { Cause.all.filter(cause => curve.has(cause)) }
 
 test "a steady rate is the failures over all the hours on test, the survivors' included" {
   curve = fitted("100\n350\n600\n900\n1000 S 8")
@@ -144,8 +143,8 @@ test "a fitted curve expects as many failures as there were, over every part's h
   curve = fit(tabulate(records)) else return
 
   // A life is rounded by up to 0.5%, which moves a steep wall's hazard by far more than that.
-  expected = [0.995, 1.005].map(stretch => {
-    records.sum(it => F64(it.parts) * curve.hazard(in_hours(it.age) * stretch))
+  expected = [0.995, 1.005].map(ratio => {
+    records.sum(it => F64(it.parts) * curve.hazard(in_hours(it.age) * ratio))
   })
 
   expect expected[0] * 0.97 <= F64(tally(records).failed) <= expected[1] * 1.03
@@ -155,22 +154,13 @@ test "a fitted curve expects as many failures as there were, over every part's h
 test "a fit to inspections comes near the true life, in the test and just past its end" (
   seed: u32,
 ) {
-  var rng = random.new(seed), lines = List<Text>()
-  (shape, parts) = (1.0 + 2.0 * rng.float(), 10.0.pow(3.0 + 3.0 * rng.float()).round())
+  var rng = random.new(seed)
+  shape = 1.0 + 2.0 * rng.float()
+  parts = 10.0.pow(3.0 + 3.0 * rng.float()).round().to_int_clamped()
   last_hazard = 0.02 * 50.0.pow(rng.float())
-  var working = parts
-  for age in [[24.0, 48.0, 168.0, 500.0, 1000.0], [200.0, 400.0, 600.0, 800.0, 1000.0]][rng.below(
-    2
-  )] {
-    left = (parts * (-last_hazard * (age / 1000.0).pow(shape)).exp()).round()
-    if left < working {
-      lines.push("{age.to_fixed(0)} F {(working - left).to_fixed(0)}")
-    }
-
-    working = left
-  }
-
-  curve = fitted("{lines.join("\n")}\n1000 S {working.to_fixed(0)}")
+  schedules = [[24.0, 48.0, 168.0, 500.0, 1000.0], [200.0, 400.0, 600.0, 800.0, 1000.0]]
+  lot = TestLot { parts, readouts: schedules[rng.below(2)], notation: :single_ages }
+  curve = fitted(lot.typical_text(it => last_hazard * (it.to / 1000.0).pow(shape)))
   expect curve.hazard(1000.0).is_near(last_hazard, last_hazard * 0.15)
   expect 0.5 < curve.hazard(1500.0) / (last_hazard * 1.5.pow(shape)) < 2.0
 }
@@ -179,28 +169,28 @@ test "a fit to inspections comes near the true life, in the test and just past i
 // twentieth of that or less, and from there on holds or falls. The test may outlast its last
 // inspection.
 fn fallen_for_good(edit rng: random.Rng) -> Text {
-  (checks, stretch) = [(4, 9.0), (10, 2.0), (60, 0.1)][rng.below(3)]
+  (checks, growth) = [(4, 9.0), (10, 2.0), (60, 0.1)][rng.below(3)]
   peak = rng.below(3)
-  var lines = List<Text>(), working = 10.0.pow(3.0 + rng.float() * 4.0).round()
+  parts = 10.0.pow(3.0 + rng.float() * 4.0).round().to_int_clamped()
+  var readouts = List<F64>(), hazards = List<F64>()
   var age = 0.0, gap = 24.0, rate = (0.03 + 0.1 * rng.float()) / gap / 4.0.powi(peak)
   for check in 0..peak + 3 + rng.below(checks) {
     age += gap
-    failed = (working * -(-rate * gap).expm1()).round()
-    if failed > 0.0 { lines.push("{age.to_fixed(3)} F {failed.to_fixed(0)}") }
-    working -= failed
+    readouts.push(age)
+    hazards.push(rate * gap)
     if check < peak {
       rate *= 4.0
     } else if check == peak {
       rate /= 20.0 + 200.0 * rng.float()
     } else {
-      gap *= 1.0 + stretch * rng.float()
+      gap *= 1.0 + growth * rng.float()
       if rng.below(checks) < 2 { rate /= 1.0 + 5.0 * rng.float() }
     }
   }
 
-  end = age + [0.0, 1.0, 8.0, gap][rng.below(4)]
-  if working > 0.0 { lines.push("{end.to_fixed(3)} S {working.to_fixed(0)}") }
-  lines.join("\n")
+  overrun = [0.0, 1.0, 8.0, gap][rng.below(4)]
+  lot = TestLot { parts, readouts, notation: :single_ages, overrun }
+  lot.text(it => it.expected(hazards[it.index]))
 }
 
 test "a rate that falls and never rises again gets no wear-out, however it's inspected" (
@@ -292,14 +282,8 @@ test "weak parts that were all found at the first readout get a quarter of its a
 
 // The records are the failures to expect of 100,000 parts.
 test "weak parts that outlive the first readout get their own life" {
-  var lines = List<Text>(), from = 0.0
-  for to in [24.0, 48.0, 168.0, 500.0, 1000.0, 5000.0] {
-    failed = 1e5 * (bathtub.survival(from) - bathtub.survival(to))
-    lines.push("{from}-{to} F {failed.to_fixed(0)}")
-    from = to
-  }
-
-  curve = fitted("{lines.join("\n")}\n5000 S {(1e5 * bathtub.survival(5000.0)).to_fixed(0)}")
+  lot = TestLot { parts: 100_000, readouts: [24.0, 48.0, 168.0, 500.0, 1000.0, 5000.0] }
+  curve = fitted(lot.typical_text(it => bathtub.hazard(it.to)))
   expect curve.early.life.is_near(100.0, 3.0) and curve.early.percent.is_near(10.0, 0.2)
 }
 

@@ -36,6 +36,8 @@ pub fn only(cause: Cause) -> Curve {
   curve
 }
 
+pub fn causes(curve: Curve) -> List<Cause> { Cause.all.filter(cause => curve.has(cause)) }
+
 pub fn rows_of(text: Str, acceleration: Acceleration = 1.0) -> List<Row> {
   reading = read_records(text, acceleration: acceleration)
   if not reading.problems.is_empty() { panic("the test's records can't be read") }

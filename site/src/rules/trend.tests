@@ -1,4 +1,5 @@
 import random
+import ./readouts { TestLot, some_readouts }
 import ./samples { rows_of, two_lots }
 
 test "a fall has to be more than chance, and more than finding failures late would explain" {
@@ -78,25 +79,19 @@ test "the end of the lot that was read often isn't taken for a fall" {
 // The failures to expect of a rate that falls in steps, in lots that were each read at their own
 // times and taken off at their own last readout.
 test "a rate that only falls shows no rise, however its lots' ranges overlap" (seed: u32) {
-  var rng = random.new(seed), lines = List<Text>()
+  var rng = random.new(seed)
   floor = 10.0.pow(-6.0 + rng.float() * 3.0)
   steps = List.filled_by(3, _ => (1000.0.pow(rng.float()), floor * 30.0 * rng.float()))
-  for _ in 0..1 + rng.below(4) {
-    var working = 10.0.pow(3.0 + 3.0 * rng.float()).round(), from = 0.0
-    for to in [12.0, 24.0, 48.0, 96.0, 168.0, 250.0, 500.0, 750.0, 1000.0, 2000.0] {
-      if rng.below(2) == 0 { continue }
-      hazard =
-        floor * (to - from) + steps.sum(((end, more)) => more * max(min(to, end) - from, 0.0))
-      failed = (working * -(-hazard).expm1()).round()
-      if failed > 0.0 { lines.push("{from}-{to} F {failed.to_fixed(0)}") }
-      (working, from) = (working - failed, to)
-      if rng.below(8) == 0 { break }
-    }
+  lots = List.filled_by(1 + rng.below(4), _ => {
+    parts = 10.0.pow(3.0 + 3.0 * rng.float()).round().to_int_clamped()
+    TestLot { parts, readouts: some_readouts(edit rng) }.text(it => {
+      hazard = floor * (it.to - it.from)
+        + steps.sum(((end, more)) => more * max(min(it.to, end) - it.from, 0.0))
+      it.expected(hazard)
+    })
+  })
 
-    if working > 0.0 and from > 0.0 { lines.push("{from} S {working.to_fixed(0)}") }
-  }
-
-  expect not shows_rise_again(rows_of(lines.join("\n")))
+  expect not shows_rise_again(rows_of(lots.join("\n")))
 }
 
 test "a failure isn't a rise for having been found within the hour" {

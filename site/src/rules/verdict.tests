@@ -1,6 +1,7 @@
 import random
 import ./curve { Cause, EarlyFailures }
 import ./life_table { tabulate }
+import ./readouts { TestLot }
 import ./records { Record, in_hours, tally }
 import ./samples {
   agree, bathtub, found_since, likely_curve, mismatch_in, only, overlapping, rows_of, two_lots,
@@ -108,20 +109,11 @@ test "a failure isn't a mismatch for having been found within the hour" {
   expect mismatch_in(rows, steady(0.75)) is none
 }
 
-// The failures to expect of a lot at each of its readouts, in the test's own hours at 25×.
-fn expected_at(curve: Curve, parts: Int, readouts: [Int]) -> List<Int> {
-  alive = ([0] + readouts).map(at => (F64(parts) * curve.survival(F64(at) * 25.0)).round())
-  List.filled_by(readouts.size, index => (alive[index] - alive[index + 1]).to_int_clamped())
-}
-
-fn lot_text(parts: Int, readouts: [Int], failed: [Int]) -> Text {
-  var text = "", from = 0
-  for index, to in readouts {
-    if failed[index] > 0 { text.add("{from}-{to} F {failed[index]}\n") }
-    from = to
-  }
-
-  "{text}{from} S {parts - failed.sum()}\n"
+// The failures to expect of a lot at each of its readouts, which are in the test's own hours at
+// 25×.
+fn expected_in(lot: TestLot, curve: Curve) -> List<Int> {
+  alive = ([0.0] + lot.readouts).map(at => (F64(lot.parts) * curve.survival(at * 25.0)).round())
+  List.filled_by(lot.readouts.size, index => (alive[index] - alive[index + 1]).to_int_clamped())
 }
 
 // The large lots have just the failures that the curve expects, so they can't be what rules it out.
@@ -133,9 +125,10 @@ test "a curve that one lot rules out is still ruled out beside larger lots that 
   if not 0.01 < curve.hazard(12_500.0) or curve.hazard(100_000.0) > 3.0 { return }
 
   // At one readout, the watched lot has far more failures than the curve expects, or none.
-  readouts = [24, 48, 168].filter(_ => rng.below(2) == 0) + [500]
+  readouts = [24.0, 48.0, 168.0].filter(_ => rng.below(2) == 0) + [500.0]
   (parts, odd) = (500 + rng.below(1000), rng.below(readouts.size))
-  var failed = expected_at(curve, parts, readouts)
+  watched = TestLot { parts, readouts }
+  var failed = expected_in(watched, curve)
   is_too_high = failed[odd] >= 15
   failed[odd] = if is_too_high { 0 } else { 12 + 3 * failed[odd] }
 
@@ -143,18 +136,18 @@ test "a curve that one lot rules out is still ruled out beside larger lots that 
   // larger lot, whose survivors stayed on test with theirs.
   if F64(failed.sum()) / F64(parts) > curve.failing(0.0, 25_000.0) { return }
 
-  var text = lot_text(parts, readouts, failed)
-  for end in [1000, 2000, 4000] {
-    size = 1000 * 10.pow(rng.below(5))
-    if end == 1000 or rng.below(2) == 0 {
-      text.add(lot_text(size, [end], expected_at(curve, size, [end])))
+  var lots: List<Text> = [watched.text(it => failed[it.index])]
+  for end in [1000.0, 2000.0, 4000.0] {
+    large = TestLot { parts: 1000 * 10.pow(rng.below(5)), readouts: [end] }
+    if end == 1000.0 or rng.below(2) == 0 {
+      lots.push(large.typical_text(it => curve.hazard(it.to * 25.0)))
     }
   }
 
-  found = mismatch_in(rows_of(text, acceleration: 25.0), curve)
+  found = mismatch_in(rows_of(lots.join("\n"), acceleration: 25.0), curve)
   expect found is some(it)
     and (it.expected > it.failed) == is_too_high
-    and it.from < F64(readouts[odd]) * 25.0 <= it.to
+    and it.from < readouts[odd] * 25.0 <= it.to
 }
 
 test "a lot with no failures rules out a curve that has none at later ages" {
