@@ -1,5 +1,6 @@
 import test_tabs { css, open_tab }
-import ./page_helpers { axes, corners, enter, passes, pull, use_records }
+import ./charts/chart_helpers { axes, corners, passes, pull }
+import ./page_helpers { choose_example, enter, use_records }
 
 with test_tabs
 
@@ -58,8 +59,7 @@ test "every example fits a phone and a small laptop" {
   for example in [
     "Laser diodes", "Sensor chips", "Cooling fans", "Motor drives", "Power supplies",
   ] {
-    tab.click("Examples")
-    tab.click(example)
+    choose_example(tab, example)
     expect not tab.overflows_horizontally(css("html"))
       and not tab.overflows_horizontally(css(".panel"))
   }

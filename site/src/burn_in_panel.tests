@@ -1,6 +1,7 @@
 import random
 import test_tabs { BrowserTab, css, open_tab }
-import ./page_helpers { axes, corners, enter, passes, use_hot_records, use_records }
+import ./charts/chart_helpers { axes, corners, passes }
+import ./page_helpers { choose_example, enter, use_records }
 
 with test_tabs
 
@@ -156,18 +157,18 @@ fn warns_of_shared_ages(tab: BrowserTab) -> Bool {
 test "readouts that are written as single ages get a caution, and as ranges get no burn-in" {
   tab = open_tab("/")
   enter(tab, "Warranty", "8760")
-  use_hot_records(
+  use_records(
     tab,
     "48 F 42\n1000 F 856\n1000 S 1102\n48 F 4\n168 F 12\n500 F 33\n1000 F 41\n1000 S 110",
-    "25",
+    acceleration: "25",
   )
   expect warns_of_shared_ages(tab)
 
-  use_hot_records(
+  use_records(
     tab,
     "0-48 F 42\n48-1000 F 856\n1000 S 1102\n"
       + "0-48 F 4\n48-168 F 12\n168-500 F 33\n500-1000 F 41\n1000 S 110",
-    "25",
+    acceleration: "25",
   )
   expect not warns_of_shared_ages(tab) and advice(tab).starts_with("Don't burn in")
 }
@@ -177,8 +178,7 @@ test "the caution takes three failures at one age, which are a tenth of them all
   for example in [
     "Laser diodes", "Sensor chips", "Cooling fans", "Motor drives", "Power supplies",
   ] {
-    tab.click("Examples")
-    tab.click(example)
+    choose_example(tab, example)
     expect not warns_of_shared_ages(tab)
   }
 
@@ -187,7 +187,7 @@ test "the caution takes three failures at one age, which are a tenth of them all
     ("24 F\n24 F 2\n100-500 F 28\n1000 S 200", false),
     ("24 F 2\n500 F\n1000 S 228", false),
   ] {
-    use_hot_records(tab, text, "25")
+    use_records(tab, text, acceleration: "25")
     expect warns_of_shared_ages(tab) == warns
   }
 }

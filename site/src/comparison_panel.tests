@@ -1,6 +1,7 @@
 import random
 import test_tabs { BrowserTab, css, open_tab }
-import ./page_helpers { axes, corners, enter, passes, use_hot_records, use_records }
+import ./charts/chart_helpers { axes, corners, passes }
+import ./page_helpers { choose_example, enter, use_records }
 
 with test_tabs
 
@@ -74,7 +75,7 @@ fn make_steady(tab: BrowserTab, per_million_hours: Str) {
 
 test "a steady curve is too low for failures that all came on the first day" {
   tab = open_tab("/")
-  use_hot_records(tab, "20 F\n24 F 15\n2000 S 215", "25")
+  use_records(tab, "20 F\n24 F 15\n2000 S 215", acceleration: "25")
   make_steady(tab, "1.49")
   expect tab.texts(css(".agreement"))
     == ["Too low from 0 to 600 h: 16 failed, and the curve expects under 1."]
@@ -83,29 +84,21 @@ test "a steady curve is too low for failures that all came on the first day" {
 test "a small lot that was read early can rule out a curve that a large one allows" {
   text = "0-48 F 12\n48 S 188\n0-1000 F 228\n1000 S 1772"
   tab = open_tab("/")
-  tab.click("Paste your records")
-  tab.paste("Lifetimes", text)
-  tab.type("The test aged parts", "25")
-  tab.click("Fit the curve to them")
-  tab.click("Use these records")
+  use_records(tab, text, acceleration: "25", fits: false)
   expect tab.has_text(css(".agreement"), "agrees") and tab.value("Weak parts") == "6"
 
   make_steady(tab, "5.07")
   expect tab.texts(css(".agreement"))
     == ["Too low from 0 to 1,200 h: 12 failed, and the curve expects 1."]
 
-  use_hot_records(tab, "0-48 F 1\n48 S 199\n0-1000 F 228\n1000 S 1772", "25")
+  use_records(tab, "0-48 F 1\n48 S 199\n0-1000 F 228\n1000 S 1772", acceleration: "25")
   expect tab.has_text(css(".agreement"), "agrees") and tab.has_text(css(".advice"), "Don't burn in")
 }
 
 test "it still can beside more large lots than are told apart" {
   large = List.filled_by(50, lot => "0-{976 + lot} F 228\n{976 + lot} S 1772")
   tab = open_tab("/")
-  tab.click("Paste your records")
-  tab.paste("Lifetimes", "0-48 F 12\n48 S 188\n{large.join("\n")}")
-  tab.type("The test aged parts", "25")
-  tab.click("Fit the curve to them")
-  tab.click("Use these records")
+  use_records(tab, "0-48 F 12\n48 S 188\n{large.join("\n")}", acceleration: "25", fits: false)
   expect tab.texts(css(".tally strong")) == ["100,200", "11,412", "88,788"]
 
   make_steady(tab, "4.85")
@@ -117,8 +110,7 @@ test "only records with a range get the note that their survival steps down at r
   (panel, note) = (css("#comparison"), "their survival only steps down at readouts.")
   tab = open_tab("/")
   expect not tab.has_text(panel, note)
-  tab.click("Examples")
-  tab.click("Motor drives")
+  choose_example(tab, "Motor drives")
   expect tab.has_text(panel, note) and tab.texts(css("#comparison dd"))[1..3] == ["85.1%", "88.8%"]
 
   use_records(tab, "5 F\n100-600 F 2\n1000 S 9")
@@ -136,8 +128,7 @@ fn notes(tab: BrowserTab) -> List<Text> { tab.texts(css("#comparison > small")) 
 test "the note says that the records' survival can be too low, if a range runs past a failure" {
   tab = open_tab("/")
   expect notes(tab) == []
-  tab.click("Examples")
-  tab.click("Motor drives")
+  choose_example(tab, "Motor drives")
   expect notes(tab) == [flattering]
 
   enter(tab, "Warranty", "1000")

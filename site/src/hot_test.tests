@@ -1,6 +1,6 @@
 // Takes the records of hot tests, with readouts, the whole way through the page.
 import test_tabs { BrowserTab, css, open_tab }
-import ./page_helpers { enter, use_hot_records, use_records }
+import ./page_helpers { choose_example, enter, use_records }
 
 with test_tabs
 
@@ -27,10 +27,10 @@ fn answers(tab: BrowserTab) -> (List<Text>, List<Text?>) {
 
 test "readouts of a hot test give the table, curve and advice that their hours of use do" {
   tab = open_tab("/")
-  use_hot_records(
+  use_records(
     tab,
     "0-24 F 11\n24-48 F 2\n48-168 F 1\n168-500 F 2\n500-1000 F 6\n1000 S 209",
-    "25",
+    acceleration: "25",
   )
   expect tab.texts(css(".tally strong")) == ["231", "22", "209"]
   expect column(tab, 1) == ["600", "1,200", "4,200", "12,500", "25,000"]
@@ -51,10 +51,10 @@ test "readouts of a hot test give the table, curve and advice that their hours o
 
 test "README.md's example runs as shown" {
   tab = open_tab("/")
-  use_hot_records(
+  use_records(
     tab,
     "0-24 F 11\n24-48 F 2\n48-168 F 1\n168-500 F 2\n500-1000 F 6\n1000 S 209",
-    "25",
+    acceleration: "25",
   )
   expect tab.texts(css(".tally strong")) == ["231", "22", "209"]
   expect tab.texts(css(".advice p"))
@@ -66,7 +66,7 @@ test "README.md's example runs as shown" {
 
 test "weak parts that were all gone by the first readout get a cautious life, until one is typed" {
   tab = open_tab("/")
-  use_hot_records(tab, "0-24 F 12\n1000 S 219", "25")
+  use_records(tab, "0-24 F 12\n1000 S 219", acceleration: "25")
   expect 150.0 <= setting(tab, "Their life") <= 175.0 and 24 <= advised_hours(tab) <= 32
   expect tab.has_text(css("#burn-in"), "An earlier readout would make this advice surer.")
   enter(tab, "Their life", "20")
@@ -76,10 +76,10 @@ test "weak parts that were all gone by the first readout get a cautious life, un
 
 test "a hot test's readouts can show both walls of the tub" {
   tab = open_tab("/")
-  use_hot_records(
+  use_records(
     tab,
     "0-24 F 12\n24-48 F 2\n168-500 F 2\n500-750 F 15\n750-1000 F 50\n1000 S 150",
-    "25",
+    acceleration: "25",
   )
   expect tab.is_checked("Early failures") and tab.is_checked("Wear-out")
   expect 28_000.0 <= setting(tab, "Wear-out life") <= 32_000.0
@@ -87,10 +87,10 @@ test "a hot test's readouts can show both walls of the tub" {
 
 test "so can three lots that were each read once" {
   tab = open_tab("/")
-  use_hot_records(
+  use_records(
     tab,
     "0-48 F 120\n48 S 1880\n0-500 F 160\n500 S 1840\n0-1000 F 900\n1000 S 1100",
-    "25",
+    acceleration: "25",
   )
   expect tab.is_checked("Early failures") and tab.is_checked("Wear-out")
   expect not tab.is_checked("Random failures") and tab.has_text(css(".agreement"), "agrees")
@@ -99,7 +99,7 @@ test "so can three lots that were each read once" {
 
 test "the test's factor is kept and undone with its records, and leaves the oven's alone" {
   tab = open_tab("/")
-  use_hot_records(tab, "10.001 F\n1000 S 9", "77.6")
+  use_records(tab, "10.001 F\n1000 S 9", acceleration: "77.6")
   expect column(tab, 1) == ["776.078", "77,600"] and tab.value("Heat ages a part") == "25"
   before = answers(tab)
 
@@ -157,15 +157,13 @@ test "a study that was saved before tests had a factor opens with a factor of 1"
 
 test "the fifth example has ranges and heat, and the first takes its factor away again" {
   tab = open_tab("/")
-  tab.click("Examples")
-  tab.click("Motor drives")
+  choose_example(tab, "Motor drives")
   expect tab.texts(css(".records-bar .badge")) == ["Aged 40× faster"]
   expect column(tab, 1).last() == "40,000" and tab.has_text(css(".agreement"), "agrees")
   tab.click("Edit")
   expect tab.value("Lifetimes").starts_with("0-12 F") and tab.value(factor) == "40"
   tab.click("Cancel")
 
-  tab.click("Examples")
-  tab.click("Power supplies")
+  choose_example(tab, "Power supplies")
   expect tab.count(css(".records-bar .badge")) == 0 and column(tab, 1)[0] == "1"
 }

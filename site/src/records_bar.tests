@@ -1,6 +1,6 @@
 import json
 import test_tabs { BrowserTab, css, open_tab }
-import ./page_helpers { enter, use_records }
+import ./page_helpers { choose_example, enter, use_records }
 import ./rules/study { Study }
 
 with test_tabs
@@ -69,16 +69,11 @@ test "nothing on the page depends on the readable lines of records that need men
   }
 }
 
-fn choose_motor_drives(tab: BrowserTab) {
-  tab.click("Examples")
-  tab.click("Motor drives")
-}
-
 test "Undo brings back the records that an example replaced, after an arrow key has been held" {
   set_time_limit(240s)
   tab = open_tab("/")
   use_records(tab, "120 F\n500 S 9")
-  choose_motor_drives(tab)
+  choose_example(tab, "Motor drives")
   tab.click("Replace")
   tab.type("Time in the oven", "54")
   tab.focus("Time in the oven")
@@ -94,7 +89,7 @@ test "Undo brings back the records that an example replaced, after an arrow key 
 test "the question before an example replaces the records says all that ends Undo" {
   tab = open_tab("/")
   use_records(tab, "120 F\n500 S 9")
-  choose_motor_drives(tab)
+  choose_example(tab, "Motor drives")
   expect tab.is_visible(
     "Undo brings your records back, but only until this page is closed or reloaded, or you change something in another tab."
   )

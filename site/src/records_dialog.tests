@@ -1,5 +1,5 @@
 import test_tabs { BrowserTab, css, open_tab }
-import ./page_helpers { enter, use_records }
+import ./page_helpers { choose_example, enter, use_records }
 
 with test_tabs
 
@@ -281,10 +281,7 @@ test "records in which nothing failed don't get the last study's burn-in" {
 
 test "without a fit, records in which nothing failed leave the curve and its advice alone" {
   tab = open_tab("/")
-  tab.click("Paste your records")
-  tab.paste("Lifetimes", "1000 S 231")
-  tab.click("Fit the curve to them")
-  tab.click("Use these records")
+  use_records(tab, "1000 S 231", fits: false)
   expect counts(tab) == ["231", "0", "231"] and advice(tab) == "Burn in for 35 hours"
 }
 
@@ -305,8 +302,7 @@ test "a file can be opened or dropped, and one that isn't text is refused" {
 test "an example replaces the whole study, in one step" {
   tab = open_tab("/")
   enter(tab, "Cost of a return", "999")
-  tab.click("Examples")
-  tab.click("Cooling fans")
+  choose_example(tab, "Cooling fans")
   expect counts(tab)[0] == "120" and tab.value("Cost of a return") == "90"
   expect tab.texts(css(".advice strong")) == ["Don't burn in"]
   tab.click("Undo")
@@ -317,8 +313,7 @@ test "an example asks before it replaces a person's own records" {
   tab = open_tab("/")
   use_records(tab, "10 F\n20 S")
   for (answer, parts) in [("Cancel", "2"), ("Replace", "120")] {
-    tab.click("Examples")
-    tab.click("Cooling fans")
+    choose_example(tab, "Cooling fans")
     tab.click(answer)
     expect counts(tab)[0] == parts
   }

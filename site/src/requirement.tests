@@ -1,8 +1,9 @@
 // Takes a customer's required burn-in the whole way through the page.
 // The figures for the first example are the owner's.
 import test_tabs { BrowserTab, css, open_tab }
-import ./page_helpers { axes, corners, enter, passes, use_records }
+import ./charts/chart_helpers { axes, corners, passes }
 import ./charts/plot { Point }
+import ./page_helpers { choose_example, enter, use_records }
 
 with test_tabs
 
@@ -173,8 +174,7 @@ test "a requirement outlasts a reload and a paste, and an example takes it away 
   use_records(tab, "0-600 F 12\n25000 S 219")
   expect tab.value(required) == "48" and advice(tab).starts_with("Burn in for 48 hours")
 
-  tab.click("Examples")
-  tab.click("Motor drives")
+  choose_example(tab, "Motor drives")
   tab.click("Replace")
   expect tab.value(required) == "0" and advice(tab).starts_with("Burn in for 54 hours")
   tab.click("Undo")

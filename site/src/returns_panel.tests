@@ -1,5 +1,6 @@
 import test_tabs { css, open_tab }
-import ./page_helpers { axes, corners, enter, passes }
+import ./charts/chart_helpers { axes, corners, passes }
+import ./page_helpers { enter }
 
 with test_tabs
 

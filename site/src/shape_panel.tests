@@ -1,5 +1,6 @@
-import test_tabs { css, open_tab, role }
-import ./page_helpers { axes, corners, enter, passes }
+import test_tabs { css, open_tab }
+import ./charts/chart_helpers { axes, corners, passes }
+import ./page_helpers { enter, use_records }
 
 with test_tabs
 
@@ -59,10 +60,7 @@ test "a fit mends a bad curve, and a second fit adds no step" {
 
 test "a fit says which causes it has left out" {
   tab = open_tab("/")
-  tab.click("Paste your records")
-  tab.paste("Lifetimes", "100 F\n350 F\n600 F\n900 F\n1000 S 8")
-  tab.click("Fit the curve to them")
-  tab.click("Use these records")
+  use_records(tab, "100 F\n350 F\n600 F\n900 F\n1000 S 8", fits: false)
   tab.click("Fit to the records")
   expect tab.value("Per million hours") == "402"
   expect tab.is_visible(

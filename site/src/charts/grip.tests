@@ -1,5 +1,6 @@
 import test_tabs { BrowserTab, css, open_tab }
-import ../page_helpers { enter, is_about, pull }
+import ../page_helpers { enter }
+import ./chart_helpers { is_about, pull }
 
 with test_tabs
 

@@ -1,5 +1,6 @@
 import test_tabs { css, open_tab }
-import ../page_helpers { axes, corners, passes, use_records }
+import ../page_helpers { use_records }
+import ./chart_helpers { axes, corners, passes }
 
 with test_tabs
 

@@ -1,5 +1,5 @@
 import test_tabs { BrowserTab, css, open_tab }
-import ../page_helpers { axes, pull }
+import ./chart_helpers { axes, pull }
 
 with test_tabs
 
