@@ -1,6 +1,6 @@
 import test_tabs { css, open_tab }
 import ./charts/chart_helpers { axes, corners, passes, pull }
-import ./page_helpers { choose_example, enter, use_records }
+import ./page_helpers { choose_example, counts, enter, use_records, verdict }
 
 with test_tabs
 
@@ -113,9 +113,9 @@ test "ten thousand lines are all counted, and the curve can still be dragged" {
   lines =
     List.filled_by(10_000, index => "{index * 7 + 1} {if index % 4 == 0 { "F" } else { "S" }}")
   use_records(tab, lines.join("\n"))
-  expect tab.texts(css(".tally strong")) == ["10,000", "2,500", "7,500"]
+  expect counts(tab) == ["10,000", "2,500", "7,500"]
   pull(tab, "Move the wear-out life", 20_000.0, 10.0)
-  expect tab.has_text(css(".agreement"), "Too high")
+  expect verdict(tab).contains("Too high")
 }
 
 test "ten thousand different ranges are all counted and fitted" {
@@ -123,8 +123,8 @@ test "ten thousand different ranges are all counted and fitted" {
   tab = open_tab("/")
   lines = List.filled_by(10_000, index => "{index * 7}-{index * 7 + 1 + index % 50} F")
   use_records(tab, "{lines.join("\n")}\n71000 S 990000")
-  expect tab.texts(css(".tally strong")) == ["1,000,000", "10,000", "990,000"]
-  expect tab.has_text(css(".agreement"), "agrees") and tab.value("Per million hours") == "0.142"
+  expect counts(tab) == ["1,000,000", "10,000", "990,000"]
+  expect verdict(tab).contains("agrees") and tab.value("Per million hours") == "0.142"
 }
 
 test "random use never breaks the page" {

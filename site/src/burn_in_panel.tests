@@ -1,15 +1,14 @@
 import random
 import test_tabs { BrowserTab, css, open_tab }
 import ./charts/chart_helpers { axes, corners, passes }
-import ./page_helpers { choose_example, enter, use_records }
+import ./page_helpers {
+  advice, caveats, cheapest_labels, choose_example, effect_figures, effects, enter, has_caveat,
+  headline, use_records,
+}
 
 with test_tabs
 
 const slider = "Time in the oven"
-
-fn effects(tab: BrowserTab) -> List<Text> { tab.texts(css(".effects > div")) }
-
-fn advice(tab: BrowserTab) -> Text { tab.texts(css(".advice p"))[0] }
 
 // The figures in this file were worked out in Python, from the first example's settings.
 test "the slider shows scrap, life used up, returns and cost" {
@@ -25,7 +24,7 @@ test "the slider shows scrap, life used up, returns and cost" {
     == ["Returns $339,998", "Scrap $26,828", "Oven time $53,354"]
 
   tab.type(slider, "0")
-  expect tab.texts(css(".effects .figure")) == ["0", "0 h", "1,202", "$540,724"]
+  expect effect_figures(tab) == ["0", "0 h", "1,202", "$540,724"]
   tab.click("Undo")
   expect tab.value(slider) == "100"
 }
@@ -33,7 +32,7 @@ test "the slider shows scrap, life used up, returns and cost" {
 test "the cheapest length is advised, marked and a click away" {
   tab = open_tab("/")
   expect advice(tab) == "Burn in for 35 hours That's $168,060 cheaper than no burn-in."
-  expect tab.texts(css(".cheapest text")) == ["Cheapest: 35 h"] and tab.count(css(".caveat")) == 0
+  expect cheapest_labels(tab) == ["Cheapest: 35 h"] and caveats(tab) == []
 
   chart = axes(tab, "#cost-chart")
   mark = (tab.attribute(css(".cheapest circle"), "cx") else "").to_float() else 0.0
@@ -71,9 +70,9 @@ test "once the rate only rises, burn-in is advised against and is seen to cost m
   tab.click("Early failures")
   tab.type(slider, "24")
   expect advice(tab).starts_with("Don't burn in")
-  expect tab.texts(css(".cheapest text")) == ["Cheapest: none"]
+  expect cheapest_labels(tab) == ["Cheapest: none"]
   expect effects(tab)[2..] == ["Warranty returns 664 24 more", "Total cost $310,997 $22,993 more"]
-  expect tab.texts(css(".caveat"))
+  expect caveats(tab)
     == ["These figures come from your curve, which doesn't agree with the records."]
 }
 
@@ -118,7 +117,7 @@ test "the records have to cover the burn-in as well as the warranty" {
   tab = open_tab("/")
   use_records(tab, "{hours} S 5")
   tab.click("Early failures")
-  expect tab.has_text(css(".caveat"), "before the warranty does") == is_short
+  expect has_caveat(tab, "before the warranty does") == is_short
 }
 
 test "Escape drops a slide, even if the pointer moves again before it's let go" {
@@ -138,13 +137,13 @@ test "an earlier readout is asked for only where a burn-in rests on a range from
   note = "The first failures came at some time in the first 600 h of use. An earlier readout would make this advice surer."
   tab = open_tab("/")
   use_records(tab, "0-600 F 12\n30000 S 219")
-  expect tab.texts(css(".caveat")) == [note]
+  expect caveats(tab) == [note]
   enter(tab, "Cost of a return", "0")
-  expect tab.texts(css(".caveat")) == []
+  expect caveats(tab) == []
 
   tab.click("Undo")
   use_records(tab, "100-600 F 12\n30000 S 219")
-  expect tab.has_text(css(".advice"), "Burn in for") and tab.texts(css(".caveat")) == []
+  expect headline(tab).starts_with("Burn in for") and caveats(tab) == []
 }
 
 fn warns_of_shared_ages(tab: BrowserTab) -> Bool {

@@ -1,7 +1,9 @@
 import random
 import test_tabs { BrowserTab, css, open_tab }
 import ./charts/chart_helpers { axes, corners, passes }
-import ./page_helpers { choose_example, enter, use_records }
+import ./page_helpers {
+  choose_example, counts, enter, headline, survival_figures, use_records, verdict,
+}
 
 with test_tabs
 
@@ -26,17 +28,17 @@ test "the chart draws the curve's survival, the records' estimate, and where sur
 
 test "the readout follows the pointer, and doesn't speak for ages that weren't tested" {
   tab = open_tab("/")
-  expect tab.texts(css("#comparison dd")) == ["26,280 h", "88%", "85.7%", "340"]
+  expect survival_figures(tab) == ["26,280 h", "88%", "85.7%", "340"]
 
   tab.point_at(
     css("#survival-chart"),
     axes(tab, "#survival-chart", :cube_root).x.pixel(90_000.0),
     90.0,
   )
-  expect tab.texts(css("#comparison dd"))[2..] == ["Not tested", "0"]
+  expect survival_figures(tab)[2..] == ["Not tested", "0"]
 
   tab.hover(css("h1"))
-  expect tab.texts(css("#comparison dd"))[0] == "26,280 h"
+  expect survival_figures(tab)[0] == "26,280 h"
 }
 
 // With 3 failures among 10 parts, the estimate is 70%, and its limits are 32.9% and 89.2%.
@@ -59,8 +61,7 @@ test "the verdict says when its count has a share of a wider range" {
   tab.click("Early failures")
   if not tab.is_checked("Random failures") { tab.click("Random failures") }
   enter(tab, "Per million hours", "10")
-  expect tab.texts(css(".agreement"))
-    == ["Too low from 0 to 24 h: {failed} failed, and the curve expects under 1."]
+  expect verdict(tab) == "Too low from 0 to 24 h: {failed} failed, and the curve expects under 1."
 }
 
 fn make_steady(tab: BrowserTab, per_million_hours: Str) {
@@ -77,33 +78,30 @@ test "a steady curve is too low for failures that all came on the first day" {
   tab = open_tab("/")
   use_records(tab, "20 F\n24 F 15\n2000 S 215", acceleration: "25")
   make_steady(tab, "1.49")
-  expect tab.texts(css(".agreement"))
-    == ["Too low from 0 to 600 h: 16 failed, and the curve expects under 1."]
+  expect verdict(tab) == "Too low from 0 to 600 h: 16 failed, and the curve expects under 1."
 }
 
 test "a small lot that was read early can rule out a curve that a large one allows" {
   text = "0-48 F 12\n48 S 188\n0-1000 F 228\n1000 S 1772"
   tab = open_tab("/")
   use_records(tab, text, acceleration: "25", fits: false)
-  expect tab.has_text(css(".agreement"), "agrees") and tab.value("Weak parts") == "6"
+  expect verdict(tab).contains("agrees") and tab.value("Weak parts") == "6"
 
   make_steady(tab, "5.07")
-  expect tab.texts(css(".agreement"))
-    == ["Too low from 0 to 1,200 h: 12 failed, and the curve expects 1."]
+  expect verdict(tab) == "Too low from 0 to 1,200 h: 12 failed, and the curve expects 1."
 
   use_records(tab, "0-48 F 1\n48 S 199\n0-1000 F 228\n1000 S 1772", acceleration: "25")
-  expect tab.has_text(css(".agreement"), "agrees") and tab.has_text(css(".advice"), "Don't burn in")
+  expect verdict(tab).contains("agrees") and headline(tab).starts_with("Don't burn in")
 }
 
 test "it still can beside more large lots than are told apart" {
   large = List.filled_by(50, lot => "0-{976 + lot} F 228\n{976 + lot} S 1772")
   tab = open_tab("/")
   use_records(tab, "0-48 F 12\n48 S 188\n{large.join("\n")}", acceleration: "25", fits: false)
-  expect tab.texts(css(".tally strong")) == ["100,200", "11,412", "88,788"]
+  expect counts(tab) == ["100,200", "11,412", "88,788"]
 
   make_steady(tab, "4.85")
-  expect tab.texts(css(".agreement"))
-    == ["Too low from 0 to 1,200 h: 12 failed, and the curve expects 1."]
+  expect verdict(tab) == "Too low from 0 to 1,200 h: 12 failed, and the curve expects 1."
 }
 
 test "only records with a range get the note that their survival steps down at readouts" {
@@ -111,7 +109,7 @@ test "only records with a range get the note that their survival steps down at r
   tab = open_tab("/")
   expect not tab.has_text(panel, note)
   choose_example(tab, "Motor drives")
-  expect tab.has_text(panel, note) and tab.texts(css("#comparison dd"))[1..3] == ["85.1%", "88.8%"]
+  expect tab.has_text(panel, note) and survival_figures(tab)[1..3] == ["85.1%", "88.8%"]
 
   use_records(tab, "5 F\n100-600 F 2\n1000 S 9")
   expect tab.has_text(panel, note)
@@ -133,7 +131,7 @@ test "the note says that the records' survival can be too low, if a range runs p
 
   enter(tab, "Warranty", "1000")
   use_records(tab, "0-48 F 500\n48 S 9500\n0-1000 F 60\n1000 S 940")
-  expect tab.texts(css("#comparison dd"))[1..3] == ["94%", "89.7%"]
+  expect survival_figures(tab)[1..3] == ["94%", "89.7%"]
   expect notes(tab) == ["{flattering} {too_low}"]
 }
 
@@ -159,7 +157,7 @@ test "whenever the records' survival is below the truth, the note says that it c
     }
 
     use_records(tab, text)
-    shown = tab.texts(css("#comparison dd"))[2].trim_suffix("%").to_float() else panic("no share")
+    shown = survival_figures(tab)[2].trim_suffix("%").to_float() else panic("no share")
     if notes(tab) == [flattering] { plain += 1 }
     if shown < 90.0 {
       understated += 1

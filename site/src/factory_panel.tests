@@ -1,5 +1,5 @@
 import test_tabs { css, open_tab, wait }
-import ./page_helpers { enter }
+import ./page_helpers { advice, caveats, effect_figures, enter, headline }
 
 with test_tabs
 
@@ -18,21 +18,21 @@ test "every fact about the factory goes into the costs" {
     enter(tab, field, text)
   }
 
-  expect tab.texts(css(".effects .figure")) == ["1,193", "80 h", "2,528", "$2,446,883"]
-  expect tab.texts(css(".advice strong")) == ["Burn in for 49 hours"]
+  expect effect_figures(tab) == ["1,193", "80 h", "2,528", "$2,446,883"]
+  expect headline(tab) == "Burn in for 49 hours"
   expect tab.attribute("Time in the oven", "max") == "300"
 }
 
 test "the page says when the oven's limit or the records' end holds the advice back" {
   tab = open_tab("/")
   enter(tab, "Longest burn-in", "5")
-  expect tab.texts(css(".caveat"))
+  expect caveats(tab)
     == ["The cheapest is the longest that you allow. A longer burn-in might save more."]
   expect tab.value("Time in the oven") == "5"
 
   // Nine parts in ten now come back whatever the oven does, so no burn-in pays.
   enter(tab, "Warranty", "80000")
-  expect tab.texts(css(".caveat")) == [
+  expect caveats(tab) == [
     "The records end at 72,000 h, before the warranty does. Returns after that are the curve's guess.",
   ]
 }
@@ -40,9 +40,8 @@ test "the page says when the oven's limit or the records' end holds the advice b
 test "the longest burn-in can be a single hour" {
   tab = open_tab("/")
   enter(tab, "Longest burn-in", "1")
-  expect tab.texts(css(".advice p"))
-    == ["Burn in for 1 hour That's $43,521 cheaper than no burn-in."]
-  expect tab.texts(css(".effects .figure")) == ["125", "25 h", "1,093", "$497,203"]
+  expect advice(tab) == "Burn in for 1 hour That's $43,521 cheaper than no burn-in."
+  expect effect_figures(tab) == ["125", "25 h", "1,093", "$497,203"]
   expect tab.texts(css("#returns header small")) == ["After 1 h in the oven"]
 }
 
@@ -53,7 +52,7 @@ test "a price below zero is refused, and a price of zero is not" {
   expect tab.value("Cost of a return") == "450"
     and tab.has_text(css("body"), "Cost of a return: enter a number from 0 to 10,000,000.")
   enter(tab, "Cost of a return", "0")
-  expect tab.texts(css(".advice strong")) == ["Burn-in doesn't pay"]
+  expect headline(tab) == "Burn-in doesn't pay"
 }
 
 test "a decimal comma in a price is refused, and a thousands comma is read" {

@@ -1,22 +1,16 @@
 // Takes the records of hot tests, with readouts, the whole way through the page.
 import test_tabs { BrowserTab, css, open_tab }
-import ./page_helpers { choose_example, enter, use_records }
+import ./page_helpers {
+  advice, advised_hours, badges, choose_example, counts, effect_figures, enter, findings,
+  table_column, use_records, verdict,
+}
 
 with test_tabs
 
 const factor = "The test aged parts"
 
-fn column(tab: BrowserTab, number: Int) -> List<Text> {
-  tab.texts(css("#life-table td:nth-child({number})"))
-}
-
 fn setting(tab: BrowserTab, label: Str) -> F64 {
   tab.value(label).replace(",", "").to_float() else panic("that field has no number")
-}
-
-fn advised_hours(tab: BrowserTab) -> Int {
-  advice = tab.texts(css(".advice strong"))[0]
-  advice.trim_prefix("Burn in for ").trim_suffix(" hours").to_int() else panic("there's no burn-in")
 }
 
 // All that the panels say and draw.
@@ -32,13 +26,13 @@ test "readouts of a hot test give the table, curve and advice that their hours o
     "0-24 F 11\n24-48 F 2\n48-168 F 1\n168-500 F 2\n500-1000 F 6\n1000 S 209",
     acceleration: "25",
   )
-  expect tab.texts(css(".tally strong")) == ["231", "22", "209"]
-  expect column(tab, 1) == ["600", "1,200", "4,200", "12,500", "25,000"]
-  expect column(tab, 2) == ["231", "220", "218", "217", "215"]
-  expect column(tab, 5) == ["95.2%", "94.4%", "93.9%", "93.1%", "90.5%"]
-  expect tab.has_text(css(".agreement"), "agrees") and not tab.is_checked("Wear-out")
+  expect counts(tab) == ["231", "22", "209"]
+  expect table_column(tab, 1) == ["600", "1,200", "4,200", "12,500", "25,000"]
+  expect table_column(tab, 2) == ["231", "220", "218", "217", "215"]
+  expect table_column(tab, 5) == ["95.2%", "94.4%", "93.9%", "93.1%", "90.5%"]
+  expect verdict(tab).contains("agrees") and not tab.is_checked("Wear-out")
   expect 5.0 <= setting(tab, "Weak parts") <= 6.0 and 39 <= advised_hours(tab) <= 49
-  expect tab.texts(css(".records-bar .badge")) == ["Aged 25× faster"]
+  expect badges(tab) == ["Aged 25× faster"]
 
   hot = answers(tab)
   tab.click("Undo")
@@ -46,7 +40,7 @@ test "readouts of a hot test give the table, curve and advice that their hours o
     tab,
     "0-600 F 11\n600-1200 F 2\n1200-4200 F 1\n4200-12500 F 2\n12500-25000 F 6\n25000 S 209",
   )
-  expect answers(tab) == hot and tab.count(css(".records-bar .badge")) == 0
+  expect answers(tab) == hot and badges(tab) == []
 }
 
 test "README.md's example runs as shown" {
@@ -56,12 +50,11 @@ test "README.md's example runs as shown" {
     "0-24 F 11\n24-48 F 2\n48-168 F 1\n168-500 F 2\n500-1000 F 6\n1000 S 209",
     acceleration: "25",
   )
-  expect tab.texts(css(".tally strong")) == ["231", "22", "209"]
-  expect tab.texts(css(".advice p"))
-    == ["Burn in for 44 hours That's $182,062 cheaper than no burn-in."]
+  expect counts(tab) == ["231", "22", "209"]
+  expect advice(tab) == "Burn in for 44 hours That's $182,062 cheaper than no burn-in."
 
   tab.click("Go to the cheapest")
-  expect tab.texts(css(".effects .figure")) == ["583", "1,100 h", "463", "$254,876"]
+  expect effect_figures(tab) == ["583", "1,100 h", "463", "$254,876"]
 }
 
 test "weak parts that were all gone by the first readout get a cautious life, until one is typed" {
@@ -93,14 +86,14 @@ test "so can three lots that were each read once" {
     acceleration: "25",
   )
   expect tab.is_checked("Early failures") and tab.is_checked("Wear-out")
-  expect not tab.is_checked("Random failures") and tab.has_text(css(".agreement"), "agrees")
+  expect not tab.is_checked("Random failures") and verdict(tab).contains("agrees")
   expect advised_hours(tab) == 3
 }
 
 test "the test's factor is kept and undone with its records, and leaves the oven's alone" {
   tab = open_tab("/")
   use_records(tab, "10.001 F\n1000 S 9", acceleration: "77.6")
-  expect column(tab, 1) == ["776.078", "77,600"] and tab.value("Heat ages a part") == "25"
+  expect table_column(tab, 1) == ["776.078", "77,600"] and tab.value("Heat ages a part") == "25"
   before = answers(tab)
 
   tab.reload()
@@ -111,10 +104,10 @@ test "the test's factor is kept and undone with its records, and leaves the oven
   expect tab.value("Lifetimes") == "10.001 F\n1000 S 9" and tab.value(factor) == "77.6"
   tab.type(factor, "2")
   tab.click("Use these records")
-  expect column(tab, 1) == ["20.002", "2,000"] and answers(tab) != before
+  expect table_column(tab, 1) == ["20.002", "2,000"] and answers(tab) != before
 
   tab.click("Undo")
-  expect answers(tab) == before and tab.texts(css(".records-bar .badge")) == ["Aged 77.6× faster"]
+  expect answers(tab) == before and badges(tab) == ["Aged 77.6× faster"]
 }
 
 test "records can't be used with a factor that's out of range, or that takes an age too far" {
@@ -130,11 +123,11 @@ test "records can't be used with a factor that's out of range, or that takes an 
     ("", out_of_range),
   ] {
     enter(tab, factor, text)
-    expect tab.texts(css(".findings p")) == [said] and tab.is_disabled("Use these records")
+    expect findings(tab) == [said] and tab.is_disabled("Use these records")
   }
 
   enter(tab, factor, "20")
-  expect column(tab, 1) == ["100,000,000"]
+  expect table_column(tab, 1) == ["100,000,000"]
 }
 
 test "a study that was saved before tests had a factor opens with a factor of 1" {
@@ -150,7 +143,7 @@ test "a study that was saved before tests had a factor opens with a factor of 1"
     is_heard: false,
   )
   tab.reload()
-  expect column(tab, 1) == ["120", "500"] and tab.value("Weak parts") == "9"
+  expect table_column(tab, 1) == ["120", "500"] and tab.value("Weak parts") == "9"
   tab.click("Edit")
   expect tab.value(factor) == "1"
 }
@@ -158,12 +151,12 @@ test "a study that was saved before tests had a factor opens with a factor of 1"
 test "the fifth example has ranges and heat, and the first takes its factor away again" {
   tab = open_tab("/")
   choose_example(tab, "Motor drives")
-  expect tab.texts(css(".records-bar .badge")) == ["Aged 40× faster"]
-  expect column(tab, 1).last() == "40,000" and tab.has_text(css(".agreement"), "agrees")
+  expect badges(tab) == ["Aged 40× faster"]
+  expect table_column(tab, 1).last() == "40,000" and verdict(tab).contains("agrees")
   tab.click("Edit")
   expect tab.value("Lifetimes").starts_with("0-12 F") and tab.value(factor) == "40"
   tab.click("Cancel")
 
   choose_example(tab, "Power supplies")
-  expect tab.count(css(".records-bar .badge")) == 0 and column(tab, 1)[0] == "1"
+  expect badges(tab) == [] and table_column(tab, 1)[0] == "1"
 }

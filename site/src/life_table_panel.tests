@@ -1,5 +1,5 @@
 import test_tabs { css, open_tab }
-import ./page_helpers { enter, use_records }
+import ./page_helpers { counts, enter, table_column, use_records }
 
 with test_tabs
 
@@ -21,8 +21,8 @@ test "grouped records give the same table under a heading that names their parts
   heading = each(`State End Time (hr),State F or S,"Number of Parts"`, "hours result qty", "")
   tab = open_tab("/")
   use_records(tab, "{heading}\n24,F,3\n168,F,2\n500,F,1\n1000,S,225")
-  expect tab.texts(css(".tally strong")) == ["231", "6", "225"]
-  expect tab.texts(css("#life-table td:nth-child(2)")) == ["231", "228", "226", "225"]
+  expect counts(tab) == ["231", "6", "225"]
+  expect table_column(tab, 2) == ["231", "228", "226", "225"]
 }
 
 test "Failed and Survived are shown in full, also while the table is sorted by them" {

@@ -1,6 +1,6 @@
 import json
 import test_tabs { BrowserTab, css, open_tab }
-import ./page_helpers { choose_example, enter, use_records }
+import ./page_helpers { advice, caveats, choose_example, counts, enter, use_records }
 import ./rules/study { Study }
 
 with test_tabs
@@ -25,7 +25,7 @@ fn save_records(tab: BrowserTab, records: Str) {
 
 test "a saved study whose records are now refused opens, and can be mended" {
   tab = open_saved("20 F\n150 F\n1000 1\n1000 0")
-  expect tab.texts(css(".tally strong")) == [] and tab.is_visible(mending)
+  expect counts(tab) == [] and tab.is_visible(mending)
   expect not tab.screen().contains("agrees")
   expect tab.value("Weak parts") == "9" and tab.value("Cost of a return") == "999"
 
@@ -34,7 +34,7 @@ test "a saved study whose records are now refused opens, and can be mended" {
   expect tab.texts(css(".findings strong")) == ["Line 3:", "Line 4:"]
   tab.type("Lifetimes", "20 F\n150 F\n1000 S\n1000 S")
   tab.click("Use these records")
-  expect tab.texts(css(".tally strong")) == ["4", "2", "2"] and tab.screen().contains("agrees")
+  expect counts(tab) == ["4", "2", "2"] and tab.screen().contains("agrees")
   expect not tab.screen().contains("mend")
 
   tab.click("Undo")
@@ -43,9 +43,9 @@ test "a saved study whose records are now refused opens, and can be mended" {
 
 test "a saved study whose ages are serial numbers keeps its text, curve and advice" {
   tab = open_saved("1,F\n2,S")
-  advice = tab.texts(css(".advice p"))
+  before = advice(tab)
   save_records(tab, "Unit,State\n1,F\n2,S")
-  expect tab.is_visible(mending) and tab.texts(css(".advice p")) == advice
+  expect tab.is_visible(mending) and advice(tab) == before
   expect tab.value("Weak parts") == "9" and tab.value("Cost of a return") == "999"
   expect tab.is_checked("Early failures") and tab.is_checked("Wear-out")
   tab.click("Edit")
@@ -59,7 +59,7 @@ test "nothing on the page depends on the readable lines of records that need men
   }
 
   expect tab.is_disabled("Fit to the records")
-  expect tab.texts(css(".caveat"))
+  expect caveats(tab)
     == ["These figures come from your curve, which can't be checked until the records are mended."]
 
   (screen, curve) = (tab.screen(), tab.attribute(css("#rate-chart path.curve"), "d"))
@@ -83,7 +83,7 @@ test "Undo brings back the records that an example replaced, after an arrow key 
   }
 
   for _ in 0..114 * 2 + 2 { tab.press("ctrl+z") }
-  expect tab.texts(css(".tally strong")) == ["10", "1", "9"]
+  expect counts(tab) == ["10", "1", "9"]
 }
 
 test "the question before an example replaces the records says all that ends Undo" {

@@ -1,11 +1,10 @@
 import test_tabs { BrowserTab, css, open_tab }
-import ./page_helpers { choose_example, enter, use_records }
+import ./page_helpers {
+  advised_hours, cheapest_labels, choose_example, counts, enter, findings, has_caveat, headline,
+  survival_figures, table_column, use_records,
+}
 
 with test_tabs
-
-fn counts(tab: BrowserTab) -> List<Text> { tab.texts(css(".tally strong")) }
-
-fn findings(tab: BrowserTab) -> List<Text> { tab.texts(css(".findings p")) }
 
 test "pasted records are counted, fitted and kept, and Undo brings the last ones back" {
   tab = open_tab("/")
@@ -21,7 +20,7 @@ test "pasted records are counted, fitted and kept, and Undo brings the last ones
   failed_width = tab.bounding_box(css(".meter span")).width
   expect (failed_width * 3.0).is_near(tab.bounding_box(css(".meter")).width, 1.0)
   expect tab.value("Per million hours") == "402" and not tab.is_checked("Early failures")
-  expect tab.texts(css(".advice strong")) == ["Don't burn in"]
+  expect headline(tab) == "Don't burn in"
   expect counts(open_tab("/")) == ["12", "4", "8"]
 
   tab.click("Undo")
@@ -128,11 +127,12 @@ test "1 is a failure and 0 a survivor under a heading that says so" {
   tab = open_tab("/")
   use_records(tab, "{each("time,event", "Hours;FAILED")}\n20,1\n150,1\n1000,0\n1000,0\n1000,0")
   expect counts(tab) == ["5", "2", "3"]
-  expect tab.texts(css("#life-table td:nth-child(5)")) == ["80%", "60%", "60%"]
+  expect table_column(tab, 5) == ["80%", "60%", "60%"]
 }
 
-// Gives the line that's said to be at fault first, or else the counts.
-fn verdict(tab: BrowserTab, text: Str) -> Text {
+// Types a text into the paste box. Gives the line that's said to be at fault first, or else the
+// counts.
+fn outcome_of(tab: BrowserTab, text: Str) -> Text {
   tab.type("Lifetimes", text)
   first = findings(tab)[0]
   if tab.is_disabled("Use these records") { first.cut(':').0 } else { first }
@@ -148,7 +148,7 @@ test "a table of readouts is refused, and isn't counted as groups of parts" {
     ("Hours,Failed,Count\n24,F,3\n1000,S,200", "203 parts: 3 failed, 200 still working."),
     ("Hours,Failed\n20,1\n1000,0", "2 parts: 1 failed, 1 still working."),
   ] {
-    expect verdict(tab, text) == said
+    expect outcome_of(tab, text) == said
   }
 }
 
@@ -164,7 +164,7 @@ test "a # hides no part and no heading, unless it begins a remark" {
     ("# failed\n120\n# still working\n1000", "Line 2"),
     ("# lot 7\n120 F # cracked, see #12\n500 S 3\n#", "4 parts: 1 failed, 3 still working."),
   ] {
-    expect verdict(tab, text) == said
+    expect outcome_of(tab, text) == said
   }
 
   tab.type("Lifetimes", "120 F #cracked")
@@ -177,31 +177,31 @@ test "ages are only read under a title that says they're ages" {
   for text in [
     "Unit,State\n1,F\n2,S", "Serial,State\n1001,F", "Good\n1000\n1000", "lost,Failed\n120,F\n500,S",
   ] {
-    expect verdict(tab, text) == "Line 1"
+    expect outcome_of(tab, text) == "Line 1"
     expect tab.has_text(css(".findings"), "The ages' column has to be headed Hours.")
   }
 
-  expect verdict(tab, "Hours (thousands),State\n1,F") == "Line 2"
+  expect outcome_of(tab, "Hours (thousands),State\n1,F") == "Line 2"
   for heading in [
     "Time,State",
     "AGE,Result",
     "Life (h),State",
     "State End Time (hr),State F or S",
   ] {
-    expect verdict(tab, "{heading}\n120,F\n500,S") == "2 parts: 1 failed, 1 still working."
+    expect outcome_of(tab, "{heading}\n120,F\n500,S") == "2 parts: 1 failed, 1 still working."
   }
 
-  expect verdict(tab, "Life in hours\n120\n300") == "2 parts: 2 failed, 0 still working."
+  expect outcome_of(tab, "Life in hours\n120\n300") == "2 parts: 2 failed, 0 still working."
 }
 
 test "a decimal comma in the records is refused, and a thousands comma beside a tab is read" {
   tab = open_tab("/")
   tab.click("Paste your records")
-  expect verdict(tab, "Hours;Failed;Parts\n20,0;1;") == "Line 2"
-  expect verdict(tab, "1,5e3\tF") == "Line 1"
-  expect verdict(tab, "1,500\tF") == "1 part: 1 failed, 0 still working."
+  expect outcome_of(tab, "Hours;Failed;Parts\n20,0;1;") == "Line 2"
+  expect outcome_of(tab, "1,5e3\tF") == "Line 1"
+  expect outcome_of(tab, "1,500\tF") == "1 part: 1 failed, 0 still working."
   tab.click("Use these records")
-  expect tab.texts(css("#life-table td:nth-child(1)")) == ["1,500"]
+  expect table_column(tab, 1) == ["1,500"]
 }
 
 test "what may be a survivor is pointed out, and isn't counted as a failure" {
@@ -219,10 +219,10 @@ test "what may be a survivor is pointed out, and isn't counted as a failure" {
 
 test "pasting records of nothing but wear-out takes back the advice to burn in" {
   tab = open_tab("/")
-  expect tab.texts(css(".advice strong")) == ["Burn in for 35 hours"]
+  expect headline(tab) == "Burn in for 35 hours"
   use_records(tab, "500 S 30\n21000 F\n29000 F\n34000 F\n37000 F\n39000 F 2\n40000 S 9")
-  expect tab.is_checked("Wear-out") and tab.texts(css(".advice strong")) == ["Don't burn in"]
-  expect tab.texts(css(".cheapest text")) == ["Cheapest: none"]
+  expect tab.is_checked("Wear-out") and headline(tab) == "Don't burn in"
+  expect cheapest_labels(tab) == ["Cheapest: none"]
 }
 
 test "ages in days or minutes are refused, whether they're typed or come from a file" {
@@ -257,32 +257,30 @@ test "records in which nothing failed are drawn, but not fitted" {
   tab = open_tab("/")
   use_records(tab, "30000+ 5")
   expect counts(tab) == ["5", "0", "5"] and tab.is_disabled("Fit to the records")
-  expect tab.texts(css("#comparison dd")) == ["26,280 h", "93.6%", "100%", "5"]
-  expect tab.has_text(css(".caveat"), "No part in the records failed")
+  expect survival_figures(tab) == ["26,280 h", "93.6%", "100%", "5"]
+  expect has_caveat(tab, "No part in the records failed")
 }
-
-fn advice(tab: BrowserTab) -> Text { tab.texts(css(".advice strong"))[0] }
 
 test "records in which nothing failed don't get the last study's burn-in" {
   tab = open_tab("/")
   use_records(tab, "1000 S 231")
-  expect counts(tab) == ["231", "0", "231"] and advice(tab) == "Don't burn in"
+  expect counts(tab) == ["231", "0", "231"] and headline(tab) == "Don't burn in"
   expect not tab.is_checked("Early failures") and tab.value("Weak parts") == "6"
   expect tab.is_checked("Random failures") and tab.value("Per million hours") == "1.5"
   expect tab.is_checked("Wear-out") and tab.value("Wear-out life") == "65,000"
-  expect tab.has_text(css(".caveat"), "The curve is only a guess.")
+  expect has_caveat(tab, "The curve is only a guess.")
 
   tab.click("Undo")
   expect counts(tab) == ["800", "211", "589"] and tab.is_checked("Early failures")
   tab.click("Redo")
   tab.click("Early failures")
-  expect advice(tab) == "Burn in for 35 hours"
+  expect headline(tab) == "Burn in for 35 hours"
 }
 
 test "without a fit, records in which nothing failed leave the curve and its advice alone" {
   tab = open_tab("/")
   use_records(tab, "1000 S 231", fits: false)
-  expect counts(tab) == ["231", "0", "231"] and advice(tab) == "Burn in for 35 hours"
+  expect counts(tab) == ["231", "0", "231"] and headline(tab) == "Burn in for 35 hours"
 }
 
 test "a file can be opened or dropped, and one that isn't text is refused" {
@@ -304,7 +302,7 @@ test "an example replaces the whole study, in one step" {
   enter(tab, "Cost of a return", "999")
   choose_example(tab, "Cooling fans")
   expect counts(tab)[0] == "120" and tab.value("Cost of a return") == "90"
-  expect tab.texts(css(".advice strong")) == ["Don't burn in"]
+  expect headline(tab) == "Don't burn in"
   tab.click("Undo")
   expect tab.value("Cost of a return") == "999"
 }
@@ -328,14 +326,14 @@ test "parts that only wear out get no burn-in when their failures were found at 
     "500 F 82\n1000 F 119\n2000 F 288\n4000 F 672\n8000 F 1459\n16000 F 2648\n32000 F 3147\n"
       + "32000 S 1585",
   )
-  expect tab.texts(css(".advice strong")) == ["Don't burn in"]
+  expect headline(tab) == "Don't burn in"
 }
 
 test "failures found at the last inspection aren't taken for every part's wearing out" {
   tab = open_tab("/")
   use_records(tab, "24 F 8\n168 F 3\n500 F 1\n1000 F 2\n1000 S 217")
   expect tab.is_checked("Early failures") and not tab.is_checked("Wear-out")
-  expect tab.texts(css(".advice strong"))[0].starts_with("Burn in for")
+  expect headline(tab).starts_with("Burn in for")
 }
 
 test "a few late failures aren't taken for every part's wearing out" {
@@ -348,8 +346,7 @@ test "a few late failures aren't taken for every part's wearing out" {
   ] {
     use_records(tab, text)
     expect tab.is_checked("Early failures") and not tab.is_checked("Wear-out")
-    hours = tab.texts(css(".advice strong"))[0].trim_prefix("Burn in for ").trim_suffix(" hours")
-    expect least <= (hours.to_int() else panic("no burn-in is advised")) <= most
+    expect least <= advised_hours(tab) <= most
   }
 }
 
@@ -423,15 +420,15 @@ test "a range is one failure at its end, and one that's unclear is refused" {
     "168-24 F", "24-24 F", "24-168 S", "24-168+", "24-168", "24 - 168 F", "-24 F", "24- F",
     "2027-01-09 F", "0 F",
   ] {
-    expect verdict(tab, text) == "Line 1"
+    expect outcome_of(tab, text) == "Line 1"
   }
 
-  expect verdict(tab, "Days,State\n1-7,F") == "Line 2"
-  expect verdict(tab, "Hours,Failed\n0-24,1\n1000,0") == "2 parts: 1 failed, 1 still working."
+  expect outcome_of(tab, "Days,State\n1-7,F") == "Line 2"
+  expect outcome_of(tab, "Hours,Failed\n0-24,1\n1000,0") == "2 parts: 1 failed, 1 still working."
   tab.click("Cancel")
   for (text, age) in [("24–168,failed", "168"), ("1,000-1,500\tF", "1,500"), ("1e-3 F", "0.001")] {
     use_records(tab, text)
     expect counts(tab) == ["1", "1", "0"]
-    expect tab.texts(css("#life-table td:nth-child(1)")) == [age]
+    expect table_column(tab, 1) == [age]
   }
 }

@@ -3,7 +3,9 @@
 import test_tabs { BrowserTab, css, open_tab }
 import ./charts/chart_helpers { axes, corners, passes }
 import ./charts/plot { Point }
-import ./page_helpers { choose_example, enter, use_records }
+import ./page_helpers {
+  advice, caveats, cheapest_labels, choose_example, effect_figures, enter, has_caveat, use_records,
+}
 
 with test_tabs
 
@@ -18,10 +20,6 @@ fn requiring(hours: Str) -> BrowserTab {
   tab
 }
 
-fn advice(tab: BrowserTab) -> Text { tab.texts(css(".advice p"))[0] }
-
-fn marks(tab: BrowserTab) -> List<Text> { tab.texts(css(".cheapest text")) }
-
 fn mark(tab: BrowserTab) -> Point {
   pixels = ["cx", "cy"].map(name => {
     (tab.attribute(css(".cheapest circle"), name) else "").to_float() else panic("there's no mark")
@@ -29,8 +27,6 @@ fn mark(tab: BrowserTab) -> Point {
 
   Point { x: pixels[0], y: pixels[1] }
 }
-
-fn caveats(tab: BrowserTab) -> List<Text> { tab.texts(css(".caveat")) }
 
 fn compliance(tab: BrowserTab) -> List<Text> { tab.texts(css(".compliance")) }
 
@@ -44,19 +40,19 @@ test "the advice, the mark and the button follow a requirement, and the slider d
   tab = requiring("48")
   expect advice(tab)
     == "Burn in for 48 hours That's $164,458 cheaper than no burn-in. The requirement costs $3,602. Without it, the cheapest would be 35 hours."
-  expect marks(tab) == ["Cheapest: 48 h"] and tab.value(slider) == "8"
+  expect cheapest_labels(tab) == ["Cheapest: 48 h"] and tab.value(slider) == "8"
   expect compliance(tab) == ["Short of the 48 h requirement."]
   expect mark(tab).x.is_near(axes(tab, "#cost-chart").x.pixel(48.0), 0.1)
 
   tab.click(go)
   expect tab.value(slider) == "48" and tab.is_disabled(go)
-  expect tab.texts(css(".effects .figure")) == ["616", "1,200 h", "725", "$376,266"]
+  expect effect_figures(tab) == ["616", "1,200 h", "725", "$376,266"]
 }
 
 test "a length that falls short is shaded, and can be chosen, with its usual figures" {
   tab = requiring("48")
   tab.type(slider, "24")
-  figures = tab.texts(css(".effects .figure"))
+  figures = effect_figures(tab)
   expect figures == ["536", "600 h", "762", "$376,901"] and is_shaded_up_to(tab, 48.0)
   for (hours, said) in [
     ("47", "Short of"), ("48", "Meets"), ("0", "Short of"), ("24", "Short of"),
@@ -66,7 +62,7 @@ test "a length that falls short is shaded, and can be chosen, with its usual fig
   }
 
   enter(tab, required, "0")
-  expect tab.texts(css(".effects .figure")) == figures
+  expect effect_figures(tab) == figures
   expect tab.count(css(".compliance, .shortfall")) == 0
 }
 
@@ -113,7 +109,7 @@ test "where the rate only rises, a required burn-in is marked and priced, but no
   tab.click("Early failures")
   expect advice(tab)
     == "Only the requirement calls for 24 hours That's $22,993 dearer than no burn-in. The requirement costs $22,993. Without it, the cheapest would be no burn-in. The failure rate never falls, so the oven can't prevent a return."
-  expect marks(tab) == ["Cheapest: 24 h"]
+  expect cheapest_labels(tab) == ["Cheapest: 24 h"]
   tab.click(go)
   expect tab.value(slider) == "24"
 }
@@ -150,7 +146,7 @@ test "a requirement that would scrap nearly everything can't be met" {
   expect is_shaded_up_to(tab, 94.0)
 
   enter(tab, required, "94")
-  expect marks(tab) == ["Cheapest: 94 h"] and not tab.is_disabled(go)
+  expect cheapest_labels(tab) == ["Cheapest: 94 h"] and not tab.is_disabled(go)
 }
 
 test "the mark stays on the line of costs, however dear the requirement is" {
@@ -164,7 +160,7 @@ test "the records have to cover the required burn-in as well as the warranty" {
   (hours, is_short) = each((27_400, true), (27_500, false))
   tab = requiring("48")
   use_records(tab, "{hours} S 5")
-  expect tab.has_text(css(".caveat"), "before the warranty does") == is_short
+  expect has_caveat(tab, "before the warranty does") == is_short
 }
 
 test "a requirement outlasts a reload and a paste, and an example takes it away until Undo" {

@@ -1,6 +1,6 @@
 import test_tabs { css, open_tab }
 import ./charts/chart_helpers { axes, corners, passes }
-import ./page_helpers { enter, use_records }
+import ./page_helpers { effects, enter, use_records, verdict }
 
 with test_tabs
 
@@ -32,25 +32,23 @@ test "a number that's out of range or isn't one changes nothing" {
 
 test "without early failures the curve is too low, and they come back as they were" {
   tab = open_tab("/")
-  expect tab.texts(css(".agreement")) == [agrees]
+  expect verdict(tab) == agrees
   tab.click("Early failures")
 
   // About 760 parts ran for 893 hours, and 1.5 random failures in a million hours makes that 1.02.
-  expect tab.texts(css(".agreement"))
-    == ["Too low from 0 to 893 h: 48 failed, and the curve expects 1."]
+  expect verdict(tab) == "Too low from 0 to 893 h: 48 failed, and the curve expects 1."
   expect tab.is_disabled("Weak parts")
   tab.click("Early failures")
-  expect tab.value("Weak parts") == "6" and tab.texts(css(".agreement")) == [agrees]
+  expect tab.value("Weak parts") == "6" and verdict(tab) == agrees
 }
 
 test "a fit mends a bad curve, and a second fit adds no step" {
   tab = open_tab("/")
   enter(tab, "Wear-out life", "500")
-  expect tab.has_text(css(".agreement"), "Too high")
-    and tab.has_text(css(".agreement"), "expects far more")
+  expect verdict(tab).contains("Too high") and verdict(tab).contains("expects far more")
   tab.click("Fit to the records")
   expect fields.map(field => tab.value(field)) == ["6.59", "279", "0.605", "2.1", "64,000", "3.95"]
-  expect tab.texts(css(".agreement")) == [agrees]
+  expect verdict(tab) == agrees
 
   tab.click("Fit to the records")
   expect tab.is_visible("This is already the fitted curve.")
@@ -66,5 +64,5 @@ test "a fit says which causes it has left out" {
   expect tab.is_visible(
     "The records show too little sign of early failures or wear-out, so the fit has none."
   )
-  expect tab.texts(css(".effects > div"))[1] == "Life used up 200 h but nothing wears out"
+  expect effects(tab)[1] == "Life used up 200 h but nothing wears out"
 }

@@ -1,4 +1,5 @@
 import test_tabs { BrowserTab, css, open_tab }
+import ./page_helpers { badges, headline, table_column }
 
 with test_tabs
 
@@ -21,8 +22,8 @@ test "temperatures fill one field alone, and the other is offered the same part"
   expect offered(tab) == ["", "", ""] and tab.is_disabled("Use this factor")
   type_all(tab, "55", "105", "0.7")
   tab.click("Use this factor")
-  expect tab.value("Heat ages a part") == "26.4" and tab.count(css(".records-bar .badge")) == 0
-  expect tab.texts(css(".advice strong")) == ["Burn in for 34 hours"]
+  expect tab.value("Heat ages a part") == "26.4" and badges(tab) == []
+  expect headline(tab) == "Burn in for 34 hours"
 
   tab.reload()
   tab.click("Paste your records")
@@ -33,14 +34,14 @@ test "temperatures fill one field alone, and the other is offered the same part"
   tab.press("enter")
   expect tab.value("The test aged parts") == "77.6"
   tab.click("Use these records")
-  expect tab.texts(css("#life-table td:nth-child(1)")) == ["776", "77,600"]
+  expect table_column(tab, 1) == ["776", "77,600"]
   expect tab.value("Heat ages a part") == "26.4"
 
   tab.click(for_oven)
   tab.type("Hot temperature", "55")
   tab.click("Use this factor")
   expect tab.value("Heat ages a part") == "1"
-  expect tab.texts(css(".records-bar .badge")) == ["Aged 77.6× faster"]
+  expect badges(tab) == ["Aged 77.6× faster"]
   tab.click("Undo")
   expect tab.value("Heat ages a part") == "26.4"
 }

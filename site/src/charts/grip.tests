@@ -1,5 +1,5 @@
 import test_tabs { BrowserTab, css, open_tab }
-import ../page_helpers { enter }
+import ../page_helpers { effect_figures, enter, verdict }
 import ./chart_helpers { is_about, pull }
 
 with test_tabs
@@ -12,7 +12,7 @@ test "the curve follows a drag as it goes, and the whole drag is one step" {
   tab = open_tab("/")
   pull(tab, early, 2000.0, 30.0)
   expect is_about(tab.value("Their life"), 2000.0) and is_about(tab.value("Weak parts"), 21.2)
-  expect tab.has_text(css(".agreement"), "Too high")
+  expect verdict(tab).contains("Too high")
 
   tab.point_at(css("#rate-chart"), 200.0, 120.0)
   tab.pointer_up()
@@ -122,8 +122,6 @@ fn start_drag(tab: BrowserTab, control: Str) {
   tab.point_at(control, 60.0, -10.0)
 }
 
-fn figures(tab: BrowserTab) -> List<Text> { tab.texts(css(".effects .figure")) }
-
 test "every drag ends the same, whether or not Enter was pressed after typing" {
   set_time_limit(120s)
   control = draggable[each(0..7)]
@@ -133,9 +131,9 @@ test "every drag ends the same, whether or not Enter was pressed after typing" {
     if presses_enter { tab.press("enter") }
     start_drag(tab, control)
     tab.pointer_up()
-    dragged = figures(tab)
+    dragged = effect_figures(tab)
     tab.click("Undo")
-    expect figures(tab) != dragged and tab.value("Weak parts") == "6.01"
+    expect effect_figures(tab) != dragged and tab.value("Weak parts") == "6.01"
     dragged
   })
 
@@ -146,13 +144,13 @@ test "Escape or Undo drops every drag for good" {
   set_time_limit(120s)
   key = each("escape", "ctrl+z")
   tab = open_tab("/")
-  before = figures(tab)
+  before = effect_figures(tab)
   for control in draggable {
     start_drag(tab, control)
-    expect figures(tab) != before
+    expect effect_figures(tab) != before
     tab.press(key)
     tab.point_at(control, 90.0, -20.0)
     tab.pointer_up()
-    expect figures(tab) == before and tab.is_disabled("Undo")
+    expect effect_figures(tab) == before and tab.is_disabled("Undo")
   }
 }
