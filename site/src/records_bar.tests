@@ -1,6 +1,6 @@
 import json
 import test_tabs { BrowserTab, css, open_tab }
-import ./page_helpers { advice, caveats, choose_example, counts, enter, use_records }
+import ./page_helpers { advice, caveats, choose_example, counts, enter, headline, use_records }
 import ./rules/study { Study }
 
 with test_tabs
@@ -93,4 +93,24 @@ test "the question before an example replaces the records says all that ends Und
   expect tab.is_visible(
     "Undo brings your records back, but only until this page is closed or reloaded, or you change something in another tab."
   )
+}
+
+test "an example replaces the whole study, in one step" {
+  tab = open_tab("/")
+  enter(tab, "Cost of a return", "999")
+  choose_example(tab, "Cooling fans")
+  expect counts(tab)[0] == "120" and tab.value("Cost of a return") == "90"
+  expect headline(tab) == "Don't burn in"
+  tab.click("Undo")
+  expect tab.value("Cost of a return") == "999"
+}
+
+test "an example asks before it replaces a person's own records" {
+  tab = open_tab("/")
+  use_records(tab, "10 F\n20 S")
+  for (answer, parts) in [("Cancel", "2"), ("Replace", "120")] {
+    choose_example(tab, "Cooling fans")
+    tab.click(answer)
+    expect counts(tab)[0] == parts
+  }
 }
