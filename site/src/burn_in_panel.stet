@@ -212,7 +212,7 @@ view RecordsCaveats() {
   if state.mismatch is not none {
     <Caveat>"These figures come from your curve, which doesn't agree with the records."</Caveat>
   }
-  if state.first_readout is some(age) and state.plan.advice is :burn_in(_) {
+  if state.unwatched_until is some(age) and state.plan.advice is :burn_in(_) {
     <Caveat>
       "The first failures came at some time in the first {figures.hours(age)} of use. An earlier readout would make this advice surer."
     </Caveat>

@@ -4,7 +4,7 @@ import extra/undo
 import ./charts/frame { Frame }
 import ./rules/burn_in { Plan }
 import ./rules/examples { Example }
-import ./rules/life_table { tabulate, unwatched_until }
+import ./rules/life_table { tabulate }
 import ./rules/reading { read_records }
 import ./rules/records
 import ./rules/returns { by_period }
@@ -42,7 +42,7 @@ live test_records = @reading.records
 pub live tally = records.tally(@test_records)
 pub live rows = tabulate(@test_records)
 pub live steps = survival.estimate(@rows)
-pub live first_readout = unwatched_until(@rows).map(records.in_hours)
+pub live unwatched_until = life_table.unwatched_until(@rows).map(records.in_hours)
 pub live has_shared_age = life_table.has_shared_age(@rows)
 pub live has_range_past_failure = life_table.has_range_past_failure(@rows)
 pub live longest_test = @rows.last()?.hours() else 0.0

@@ -20,6 +20,28 @@ const steepness_price = 0.25
 // With more ranges than this, the long search is made on a sketch of them.
 const most_ranges = 200
 
+// A sketch sorts ranges into this many bins for each step in the logarithm of their end, and of
+// their width. So those in one bin end within about 5% of each other, and their widths are within
+// about 28%. The widths can be coarser, since where failures came matters more than how surely.
+const end_bins = 20.0
+const width_bins = 4.0
+
+// A search's first trials make each setting about a third smaller.
+const first_step = -0.4
+
+// `early_reach` places the early failures between the first failure and the last test, on a
+// logarithmic scale.
+data Start { early_reach: F64, wear_shape: F64 }
+
+// A search can settle in a shallow dip, where one wall of the tub does another cause's work. So the
+// starts are far apart: a gentle tub, one with steep walls at its two ends, and one whose early
+// failures last into the middle of the test.
+const starts: List<Start> = [
+  Start { early_reach: 0.3, wear_shape: 2.5 },
+  Start { early_reach: 0.05, wear_shape: 7.0 },
+  Start { early_reach: 0.6, wear_shape: 5.0 },
+]
+
 const mixes: List<List<Cause>> = [
   [:random],
   [:wear_out],
@@ -30,10 +52,17 @@ const mixes: List<List<Cause>> = [
   [:early, :random, :wear_out],
 ]
 
-// Parts whose tests ended in the same way, at about this age. With `since`, they were found at an
-// inspection, and failed somewhere between that age and this one.
+// Parts whose tests ended in the same way, at about this age. With `since`, they have a range or
+// were found at an inspection, and failed somewhere between that age and this one.
 data Pool { age: F64, parts: Int, since: F64? = none }
-data Evidence { failed: List<Pool>, survived: List<Pool>, least_early_life: Life, ranges: Size }
+
+data Evidence {
+  failed: List<Pool>,
+  survived: List<Pool>,
+  least_early_life: Life,
+  range_count: Size,
+}
+
 data Candidate { curve: Curve, misfit: F64 }
 
 // Records with no failures favor no curve at all, and the answer for them is none.
@@ -73,7 +102,7 @@ fn likeliest(rows: [Row]) -> Curve? {
 
   // In the same way, a steep wall would explain a few failures that were found late in a test.
   stays_low = falls and not shows_rise_again(rows)
-  needs_sketch = evidence.ranges > most_ranges
+  needs_sketch = evidence.range_count > most_ranges
   searched = if needs_sketch { evidence.sketch() } else { copy evidence }
   var candidates = List<Candidate>()
   for causes in mixes {
@@ -129,7 +158,7 @@ fn evidence_in(rows: [Row]) -> Evidence {
     failed: pooled(rows, :failed) + ranged,
     survived: pooled(rows, :survived),
     least_early_life: max(in_hours(unwatched_until(rows) else 0) / 4.0, Setting.early_life.low),
-    ranges: ranged.size,
+    range_count: ranged.size,
   }
 }
 
@@ -164,18 +193,19 @@ fn pooled(rows: [Row], ending: Ending) -> List<Pool> {
   pools
 }
 
-// Pools the ranges that have about the same end and the same width on a logarithmic scale. That
-// blurs them, so it's only good for choosing the causes, and for where to start the last search.
+// Pools the failures that came between two ages, whether in a range or at an inspection, if they
+// have about the same end and the same width on a logarithmic scale. That blurs them, so it's only
+// good for choosing the causes, and for where to start the last search.
 fn Evidence.sketch(self) -> Evidence {
   var alike = Map<(Int, Int), List<Pool>>()
   for pool in @failed {
     since = pool.since else continue
-    (end, width) = (pool.age.ln() * 20.0, (pool.age / since).ln().ln() * 4.0)
+    (end, width) = (pool.age.ln() * end_bins, (pool.age / since).ln().ln() * width_bins)
     alike.get_or_insert((end.floor().to_int_clamped(), width.floor().to_int_clamped()), [])
       .push(pool)
   }
 
-  ranged = alike.map((_, pools) => {
+  merged = alike.map((_, pools) => {
     parts = pools.sum(pool => pool.parts)
     age = pools.sum(pool => F64(pool.parts) * pool.age) / F64(parts)
     Pool {
@@ -185,7 +215,7 @@ fn Evidence.sketch(self) -> Evidence {
     }
   })
 
-  Evidence { ..self, failed: @failed.filter(pool => pool.since is none) + ranged }
+  Evidence { ..self, failed: @failed.filter(pool => pool.since is none) + merged }
 }
 
 fn Evidence.failures(self) -> F64 { F64(@failed.sum(pool => pool.parts)) }
@@ -214,7 +244,7 @@ fn Evidence.price(self, each: Setting) -> F64 {
 }
 
 fn Evidence.steepness(self, curve: Curve) -> F64 {
-  if @ranges > 0 and curve.wear_out.is_on {
+  if @range_count > 0 and curve.wear_out.is_on {
     steepness_price * curve.wear_out.shape.ln()
   } else {
     0.0
@@ -223,48 +253,50 @@ fn Evidence.steepness(self, curve: Curve) -> F64 {
 
 fn in_use(curve: Curve) -> List<Setting> { Setting.all.filter(it => curve.has(it.cause)) }
 
-// A search can settle in a shallow dip, so this starts from several guesses. It then searches once
-// more from the best, since a simplex can also collapse short of the bottom.
+// Searches from each start, and then once more from the best, since a simplex can collapse short of
+// the bottom.
 fn best_with(causes: [Cause], evidence: Evidence) -> Candidate {
   claim result.curve.early.is_on == causes.has(:early)
   claim result.curve.wear_out.is_on == causes.has(:wear_out)
   claim result.curve.early.life >= evidence.least_early_life
 
-  candidates = [(0.3, 2.5), (0.05, 7.0), (0.6, 5.0)].map(((early_reach, wear_shape)) => {
-    var start = first_guess(evidence, early_reach, wear_shape)
-    for cause in Cause.all { start.switch(cause, causes.has(cause)) }
-    prove start.early.is_on == causes.has(:early)
-    prove start.wear_out.is_on == causes.has(:wear_out)
-    improve(start, evidence)
+  candidates = starts.map(start => {
+    var guess = first_guess(evidence, start)
+    for cause in Cause.all { guess.switch(cause, causes.has(cause)) }
+    prove guess.early.is_on == causes.has(:early)
+    prove guess.wear_out.is_on == causes.has(:wear_out)
+    improve(guess, evidence)
   })
 
-  best = candidates.min_by(it => it.misfit) else panic("there are three candidates")
+  best = candidates.min_by(it => it.misfit) else panic("each start gives a candidate")
   improve(best.curve, evidence)
 }
 
-// `early_reach` places the early failures between the first failure and the last test, on a
-// logarithmic scale.
-fn first_guess(evidence: Evidence, early_reach: F64, wear_shape: F64) -> Curve {
+// These numbers are rough, since the search moves on from them. But a cause that the fit leaves out
+// keeps them, and the page shows them in its fields.
+fn first_guess(evidence: Evidence, start: Start) -> Curve {
   pools = evidence.failed + evidence.survived
   first = evidence.failed.map(pool => pool.age).min() else panic("some part has failed")
   longest = pools.map(pool => pool.age).max() else first
-  early_life = first * (longest / first).pow(early_reach)
+  early_life = first * (longest / first).pow(start.early_reach)
   failed_early = evidence.failed.sum(pool => if pool.age <= early_life { pool.parts } else { 0 })
   mean_rate = evidence.failures() / pools.sum(pool => F64(pool.parts) * pool.age)
 
   var curve = Curve {
     early: EarlyFailures { percent: 1.0, life: 1.0, shape: 0.6 },
     random: RandomFailures { per_million_hours: 1.0 },
-    wear_out: WearOut { life: 1.0, shape: wear_shape },
+    wear_out: WearOut { life: 1.0, shape: start.wear_shape },
   }
 
-  setting.set(
-    edit curve,
-    :weak_percent,
-    120.0 * F64(failed_early) / F64(pools.sum(pool => pool.parts)),
-  )
+  // Some weak parts outlast their life, so there are a fifth more than have failed by then.
+  weak_percent = 100.0 * 1.2 * F64(failed_early) / F64(pools.sum(pool => pool.parts))
+  setting.set(edit curve, :weak_percent, weak_percent)
   setting.set(edit curve, :early_life, early_life)
+
+  // The mean rate is that of all three causes, so the floor gets a third of it.
   setting.set(edit curve, :random_rate, mean_rate * million / 3.0)
+
+  // A test usually ends before most parts have worn out, so their life is put a little past it.
   setting.set(edit curve, :wear_life, longest * 1.3)
   curve
 }
@@ -276,7 +308,7 @@ fn improve(start: Curve, evidence: Evidence) -> Candidate {
 
   settings = in_use(start)
   logarithms = settings.map(it => setting.get(start, it).ln())
-  best = simplex.minimize(logarithms, -0.4, point => {
+  best = simplex.minimize(logarithms, first_step, point => {
     curve = moved(start, settings, point, evidence.least_early_life)
     evidence.misfit(curve) + evidence.steepness(curve)
   })

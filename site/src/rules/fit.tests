@@ -317,7 +317,7 @@ test "a sketch of many ranges leads to the fit that a search of them all finds" 
   }))
 
   evidence = evidence_in(rows)
-  expect evidence.ranges > most_ranges and evidence.sketch().failures() == evidence.failures()
+  expect evidence.range_count > most_ranges and evidence.sketch().failures() == evidence.failures()
   curve = likeliest(rows) else panic("some have failed")
   expect causes(curve) == Cause.all
   expect evidence.misfit(curve).is_near(best_with(Cause.all, evidence).misfit, 0.01)
