@@ -40,6 +40,9 @@ pub fn split(rows: [Row], least_failures: Int) -> List<Span> {
   (ranges, ends) = (ranges_in(rows), possible_ends(rows, least_failures))
   var spans = List<Span>(), start = table_start
   for index, end in ends {
+    invariant spans.flat_map(span => span.rows) == rows[..start.next_row]
+    invariant index < ends.size or start.next_row == rows.size
+
     if ends.get(index + 1)?.reason == :cluster { continue }
     outlasting = rows.get(end.next_row)?.at_risk else 0
     spans.push(span_of(start.age, end.age, rows[start.next_row..end.next_row], outlasting, ranges))
@@ -50,8 +53,12 @@ pub fn split(rows: [Row], least_failures: Int) -> List<Span> {
 }
 
 fn possible_ends(rows: [Row], least_failures: Int) -> List<End> {
+  claim (result.last()?.next_row else 0) == rows.size
+
   var ends = List<End>(), last = table_start
   while last.next_row < rows.size {
+    invariant last.next_row == (ends.last()?.next_row else 0) and last.next_row <= rows.size
+
     last = end_after(last, rows, least_failures)
     ends.push(last)
   }
@@ -61,6 +68,8 @@ fn possible_ends(rows: [Row], least_failures: Int) -> List<End> {
 
 // The first age at which a span that begins at `start` may end.
 fn end_after(start: End, rows: [Row], least_failures: Int) -> End {
+  claim result.next_row <= rows.size
+
   var failed = 0, last_failure = 0.0
   for index in start.next_row..rows.size {
     row = rows[index]
