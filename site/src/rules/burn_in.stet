@@ -170,6 +170,8 @@ pub fn Plan.new(curve: Curve, factory: Factory) -> Plan {
 
   best = if curve.never_falls() { least } else { cheapest(outcomes, least) }
   spec chance = chance_of_return(curve, factory, best)
+
+  // The bill for returns follows from that chance, so a lower bill means a lower chance.
   prove bill_for_returns(factory, chance) == outcomes[best].bill.returns
   proof lower_bill_takes_lower_chance(factory, chance, chance_of_return(curve, factory, 0))
 

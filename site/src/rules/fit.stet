@@ -263,6 +263,8 @@ fn best_with(causes: [Cause], evidence: Evidence) -> Candidate {
   candidates = starts.map(start => {
     var guess = first_guess(evidence, start)
     for cause in Cause.all { guess.switch(cause, causes.has(cause)) }
+
+    // A search never switches a cause, so the claims rest on these two facts.
     prove guess.early.is_on == causes.has(:early)
     prove guess.wear_out.is_on == causes.has(:wear_out)
     improve(guess, evidence)

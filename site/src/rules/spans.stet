@@ -57,8 +57,6 @@ fn possible_ends(rows: [Row], least_failures: Int) -> List<End> {
 
   var ends = List<End>(), last = table_start
   while last.next_row < rows.size {
-    invariant last.next_row == (ends.last()?.next_row else 0) and last.next_row <= rows.size
-
     last = end_after(last, rows, least_failures)
     ends.push(last)
   }

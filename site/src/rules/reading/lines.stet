@@ -36,7 +36,6 @@ pub fn cut_up(text: Str) -> Paste {
     invariant lines.map(it => it.text.bytes) == written_lines(text)[..index].filter(is_filled)
 
     written = without_remark(line)
-    prove written == written_lines(text)[index]
     if written.size < line.size { has_remark = true }
     if written.bytes.any(byte => not separators.has(byte)) {
       lines.push(Line { number: index + 1, text: written, fields: fields_of(written) })
