@@ -19,10 +19,10 @@ type Reason =
   | range_ahead
   // It has enough failures, and is wide.
   | wide
-  // It's narrow, but has enough failures, and some are in a range that covers all of it. Running on
-  // through the quiet hours that follow would thin them out until they looked steady.
+  // It's narrow, but has enough failures, and the quiet hours that follow would thin them out until
+  // they looked steady. One of the last ranges covers all of it, so it lies between two readouts.
   | narrow_readout
-  // The same, but no range covers it, and so it's only its failures that make it narrow.
+  // The same, but no such range covers it, and so only its failures make it narrow.
   | cluster
   // The table starts or ends here.
   | table_edge
